@@ -1,8 +1,13 @@
 // The rows that are on screen, and the ordering that they follow.
 
+import ./hold { Hold }
+
 pub type Row<K: Key + Copy + Owned, V: Equal + Copy + Owned> {
   pub readonly key: K,
+  // The latest content. For a deleted row, that's the last that it had.
   pub readonly content: V,
+  // A deleted row is only a placeholder, which keeps the held rows where they are.
+  pub readonly is_deleted: Bool,
 }
 
 // The row at this position of an ordering has the same key as an earlier one.
@@ -22,9 +27,10 @@ pub type Display<K: Key + Copy + Owned, V: Equal + Copy + Owned> {
 
 pub fn Display.new() -> Display<K, V> { Display { rows: [], latest: Map() } }
 
-pub fn Display.update(edit self, ordering: [(K, V)]) fails DuplicateKey {
+// Shows a new ordering, except that the held positions keep their rows.
+pub fn Display.update(edit self, ordering: [(K, V)], hold: Hold) fails DuplicateKey {
   @latest = by_key(ordering)
-  @rows = @latest.map((key, content) => Row { key, content })
+  @rows = arrange(@rows, @latest, hold)
 }
 
 // A repeated key is refused, since a click on it couldn't say which of the rows was meant.
@@ -37,4 +43,82 @@ fn by_key<K: Key + Copy + Owned, V: Equal + Copy + Owned>(ordering: [(K, V)]) ->
   }
 
   contents
+}
+
+// Returns the rows to show next. Some stay where they are, and the rest of the latest ordering
+// flows around them.
+fn arrange<K: Key + Copy + Owned, V: Equal + Copy + Owned>(
+  shown: [Row<K, V>],
+  latest: Map<K, V>,
+  hold: Hold,
+) -> List<Row<K, V>> {
+  flowing = flowing_ranks(shown, latest, hold)
+  stays = staying_rows(shown, latest, hold, flowing.size)
+
+  var rows = List<Row<K, V>>(), next = 0
+  rows.reserve(latest.size)
+  while rows.size < stays.size or next < flowing.size {
+    position = rows.size
+    if position < stays.size and stays[position] {
+      rows.push(refreshed(shown[position], latest))
+    } else {
+      rank = flowing.get(next) else panic("placeholders make up for any shortage of rows")
+      rows.push(Row { key: latest.key_at(rank), content: latest.value_at(rank), is_deleted: false })
+      next += 1
+    }
+  }
+
+  rows
+}
+
+// A row's rank is its position in the latest ordering. This lists the ranks of the rows that aren't
+// held, in order.
+fn flowing_ranks<K: Key + Copy + Owned, V: Equal + Copy + Owned>(
+  shown: [Row<K, V>],
+  latest: Map<K, V>,
+  hold: Hold,
+) -> List<Int> {
+  var is_held = List.filled(latest.size, false)
+  for position, row in shown {
+    if hold.has(position) and latest.position(row.key) is some(rank) { is_held[rank] = true }
+  }
+
+  var ranks = List<Int>()
+  for rank in 0..latest.size {
+    if not is_held[rank] { ranks.push(rank) }
+  }
+
+  ranks
+}
+
+// Says whether each row stays where it is, down to the last one that's held. The held rows do. If
+// too few rows are flowing to fill the positions above them, then so do the nearest deleted rows.
+fn staying_rows<K: Key + Copy + Owned, V: Equal + Copy + Owned>(
+  shown: [Row<K, V>],
+  latest: Map<K, V>,
+  hold: Hold,
+  flowing_count: Size,
+) -> List<Bool> {
+  var end = shown.size
+  while end > 0 and not hold.has(end - 1) { end -= 1 }
+
+  var stays = List.filled_by(end, position => hold.has(position))
+  var shortage = stays.count(is_staying => not is_staying) - flowing_count
+  for position in reverse 0..end {
+    if shortage > 0 and not stays[position] and not latest.has(shown[position].key) {
+      stays[position] = true
+      shortage -= 1
+    }
+  }
+
+  stays
+}
+
+// Brings a row up to date without moving it.
+fn refreshed<K: Key + Copy + Owned, V: Equal + Copy + Owned>(
+  row: Row<K, V>,
+  latest: Map<K, V>,
+) -> Row<K, V> {
+  content = latest.get(row.key) else return Row { ..row, is_deleted: true }
+  Row { key: row.key, content, is_deleted: false }
 }

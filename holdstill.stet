@@ -4,6 +4,7 @@
 pub module
 
 import ./display { Display }
+import ./hold { Hold }
 
 pub type Row<K: Key + Copy + Owned, V: Equal + Copy + Owned> = display.Row<K, V>
 pub type DuplicateKey = display.DuplicateKey
@@ -19,5 +20,5 @@ pub fn LiveList.rows(self) -> [Row<K, V>] { @display.rows }
 // Takes a new ordering, which has the key and content of every row that now exists. If a key is
 // repeated, it fails and changes nothing.
 pub fn LiveList.update(edit self, ordering: [(K, V)]) fails DuplicateKey {
-  @display.update(ordering)
+  @display.update(ordering, Hold {})
 }

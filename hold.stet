@@ -1,0 +1,11 @@
+// Says which positions in the list have to keep their rows. Positions count from 0 at the top.
+
+// The positions from `start` up to, but not including, `end`. They may be past the last row.
+pub data Span { start: Size = 0, end: Size = 0 }
+
+pub fn Span.has(self, position: Int) -> Bool { @start <= position < @end }
+
+// The positions that are held for each kind of input. By default there are none.
+pub data Hold { pointer: Span = Span {}, focus: Span = Span {} }
+
+pub fn Hold.has(self, position: Int) -> Bool { @pointer.has(position) or @focus.has(position) }

@@ -23,14 +23,23 @@ pub type Display<K: Key + Copy + Owned, V: Equal + Copy + Owned> {
   pub readonly rows: List<Row<K, V>>,
   // Nothing is ever removed from this Map, so its entries stay in the caller's order.
   pub readonly latest: Map<K, V>,
+  is_settled: Bool,
 }
 
-pub fn Display.new() -> Display<K, V> { Display { rows: [], latest: Map() } }
+pub fn Display.new() -> Display<K, V> { Display { rows: [], latest: Map(), is_settled: true } }
 
 // Shows a new ordering, except that the held positions keep their rows.
 pub fn Display.update(edit self, ordering: [(K, V)], hold: Hold) fails DuplicateKey {
   @latest = by_key(ordering)
   @rows = arrange(@rows, @latest, hold)
+  @is_settled = hold.is_empty()
+}
+
+// Shows the latest ordering exactly.
+pub fn Display.settle(edit self) {
+  if @is_settled { return }
+  @rows = arrange(@rows, @latest, Hold {})
+  @is_settled = true
 }
 
 // A repeated key is refused, since a click on it couldn't say which of the rows was meant.

@@ -9,3 +9,5 @@ pub fn ordering(letters: Str, content: Int = 0) -> List<(Char, Int)> {
 pub fn picture(rows: [Row<Char, Int>]) -> Text {
   rows.map(row => if row.is_deleted { "({row.key})" } else { "{row.key}" }).join("")
 }
+
+pub fn at(ms: Int) -> MonotonicTime { MonotonicTime.distant_past() + 1h + Duration.from_ms(ms) }

@@ -5,7 +5,11 @@ pub data Span { start: Size = 0, end: Size = 0 }
 
 pub fn Span.has(self, position: Int) -> Bool { @start <= position < @end }
 
+pub fn Span.is_empty(self) -> Bool { @end <= @start }
+
 // The positions that are held for each kind of input. By default there are none.
 pub data Hold { pointer: Span = Span {}, focus: Span = Span {} }
 
 pub fn Hold.has(self, position: Int) -> Bool { @pointer.has(position) or @focus.has(position) }
+
+pub fn Hold.is_empty(self) -> Bool { @pointer.is_empty() and @focus.is_empty() }

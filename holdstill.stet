@@ -1,24 +1,97 @@
 // Delays the reordering of a live list around someone who is about to click, and catches clicks on
 // rows that have only just changed.
+//
+// Tell a LiveList about each event and its time, and then draw its rows. They only move when a new
+// ordering comes in, or when nothing holds them any more.
 
 pub module
 
 import ./display { Display }
-import ./hold { Hold }
+import ./hold { Hold, Span }
+import ./layout
+import ./pointer { Pointer }
+
+pub type RowHeight = layout.RowHeight
 
 pub type Row<K: Key + Copy + Owned, V: Equal + Copy + Owned> = display.Row<K, V>
 pub type DuplicateKey = display.DuplicateKey
+pub type Layout = layout.Layout
+pub type Point = layout.Point
+
+pub type Timeout = Duration where it > 0s
+
+pub data Options {
+  // How long the pointer holds rows after it was last used.
+  pointer_timeout: Timeout = 3s,
+}
 
 // A list whose rows have keys of type K and contents of type V.
-pub type LiveList<K: Key + Copy + Owned, V: Equal + Copy + Owned> { display: Display<K, V> }
+pub type LiveList<K: Key + Copy + Owned, V: Equal + Copy + Owned> {
+  display: Display<K, V>,
+  layout: Layout,
+  options: Options,
+  // The latest time that a call has given. Events from different sources may arrive out of order,
+  // but this never goes back.
+  now: MonotonicTime = MonotonicTime.distant_past(),
+  pointer: Pointer? = none,
+}
 
-pub fn LiveList.new() -> LiveList<K, V> { LiveList { display: Display.new() } }
+pub fn LiveList.new(layout: Layout, options: Options = Options {}) -> LiveList<K, V> {
+  LiveList { display: Display.new(), layout, options }
+}
 
 // The rows to draw, from the top.
 pub fn LiveList.rows(self) -> [Row<K, V>] { @display.rows }
 
+// Whether the row at this position would stay there if a new ordering came in now.
+pub fn LiveList.is_held(self, position: Int) -> Bool { @hold().has(position) }
+
 // Takes a new ordering, which has the key and content of every row that now exists. If a key is
 // repeated, it fails and changes nothing.
-pub fn LiveList.update(edit self, ordering: [(K, V)]) fails DuplicateKey {
-  @display.update(ordering, Hold {})
+pub fn LiveList.update(edit self, ordering: [(K, V)], now: MonotonicTime) fails DuplicateKey {
+  time = max(@now, now)
+  @display.update(ordering, @hold_at(time))
+  @now = time
+}
+
+// Says where the pointer is, whether or not that's over the list. Scrolling changes that too.
+pub fn LiveList.move_pointer(edit self, point: Point, now: MonotonicTime) {
+  @now = max(@now, now)
+  var moved = @pointer else Pointer.new(point, @now)
+  moved.move_to(point, @now)
+  @pointer = moved
+  @settle_unless_held()
+}
+
+// Says that the pointer has gone, as when a mouse leaves the window or a finger is lifted.
+pub fn LiveList.remove_pointer(edit self, now: MonotonicTime) {
+  @pointer = none
+  @tick(now)
+}
+
+pub fn LiveList.resize(edit self, layout: Layout, now: MonotonicTime) {
+  @layout = layout
+  @tick(now)
+}
+
+// Says that time has passed, so that a list that's no longer in use can catch up.
+pub fn LiveList.tick(edit self, now: MonotonicTime) {
+  @now = max(@now, now)
+  @settle_unless_held()
+}
+
+// Rows aren't let go one at a time as the pointer passes on. That would shift the rows ahead of it,
+// so that reaching for a row would be what made it move.
+fn LiveList.settle_unless_held(edit self) {
+  if @hold().is_empty() { @display.settle() }
+}
+
+fn LiveList.hold(self) -> Hold { @hold_at(@now) }
+
+fn LiveList.hold_at(self, now: MonotonicTime) -> Hold { Hold { pointer: @pointer_span(now) } }
+
+fn LiveList.pointer_span(self, now: MonotonicTime) -> Span {
+  current = @pointer else return Span {}
+  if not current.is_active(@options.pointer_timeout, now) { return Span {} }
+  @layout.rows_near(current.point, current.point, @display.rows.size)
 }

@@ -1,0 +1,29 @@
+// Works out which rows are at or near a point.
+
+import ./hold { Span }
+
+// A point's distance from the top left corner of the first row, so y includes any scrolling. Any
+// unit will do, as long as the Layout uses the same one.
+pub data Point { x: Int, y: Int }
+
+pub type RowHeight = Int where it > 0
+
+pub data Layout {
+  width: Size,
+  // The distance from the top of one row to the top of the next.
+  row_height: RowHeight,
+  // Rows that are within this distance of the pointer are held too.
+  margin: Size = 24,
+}
+
+// Returns the positions of the rows that are within the margin of the rectangle that has these two
+// corners.
+internal fn Layout.rows_near(self, corner: Point, opposite: Point, row_count: Size) -> Span {
+  left = i128(min(corner.x, opposite.x)) - @margin
+  right = i128(max(corner.x, opposite.x)) + @margin
+  if right < 0 or left >= @width { return Span {} }
+
+  first = (i128(min(corner.y, opposite.y)) - @margin).floor_div(@row_height)
+  last = (i128(max(corner.y, opposite.y)) + @margin).floor_div(@row_height)
+  Span { start: Int(first.clamp(0, row_count)), end: Int((last + 1).clamp(0, row_count)) }
+}

@@ -1,0 +1,21 @@
+const layout = Layout { width: 100, row_height: 10, margin: 5 }
+
+fn near(x: Int, y: Int) -> List<Int> {
+  span = layout.rows_near(Point { x, y }, Point { x, y }, 4)
+  [-1, 0, 1, 2, 3, 4].filter(position => span.has(position))
+}
+
+test "rows within the margin are near" {
+  expect near(50, 14) == [0, 1]
+  expect near(50, 15) == [1, 2]
+  expect near(each(-5, 104), 15) == [1, 2]
+  expect near(each(-6, 105), 15) == []
+  expect near(50, -5) == [0] and near(50, -6) == []
+  expect near(50, 44) == [3] and near(50, 45) == []
+}
+
+test "a rectangle may be as large as the numbers allow" {
+  low = Point { x: Int.min_value(), y: Int.min_value() }
+  high = Point { x: Int.max_value(), y: Int.max_value() }
+  expect layout.rows_near(high, low, 4) == Span { start: 0, end: 4 }
+}

@@ -11,16 +11,18 @@ import ./hold { Hold, Span }
 import ./layout
 import ./pointer { Pointer }
 
-pub type RowHeight = layout.RowHeight
-
 pub type Row<K: Key + Copy + Owned, V: Equal + Copy + Owned> = display.Row<K, V>
 pub type DuplicateKey = display.DuplicateKey
 pub type Layout = layout.Layout
+pub type RowHeight = layout.RowHeight
 pub type Point = layout.Point
 
+pub type Interval = Duration where it >= 0s
 pub type Timeout = Duration where it > 0s
 
 pub data Options {
+  // Rows are held if the pointer would reach them within this time at its current speed.
+  look_ahead: Interval = 500ms,
   // How long the pointer holds rows after it was last used.
   pointer_timeout: Timeout = 3s,
 }
@@ -58,7 +60,7 @@ pub fn LiveList.update(edit self, ordering: [(K, V)], now: MonotonicTime) fails 
 pub fn LiveList.move_pointer(edit self, point: Point, now: MonotonicTime) {
   @now = max(@now, now)
   var moved = @pointer else Pointer.new(point, @now)
-  moved.move_to(point, @now)
+  moved.move_to(point, @options.look_ahead, @now)
   @pointer = moved
   @settle_unless_held()
 }
@@ -93,5 +95,5 @@ fn LiveList.hold_at(self, now: MonotonicTime) -> Hold { Hold { pointer: @pointer
 fn LiveList.pointer_span(self, now: MonotonicTime) -> Span {
   current = @pointer else return Span {}
   if not current.is_active(@options.pointer_timeout, now) { return Span {} }
-  @layout.rows_near(current.point, current.point, @display.rows.size)
+  @layout.rows_near(current.point, current.aim(), @display.rows.size)
 }

@@ -22,6 +22,11 @@ fn reversed_under_pointer() -> Letters {
   list
 }
 
+fn held(list: Letters) -> Text {
+  rows = list.rows()
+  picture(List.filled_by(rows.size, i => i).filter(i => list.is_held(i)).map(i => rows[i]))
+}
+
 test "a list that nobody is using follows each ordering" {
   var list = Letters.new(ten_high)
   expect picture(list.rows()) == ""
@@ -40,7 +45,7 @@ test "an ordering with a repeated key is refused, and changes nothing" {
 test "the rows at and beside the pointer are held" {
   list = reversed_under_pointer()
   expect picture(list.rows()) == "gbcdfea"
-  expect [0, 1, 2, 3, 4].filter(position => list.is_held(position)) == [1, 2, 3]
+  expect held(list) == "bcd"
 }
 
 test "the list catches up once the pointer has rested" {
@@ -88,4 +93,23 @@ test "a movement with an old timestamp still counts in full" {
   list.move_pointer(over(0), at(0))
   list.update(ordering("cba"), at(11_999))
   expect picture(list.rows()) == "abc"
+}
+
+test "the rows that the pointer is heading for are held, and not those behind it" {
+  var list = showing("abcdefghijklmnop")
+  list.move_pointer(over(7), at(0))
+  list.move_pointer(over(8), at(100))
+  expect held(list) == "hijklmno"
+  list.move_pointer(over(7), at(200))
+  expect held(list) == "bcdefghi"
+}
+
+test "rows are held before a pointer reaches them from the side, but not as it goes away" {
+  var list = showing("abcde")
+  list.move_pointer(Point { x: 400, y: 25 }, at(0))
+  expect held(list) == ""
+  list.move_pointer(Point { x: 300, y: 25 }, at(100))
+  expect held(list) == "bcd"
+  list.move_pointer(Point { x: 350, y: 25 }, at(200))
+  expect held(list) == ""
 }

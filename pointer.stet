@@ -1,19 +1,56 @@
-// Follows a mouse, a pen or a finger.
+// Follows a mouse, a pen or a finger, and predicts where it's going.
 
 import ./layout { Point }
 
-pub type Pointer { pub readonly point: Point, pub readonly used_at: MonotonicTime }
+// Speed is measured over at least this long. A mouse may report every millisecond, and a single
+// pixel in that time would look like a dash across the screen.
+const shortest_sample = 20ms
 
-pub fn Pointer.new(point: Point, now: MonotonicTime) -> Pointer { Pointer { point, used_at: now } }
+pub type Pointer {
+  pub readonly point: Point,
+  pub readonly used_at: MonotonicTime,
+  // How much further it will soon have gone, if it keeps going.
+  lead: Point = Point { x: 0, y: 0 },
+  // Where and when the current measurement of its speed began.
+  sample_start: Point,
+  sample_started_at: MonotonicTime,
+}
+
+pub fn Pointer.new(point: Point, now: MonotonicTime) -> Pointer {
+  Pointer { point, used_at: now, sample_start: point, sample_started_at: now }
+}
 
 // The same point again isn't movement, or a caller that reports it on every frame would hold the
 // list forever.
-pub fn Pointer.move_to(edit self, point: Point, now: MonotonicTime) {
+pub fn Pointer.move_to(edit self, point: Point, look_ahead: Duration, now: MonotonicTime) {
   if point == @point { return }
   @point = point
   @used_at = now
+
+  elapsed = now - @sample_started_at
+  if elapsed < shortest_sample { return }
+  @lead = Point {
+    x: distance_ahead(@sample_start.x, point.x, elapsed, look_ahead),
+    y: distance_ahead(@sample_start.y, point.y, elapsed, look_ahead),
+  }
+
+  @sample_start = point
+  @sample_started_at = now
+}
+
+// Where it's heading. That stops at the edge of the coordinates, since no row is beyond it.
+pub fn Pointer.aim(self) -> Point {
+  Point { x: @point.x.saturating_add(@lead.x), y: @point.y.saturating_add(@lead.y) }
 }
 
 pub fn Pointer.is_active(self, timeout: Duration, now: MonotonicTime) -> Bool {
   now - @used_at < timeout
+}
+
+// Continues a movement at the same speed, but no further than coordinates go.
+fn distance_ahead(start: Int, end: Int, elapsed: Duration, look_ahead: Duration) -> Int {
+  require elapsed > 0s
+
+  ahead = (i128(end) - start) * look_ahead.micros() / elapsed.micros()
+  Int(ahead.clamp(Int.min_value(), Int.max_value()))
 }

@@ -1,0 +1,20 @@
+import ./helpers { at }
+
+test "a mouse that reports every millisecond isn't taken to be faster than it is" {
+  var pointer = Pointer.new(Point { x: 0, y: 0 }, at(0))
+  for ms in 1..=100 { pointer.move_to(Point { x: 0, y: ms / 10 }, 500ms, at(ms)) }
+  expect pointer.aim() == Point { x: 0, y: 60 }
+}
+
+test "two movements at the same moment give no speed" {
+  var pointer = Pointer.new(Point { x: 0, y: 0 }, at(0))
+  pointer.move_to(Point { x: 9, y: 9 }, 500ms, at(0))
+  expect pointer.aim() == Point { x: 9, y: 9 }
+}
+
+test "the longest jump aims at the edge of the coordinates" {
+  var pointer = Pointer.new(Point { x: Int.min_value(), y: Int.max_value() }, at(0))
+  corner = Point { x: Int.max_value(), y: Int.min_value() }
+  pointer.move_to(corner, Duration.from_seconds(Int.max_value()), at(20))
+  expect pointer.aim() == corner
+}

@@ -8,6 +8,10 @@ pub type Row<K: Key + Copy + Owned, V: Equal + Copy + Owned> {
   pub readonly content: V,
   // A deleted row is only a placeholder, which keeps the held rows where they are.
   pub readonly is_deleted: Bool,
+  // When it was added, moved or restored to the position that it's in.
+  pub readonly arrived_at: MonotonicTime,
+  // When its content last changed, or when it arrived if that's later.
+  pub readonly edited_at: MonotonicTime,
 }
 
 // The row at this position of an ordering has the same key as an earlier one.
@@ -29,16 +33,17 @@ pub type Display<K: Key + Copy + Owned, V: Equal + Copy + Owned> {
 pub fn Display.new() -> Display<K, V> { Display { rows: [], latest: Map(), is_settled: true } }
 
 // Shows a new ordering, except that the held positions keep their rows.
-pub fn Display.update(edit self, ordering: [(K, V)], hold: Hold) fails DuplicateKey {
+pub fn Display.update(edit self, ordering: [(K, V)], hold: Hold, now: MonotonicTime)
+    fails DuplicateKey {
   @latest = by_key(ordering)
-  @rows = arrange(@rows, @latest, hold)
+  @rows = arrange(@rows, @latest, hold, now)
   @is_settled = hold.is_empty()
 }
 
 // Shows the latest ordering exactly.
-pub fn Display.settle(edit self) {
+pub fn Display.settle(edit self, now: MonotonicTime) {
   if @is_settled { return }
-  @rows = arrange(@rows, @latest, Hold {})
+  @rows = arrange(@rows, @latest, Hold {}, now)
   @is_settled = true
 }
 
@@ -60,6 +65,7 @@ fn arrange<K: Key + Copy + Owned, V: Equal + Copy + Owned>(
   shown: [Row<K, V>],
   latest: Map<K, V>,
   hold: Hold,
+  now: MonotonicTime,
 ) -> List<Row<K, V>> {
   flowing = flowing_ranks(shown, latest, hold)
   stays = staying_rows(shown, latest, hold, flowing.size)
@@ -69,10 +75,10 @@ fn arrange<K: Key + Copy + Owned, V: Equal + Copy + Owned>(
   while rows.size < stays.size or next < flowing.size {
     position = rows.size
     if position < stays.size and stays[position] {
-      rows.push(refreshed(shown[position], latest))
+      rows.push(refreshed(shown[position], latest, now))
     } else {
       rank = flowing.get(next) else panic("placeholders make up for any shortage of rows")
-      rows.push(Row { key: latest.key_at(rank), content: latest.value_at(rank), is_deleted: false })
+      rows.push(placed(latest.key_at(rank), latest.value_at(rank), shown.get(position), now))
       next += 1
     }
   }
@@ -127,7 +133,25 @@ fn staying_rows<K: Key + Copy + Owned, V: Equal + Copy + Owned>(
 fn refreshed<K: Key + Copy + Owned, V: Equal + Copy + Owned>(
   row: Row<K, V>,
   latest: Map<K, V>,
+  now: MonotonicTime,
 ) -> Row<K, V> {
   content = latest.get(row.key) else return Row { ..row, is_deleted: true }
-  Row { key: row.key, content, is_deleted: false }
+  placed(row.key, content, row, now)
+}
+
+// Makes the row that takes over a position from the previous one. If they're the same row, it keeps
+// its age.
+fn placed<K: Key + Copy + Owned, V: Equal + Copy + Owned>(
+  key: K,
+  content: V,
+  previous: read Row<K, V>?,
+  now: MonotonicTime,
+) -> Row<K, V> {
+  var row = Row { key, content, is_deleted: false, arrived_at: now, edited_at: now }
+  if previous is some(before) and before.key == key and not before.is_deleted {
+    row.arrived_at = before.arrived_at
+    if before.content == content { row.edited_at = before.edited_at }
+  }
+
+  row
 }

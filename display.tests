@@ -1,4 +1,4 @@
-import ./helpers { ordering, picture }
+import ./helpers { at, ordering, picture }
 import ./hold { Span }
 
 fn holding(start: Size, end: Size) -> Hold { Hold { pointer: Span { start, end } } }
@@ -6,8 +6,8 @@ fn holding(start: Size, end: Size) -> Hold { Hold { pointer: Span { start, end }
 // Shows "abcde", and then each of the orderings under the hold.
 fn after(orderings: [Str], hold: Hold) -> Text {
   var display = Display<Char, Int>.new()
-  display.update(ordering("abcde"), Hold {})
-  for letters in orderings { display.update(ordering(letters), hold) }
+  display.update(ordering("abcde"), Hold {}, at(0))
+  for letters in orderings { display.update(ordering(letters), hold, at(0)) }
   picture(display.rows)
 }
 
@@ -40,8 +40,8 @@ test "deleted rows above the held ones stay only while nothing can replace them"
 
 test "a held row's content is updated in place, and a placeholder keeps its last" {
   var display = Display<Char, Int>.new()
-  display.update([('a', 1), ('b', 2)], Hold {})
-  display.update([('b', 4), ('a', 3)], holding(0, 2))
-  display.update([('b', 5)], holding(0, 2))
+  display.update([('a', 1), ('b', 2)], Hold {}, at(0))
+  display.update([('b', 4), ('a', 3)], holding(0, 2), at(0))
+  display.update([('b', 5)], holding(0, 2), at(0))
   expect display.rows.map(row => (row.key, row.content)) == [('a', 3), ('b', 5)]
 }

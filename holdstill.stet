@@ -10,8 +10,10 @@ import ./display { Display }
 import ./hold { Hold, Span }
 import ./layout
 import ./pointer { Pointer }
+import ./verdict { judge }
 
 pub type Row<K: Key + Copy + Owned, V: Equal + Copy + Owned> = display.Row<K, V>
+pub type Verdict<K: Key + Copy + Owned> = verdict.Verdict<K>
 pub type DuplicateKey = display.DuplicateKey
 pub type Layout = layout.Layout
 pub type RowHeight = layout.RowHeight
@@ -21,6 +23,8 @@ pub type Interval = Duration where it >= 0s
 pub type Timeout = Duration where it > 0s
 
 pub data Options {
+  // How long someone needs to notice a change and stop a click.
+  reaction_time: Interval = 500ms,
   // Rows are held if the pointer would reach them within this time at its current speed.
   look_ahead: Interval = 500ms,
   // How long the pointer holds rows after it was last used.
@@ -52,17 +56,26 @@ pub fn LiveList.is_held(self, position: Int) -> Bool { @hold().has(position) }
 // repeated, it fails and changes nothing.
 pub fn LiveList.update(edit self, ordering: [(K, V)], now: MonotonicTime) fails DuplicateKey {
   time = max(@now, now)
-  @display.update(ordering, @hold_at(time))
+  @display.update(ordering, @hold_at(time), time)
   @now = time
 }
 
 // Says where the pointer is, whether or not that's over the list. Scrolling changes that too.
 pub fn LiveList.move_pointer(edit self, point: Point, now: MonotonicTime) {
   @now = max(@now, now)
-  var moved = @pointer else Pointer.new(point, @now)
-  moved.move_to(point, @options.look_ahead, @now)
+  @pointer = @pointer_moved_to(point)
+  @settle_unless_held()
+}
+
+// Judges a click against the rows that were on screen. Act on it if it's `:trusted`.
+pub fn LiveList.click(edit self, point: Point, now: MonotonicTime) -> Verdict<K> {
+  outcome = @judge_click(point, now)
+  @now = max(@now, now)
+  var moved = @pointer_moved_to(point)
+  moved.click(@now)
   @pointer = moved
   @settle_unless_held()
+  outcome
 }
 
 // Says that the pointer has gone, as when a mouse leaves the window or a finger is lifted.
@@ -82,10 +95,23 @@ pub fn LiveList.tick(edit self, now: MonotonicTime) {
   @settle_unless_held()
 }
 
+fn LiveList.pointer_moved_to(self, point: Point) -> Pointer {
+  var moved = @pointer else Pointer.new(point, @now)
+  moved.move_to(point, @options.look_ahead, @now)
+  moved
+}
+
+// This uses the click's own time and not the list's, since rows that arrived while the click was
+// waiting to be handled can't have been seen.
+fn LiveList.judge_click(self, point: Point, now: MonotonicTime) -> Verdict<K> {
+  position = @layout.row_at(point, @display.rows.size) else return :missed
+  judge(@display.rows[position], now, @options.reaction_time)
+}
+
 // Rows aren't let go one at a time as the pointer passes on. That would shift the rows ahead of it,
 // so that reaching for a row would be what made it move.
 fn LiveList.settle_unless_held(edit self) {
-  if @hold().is_empty() { @display.settle() }
+  if @hold().is_empty() { @display.settle(@now) }
 }
 
 fn LiveList.hold(self) -> Hold { @hold_at(@now) }

@@ -16,6 +16,13 @@ pub data Layout {
   margin: Size = 24,
 }
 
+// Returns the position of the row at a point, if there is one.
+internal fn Layout.row_at(self, point: Point, row_count: Size) -> Size? {
+  if point.x < 0 or point.x >= @width or point.y < 0 { return none }
+  position = point.y / @row_height
+  if position < row_count { position } else { none }
+}
+
 // Returns the positions of the rows that are within the margin of the rectangle that has these two
 // corners.
 internal fn Layout.rows_near(self, corner: Point, opposite: Point, row_count: Size) -> Span {

@@ -19,3 +19,11 @@ test "a rectangle may be as large as the numbers allow" {
   high = Point { x: Int.max_value(), y: Int.max_value() }
   expect layout.rows_near(high, low, 4) == Span { start: 0, end: 4 }
 }
+
+test "a row has its top and left edges, and not the others" {
+  expect layout.row_at(Point { x: 0, y: 0 }, 4) == 0
+  expect layout.row_at(Point { x: 99, y: 39 }, 4) == 3
+  for (x, y) in [(-1, 0), (100, 0), (0, -1), (0, 40)] {
+    expect layout.row_at(Point { x, y }, 4) is none
+  }
+}

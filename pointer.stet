@@ -43,6 +43,8 @@ pub fn Pointer.aim(self) -> Point {
   Point { x: @point.x.saturating_add(@lead.x), y: @point.y.saturating_add(@lead.y) }
 }
 
+pub fn Pointer.click(edit self, now: MonotonicTime) { @used_at = now }
+
 pub fn Pointer.is_active(self, timeout: Duration, now: MonotonicTime) -> Bool {
   now - @used_at < timeout
 }

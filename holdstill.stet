@@ -9,7 +9,7 @@ pub module
 import ./display { Display }
 import ./hold { Hold, Span }
 import ./layout
-import ./pointer { Pointer }
+import ./pointer { Pointer, Press }
 import ./verdict { judge }
 
 pub type Row<K: Key + Copy + Owned, V: Equal + Copy + Owned> = display.Row<K, V>
@@ -67,14 +67,18 @@ pub fn LiveList.move_pointer(edit self, point: Point, now: MonotonicTime) {
   @settle_unless_held()
 }
 
-// Judges a click against the rows that were on screen. Act on it if it's `:trusted`.
+// Says that the button went down, or a finger touched. The pointer then stays active until `click`
+// or `remove_pointer`.
+pub fn LiveList.press(edit self, point: Point, now: MonotonicTime) {
+  position = @layout.row_at(point, @display.rows.size)
+  @use_button(point, Press { position, at: now }, now)
+}
+
+// Says that the button came up, and judges the click against the rows that were on screen. After a
+// `press`, it's judged by the time of that, and has to be on the same row.
 pub fn LiveList.click(edit self, point: Point, now: MonotonicTime) -> Verdict<K> {
   outcome = @judge_click(point, now)
-  @now = max(@now, now)
-  var moved = @pointer_moved_to(point)
-  moved.click(@now)
-  @pointer = moved
-  @settle_unless_held()
+  @use_button(point, none, now)
   outcome
 }
 
@@ -95,6 +99,14 @@ pub fn LiveList.tick(edit self, now: MonotonicTime) {
   @settle_unless_held()
 }
 
+fn LiveList.use_button(edit self, point: Point, press: Press?, now: MonotonicTime) {
+  @now = max(@now, now)
+  var moved = @pointer_moved_to(point)
+  moved.set_press(press, @now)
+  @pointer = moved
+  @settle_unless_held()
+}
+
 fn LiveList.pointer_moved_to(self, point: Point) -> Pointer {
   var moved = @pointer else Pointer.new(point, @now)
   moved.move_to(point, @options.look_ahead, @now)
@@ -105,7 +117,9 @@ fn LiveList.pointer_moved_to(self, point: Point) -> Pointer {
 // waiting to be handled can't have been seen.
 fn LiveList.judge_click(self, point: Point, now: MonotonicTime) -> Verdict<K> {
   position = @layout.row_at(point, @display.rows.size) else return :missed
-  judge(@display.rows[position], now, @options.reaction_time)
+  began = @pointer?.press else Press { position, at: now }
+  if began.position != position { return :missed }
+  judge(@display.rows[position], min(began.at, now), @options.reaction_time)
 }
 
 // Rows aren't let go one at a time as the pointer passes on. That would shift the rows ahead of it,

@@ -174,3 +174,39 @@ test "a click beside or below the rows misses" {
   var list = showing("abc")
   expect list.click(each(over(-1), over(3), Point { x: 100, y: 5 }), at(0)) == :missed
 }
+
+test "a pressed pointer holds its row for as long as it's down" {
+  var list = showing("abc")
+  list.press(over(0), at(0))
+  list.update(ordering("cba"), at(60_000))
+  expect list.click(over(0), at(61_000)) == :trusted('a')
+  list.tick(at(64_000))
+  expect picture(list.rows()) == "cba"
+}
+
+test "a slow click is judged by when the button went down" {
+  var list = showing("abc")
+  list.update(ordering("cba"), at(0))
+  list.press(over(0), at(100))
+  expect list.click(over(0), at(2000)) == :just_arrived('c')
+}
+
+test "a row that's deleted while it's pressed can't be activated" {
+  var list = showing("abc")
+  list.press(over(0), at(0))
+  list.update(ordering("bc"), at(10))
+  expect list.click(over(0), at(20)) == :deleted
+}
+
+test "a drag from one row to another isn't a click" {
+  var list = showing("abc")
+  list.press(over(each(0, 5)), at(0))
+  expect list.click(over(1), at(100)) == :missed
+}
+
+test "a touch that's canceled lets go" {
+  var list = reversed_under_pointer()
+  list.press(over(2), at(1))
+  list.remove_pointer(at(2))
+  expect picture(list.rows()) == "gfedcba"
+}

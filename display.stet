@@ -47,6 +47,8 @@ pub fn Display.settle(edit self, now: MonotonicTime) {
   @is_settled = true
 }
 
+pub fn Display.position_of(self, key: K) -> Size? { @rows.find_where(row => row.key == key) }
+
 // A repeated key is refused, since a click on it couldn't say which of the rows was meant.
 fn by_key<K: Key + Copy + Owned, V: Equal + Copy + Owned>(ordering: [(K, V)]) -> Map<K, V>
     fails DuplicateKey {

@@ -29,7 +29,15 @@ pub data Options {
   look_ahead: Interval = 500ms,
   // How long the pointer holds rows after it was last used.
   pointer_timeout: Timeout = 3s,
+  // How long keyboard focus holds rows after it was last used. A click leaves the focus on its row,
+  // so without a limit the list might never catch up.
+  focus_timeout: Timeout = 10s,
+  // How many rows are held on each side of the focused one, for the arrow keys to reach.
+  focus_margin: Size = 1,
 }
+
+// The focused row is held until the focus lapses, so its position is enough to know it by.
+type Focus { position: Size, used_at: MonotonicTime }
 
 // A list whose rows have keys of type K and contents of type V.
 pub type LiveList<K: Key + Copy + Owned, V: Equal + Copy + Owned> {
@@ -40,6 +48,7 @@ pub type LiveList<K: Key + Copy + Owned, V: Equal + Copy + Owned> {
   // but this never goes back.
   now: MonotonicTime = MonotonicTime.distant_past(),
   pointer: Pointer? = none,
+  focus: Focus? = none,
 }
 
 pub fn LiveList.new(layout: Layout, options: Options = Options {}) -> LiveList<K, V> {
@@ -88,6 +97,31 @@ pub fn LiveList.remove_pointer(edit self, now: MonotonicTime) {
   @tick(now)
 }
 
+// Says that a row has the keyboard focus. Call it again on each key press, to keep the row held. A
+// key that no row on screen has counts as `remove_focus`.
+pub fn LiveList.move_focus(edit self, key: K, now: MonotonicTime) {
+  time = max(@now, now)
+  @focus = @display.position_of(key).map(position => Focus { position, used_at: time })
+  @tick(now)
+}
+
+// Says that the keyboard focus has left the list.
+pub fn LiveList.remove_focus(edit self, now: MonotonicTime) {
+  @focus = none
+  @tick(now)
+}
+
+// Judges a row that was chosen by its key, as with Enter, and gives it the focus.
+pub fn LiveList.activate(edit self, key: K, now: MonotonicTime) -> Verdict<K> {
+  outcome: Verdict<K> = match @display.position_of(key) {
+    some(position) => judge(@display.rows[position], now, @options.reaction_time)
+    none => :missed
+  }
+
+  @move_focus(key, now)
+  outcome
+}
+
 pub fn LiveList.resize(edit self, layout: Layout, now: MonotonicTime) {
   @layout = layout
   @tick(now)
@@ -130,10 +164,21 @@ fn LiveList.settle_unless_held(edit self) {
 
 fn LiveList.hold(self) -> Hold { @hold_at(@now) }
 
-fn LiveList.hold_at(self, now: MonotonicTime) -> Hold { Hold { pointer: @pointer_span(now) } }
+fn LiveList.hold_at(self, now: MonotonicTime) -> Hold {
+  Hold { pointer: @pointer_span(now), focus: @focus_span(now) }
+}
 
 fn LiveList.pointer_span(self, now: MonotonicTime) -> Span {
   current = @pointer else return Span {}
   if not current.is_active(@options.pointer_timeout, now) { return Span {} }
   @layout.rows_near(current.point, current.aim(), @display.rows.size)
+}
+
+fn LiveList.focus_span(self, now: MonotonicTime) -> Span {
+  focus = @focus else return Span {}
+  if now - focus.used_at >= @options.focus_timeout { return Span {} }
+  Span {
+    start: max(focus.position - @options.focus_margin, 0),
+    end: min(focus.position + @options.focus_margin + 1, @display.rows.size),
+  }
 }

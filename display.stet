@@ -1,6 +1,7 @@
 // The rows that are on screen, and the ordering that they follow.
 
 import ./hold { Hold }
+import ./waiting { fewest_changes }
 
 pub type Row<K: Key + Copy + Owned, V: Equal + Copy + Owned> {
   pub readonly key: K,
@@ -27,24 +28,24 @@ pub type Display<K: Key + Copy + Owned, V: Equal + Copy + Owned> {
   pub readonly rows: List<Row<K, V>>,
   // Nothing is ever removed from this Map, so its entries stay in the caller's order.
   pub readonly latest: Map<K, V>,
-  is_settled: Bool,
+  pub readonly waiting: Size,
 }
 
-pub fn Display.new() -> Display<K, V> { Display { rows: [], latest: Map(), is_settled: true } }
+pub fn Display.new() -> Display<K, V> { Display { rows: [], latest: Map(), waiting: 0 } }
 
 // Shows a new ordering, except that the held positions keep their rows.
 pub fn Display.update(edit self, ordering: [(K, V)], hold: Hold, now: MonotonicTime)
     fails DuplicateKey {
   @latest = by_key(ordering)
   @rows = arrange(@rows, @latest, hold, now)
-  @is_settled = hold.is_empty()
+  @waiting = fewest_changes(@rows.map(row => @latest.position(row.key)))
 }
 
 // Shows the latest ordering exactly.
 pub fn Display.settle(edit self, now: MonotonicTime) {
-  if @is_settled { return }
+  if @waiting == 0 { return }
   @rows = arrange(@rows, @latest, Hold {}, now)
-  @is_settled = true
+  @waiting = 0
 }
 
 pub fn Display.position_of(self, key: K) -> Size? { @rows.find_where(row => row.key == key) }

@@ -58,8 +58,27 @@ pub fn LiveList.new(layout: Layout, options: Options = Options {}) -> LiveList<K
 // The rows to draw, from the top.
 pub fn LiveList.rows(self) -> [Row<K, V>] { @display.rows }
 
+// How many changes are waiting: the fewest rows that have to be moved or removed for the display to
+// equal the latest ordering.
+pub fn LiveList.waiting(self) -> Size { @display.waiting }
+
 // Whether the row at this position would stay there if a new ordering came in now.
 pub fn LiveList.is_held(self, position: Int) -> Bool { @hold().has(position) }
+
+// When to call `tick` if nothing else happens first. It's none if time alone would change nothing.
+pub fn LiveList.next_tick(self) -> MonotonicTime? {
+  held = @hold()
+  var times = List<MonotonicTime>()
+  if not held.pointer.is_empty() and @pointer is some(current) {
+    if current.lapses_at(@options.pointer_timeout) is some(time) { times.push(time) }
+  }
+
+  if not held.focus.is_empty() and @focus is some(focus) {
+    times.push(focus.used_at + @options.focus_timeout)
+  }
+
+  times.min()
+}
 
 // Takes a new ordering, which has the key and content of every row that now exists. If a key is
 // repeated, it fails and changes nothing.

@@ -247,3 +247,33 @@ test "the keyboard gets the same verdicts as a click" {
   expect list.activate('x', at(1)) == :just_arrived('x')
   expect list.activate('c', at(1)) == :missed
 }
+
+test "each move or removal that's being held back counts once" {
+  var list = showing("abcdefg")
+  list.move_pointer(over(2), at(0))
+  for (letters, count) in [
+    ("xabcdefg", 1),
+    ("abcdefgx", 0),
+    ("acdefg", 1),
+    ("abdefgc", 1),
+    ("", 4),
+  ] {
+    list.update(ordering(letters, content: count), at(1))
+    expect list.waiting() == count
+  }
+
+  list.remove_pointer(at(2))
+  expect list.waiting() == 0
+}
+
+test "a tick is asked for as each input lapses" {
+  var list = reversed_under_pointer()
+  list.move_focus('c', at(1000))
+  expect list.next_tick() == at(3000)
+  list.tick(at(3000))
+  expect list.next_tick() == at(11_000)
+  list.tick(at(11_000))
+  expect list.next_tick() is none and picture(list.rows()) == "gfedcba"
+  list.press(over(2), at(12_000))
+  expect list.next_tick() is none
+}

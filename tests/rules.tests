@@ -1,0 +1,228 @@
+// Plays random sessions, and watches the screen as a user would. The watcher keeps every frame, and
+// works out from those alone what each rule requires. It shares no code with the package.
+
+import holdstill { Layout, LiveList, Point, Verdict }
+import random
+
+// These are small, so that steps often meet on the same row or at a limit. Times are in ms.
+type Id = Int where 0 <= it < 8
+type Score = Int where 0 <= it < 2
+type Across = Int where -2 <= it < 6
+type Down = Int where -2 <= it < 20
+
+table Pause | ms: Int {
+  instant   | 0
+  blink     | 1
+  quick     | 250
+  reaction  | 500
+  rest      | 3000
+  absence   | 10_000
+}
+
+type Action =
+  | update(List<(Id, Score)>)
+  | move(Across, Down)
+  | press(Across, Down)
+  | click(Across, Down)
+  | click_here
+  | leave
+  | focus(Id)
+  | activate(Id)
+  | blur
+  | tick
+
+data Seen { id: Int, score: Int, is_deleted: Bool }
+data Frame { since: Int, rows: List<Seen> }
+
+type Session {
+  list: LiveList<Int, Int> = LiveList.new(Layout { width: 4, row_height: 2, margin: 1 }),
+  ms: Int = 0,
+  latest: List<(Int, Int)> = [],
+  frames: List<Frame> = [Frame { since: 0, rows: [] }],
+  point: Point? = none,
+  pointer_used: Int = 0,
+  // The position that was pressed, if it had a row, and when.
+  pressed: (Int?, Int)? = none,
+  focused: Int? = none,
+  focus_used: Int = 0,
+}
+
+fn Session.screen(self) -> [Seen] { @frames[@frames.size - 1].rows }
+
+fn Session.position_at(self, point: Point) -> Int? {
+  if 0 <= point.x < 4 and 0 <= point.y < 2 * @screen().size { point.y / 2 } else { none }
+}
+
+fn Session.is_pointer_active(self) -> Bool {
+  @point is not none and (@pressed is not none or @ms - @pointer_used < 3000)
+}
+
+fn Session.is_focus_active(self) -> Bool { @focused is not none and @ms - @focus_used < 10_000 }
+
+// Looks back through every frame that was up within the reaction time of a choice, or since.
+fn Session.fair_verdict(self, position: Int?, chosen: Int) -> Verdict<Int> {
+  at = position else return :missed
+  row = @screen()[at]
+  if row.is_deleted { return :deleted }
+
+  var is_edited = false
+  for next in reverse 1..@frames.size {
+    if @frames[next].since < chosen - 500 { break }
+    earlier = @frames[next - 1].rows.get(at) else return :just_arrived(row.id)
+    if earlier.id != row.id or earlier.is_deleted { return :just_arrived(row.id) }
+    if earlier.score != row.score { is_edited = true }
+  }
+
+  if is_edited { :just_edited(row.id) } else { :trusted(row.id) }
+}
+
+fn Session.click(edit self, point: Point, now: MonotonicTime) {
+  position = @position_at(point)
+  (began, chosen) = @pressed else (position, @ms)
+  fair = @fair_verdict(if began == position { position } else { none }, chosen)
+  expect @list.click(point, now) == fair
+  @point = point
+  @pointer_used = @ms
+  @pressed = none
+}
+
+fn Session.focus(edit self, id: Int) {
+  @focused = if @screen().any(row => row.id == id) { id } else { none }
+  @focus_used = @ms
+}
+
+fn Session.act(edit self, action: Action) {
+  now = MonotonicTime.distant_past() + Duration.from_ms(@ms)
+  match action {
+    :update(items) => {
+      @latest = []
+      for (id, score) in items {
+        if not @latest.any(item => item.0 == id) { @latest.push((id, score)) }
+      }
+
+      @list.update(@latest, now)
+    }
+    :move(x, y) => {
+      @list.move_pointer(Point { x, y }, now)
+      if @point != Point { x, y } { @pointer_used = @ms }
+      @point = Point { x, y }
+    }
+    :press(x, y) => {
+      @list.press(Point { x, y }, now)
+      @point = Point { x, y }
+      @pressed = (@position_at(Point { x, y }), @ms)
+    }
+    :click(x, y) => @click(Point { x, y }, now)
+    :click_here => @click(@point else Point { x: 0, y: 0 }, now)
+    :leave => {
+      @list.remove_pointer(now)
+      @point = none
+      @pressed = none
+    }
+    :focus(id) => {
+      @list.move_focus(id, now)
+      @focus(id)
+    }
+    :activate(id) => {
+      fair = @fair_verdict(@screen().find_where(row => row.id == id), @ms)
+      expect @list.activate(id, now) == fair
+      @focus(id)
+    }
+    :blur => {
+      @list.remove_focus(now)
+      @focused = none
+    }
+    :tick => @list.tick(now)
+  }
+}
+
+// The number of rows that aren't in the longest run that's already in order, found the slow way.
+fn changes_needed(rows: [Seen], latest: [(Int, Int)]) -> Int {
+  ranks = rows.filter_map(row => latest.find_where(item => item.0 == row.id))
+  var longest = List.filled(ranks.size, 1)
+  for i in 0..ranks.size {
+    for j in 0..i {
+      if ranks[j] < ranks[i] { longest[i] = max(longest[i], longest[j] + 1) }
+    }
+  }
+
+  rows.size - (longest.max() else 0)
+}
+
+fn Session.step(edit self, pause: Pause, action: Action) {
+  @ms += pause.ms
+  @act(action)
+  before = @screen()
+  rows =
+    @list.rows().map(row => Seen { id: row.key, score: row.content, is_deleted: row.is_deleted })
+
+  // The rows that are in use hold still.
+  if @is_pointer_active() and @point is some(point) and @position_at(point) is some(position) {
+    expect rows[position].id == before[position].id
+  }
+
+  if @is_focus_active() {
+    expect rows.find_where(row => row.id == @focused)
+      == before.find_where(row => row.id == @focused)
+  }
+
+  // Every current row is there once with its content, and the others are placeholders.
+  live = rows.filter(row => not row.is_deleted).map(row => (row.id, row.score))
+  expect live.sorted() == @latest.sorted()
+  expect Set.of(rows.map(row => row.id)).size == rows.size
+
+  // The list only falls behind while it's in use, and says by how much.
+  is_exact = live == @latest and live.size == rows.size
+  expect is_exact or @is_pointer_active() or @is_focus_active()
+  expect is_exact or @pressed is not none or @list.next_tick() is not none
+  expect (@list.waiting() == 0) == is_exact
+  expect @list.waiting() == changes_needed(rows, @latest)
+
+  // A new ordering takes effect at once outside the held rows, and nothing else half applies one.
+  if action is :update(_) {
+    var free = List<Seen>()
+    for position, row in rows {
+      if not @list.is_held(position) and not row.is_deleted { free.push(row) }
+    }
+
+    expect changes_needed(free, @latest) == 0
+  } else {
+    expect is_exact or rows == before
+  }
+
+  @frames.push(Frame { since: @ms, rows })
+}
+
+test "the rules hold in any session" (steps: List<(Pause, Action)>) {
+  var session = Session {}
+  for (pause, action) in steps { session.step(pause, action) }
+}
+
+fn random_action(edit rng: random.Rng) -> Action {
+  x: Across = rng.below(8) - 2
+  y: Down = rng.below(22) - 2
+  match rng.below(16) {
+    0..=4 => {
+      var items = List.filled_by<(Id, Score)>(8, id => (id, rng.below(9) / 8))
+      if rng.below(2) == 0 { rng.shuffle(edit items) }
+      items.retain(_ => rng.below(4) > 0)
+      :update(items)
+    }
+    5..=7 => :move(x, y)
+    8 => :press(x, y)
+    9 => :click(x, y)
+    10 => :click_here
+    11 => :leave
+    12 => if rng.below(2) == 0 { :focus(rng.below(8)) } else { :activate(rng.below(8)) }
+    13 => :blur
+    else => :tick
+  }
+}
+
+// Generated sessions are short, and seldom have a full list with one hold on top of another.
+test "the rules hold in long, busy sessions" {
+  var session = Session {}, rng = random.new(each(0..10))
+  for _ in 0..2000 {
+    session.step(Pause.all[rng.below(Pause.all.size)], random_action(edit rng))
+  }
+}

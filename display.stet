@@ -30,12 +30,16 @@ pub type Display<K: Key + Copy + Owned, V: Equal + Copy + Owned> {
   pub readonly latest: Map<K, V>,
   pub readonly waiting: Size,
 }
+  claim every row in @rows { is_up_to_date(row, @latest) }
 
 pub fn Display.new() -> Display<K, V> { Display { rows: [], latest: Map(), waiting: 0 } }
 
 // Shows a new ordering, except that the held positions keep their rows.
 pub fn Display.update(edit self, ordering: [(K, V)], hold: Hold, now: MonotonicTime)
     fails DuplicateKey {
+  claim if fails { identical(self, old self) }
+  claim if succeeds { keeps_held(old @rows, @rows, hold) }
+
   @latest = by_key(ordering)
   @rows = arrange(@rows, @latest, hold, now)
   @waiting = fewest_changes(@rows.map(row => @latest.position(row.key)))
@@ -70,12 +74,20 @@ fn arrange<K: Key + Copy + Owned, V: Equal + Copy + Owned>(
   hold: Hold,
   now: MonotonicTime,
 ) -> List<Row<K, V>> {
+  claim keeps_held(shown, result, hold)
+  claim every row in result { is_up_to_date(row, latest) }
+
   flowing = flowing_ranks(shown, latest, hold)
   stays = staying_rows(shown, latest, hold, flowing.size)
 
   var rows = List<Row<K, V>>(), next = 0
   rows.reserve(latest.size)
   while rows.size < stays.size or next < flowing.size {
+    invariant every row in rows { is_up_to_date(row, latest) }
+    invariant every i in 0..min(rows.size, stays.size) {
+      if stays[i] { rows[i].key == shown[i].key }
+    }
+
     position = rows.size
     if position < stays.size and stays[position] {
       rows.push(refreshed(shown[position], latest, now))
@@ -117,8 +129,17 @@ fn staying_rows<K: Key + Copy + Owned, V: Equal + Copy + Owned>(
   hold: Hold,
   flowing_count: Size,
 ) -> List<Bool> {
+  claim result.size <= shown.size
+  claim every i in 0..shown.size {
+    if hold.has(i) { i < result.size and result[i] }
+  }
+
   var end = shown.size
-  while end > 0 and not hold.has(end - 1) { end -= 1 }
+  while end > 0 and not hold.has(end - 1) {
+    invariant every i in end..shown.size { not hold.has(i) }
+
+    end -= 1
+  }
 
   var stays = List.filled_by(end, position => hold.has(position))
   var shortage = stays.count(is_staying => not is_staying) - flowing_count
@@ -157,4 +178,29 @@ fn placed<K: Key + Copy + Owned, V: Equal + Copy + Owned>(
   }
 
   row
+}
+
+// The claims above are written in terms of these definitions.
+
+// Each held position has the row that it had before.
+pub spec fn keeps_held<K: Key + Copy + Owned, V: Equal + Copy + Owned>(
+  before: [Row<K, V>],
+  after: [Row<K, V>],
+  hold: Hold,
+) -> Bool {
+  every i, row in before {
+    if hold.has(i) { i < after.size and after[i].key == row.key }
+  }
+}
+
+// A row is a placeholder exactly if it's not in the ordering, and otherwise has its latest content.
+pub spec fn is_up_to_date<K: Key + Copy + Owned, V: Equal + Copy + Owned>(
+  row: Row<K, V>,
+  latest: Map<K, V>,
+) -> Bool {
+  if row.is_deleted {
+    not latest.has(row.key)
+  } else {
+    identical(latest.get(row.key), some(row.content))
+  }
 }

@@ -50,6 +50,14 @@ pub type LiveList<K: Key + Copy + Owned, V: Equal + Copy + Owned> {
   pointer: Pointer? = none,
   focus: Focus? = none,
 }
+  // No call moves a row that's held, or one that's under an active pointer or has the focus.
+  claim every pub method {
+    every position, row in (old self).rows() {
+      if @is_held(position) or @is_pointed_at(position) or @is_focused(position) {
+        position < @rows().size and @rows()[position].key == row.key
+      }
+    }
+  }
 
 pub fn LiveList.new(layout: Layout, options: Options = Options {}) -> LiveList<K, V> {
   LiveList { display: Display.new(), layout, options }
@@ -83,6 +91,9 @@ pub fn LiveList.next_tick(self) -> MonotonicTime? {
 // Takes a new ordering, which has the key and content of every row that now exists. If a key is
 // repeated, it fails and changes nothing.
 pub fn LiveList.update(edit self, ordering: [(K, V)], now: MonotonicTime) fails DuplicateKey {
+  claim if fails { identical(self, old self) } else { @now == max(old @now, now) }
+  claim @pointer == old @pointer and @focus == old @focus
+
   time = max(@now, now)
   @display.update(ordering, @hold_at(time), time)
   @now = time
@@ -90,6 +101,10 @@ pub fn LiveList.update(edit self, ordering: [(K, V)], now: MonotonicTime) fails 
 
 // Says where the pointer is, whether or not that's over the list. Scrolling changes that too.
 pub fn LiveList.move_pointer(edit self, point: Point, now: MonotonicTime) {
+  claim @now == max(old @now, now) and @focus == old @focus
+  claim @pointer?.point == point and @pointer?.press == (old @pointer)?.press
+  claim (old @pointer)?.point == point or @pointer?.used_at == @now
+
   @now = max(@now, now)
   @pointer = @pointer_moved_to(point)
   @settle_unless_held()
@@ -98,6 +113,8 @@ pub fn LiveList.move_pointer(edit self, point: Point, now: MonotonicTime) {
 // Says that the button went down, or a finger touched. The pointer then stays active until `click`
 // or `remove_pointer`.
 pub fn LiveList.press(edit self, point: Point, now: MonotonicTime) {
+  claim @pointer?.point == point and @pointer?.press?.at == now and @focus == old @focus
+
   position = @layout.row_at(point, @display.rows.size)
   @use_button(point, Press { position, at: now }, now)
 }
@@ -105,6 +122,8 @@ pub fn LiveList.press(edit self, point: Point, now: MonotonicTime) {
 // Says that the button came up, and judges the click against the rows that were on screen. After a
 // `press`, it's judged by the time of that, and has to be on the same row.
 pub fn LiveList.click(edit self, point: Point, now: MonotonicTime) -> Verdict<K> {
+  claim @pointer?.point == point and @pointer?.used_at == @now and @pointer?.press is none
+
   outcome = @judge_click(point, now)
   @use_button(point, none, now)
   outcome
@@ -119,6 +138,12 @@ pub fn LiveList.remove_pointer(edit self, now: MonotonicTime) {
 // Says that a row has the keyboard focus. Call it again on each key press, to keep the row held. A
 // key that no row on screen has counts as `remove_focus`.
 pub fn LiveList.move_focus(edit self, key: K, now: MonotonicTime) {
+  claim if (old self).rows().any(row => row.key == key) {
+    @focus is some(focus)
+      and @is_focused(focus.position)
+      and @rows().get(focus.position)?.key == key
+  }
+
   time = max(@now, now)
   @focus = @display.position_of(key).map(position => Focus { position, used_at: time })
   @tick(now)
@@ -148,6 +173,8 @@ pub fn LiveList.resize(edit self, layout: Layout, now: MonotonicTime) {
 
 // Says that time has passed, so that a list that's no longer in use can catch up.
 pub fn LiveList.tick(edit self, now: MonotonicTime) {
+  claim @now == max(old @now, now) and @pointer == old @pointer and @focus == old @focus
+
   @now = max(@now, now)
   @settle_unless_held()
 }
@@ -200,4 +227,28 @@ fn LiveList.focus_span(self, now: MonotonicTime) -> Span {
     start: max(focus.position - @options.focus_margin, 0),
     end: min(focus.position + @options.focus_margin + 1, @display.rows.size),
   }
+}
+
+// The claims above are written in terms of these definitions, which share nothing with the code.
+
+spec fn LiveList.is_pointer_active(self) -> Bool {
+  @pointer is some(current)
+    and (current.press is not none or @now - current.used_at < @options.pointer_timeout)
+}
+
+spec fn LiveList.is_focus_active(self) -> Bool {
+  @focus is some(focus) and @now - focus.used_at < @options.focus_timeout
+}
+
+spec fn is_inside(layout: Layout, point: Point, position: Int) -> Bool {
+  0 <= point.x < layout.width
+    and position * layout.row_height <= point.y < (position + 1) * layout.row_height
+}
+
+spec fn LiveList.is_pointed_at(self, position: Int) -> Bool {
+  @is_pointer_active() and @pointer is some(current) and is_inside(@layout, current.point, position)
+}
+
+spec fn LiveList.is_focused(self, position: Int) -> Bool {
+  @is_focus_active() and @focus is some(focus) and focus.position == position
 }

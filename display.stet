@@ -38,7 +38,12 @@ pub fn Display.new() -> Display<K, V> { Display { rows: [], latest: Map(), waiti
 pub fn Display.update(edit self, ordering: [(K, V)], hold: Hold, now: MonotonicTime)
     fails DuplicateKey {
   claim if fails { identical(self, old self) }
-  claim if succeeds { keeps_held(old @rows, @rows, hold) }
+  claim if succeeds {
+    keeps_held(old @rows, @rows, hold) and records_changes(old @rows, @rows, now)
+  }
+
+  claim if succeeds { lists(@latest, ordering) }
+  claim succeeds == ordering.all_distinct(item => item.0)
 
   @latest = by_key(ordering)
   @rows = arrange(@rows, @latest, hold, now)
@@ -47,6 +52,8 @@ pub fn Display.update(edit self, ordering: [(K, V)], hold: Hold, now: MonotonicT
 
 // Shows the latest ordering exactly.
 pub fn Display.settle(edit self, now: MonotonicTime) {
+  claim records_changes(old @rows, @rows, now) and identical(@latest, old @latest)
+
   if @waiting == 0 { return }
   @rows = arrange(@rows, @latest, Hold {}, now)
   @waiting = 0
@@ -57,9 +64,14 @@ pub fn Display.position_of(self, key: K) -> Size? { @rows.find_where(row => row.
 // A repeated key is refused, since a click on it couldn't say which of the rows was meant.
 fn by_key<K: Key + Copy + Owned, V: Equal + Copy + Owned>(ordering: [(K, V)]) -> Map<K, V>
     fails DuplicateKey {
+  claim if succeeds { lists(result, ordering) }
+  claim succeeds == ordering.all_distinct(item => item.0)
+
   var contents = Map<K, V>()
   contents.reserve(ordering.size)
   for position, (key, content) in ordering {
+    invariant lists(contents, ordering[..position])
+
     if contents.put(key, content) is not none { fail DuplicateKey { position } }
   }
 
@@ -74,7 +86,7 @@ fn arrange<K: Key + Copy + Owned, V: Equal + Copy + Owned>(
   hold: Hold,
   now: MonotonicTime,
 ) -> List<Row<K, V>> {
-  claim keeps_held(shown, result, hold)
+  claim keeps_held(shown, result, hold) and records_changes(shown, result, now)
   claim every row in result { is_up_to_date(row, latest) }
 
   flowing = flowing_ranks(shown, latest, hold)
@@ -83,6 +95,7 @@ fn arrange<K: Key + Copy + Owned, V: Equal + Copy + Owned>(
   var rows = List<Row<K, V>>(), next = 0
   rows.reserve(latest.size)
   while rows.size < stays.size or next < flowing.size {
+    invariant records_changes(shown, rows, now)
     invariant every row in rows { is_up_to_date(row, latest) }
     invariant every i in 0..min(rows.size, stays.size) {
       if stays[i] { rows[i].key == shown[i].key }
@@ -204,3 +217,35 @@ pub spec fn is_up_to_date<K: Key + Copy + Owned, V: Equal + Copy + Owned>(
     identical(latest.get(row.key), some(row.content))
   }
 }
+
+// The Map has just the ordering's keys and contents, in the same order.
+pub spec fn lists<K: Key + Copy + Owned, V: Equal + Copy + Owned>(
+  latest: Map<K, V>,
+  ordering: [(K, V)],
+) -> Bool {
+  latest.size == ordering.size and every rank, item in ordering {
+    latest.key_at(rank) == item.0 and identical(latest.value_at(rank), item.1)
+  }
+}
+
+// A row that's new to its position arrived `now`, and any other keeps its arrival time. One whose
+// content differs was edited `now`.
+pub spec fn records_changes<K: Key + Copy + Owned, V: Equal + Copy + Owned>(
+  before: [Row<K, V>],
+  after: [Row<K, V>],
+  now: MonotonicTime,
+) -> Bool {
+  every i, row in after {
+    row.is_deleted
+      or if i < before.size and before[i].key == row.key and not before[i].is_deleted {
+        row.arrived_at == before[i].arrived_at
+          and (row.edited_at == now
+            or (row.edited_at == before[i].edited_at and is_same(before[i].content, row.content)))
+      } else {
+        row.arrived_at == now and row.edited_at == now
+      }
+  }
+}
+
+// Neither test is enough alone: NaN isn't `==` to itself, and 0.0 isn't identical to -0.0.
+pub spec fn is_same<V: Equal + Copy + Owned>(a: V, b: V) -> Bool { identical(a, b) or a == b }

@@ -6,11 +6,11 @@
 
 pub module
 
-import ./display { Display }
+import ./display { Display, lists, records_changes }
 import ./hold { Hold, Span }
 import ./layout
 import ./pointer { Pointer, Press }
-import ./verdict { judge }
+import ./verdict { is_fair, judge }
 
 pub type Row<K: Key + Copy + Owned, V: Equal + Copy + Owned> = display.Row<K, V>
 pub type Verdict<K: Key + Copy + Owned> = verdict.Verdict<K>
@@ -59,6 +59,11 @@ pub type LiveList<K: Key + Copy + Owned, V: Equal + Copy + Owned> {
     }
   }
 
+  // Whichever call moves or changes a row, its time is recorded for the verdicts.
+  claim every pub method { records_changes((old self).rows(), @rows(), @now) }
+  claim every pub method { @options == old @options }
+  claim every pub method except [update] { identical(@display.latest, old @display.latest) }
+
 pub fn LiveList.new(layout: Layout, options: Options = Options {}) -> LiveList<K, V> {
   LiveList { display: Display.new(), layout, options }
 }
@@ -93,6 +98,8 @@ pub fn LiveList.next_tick(self) -> MonotonicTime? {
 pub fn LiveList.update(edit self, ordering: [(K, V)], now: MonotonicTime) fails DuplicateKey {
   claim if fails { identical(self, old self) } else { @now == max(old @now, now) }
   claim @pointer == old @pointer and @focus == old @focus
+  claim succeeds == ordering.all_distinct(item => item.0)
+  claim if succeeds { @follows(ordering) }
 
   time = max(@now, now)
   @display.update(ordering, @hold_at(time), time)
@@ -122,10 +129,25 @@ pub fn LiveList.press(edit self, point: Point, now: MonotonicTime) {
 // Says that the button came up, and judges the click against the rows that were on screen. After a
 // `press`, it's judged by the time of that, and has to be on the same row.
 pub fn LiveList.click(edit self, point: Point, now: MonotonicTime) -> Verdict<K> {
+  spec press = (old @pointer)?.press
+  spec chosen_at = min(press?.at else now, now)
+
+  claim every position, row in (old self).rows() {
+    if @is_inside(point, position) and (press is none or press?.position == position) {
+      is_fair(result, row, chosen_at, @options.reaction_time)
+    }
+  }
+
+  claim result is :missed or any position in 0..(old self).rows().size {
+    @is_inside(point, position) and (press is none or press?.position == position)
+  }
+
   claim @pointer?.point == point and @pointer?.used_at == @now and @pointer?.press is none
 
   outcome = @judge_click(point, now)
+  spec hit = @layout.row_at(point, @rows().size)
   @use_button(point, none, now)
+  prove if hit is some(position) { @is_inside(point, position) }
   outcome
 }
 
@@ -157,6 +179,11 @@ pub fn LiveList.remove_focus(edit self, now: MonotonicTime) {
 
 // Judges a row that was chosen by its key, as with Enter, and gives it the focus.
 pub fn LiveList.activate(edit self, key: K, now: MonotonicTime) -> Verdict<K> {
+  claim match (old self).rows().first_where(row => row.key == key) {
+    some(row) => is_fair(result, row, now, @options.reaction_time)
+    none => result is :missed
+  }
+
   outcome: Verdict<K> = match @display.position_of(key) {
     some(position) => judge(@display.rows[position], now, @options.reaction_time)
     none => :missed
@@ -240,15 +267,22 @@ spec fn LiveList.is_focus_active(self) -> Bool {
   @focus is some(focus) and @now - focus.used_at < @options.focus_timeout
 }
 
-spec fn is_inside(layout: Layout, point: Point, position: Int) -> Bool {
-  0 <= point.x < layout.width
-    and position * layout.row_height <= point.y < (position + 1) * layout.row_height
+internal spec fn LiveList.is_inside(self, point: Point, position: Int) -> Bool {
+  0 <= point.x < @layout.width
+    and position * @layout.row_height <= point.y < (position + 1) * @layout.row_height
 }
 
 spec fn LiveList.is_pointed_at(self, position: Int) -> Bool {
-  @is_pointer_active() and @pointer is some(current) and is_inside(@layout, current.point, position)
+  @is_pointer_active() and @pointer is some(current) and @is_inside(current.point, position)
 }
 
 spec fn LiveList.is_focused(self, position: Int) -> Bool {
   @is_focus_active() and @focus is some(focus) and focus.position == position
 }
+
+// Whether this is the latest ordering that the list was given.
+internal spec fn LiveList.follows(self, ordering: [(K, V)]) -> Bool {
+  lists(@display.latest, ordering)
+}
+
+internal spec fn LiveList.reaction_time(self) -> Duration { @options.reaction_time }

@@ -20,8 +20,29 @@ pub fn judge<K: Key + Copy + Owned, V: Equal + Copy + Owned>(
   chosen_at: MonotonicTime,
   reaction_time: Duration,
 ) -> Verdict<K> {
+  claim is_fair(result, row, chosen_at, reaction_time)
+
   if row.is_deleted { return :deleted }
   if chosen_at - row.arrived_at <= reaction_time { return :just_arrived(row.key) }
   if chosen_at - row.edited_at <= reaction_time { return :just_edited(row.key) }
   :trusted(row.key)
+}
+
+// What each verdict says about the row that was chosen. Exactly one of them fits any row.
+pub spec fn is_fair<K: Key + Copy + Owned, V: Equal + Copy + Owned>(
+  verdict: Verdict<K>,
+  row: Row<K, V>,
+  chosen_at: MonotonicTime,
+  reaction_time: Duration,
+) -> Bool {
+  has_been_here = chosen_at - row.arrived_at > reaction_time
+  has_been_same = chosen_at - row.edited_at > reaction_time
+  match verdict {
+    :trusted(key) => key == row.key and not row.is_deleted and has_been_here and has_been_same
+    :just_edited(key) =>
+      key == row.key and not row.is_deleted and has_been_here and not has_been_same
+    :just_arrived(key) => key == row.key and not row.is_deleted and not has_been_here
+    :deleted => row.is_deleted
+    :missed => false
+  }
 }

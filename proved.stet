@@ -1,0 +1,105 @@
+// Laws about whole sessions, worded from the user's side. This file is only here for its proofs,
+// and the package's users can't import it.
+
+import ./holdstill { Layout, LiveList, Point, Verdict }
+
+pub type Scores = LiveList<Text, Int>
+
+// Anything that can happen to a list, apart from a new ordering.
+pub type Input =
+  | move_pointer(Point)
+  | press(Point)
+  | click(Point)
+  | remove_pointer
+  | move_focus(Text)
+  | remove_focus
+  | activate(Text)
+  | resize(Layout)
+  | tick
+
+pub type Event = input(Input) | update(List<(Text, Int)>)
+
+// Returns the verdict, if the input has one.
+fn give(edit list: Scores, input: Input, now: MonotonicTime) -> Verdict<Text>? {
+  match input {
+    :click(point) => return list.click(point, now)
+    :activate(key) => return list.activate(key, now)
+    :move_pointer(point) => list.move_pointer(point, now)
+    :press(point) => list.press(point, now)
+    :remove_pointer => list.remove_pointer(now)
+    :move_focus(key) => list.move_focus(key, now)
+    :remove_focus => list.remove_focus(now)
+    :resize(layout) => list.resize(layout, now)
+    :tick => list.tick(now)
+  }
+
+  none
+}
+
+// Once an ordering leaves a row out, no input can get its key back.
+pub fn delete_then_choose(
+  edit list: Scores,
+  ordering: [(Text, Int)],
+  updated_at: MonotonicTime,
+  inputs: [(Input, MonotonicTime)],
+) -> Verdict<Text>? {
+  claim if succeeds and result is some(:trusted(key) | :just_arrived(key) | :just_edited(key)) {
+    ordering.any(item => item.0 == key)
+  }
+
+  list.update(ordering, updated_at)
+  var outcome: Verdict<Text>? = none
+  for (input, now) in inputs {
+    invariant list.follows(ordering)
+    invariant if outcome is some(:trusted(key) | :just_arrived(key) | :just_edited(key)) {
+      ordering.any(item => item.0 == key)
+    }
+
+    outcome = give(edit list, input, now)
+  }
+
+  outcome
+}
+
+// Someone looks at the list, and clicks before they can react to whatever happens next. If the
+// click is trusted, then it's on the row that they saw in that place, with the content that they
+// saw.
+pub fn look_then_click(
+  edit list: Scores,
+  looked_at: MonotonicTime,
+  events: [(Event, MonotonicTime)],
+  point: Point,
+  clicked_at: MonotonicTime,
+) -> Verdict<Text> {
+  proved require every event in events { event.1 >= looked_at }
+  proved require clicked_at - looked_at <= list.reaction_time()
+  spec seen = (old list).rows()
+
+  claim every position, row in list.rows() {
+    if list.is_inside(point, position) and result is :trusted(key) | :just_edited(key) {
+      position < seen.size
+        and seen[position].key == key
+        and not seen[position].is_deleted
+        and (result is :just_edited(_) or seen[position].content == row.content)
+    }
+  }
+
+  for (event, now) in events {
+    invariant list.reaction_time() == (old list).reaction_time()
+    invariant every i, row in list.rows() {
+      row.is_deleted
+        or row.arrived_at >= looked_at
+        or (i < seen.size
+          and seen[i].key == row.key
+          and not seen[i].is_deleted
+          and (row.edited_at >= looked_at or seen[i].content == row.content))
+    }
+
+    match event {
+      :input(input) => _ = give(edit list, input, now)
+      :update(ordering) => list.update(ordering, now) catch _ { continue }
+    }
+  }
+
+  list.click(point, clicked_at)
+}

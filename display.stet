@@ -31,6 +31,7 @@ pub type Display<K: Key + Copy + Owned, V: Equal + Copy + Owned> {
   pub readonly waiting: Size,
 }
   claim every row in @rows { is_up_to_date(row, @latest) }
+  claim has_each_once(@rows, @latest)
 
 pub fn Display.new() -> Display<K, V> { Display { rows: [], latest: Map(), waiting: 0 } }
 
@@ -88,6 +89,7 @@ fn arrange<K: Key + Copy + Owned, V: Equal + Copy + Owned>(
 ) -> List<Row<K, V>> {
   claim keeps_held(shown, result, hold) and records_changes(shown, result, now)
   claim every row in result { is_up_to_date(row, latest) }
+  claim if shown.all_distinct(row => row.key) { has_each_once(result, latest) }
 
   flowing = flowing_ranks(shown, latest, hold)
   stays = staying_rows(shown, latest, hold, flowing.size)
@@ -100,6 +102,14 @@ fn arrange<K: Key + Copy + Owned, V: Equal + Copy + Owned>(
     invariant every i in 0..min(rows.size, stays.size) {
       if stays[i] { rows[i].key == shown[i].key }
     }
+
+    invariant next <= flowing.size
+    invariant every i, row in rows {
+      (i < stays.size and stays[i]) or any j in 0..next { row.key == latest.key_at(flowing[j]) }
+    }
+
+    invariant every j in 0..next { rows.any(row => row.key == latest.key_at(flowing[j])) }
+    invariant if shown.all_distinct(row => row.key) { rows.all_distinct(row => row.key) }
 
     position = rows.size
     if position < stays.size and stays[position] {
@@ -121,13 +131,31 @@ fn flowing_ranks<K: Key + Copy + Owned, V: Equal + Copy + Owned>(
   latest: Map<K, V>,
   hold: Hold,
 ) -> List<Int> {
+  claim every i, rank in result {
+    0 <= rank < latest.size and every j in 0..i { result[j] < rank }
+  }
+
+  claim every rank in 0..latest.size {
+    result.has(rank) != holds_key(shown, hold, latest.key_at(rank))
+  }
+
   var is_held = List.filled(latest.size, false)
   for position, row in shown {
+    invariant every rank in 0..latest.size {
+      is_held[rank] == holds_key(shown[..position], hold, latest.key_at(rank))
+    }
+
     if hold.has(position) and latest.position(row.key) is some(rank) { is_held[rank] = true }
   }
 
   var ranks = List<Int>()
   for rank in 0..latest.size {
+    invariant every i, earlier in ranks {
+      0 <= earlier < rank and every j in 0..i { ranks[j] < earlier }
+    }
+
+    invariant every earlier in 0..rank { ranks.has(earlier) != is_held[earlier] }
+
     if not is_held[rank] { ranks.push(rank) }
   }
 
@@ -143,6 +171,10 @@ fn staying_rows<K: Key + Copy + Owned, V: Equal + Copy + Owned>(
   flowing_count: Size,
 ) -> List<Bool> {
   claim result.size <= shown.size
+  claim every i, is_staying in result {
+    if is_staying { hold.has(i) or not latest.has(shown[i].key) }
+  }
+
   claim every i in 0..shown.size {
     if hold.has(i) { i < result.size and result[i] }
   }
@@ -249,3 +281,20 @@ pub spec fn records_changes<K: Key + Copy + Owned, V: Equal + Copy + Owned>(
 
 // Neither test is enough alone: NaN isn't `==` to itself, and 0.0 isn't identical to -0.0.
 pub spec fn is_same<V: Equal + Copy + Owned>(a: V, b: V) -> Bool { identical(a, b) or a == b }
+
+// No key is shown twice, and every key of the ordering is shown.
+pub spec fn has_each_once<K: Key + Copy + Owned, V: Equal + Copy + Owned>(
+  rows: [Row<K, V>],
+  latest: Map<K, V>,
+) -> Bool {
+  rows.all_distinct(row => row.key)
+    and every rank in 0..latest.size { rows.any(row => row.key == latest.key_at(rank)) }
+}
+
+spec fn holds_key<K: Key + Copy + Owned, V: Equal + Copy + Owned>(
+  rows: [Row<K, V>],
+  hold: Hold,
+  key: K,
+) -> Bool {
+  any i, row in rows { hold.has(i) and row.key == key }
+}

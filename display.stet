@@ -1,7 +1,7 @@
 // The rows that are on screen, and the ordering that they follow.
 
 import ./hold { Hold }
-import ./waiting { fewest_changes }
+import ./waiting { fewest_changes, is_rising, rising_ranks_are_positions }
 
 pub type Row<K: Key + Copy + Owned, V: Equal + Copy + Owned> {
   pub readonly key: K,
@@ -32,6 +32,7 @@ pub type Display<K: Key + Copy + Owned, V: Equal + Copy + Owned> {
 }
   claim every row in @rows { is_up_to_date(row, @latest) }
   claim has_each_once(@rows, @latest)
+  claim (@waiting == 0) == is_in_order(@rows, @latest)
 
 pub fn Display.new() -> Display<K, V> { Display { rows: [], latest: Map(), waiting: 0 } }
 
@@ -44,15 +45,17 @@ pub fn Display.update(edit self, ordering: [(K, V)], hold: Hold, now: MonotonicT
   }
 
   claim if succeeds { lists(@latest, ordering) }
+  claim if succeeds and hold.is_empty() { @waiting == 0 }
   claim succeeds == ordering.all_distinct(item => item.0)
 
   @latest = by_key(ordering)
   @rows = arrange(@rows, @latest, hold, now)
-  @waiting = fewest_changes(@rows.map(row => @latest.position(row.key)))
+  @waiting = count_waiting(@rows, @latest)
 }
 
 // Shows the latest ordering exactly.
 pub fn Display.settle(edit self, now: MonotonicTime) {
+  claim @waiting == 0
   claim records_changes(old @rows, @rows, now) and identical(@latest, old @latest)
 
   if @waiting == 0 { return }
@@ -79,6 +82,20 @@ fn by_key<K: Key + Copy + Owned, V: Equal + Copy + Owned>(ordering: [(K, V)]) ->
   contents
 }
 
+fn count_waiting<K: Key + Copy + Owned, V: Equal + Copy + Owned>(
+  rows: [Row<K, V>],
+  latest: Map<K, V>,
+) -> Size {
+  claim if has_each_once(rows, latest) { (result == 0) == is_in_order(rows, latest) }
+
+  ranks = rows.map(row => latest.position(row.key))
+  prove if has_each_once(rows, latest) and is_rising(ranks) { is_in_order(rows, latest) } by {
+    rising_ranks_are_positions(ranks, latest.size)
+  }
+
+  fewest_changes(ranks)
+}
+
 // Returns the rows to show next. Some stay where they are, and the rest of the latest ordering
 // flows around them.
 fn arrange<K: Key + Copy + Owned, V: Equal + Copy + Owned>(
@@ -90,6 +107,7 @@ fn arrange<K: Key + Copy + Owned, V: Equal + Copy + Owned>(
   claim keeps_held(shown, result, hold) and records_changes(shown, result, now)
   claim every row in result { is_up_to_date(row, latest) }
   claim if shown.all_distinct(row => row.key) { has_each_once(result, latest) }
+  claim if hold.is_empty() { is_in_order(result, latest) }
 
   flowing = flowing_ranks(shown, latest, hold)
   stays = staying_rows(shown, latest, hold, flowing.size)
@@ -104,6 +122,10 @@ fn arrange<K: Key + Copy + Owned, V: Equal + Copy + Owned>(
     }
 
     invariant next <= flowing.size
+    invariant if hold.is_empty() {
+      next == rows.size and every i, row in rows { row.key == latest.key_at(i) }
+    }
+
     invariant every i, row in rows {
       (i < stays.size and stays[i]) or any j in 0..next { row.key == latest.key_at(flowing[j]) }
     }
@@ -139,6 +161,10 @@ fn flowing_ranks<K: Key + Copy + Owned, V: Equal + Copy + Owned>(
     result.has(rank) != holds_key(shown, hold, latest.key_at(rank))
   }
 
+  claim if hold.is_empty() {
+    result.size == latest.size and every i, rank in result { rank == i }
+  }
+
   var is_held = List.filled(latest.size, false)
   for position, row in shown {
     invariant every rank in 0..latest.size {
@@ -156,6 +182,10 @@ fn flowing_ranks<K: Key + Copy + Owned, V: Equal + Copy + Owned>(
 
     invariant every earlier in 0..rank { ranks.has(earlier) != is_held[earlier] }
 
+    invariant if hold.is_empty() {
+      ranks.size == rank and every i, earlier in ranks { earlier == i }
+    }
+
     if not is_held[rank] { ranks.push(rank) }
   }
 
@@ -170,7 +200,7 @@ fn staying_rows<K: Key + Copy + Owned, V: Equal + Copy + Owned>(
   hold: Hold,
   flowing_count: Size,
 ) -> List<Bool> {
-  claim result.size <= shown.size
+  claim result.size <= shown.size and (result.is_empty() or hold.has(result.size - 1))
   claim every i, is_staying in result {
     if is_staying { hold.has(i) or not latest.has(shown[i].key) }
   }
@@ -297,4 +327,12 @@ spec fn holds_key<K: Key + Copy + Owned, V: Equal + Copy + Owned>(
   key: K,
 ) -> Bool {
   any i, row in rows { hold.has(i) and row.key == key }
+}
+
+// The rows have just the ordering's keys, in the same order.
+pub spec fn is_in_order<K: Key + Copy + Owned, V: Equal + Copy + Owned>(
+  rows: [Row<K, V>],
+  latest: Map<K, V>,
+) -> Bool {
+  rows.size == latest.size and every rank, row in rows { row.key == latest.key_at(rank) }
 }

@@ -59,12 +59,20 @@ pub type LiveList<K: Key + Copy + Owned, V: Equal + Copy + Owned> {
     }
   }
 
+  // Once nothing is held, nothing waits.
+  claim every pub method {
+    if (old self).waits_only_while_held() { @waits_only_while_held() }
+  }
+
   // Whichever call moves or changes a row, its time is recorded for the verdicts.
   claim every pub method { records_changes((old self).rows(), @rows(), @now) }
   claim every pub method { @options == old @options }
   claim every pub method except [update] { identical(@display.latest, old @display.latest) }
 
 pub fn LiveList.new(layout: Layout, options: Options = Options {}) -> LiveList<K, V> {
+  claim result.rows().is_empty() and result.waits_only_while_held()
+  claim result.layout == layout and result.options == options
+
   LiveList { display: Display.new(), layout, options }
 }
 
@@ -99,7 +107,7 @@ pub fn LiveList.update(edit self, ordering: [(K, V)], now: MonotonicTime) fails 
   claim if fails { identical(self, old self) } else { @now == max(old @now, now) }
   claim @pointer == old @pointer and @focus == old @focus
   claim succeeds == ordering.all_distinct(item => item.0)
-  claim if succeeds { @follows(ordering) }
+  claim if succeeds { @follows(ordering) and @waits_only_while_held() }
 
   time = max(@now, now)
   @display.update(ordering, @hold_at(time), time)
@@ -153,6 +161,8 @@ pub fn LiveList.click(edit self, point: Point, now: MonotonicTime) -> Verdict<K>
 
 // Says that the pointer has gone, as when a mouse leaves the window or a finger is lifted.
 pub fn LiveList.remove_pointer(edit self, now: MonotonicTime) {
+  claim @pointer is none
+
   @pointer = none
   @tick(now)
 }
@@ -173,6 +183,8 @@ pub fn LiveList.move_focus(edit self, key: K, now: MonotonicTime) {
 
 // Says that the keyboard focus has left the list.
 pub fn LiveList.remove_focus(edit self, now: MonotonicTime) {
+  claim @focus is none
+
   @focus = none
   @tick(now)
 }
@@ -258,12 +270,12 @@ fn LiveList.focus_span(self, now: MonotonicTime) -> Span {
 
 // The claims above are written in terms of these definitions, which share nothing with the code.
 
-spec fn LiveList.is_pointer_active(self) -> Bool {
+internal spec fn LiveList.is_pointer_active(self) -> Bool {
   @pointer is some(current)
     and (current.press is not none or @now - current.used_at < @options.pointer_timeout)
 }
 
-spec fn LiveList.is_focus_active(self) -> Bool {
+internal spec fn LiveList.is_focus_active(self) -> Bool {
   @focus is some(focus) and @now - focus.used_at < @options.focus_timeout
 }
 
@@ -286,3 +298,7 @@ internal spec fn LiveList.follows(self, ordering: [(K, V)]) -> Bool {
 }
 
 internal spec fn LiveList.reaction_time(self) -> Duration { @options.reaction_time }
+
+internal spec fn LiveList.waits_only_while_held(self) -> Bool {
+  @waiting() == 0 or ((@is_pointer_active() or @is_focus_active()) and not @hold().is_empty())
+}

@@ -103,3 +103,37 @@ pub fn look_then_click(
 
   list.click(point, clicked_at)
 }
+
+// Whether the rows are exactly this ordering, with no placeholders.
+spec fn shows(list: Scores, ordering: [(Text, Int)]) -> Bool {
+  list.rows().size == ordering.size and every position, row in list.rows() {
+    row.key == ordering[position].0 and row.content == ordering[position].1 and not row.is_deleted
+  }
+}
+
+// Whatever has happened since an ordering came in, it's all there. The count is zero exactly when
+// it's in order too, and that's so whenever the pointer and the keyboard are both out of use.
+pub fn update_then_use(
+  edit list: Scores,
+  ordering: [(Text, Int)],
+  updated_at: MonotonicTime,
+  inputs: [(Input, MonotonicTime)],
+) {
+  claim if succeeds {
+    every item in ordering {
+      list.rows().any(row => row.key == item.0 and row.content == item.1 and not row.is_deleted)
+    }
+  }
+
+  claim if succeeds { (list.waiting() == 0) == shows(list, ordering) }
+  claim if succeeds {
+    list.is_pointer_active() or list.is_focus_active() or shows(list, ordering)
+  }
+
+  list.update(ordering, updated_at)
+  for (input, now) in inputs {
+    invariant list.follows(ordering) and list.waits_only_while_held()
+
+    _ = give(edit list, input, now)
+  }
+}

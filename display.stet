@@ -104,13 +104,19 @@ fn arrange<K: Key + Copy + Owned, V: Equal + Copy + Owned>(
   hold: Hold,
   now: MonotonicTime,
 ) -> List<Row<K, V>> {
+  proved require shown.all_distinct(row => row.key)
   claim keeps_held(shown, result, hold) and records_changes(shown, result, now)
   claim every row in result { is_up_to_date(row, latest) }
-  claim if shown.all_distinct(row => row.key) { has_each_once(result, latest) }
+  claim has_each_once(result, latest)
   claim if hold.is_empty() { is_in_order(result, latest) }
 
   flowing = flowing_ranks(shown, latest, hold)
   stays = staying_rows(shown, latest, hold, flowing.size)
+  prove stays.count(is_staying => not is_staying) <= flowing.size by {
+    if stays.count(is_staying => not is_staying) > flowing.size {
+      enough_rows_flow(shown, latest, stays, flowing)
+    }
+  }
 
   var rows = List<Row<K, V>>(), next = 0
   rows.reserve(latest.size)
@@ -121,6 +127,7 @@ fn arrange<K: Key + Copy + Owned, V: Equal + Copy + Owned>(
       if stays[i] { rows[i].key == shown[i].key }
     }
 
+    decreases max(stays.size - rows.size, 0) + flowing.size - next
     invariant next <= flowing.size
     invariant if hold.is_empty() {
       next == rows.size and every i, row in rows { row.key == latest.key_at(i) }
@@ -131,13 +138,15 @@ fn arrange<K: Key + Copy + Owned, V: Equal + Copy + Owned>(
     }
 
     invariant every j in 0..next { rows.any(row => row.key == latest.key_at(flowing[j])) }
-    invariant if shown.all_distinct(row => row.key) { rows.all_distinct(row => row.key) }
+    invariant rows.all_distinct(row => row.key)
+    invariant rows.size >= stays.size
+      or next == stays[..rows.size].count(is_staying => not is_staying)
 
     position = rows.size
     if position < stays.size and stays[position] {
       rows.push(refreshed(shown[position], latest, now))
     } else {
-      rank = flowing.get(next) else panic("placeholders make up for any shortage of rows")
+      rank = flowing[next]
       rows.push(placed(latest.key_at(rank), latest.value_at(rank), shown.get(position), now))
       next += 1
     }
@@ -209,6 +218,9 @@ fn staying_rows<K: Key + Copy + Owned, V: Equal + Copy + Owned>(
     if hold.has(i) { i < result.size and result[i] }
   }
 
+  claim result.count(is_staying => not is_staying) <= flowing_count
+    or every i, is_staying in result { is_staying or latest.has(shown[i].key) }
+
   var end = shown.size
   while end > 0 and not hold.has(end - 1) {
     invariant every i in end..shown.size { not hold.has(i) }
@@ -219,6 +231,9 @@ fn staying_rows<K: Key + Copy + Owned, V: Equal + Copy + Owned>(
   var stays = List.filled_by(end, position => hold.has(position))
   var shortage = stays.count(is_staying => not is_staying) - flowing_count
   for position in reverse 0..end {
+    invariant shortage == stays.count(is_staying => not is_staying) - flowing_count
+    invariant shortage <= 0 or every i in position..end { stays[i] or latest.has(shown[i].key) }
+
     if shortage > 0 and not stays[position] and not latest.has(shown[position].key) {
       stays[position] = true
       shortage -= 1
@@ -335,4 +350,47 @@ pub spec fn is_in_order<K: Key + Copy + Owned, V: Equal + Copy + Owned>(
   latest: Map<K, V>,
 ) -> Bool {
   rows.size == latest.size and every rank, row in rows { row.key == latest.key_at(rank) }
+}
+
+// If each position that has to be filled had a row that's now flowing, there are enough to fill
+// them.
+proof fn enough_rows_flow<K: Key + Copy + Owned, V: Equal + Copy + Owned>(
+  shown: [Row<K, V>],
+  latest: Map<K, V>,
+  stays: [Bool],
+  flowing: [Int],
+) {
+  require stays.size <= shown.size, shown.all_distinct(row => row.key)
+  require every i, is_staying in stays {
+    is_staying or (latest.position(shown[i].key) is some(rank) and flowing.has(rank))
+  }
+
+  claim stays.count(is_staying => not is_staying) <= flowing.size
+
+  open = range_list(0, stays.size).filter(i => not stays[i])
+  prove open.size == stays.count(is_staying => not is_staying)
+  prove open.all_distinct(i => i)
+  prove every i in open { 0 <= i < stays.size and not stays[i] }
+  ranks = open.map(i => latest.position(shown[i].key) else -1)
+  prove every j, rank in ranks {
+    0 <= rank < latest.size and latest.key_at(rank) == shown[open[j]].key
+  }
+
+  prove ranks.all_distinct(rank => rank)
+  prove every rank in ranks { flowing.has(rank) }
+  pigeonhole(ranks, rank => rank, flowing)
+}
+
+pub proof fn keeps_position<K: Key + Copy + Owned, V: Equal + Copy + Owned>(
+  before: [Row<K, V>],
+  after: [Row<K, V>],
+  hold: Hold,
+  position: Size,
+) {
+  require keeps_held(before, after, hold)
+  claim if hold.has(position) and position < before.size { position < after.size }
+
+  prove if hold.has(position) and position < before.size {
+    before[position].key == after.get(position)?.key
+  }
 }

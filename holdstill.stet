@@ -6,7 +6,9 @@
 
 pub module
 
-import ./display { Display, lists, records_changes }
+must not panic
+
+import ./display { Display, keeps_position, lists, records_changes }
 import ./hold { Hold, Span }
 import ./layout
 import ./pointer { Pointer, Press }
@@ -110,8 +112,13 @@ pub fn LiveList.update(edit self, ordering: [(K, V)], now: MonotonicTime) fails 
   claim if succeeds { @follows(ordering) and @waits_only_while_held() }
 
   time = max(@now, now)
-  @display.update(ordering, @hold_at(time), time)
+  held = @hold_at(time)
+  @display.update(ordering, held, time)
   @now = time
+
+  // The held rows are still there, so they're still held.
+  proof keeps_position((old self).rows(), @rows(), held, held.pointer.start)
+  proof keeps_position((old self).rows(), @rows(), held, held.focus.start)
 }
 
 // Says where the pointer is, whether or not that's over the list. Scrolling changes that too.

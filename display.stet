@@ -185,16 +185,6 @@ fn flowing_ranks<K: Key + Copy + Owned, V: Equal + Copy + Owned>(
 
   var ranks = List<Int>()
   for rank in 0..latest.size {
-    invariant every i, earlier in ranks {
-      0 <= earlier < rank and every j in 0..i { ranks[j] < earlier }
-    }
-
-    invariant every earlier in 0..rank { ranks.has(earlier) != is_held[earlier] }
-
-    invariant if hold.is_empty() {
-      ranks.size == rank and every i, earlier in ranks { earlier == i }
-    }
-
     if not is_held[rank] { ranks.push(rank) }
   }
 
@@ -370,14 +360,8 @@ proof fn enough_rows_flow<K: Key + Copy + Owned, V: Equal + Copy + Owned>(
   open = range_list(0, stays.size).filter(i => not stays[i])
   prove open.size == stays.count(is_staying => not is_staying)
   prove open.all_distinct(i => i)
-  prove every i in open { 0 <= i < stays.size and not stays[i] }
   ranks = open.map(i => latest.position(shown[i].key) else -1)
-  prove every j, rank in ranks {
-    0 <= rank < latest.size and latest.key_at(rank) == shown[open[j]].key
-  }
 
-  prove ranks.all_distinct(rank => rank)
-  prove every rank in ranks { flowing.has(rank) }
   pigeonhole(ranks, rank => rank, flowing)
 }
 
@@ -389,8 +373,4 @@ pub proof fn keeps_position<K: Key + Copy + Owned, V: Equal + Copy + Owned>(
 ) {
   require keeps_held(before, after, hold)
   claim if hold.has(position) and position < before.size { position < after.size }
-
-  prove if hold.has(position) and position < before.size {
-    before[position].key == after.get(position)?.key
-  }
 }

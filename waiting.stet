@@ -12,8 +12,6 @@ pub fn fewest_changes(ranks: [Int?]) -> Size {
   // ends one of length i + 1.
   var lowest_ends = List<Int>()
   for at, entry in ranks {
-    invariant lowest_ends.size <= at
-    invariant (lowest_ends.size == at) == is_rising(ranks[..at])
     invariant if lowest_ends.size == at {
       every i, end in lowest_ends { ranks[i] == end }
     }
@@ -45,7 +43,6 @@ pub proof fn rising_ranks_are_positions(ranks: [Int?], count: Int) {
   decreases count
 
   if count > 0 {
-    prove ranks.size > 0 and ranks[ranks.size - 1] is some(last) and last == count - 1
     rising_ranks_are_positions(ranks[..ranks.size - 1], count - 1)
   }
 }

@@ -68,7 +68,14 @@ pub type LiveList<K: Key + Copy + Owned, V: Equal + Copy + Owned> {
 
   // Whichever call moves or changes a row, its time is recorded for the verdicts.
   claim every pub method { records_changes((old self).rows(), @rows(), @now) }
+
+  // Each call changes only the input that it's about.
   claim every pub method { @options == old @options }
+  claim every pub method except [resize] { @layout == old @layout }
+  claim every pub method except [move_focus, remove_focus, activate] { @focus == old @focus }
+  claim every pub method except [move_pointer, press, click, remove_pointer] {
+    @pointer == old @pointer
+  }
   claim every pub method except [update] { identical(@display.latest, old @display.latest) }
 
 pub fn LiveList.new(layout: Layout, options: Options = Options {}) -> LiveList<K, V> {
@@ -107,7 +114,6 @@ pub fn LiveList.next_tick(self) -> MonotonicTime? {
 // repeated, it fails and changes nothing.
 pub fn LiveList.update(edit self, ordering: [(K, V)], now: MonotonicTime) fails DuplicateKey {
   claim if fails { identical(self, old self) } else { @now == max(old @now, now) }
-  claim @pointer == old @pointer and @focus == old @focus
   claim succeeds == ordering.all_distinct(item => item.0)
   claim if succeeds { @follows(ordering) and @waits_only_while_held() }
 
@@ -123,9 +129,10 @@ pub fn LiveList.update(edit self, ordering: [(K, V)], now: MonotonicTime) fails 
 
 // Says where the pointer is, whether or not that's over the list. Scrolling changes that too.
 pub fn LiveList.move_pointer(edit self, point: Point, now: MonotonicTime) {
-  claim @now == max(old @now, now) and @focus == old @focus
+  claim @now == max(old @now, now)
   claim @pointer?.point == point and @pointer?.press == (old @pointer)?.press
-  claim (old @pointer)?.point == point or @pointer?.used_at == @now
+  claim @pointer?.used_at
+    == if (old @pointer)?.point == point { (old @pointer)?.used_at } else { @now }
 
   @now = max(@now, now)
   @pointer = @pointer_moved_to(point)
@@ -135,7 +142,11 @@ pub fn LiveList.move_pointer(edit self, point: Point, now: MonotonicTime) {
 // Says that the button went down, or a finger touched. The pointer then stays active until `click`
 // or `remove_pointer`.
 pub fn LiveList.press(edit self, point: Point, now: MonotonicTime) {
-  claim @pointer?.point == point and @pointer?.press?.at == now and @focus == old @focus
+  claim @now == max(old @now, now)
+  claim @pointer?.point == point and @pointer?.press?.at == now
+  claim every position in 0..(old self).rows().size {
+    @is_inside(point, position) == (@pointer?.press?.position == position)
+  }
 
   position = @layout.row_at(point, @display.rows.size)
   @use_button(point, Press { position, at: now }, now)
@@ -157,6 +168,7 @@ pub fn LiveList.click(edit self, point: Point, now: MonotonicTime) -> Verdict<K>
     @is_inside(point, position) and (press is none or press?.position == position)
   }
 
+  claim @now == max(old @now, now)
   claim @pointer?.point == point and @pointer?.used_at == @now and @pointer?.press is none
 
   outcome = @judge_click(point, now)
@@ -168,7 +180,7 @@ pub fn LiveList.click(edit self, point: Point, now: MonotonicTime) -> Verdict<K>
 
 // Says that the pointer has gone, as when a mouse leaves the window or a finger is lifted.
 pub fn LiveList.remove_pointer(edit self, now: MonotonicTime) {
-  claim @pointer is none
+  claim @now == max(old @now, now) and @pointer is none
 
   @pointer = none
   @tick(now)
@@ -177,6 +189,7 @@ pub fn LiveList.remove_pointer(edit self, now: MonotonicTime) {
 // Says that a row has the keyboard focus. Call it again on each key press, to keep the row held. A
 // key that no row on screen has counts as `remove_focus`.
 pub fn LiveList.move_focus(edit self, key: K, now: MonotonicTime) {
+  claim @now == max(old @now, now) and (@focus is none or @focus?.used_at == @now)
   claim if (old self).rows().any(row => row.key == key) {
     @focus is some(focus)
       and @is_focused(focus.position)
@@ -190,7 +203,7 @@ pub fn LiveList.move_focus(edit self, key: K, now: MonotonicTime) {
 
 // Says that the keyboard focus has left the list.
 pub fn LiveList.remove_focus(edit self, now: MonotonicTime) {
-  claim @focus is none
+  claim @now == max(old @now, now) and @focus is none
 
   @focus = none
   @tick(now)
@@ -198,6 +211,7 @@ pub fn LiveList.remove_focus(edit self, now: MonotonicTime) {
 
 // Judges a row that was chosen by its key, as with Enter, and gives it the focus.
 pub fn LiveList.activate(edit self, key: K, now: MonotonicTime) -> Verdict<K> {
+  claim @now == max(old @now, now)
   claim match (old self).rows().first_where(row => row.key == key) {
     some(row) => is_fair(result, row, now, @options.reaction_time)
     none => result is :missed
@@ -212,14 +226,17 @@ pub fn LiveList.activate(edit self, key: K, now: MonotonicTime) -> Verdict<K> {
   outcome
 }
 
+// Takes the layout that the rows are now drawn with.
 pub fn LiveList.resize(edit self, layout: Layout, now: MonotonicTime) {
+  claim @now == max(old @now, now) and @layout == layout
+
   @layout = layout
   @tick(now)
 }
 
 // Says that time has passed, so that a list that's no longer in use can catch up.
 pub fn LiveList.tick(edit self, now: MonotonicTime) {
-  claim @now == max(old @now, now) and @pointer == old @pointer and @focus == old @focus
+  claim @now == max(old @now, now)
 
   @now = max(@now, now)
   @settle_unless_held()
@@ -275,7 +292,7 @@ fn LiveList.focus_span(self, now: MonotonicTime) -> Span {
   }
 }
 
-// The claims above are written in terms of these definitions, which share nothing with the code.
+// The claims above are written in terms of these definitions.
 
 internal spec fn LiveList.is_pointer_active(self) -> Bool {
   @pointer is some(current)

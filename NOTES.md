@@ -12,3 +12,16 @@
 4. Once I stop interacting, I see exactly the latest ordering.
 5. Even while rows are held, I see every current row once, with its current contents.
 6. The count of waiting changes is zero exactly when I'm seeing the latest ordering.
+
+## Other rules
+- Rows move only when a new ordering comes in, or when nothing is held any more. Rows that the pointer has passed wait for one of those.
+- A deleted row that isn't held disappears at once, unless there are too few rows to fill the space above a held one. Then the nearest deleted rows stay as placeholders.
+- A placeholder keeps its last content. If its key comes back, it's restored in place, and counts as having just arrived.
+- Contents are compared with `==`, so one that holds a NaN counts as edited by every update.
+- The first rows of a new list arrive like any others, so a click on one at once is flagged.
+- A change exactly one reaction time ago is still flagged. A pointer or focus that was used exactly one timeout ago has lapsed.
+- Reporting the same point again doesn't keep the pointer active.
+- A click that follows a press is judged by the time of the press. It is judged against the rows that were last returned, even if a tick is overdue.
+- A call whose time is earlier than a previous call's is taken to happen at the later time, except that a click is judged by its own time.
+- `activate` also gives its row the focus. Focusing a key that isn't on screen removes the focus.
+- Scrolling or resizing doesn't count as rows arriving, since the user did it.

@@ -1,3 +1,110 @@
 # holdstill
 
-Delays the reordering of a live list around someone who is about to click, and catches clicks on rows that have only just changed.
+In a list that's sorted by live data, a row can move away just as someone clicks it. This Stet package freezes the rows that they're reaching for, and catches clicks on rows that have only just changed. Frozen rows still get new contents, deleted ones leave placeholders, and the rest of the list keeps flowing around them.
+
+It draws nothing and reads no clock. You pass in each event with its time, and then draw the rows that it returns.
+
+Add it with `stet add DIR you/holdstill`, where DIR is this folder.
+
+```stet
+import you/holdstill { Layout, LiveList, Point }
+
+fn main() {
+  start = Clock.monotonic()
+
+  // Each row has a key and a content, of whatever types you choose.
+  var scores = LiveList<Text, Int>.new(Layout { width: 400, row_height: 30 })
+  scores.update([("Ada", 9), ("Bo", 7), ("Cy", 5)], start)
+
+  // Cy takes the lead just as someone reaches for Ada.
+  point = Point { x: 100, y: 15 }
+  scores.move_pointer(point, start + 1s)
+  scores.update([("Cy", 12), ("Ada", 9), ("Bo", 7)], start + 1100ms)
+
+  for row in scores.rows() {
+    Console.print(if row.is_deleted { "(gone)" } else { "{row.key} {row.content}" })
+  }
+
+  Console.print("{scores.waiting()} waiting")
+
+  scores.press(point, start + 1200ms)
+  match scores.click(point, start + 1300ms) {
+    :trusted(name) => Console.print("Opening {name}")
+    :just_arrived(name) | :just_edited(name) => Console.print("Did you mean {name}?")
+    :deleted | :missed => {}
+  }
+
+  // In a real program, set a timer for this after each event.
+  if scores.next_tick() is some(time) { scores.tick(time) }
+  Console.print("{scores.rows()[0].key} is now first")
+}
+```
+
+That prints `Ada 9`, `Bo 7`, `Cy 12`, `1 waiting`, `Opening Ada` and `Cy is now first`. demo/main.stet is a longer example.
+
+## Calls
+
+| When | Call, with the time as the last argument |
+|-|-|
+| The data changes | `update(ordering)`, with every row. If a key is repeated, it fails and changes nothing. |
+| The pointer moves, or the list scrolls under it | `move_pointer(point)`. Report points outside the list too, so that it sees the pointer coming. |
+| The button goes down | `press(point)` |
+| The button comes up, wherever that is | `click(point)`, which returns a verdict |
+| The pointer leaves the window, or a touch is over or canceled | `remove_pointer()` |
+| A row gets the focus, or a key is pressed on it | `move_focus(key)` |
+| Enter is pressed on a row | `activate(key)`, which returns a verdict |
+| The focus leaves the list | `remove_focus()` |
+| The layout changes | `resize(layout)` |
+| The time that `next_tick()` gave has come | `tick()` |
+
+After each one, draw `rows()`. `waiting()` is the number of changes that are held back, and `is_held(position)` says whether a row is frozen.
+
+A point is measured from the top left corner of the first row, so add the scroll offset to it. All rows, including placeholders, must be drawn at the same height. If that isn't a whole number of pixels, use a finer unit for both points and the layout.
+
+| Verdict | The row |
+|-|-|
+| `:trusted(key)` | had been there, unchanged, for longer than the reaction time |
+| `:just_arrived(key)` | was added, moved or restored within the reaction time, so another may have been meant |
+| `:just_edited(key)` | is the one that was meant, but its content changed within the reaction time. If your contents tick all the time, treat this as trusted. |
+| `:deleted` | is a placeholder |
+| `:missed` | isn't there, or the button went down somewhere else |
+
+## Options
+
+Pass an `Options` after the layout to change any of these.
+
+| Option | Default | What it sets |
+|-|-|-|
+| `reaction_time` | 500ms | How long someone needs to notice a change |
+| `look_ahead` | 500ms | How far ahead of a moving pointer rows are held |
+| `pointer_timeout` | 3s | How long a pointer that isn't pressed stays active after its last use |
+| `focus_timeout` | 10s | How long the focus stays active after its last use |
+| `focus_margin` | 1 | How many rows are held on each side of the focused one |
+
+The layout's `margin`, which is 24 by default, is the distance around the pointer's path within which rows are held.
+
+## Speed
+
+A pointer event takes constant time, unless it's the one that lets the list catch up. `move_focus` and `activate` search the rows, and `update` takes O(n log n). With 100,000 rows, an update took about 17 ms, and catching up about 5 ms (test/large.stet).
+
+## What's proved
+
+- No call moves the row that's under an active pointer, or the one that has an active focus.
+- A click is trusted exactly when it begins and ends on a row that exists, whose recorded arrival and last edit are older than the reaction time. Every arrival and edit is recorded. So if someone looks at the list and clicks within the reaction time, a trusted click is on the row and content that they saw in that place, whatever happened in between.
+- No verdict gives the key of a row that the latest ordering leaves out.
+- Whenever a call finds neither the pointer nor the focus active, the rows are exactly the latest ordering.
+- Every row of the latest ordering is always there exactly once, with its latest content.
+- The waiting count is zero exactly when the rows are the latest ordering.
+- An update is refused exactly when a key is repeated, and then it changes nothing.
+- No call panics.
+
+The proofs are checked for Text keys with Int contents. The laws about whole sessions are in proved.stet.
+
+## What's only tested
+
+- Which rows are held beyond the one in use: the margins and the prediction of the pointer's path.
+- That the rows that aren't held follow the latest order, and which deleted rows stay as placeholders.
+- That a row whose content hasn't changed isn't reported as edited.
+- That the waiting count is the fewest changes, and that `next_tick` gives the right time.
+
+tests/rules.tests also plays random sessions, and checks the rules against what was on screen.

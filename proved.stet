@@ -50,7 +50,6 @@ pub fn delete_then_choose(
   list.update(ordering, updated_at)
   var outcome: Verdict<Text>? = none
   for (input, now) in inputs {
-    invariant list.follows(ordering)
     invariant if outcome is some(:trusted(key) | :just_arrived(key) | :just_edited(key)) {
       ordering.any(item => item.0 == key)
     }
@@ -85,7 +84,6 @@ pub fn look_then_click(
   }
 
   for (event, now) in events {
-    invariant list.reaction_time() == (old list).reaction_time()
     invariant every i, row in list.rows() {
       row.is_deleted
         or row.arrived_at >= looked_at

@@ -57,10 +57,11 @@ pub fn Display.update(edit self, ordering: [(K, V)], hold: Hold, now: MonotonicT
 
 // Shows the latest ordering exactly.
 pub fn Display.settle(edit self, now: MonotonicTime) {
-  claim @waiting == 0
+  claim @waiting == 0 and @rows.size <= (old @rows).size
   claim records_changes(old @rows, @rows, now) and identical(@latest, old @latest)
 
   if @waiting == 0 { return }
+  proof pigeonhole(@latest.keys(), key => key, @rows.map(row => row.key))
   @rows = arrange(@rows, @latest, Hold {}, now)
   @waiting = 0
 }
@@ -133,27 +134,34 @@ pub spec fn lists<K: Key + Copy + Owned, V: Equal + Copy + Owned>(
   }
 }
 
-// A row that's new to its position arrived `now`, and any other keeps its arrival time. One whose
-// content differs was edited `now`.
+// A row that's new to its position arrived `now`, and any other keeps its arrival time. A
+// placeholder is the row that was there before, with its last content and times.
 pub spec fn records_changes<K: Key + Copy + Owned, V: Equal + Copy + Owned>(
   before: [Row<K, V>],
   after: [Row<K, V>],
   now: MonotonicTime,
 ) -> Bool {
   every i, row in after {
-    row.is_deleted
-      or if i < before.size and before[i].key == row.key and not before[i].is_deleted {
-        row.arrived_at == before[i].arrived_at
-          and (row.edited_at == now
-            or (row.edited_at == before[i].edited_at and is_same(before[i].content, row.content)))
-      } else {
-        row.arrived_at == now and row.edited_at == now
-      }
+    if row.is_deleted {
+      i < before.size and identical(row, Row { ..before[i], is_deleted: true })
+    } else if i < before.size and before[i].key == row.key and not before[i].is_deleted {
+      row.arrived_at == before[i].arrived_at and records_edit(before[i], row, now)
+    } else {
+      row.arrived_at == now and row.edited_at == now
+    }
   }
 }
 
-// Neither test is enough alone: NaN isn't `==` to itself, and 0.0 isn't identical to -0.0.
-pub spec fn is_same<V: Equal + Copy + Owned>(a: V, b: V) -> Bool { identical(a, b) or a == b }
+// A row was edited `now` if its content differs, and otherwise keeps the time of its last edit. A
+// NaN differs from itself, so a call that leaves such a row alone doesn't have to record an edit.
+pub spec fn records_edit<K: Key + Copy + Owned, V: Equal + Copy + Owned>(
+  before: Row<K, V>,
+  after: Row<K, V>,
+  now: MonotonicTime,
+) -> Bool {
+  identical(before, after)
+    or after.edited_at == if before.content == after.content { before.edited_at } else { now }
+}
 
 // No key is shown twice, and every key of the ordering is shown.
 pub spec fn has_each_once<K: Key + Copy + Owned, V: Equal + Copy + Owned>(

@@ -66,7 +66,13 @@ pub type LiveList<K: Key + Copy + Owned, V: Equal + Copy + Owned> {
     if (old self).waits_only_while_held() { @waits_only_while_held() }
   }
 
-  // Whichever call moves or changes a row, its time is recorded for the verdicts.
+  // While anything is held, only a new ordering changes the rows.
+  claim every pub method except [update] {
+    @hold().is_empty() or identical(@rows(), (old self).rows())
+  }
+
+  // Whichever call moves or changes a row, its time is recorded for the verdicts. The other rows
+  // keep their times.
   claim every pub method { records_changes((old self).rows(), @rows(), @now) }
 
   // Each call changes only the input that it's about.

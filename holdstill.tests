@@ -163,6 +163,16 @@ test "a click on a row whose content has just changed gets its own verdict" {
   expect list.click(over(0), at(501)) == :trusted('a')
 }
 
+test "a NaN counts as edited by every update, and a change from 0.0 to -0.0 doesn't" {
+  nan = 0.0 / 0.0
+  var list = LiveList<Char, F64>.new(ten_high)
+  list.update([('a', nan), ('b', 0.0)], at(0))
+  list.update([('a', nan), ('b', -0.0)], at(1000))
+  expect list.click(over(1), at(1000)) == :trusted('b')
+  expect list.click(over(0), at(1500)) == :just_edited('a')
+  expect list.click(over(0), at(1501)) == :trusted('a')
+}
+
 test "a double click that deletes a row doesn't delete the next one too" {
   var list = showing("abc")
   expect list.click(over(0), at(0)) == :trusted('a')

@@ -9,7 +9,7 @@
 1. The row under my pointer stays where it is while I'm using the pointer, and so does the row that has my keyboard focus.
 2. If I click a row that got there too recently for me to have seen it, the click is flagged.
 3. I can't activate a row that has been deleted.
-4. Once I stop interacting, I see exactly the latest ordering.
+4. Once I stop interacting, I see exactly the latest ordering, even if my program only ticks when `next_tick` says to.
 5. Even while rows are held, I see every current row once, with its current contents.
 6. The count of waiting changes is zero exactly when I'm seeing the latest ordering.
 
@@ -20,6 +20,7 @@
 - Contents are compared with `==`, so one that holds a NaN counts as edited by every update.
 - The first rows of a new list arrive like any others, so a click on one at once is flagged.
 - A change exactly one reaction time ago is still flagged. A pointer or focus that was used exactly one timeout ago has lapsed.
+- A pressed pointer never lapses, and nor does an input whose timeout runs past the end of the clock. Neither asks for a tick.
 - Reporting the same point again doesn't keep the pointer active.
 - A click that follows a press is judged by the time of the press. It is judged against the rows that were last returned, even if a tick is overdue.
 - A call whose time is earlier than a previous call's is taken to happen at the later time, except that a click is judged by its own time.

@@ -103,14 +103,24 @@ pub fn LiveList.is_held(self, position: Int) -> Bool { @hold().has(position) }
 
 // When to call `tick` if nothing else happens first. It's none if time alone would change nothing.
 pub fn LiveList.next_tick(self) -> MonotonicTime? {
+  // It's the first time after now at which the pointer or the focus lets go of its rows.
+  claim if result is some(due) { due > @now and @lets_go_by(due) }
+  claim every time: MonotonicTime {
+    if @lets_go_by(time) { result is some(due) and due <= time }
+  }
+
+  // An input is still active after its timeout if it's pressed, or if the sum was cut short at the
+  // end of the clock's range.
   held = @hold()
   var times = List<MonotonicTime>()
   if not held.pointer.is_empty() and @pointer is some(current) {
-    if current.lapses_at(@options.pointer_timeout) is some(time) { times.push(time) }
+    time = current.used_at + @options.pointer_timeout
+    if @pointer_span(time).is_empty() { times.push(time) }
   }
 
   if not held.focus.is_empty() and @focus is some(focus) {
-    times.push(focus.used_at + @options.focus_timeout)
+    time = focus.used_at + @options.focus_timeout
+    if @focus_span(time).is_empty() { times.push(time) }
   }
 
   times.min()
@@ -300,13 +310,26 @@ fn LiveList.focus_span(self, now: MonotonicTime) -> Span {
 
 // The claims above are written in terms of these definitions.
 
-internal spec fn LiveList.is_pointer_active(self) -> Bool {
+spec fn LiveList.is_pointer_active(self, time: MonotonicTime) -> Bool {
   @pointer is some(current)
-    and (current.press is not none or @now - current.used_at < @options.pointer_timeout)
+    and (current.press is not none or time - current.used_at < @options.pointer_timeout)
 }
 
-internal spec fn LiveList.is_focus_active(self) -> Bool {
-  @focus is some(focus) and @now - focus.used_at < @options.focus_timeout
+spec fn LiveList.is_focus_active(self, time: MonotonicTime) -> Bool {
+  @focus is some(focus) and time - focus.used_at < @options.focus_timeout
+}
+
+// Whether either input will still be active at this time, if it isn't used again.
+internal spec fn LiveList.is_in_use_at(self, time: MonotonicTime) -> Bool {
+  @is_pointer_active(time) or @is_focus_active(time)
+}
+
+internal spec fn LiveList.is_in_use(self) -> Bool { @is_in_use_at(@now) }
+
+// Whether an input that's holding rows will have lapsed by this time.
+spec fn LiveList.lets_go_by(self, time: MonotonicTime) -> Bool {
+  (not @hold().pointer.is_empty() and not @is_pointer_active(time))
+    or (not @hold().focus.is_empty() and not @is_focus_active(time))
 }
 
 internal spec fn LiveList.is_inside(self, point: Point, position: Int) -> Bool {
@@ -315,11 +338,11 @@ internal spec fn LiveList.is_inside(self, point: Point, position: Int) -> Bool {
 }
 
 spec fn LiveList.is_pointed_at(self, position: Int) -> Bool {
-  @is_pointer_active() and @pointer is some(current) and @is_inside(current.point, position)
+  @is_pointer_active(@now) and @pointer is some(current) and @is_inside(current.point, position)
 }
 
 spec fn LiveList.is_focused(self, position: Int) -> Bool {
-  @is_focus_active() and @focus is some(focus) and focus.position == position
+  @is_focus_active(@now) and @focus is some(focus) and focus.position == position
 }
 
 // Whether this is the latest ordering that the list was given.
@@ -327,8 +350,10 @@ internal spec fn LiveList.follows(self, ordering: [(K, V)]) -> Bool {
   lists(@display.latest, ordering)
 }
 
+internal spec fn LiveList.time(self) -> MonotonicTime { @now }
+
 internal spec fn LiveList.reaction_time(self) -> Duration { @options.reaction_time }
 
 internal spec fn LiveList.waits_only_while_held(self) -> Bool {
-  @waiting() == 0 or ((@is_pointer_active() or @is_focus_active()) and not @hold().is_empty())
+  @waiting() == 0 or (@is_in_use() and not @hold().is_empty())
 }

@@ -58,11 +58,6 @@ pub fn Pointer.is_active(self, timeout: Duration, now: MonotonicTime) -> Bool {
   @press is not none or now - @used_at < timeout
 }
 
-// When it will stop being active, if it's left alone. It won't while it's pressed.
-pub fn Pointer.lapses_at(self, timeout: Duration) -> MonotonicTime? {
-  if @press is none { @used_at + timeout } else { none }
-}
-
 // Continues a movement at the same speed, but no further than coordinates go.
 fn distance_ahead(start: Int, end: Int, elapsed: Duration, look_ahead: Duration) -> Int {
   require elapsed > 0s

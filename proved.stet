@@ -1,7 +1,7 @@
 // Laws about whole sessions, worded from the user's side. This file is only here for its proofs,
 // and the package's users can't import it.
 
-import ./holdstill { Layout, LiveList, Point, Verdict }
+import ./holdstill { Interval, Layout, LiveList, Point, Verdict }
 
 pub type Scores = LiveList<Text, Int>
 
@@ -124,14 +124,35 @@ pub fn update_then_use(
   }
 
   claim if succeeds { (list.waiting() == 0) == shows(list, ordering) }
-  claim if succeeds {
-    list.is_pointer_active() or list.is_focus_active() or shows(list, ordering)
-  }
+  claim if succeeds { list.is_in_use() or shows(list, ordering) }
+  claim if succeeds { list.follows(ordering) and list.waits_only_while_held() }
 
   list.update(ordering, updated_at)
   for (input, now) in inputs {
     invariant list.follows(ordering) and list.waits_only_while_held()
 
     _ = give(edit list, input, now)
+  }
+}
+
+// After the last input, a caller only ticks when `next_tick` says to, by a timer that may be late.
+// It isn't kept ticking forever, and once the inputs have lapsed the list has caught up.
+pub fn use_then_wait(
+  edit list: Scores,
+  ordering: [(Text, Int)],
+  updated_at: MonotonicTime,
+  inputs: [(Input, MonotonicTime)],
+  until: MonotonicTime,
+  lateness: Interval,
+) {
+  claim terminates
+  claim if succeeds { list.is_in_use_at(until) or shows(list, ordering) }
+
+  update_then_use(edit list, ordering, updated_at, inputs)
+  while list.next_tick() is some(due) and due <= until {
+    invariant list.follows(ordering) and list.waits_only_while_held()
+    decreases (MonotonicTime.distant_future() - list.time()).micros()
+
+    list.tick(due + lateness)
   }
 }

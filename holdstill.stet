@@ -87,6 +87,7 @@ pub type LiveList<K: Key + Copy + Owned, V: Equal + Copy + Owned> {
 pub fn LiveList.new(layout: Layout, options: Options = Options {}) -> LiveList<K, V> {
   claim result.rows().is_empty() and result.waits_only_while_held()
   claim result.layout == layout and result.options == options
+  claim result.pointer is none and result.focus is none
 
   LiveList { display: Display.new(), layout, options }
 }
@@ -205,12 +206,7 @@ pub fn LiveList.remove_pointer(edit self, now: MonotonicTime) {
 // Says that a row has the keyboard focus. Call it again on each key press, to keep the row held. A
 // key that no row on screen has counts as `remove_focus`.
 pub fn LiveList.move_focus(edit self, key: K, now: MonotonicTime) {
-  claim @now == max(old @now, now) and (@focus is none or @focus?.used_at == @now)
-  claim if (old self).rows().any(row => row.key == key) {
-    @focus is some(focus)
-      and @is_focused(focus.position)
-      and @rows().get(focus.position)?.key == key
-  }
+  claim @now == max(old @now, now) and @has_just_focused(key, (old self).rows())
 
   time = max(@now, now)
   @focus = @display.position_of(key).map(position => Focus { position, used_at: time })
@@ -227,7 +223,7 @@ pub fn LiveList.remove_focus(edit self, now: MonotonicTime) {
 
 // Judges a row that was chosen by its key, as with Enter, and gives it the focus.
 pub fn LiveList.activate(edit self, key: K, now: MonotonicTime) -> Verdict<K> {
-  claim @now == max(old @now, now)
+  claim @now == max(old @now, now) and @has_just_focused(key, (old self).rows())
   claim match (old self).rows().first_where(row => row.key == key) {
     some(row) => is_fair(result, row, now, @options.reaction_time)
     none => result is :missed
@@ -343,6 +339,17 @@ spec fn LiveList.is_pointed_at(self, position: Int) -> Bool {
 
 spec fn LiveList.is_focused(self, position: Int) -> Bool {
   @is_focus_active(@now) and @focus is some(focus) and focus.position == position
+}
+
+// The focus is on the row that had this key, with all of its timeout to run. If no row had it,
+// there is no focus.
+spec fn LiveList.has_just_focused(self, key: K, before: [Row<K, V>]) -> Bool {
+  match @focus {
+    some(focus) => before.get(focus.position)?.key == key
+      and @rows().get(focus.position)?.key == key
+      and focus.used_at == @now
+    none => not before.any(row => row.key == key)
+  }
 }
 
 // Whether this is the latest ordering that the list was given.

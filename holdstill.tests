@@ -258,6 +258,13 @@ test "the keyboard gets the same verdicts as a click" {
   expect list.activate('c', at(1)) == :missed
 }
 
+test "activating a row gives it the focus" {
+  var list = showing("abcdefg")
+  list.move_focus('a', at(0))
+  expect list.activate('e', at(5000)) == :trusted('e')
+  expect held(list) == "def" and list.next_tick() == at(15_000)
+}
+
 test "each move or removal that's being held back counts once" {
   var list = showing("abcdefg")
   list.move_pointer(over(2), at(0))

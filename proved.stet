@@ -1,9 +1,10 @@
 // Laws about whole sessions, worded from the user's side. This file is only here for its proofs,
 // and the package's users can't import it.
 
-import ./holdstill { Interval, Layout, LiveList, Point, Verdict }
+import ./holdstill { Interval, Layout, LiveList, Point, Row, Verdict }
 
 pub type Scores = LiveList<Text, Int>
+pub type Score = Row<Text, Int>
 
 // Anything that can happen to a list, apart from a new ordering.
 pub type Input =
@@ -36,6 +37,13 @@ fn give(edit list: Scores, input: Input, now: MonotonicTime) -> Verdict<Text>? {
   none
 }
 
+fn play(edit list: Scores, event: Event, now: MonotonicTime) {
+  match event {
+    :input(input) => _ = give(edit list, input, now)
+    :update(ordering) => list.update(ordering, now) catch _ {}
+  }
+}
+
 // Once an ordering leaves a row out, no input can get its key back.
 pub fn delete_then_choose(
   edit list: Scores,
@@ -60,6 +68,34 @@ pub fn delete_then_choose(
   outcome
 }
 
+// Plays what happens after someone looks at the list. A row whose times are earlier than that is
+// still as they saw it.
+fn look_then_play(edit list: Scores, looked_at: MonotonicTime, events: [(Event, MonotonicTime)]) {
+  proved require every event in events { event.1 >= looked_at }
+  spec seen = (old list).rows()
+  claim dates_changes(seen, list.rows(), looked_at)
+  claim list.reaction_time() == (old list).reaction_time()
+
+  for (event, now) in events {
+    invariant dates_changes(seen, list.rows(), looked_at)
+
+    play(edit list, event, now)
+  }
+}
+
+spec fn dates_changes(seen: [Score], rows: [Score], looked_at: MonotonicTime) -> Bool {
+  every i, row in rows {
+    row.is_deleted
+      or row.arrived_at >= looked_at
+      or (was_at(seen, i, row.key)
+        and (row.edited_at >= looked_at or seen[i].content == row.content))
+  }
+}
+
+spec fn was_at(seen: [Score], position: Int, key: Text) -> Bool {
+  0 <= position < seen.size and seen[position].key == key and not seen[position].is_deleted
+}
+
 // Someone looks at the list, and clicks before they can react to whatever happens next. If the
 // click is trusted, then it's on the row that they saw in that place, with the content that they
 // saw.
@@ -76,30 +112,38 @@ pub fn look_then_click(
 
   claim every position, row in list.rows() {
     if list.is_inside(point, position) and result is :trusted(key) | :just_edited(key) {
-      position < seen.size
-        and seen[position].key == key
-        and not seen[position].is_deleted
+      was_at(seen, position, key)
         and (result is :just_edited(_) or seen[position].content == row.content)
     }
   }
 
-  for (event, now) in events {
-    invariant every i, row in list.rows() {
-      row.is_deleted
-        or row.arrived_at >= looked_at
-        or (i < seen.size
-          and seen[i].key == row.key
-          and not seen[i].is_deleted
-          and (row.edited_at >= looked_at or seen[i].content == row.content))
-    }
+  look_then_play(edit list, looked_at, events)
+  list.click(point, clicked_at)
+}
 
-    match event {
-      :input(input) => _ = give(edit list, input, now)
-      :update(ordering) => list.update(ordering, now) catch _ { continue }
+// The same goes for the keyboard: a trusted row is one that they saw, in the same place and with
+// the same content.
+pub fn look_then_activate(
+  edit list: Scores,
+  looked_at: MonotonicTime,
+  events: [(Event, MonotonicTime)],
+  chosen: Text,
+  chosen_at: MonotonicTime,
+) -> Verdict<Text> {
+  proved require every event in events { event.1 >= looked_at }
+  proved require chosen_at - looked_at <= list.reaction_time()
+  spec seen = (old list).rows()
+
+  claim if result is :trusted(key) | :just_edited(key) {
+    key == chosen and any position, row in list.rows() {
+      row.key == key
+        and was_at(seen, position, key)
+        and (result is :just_edited(_) or seen[position].content == row.content)
     }
   }
 
-  list.click(point, clicked_at)
+  look_then_play(edit list, looked_at, events)
+  list.activate(chosen, chosen_at)
 }
 
 // Whether the rows are exactly this ordering, with no placeholders.

@@ -52,6 +52,8 @@ pub type LiveList<K: Key + Copy + Owned, V: Equal + Copy + Owned> {
   pointer: Pointer? = none,
   focus: Focus? = none,
 }
+  claim if @pointer is some(current) { current.sample_started_at <= @now }
+
   // No call moves a row that's held, or one that's under an active pointer or has the focus.
   claim every pub method {
     every position, row in (old self).rows() {
@@ -100,7 +102,12 @@ pub fn LiveList.rows(self) -> [Row<K, V>] { @display.rows }
 pub fn LiveList.waiting(self) -> Size { @display.waiting }
 
 // Whether the row at this position would stay there if a new ordering came in now.
-pub fn LiveList.is_held(self, position: Int) -> Bool { @hold().has(position) }
+pub fn LiveList.is_held(self, position: Int) -> Bool {
+  claim result
+    == (0 <= position < @rows().size and (@is_approached(position) or @is_near_focus(position)))
+
+  @hold().has(position)
+}
 
 // When to call `tick` if nothing else happens first. It's none if time alone would change nothing.
 pub fn LiveList.next_tick(self) -> MonotonicTime? {
@@ -341,6 +348,23 @@ spec fn LiveList.is_focused(self, position: Int) -> Bool {
   @is_focus_active(@now) and @focus is some(focus) and focus.position == position
 }
 
+// The row is within the margin of the rectangle between an active pointer and where it's heading.
+spec fn LiveList.is_approached(self, position: Int) -> Bool {
+  current = @pointer else return false
+  (here, there) = (current.point, current.aim())
+  @is_pointer_active(@now)
+    and min(here.x, there.x) - @layout.margin < @layout.width
+    and max(here.x, there.x) + @layout.margin >= 0
+    and min(here.y, there.y) - @layout.margin < (position + 1) * @layout.row_height
+    and max(here.y, there.y) + @layout.margin >= position * @layout.row_height
+}
+
+spec fn LiveList.is_near_focus(self, position: Int) -> Bool {
+  focus = @focus else return false
+  @is_focus_active(@now)
+    and focus.position - @options.focus_margin <= position <= focus.position + @options.focus_margin
+}
+
 // The focus is on the row that had this key, with all of its timeout to run. If no row had it,
 // there is no focus.
 spec fn LiveList.has_just_focused(self, key: K, before: [Row<K, V>]) -> Bool {
@@ -359,7 +383,7 @@ internal spec fn LiveList.follows(self, ordering: [(K, V)]) -> Bool {
 
 internal spec fn LiveList.time(self) -> MonotonicTime { @now }
 
-internal spec fn LiveList.reaction_time(self) -> Duration { @options.reaction_time }
+internal spec fn LiveList.settings(self) -> Options { @options }
 
 internal spec fn LiveList.waits_only_while_held(self) -> Bool {
   @waiting() == 0 or (@is_in_use() and not @hold().is_empty())

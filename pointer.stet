@@ -18,7 +18,7 @@ pub type Pointer {
   lead: Point = Point { x: 0, y: 0 },
   // Where and when the current measurement of its speed began.
   sample_start: Point,
-  sample_started_at: MonotonicTime,
+  pub readonly sample_started_at: MonotonicTime,
 }
 
 pub fn Pointer.new(point: Point, now: MonotonicTime) -> Pointer {

@@ -20,6 +20,9 @@ pub type Input =
 
 pub type Event = input(Input) | update(List<(Text, Int)>)
 
+// Where the pointer was, and when.
+pub data Report { point: Point, at: MonotonicTime }
+
 // Returns the verdict, if the input has one.
 fn give(edit list: Scores, input: Input, now: MonotonicTime) -> Verdict<Text>? {
   match input {
@@ -68,13 +71,70 @@ pub fn delete_then_choose(
   outcome
 }
 
+// Someone moves the pointer through three points, at least 20 ms apart. Any row that it would reach
+// within the look-ahead, at the speed of its last step, is now held.
+pub fn reach(
+  edit list: Scores,
+  first: Report,
+  second: Report,
+  third: Report,
+  target: Point,
+  soon: Interval,
+) {
+  proved require first.at >= list.time() and is_step(first, second) and is_step(second, third)
+  proved require soon <= list.settings().look_ahead
+  spec step = third.at - second.at
+  proved require continues(second.point.x, third.point.x, step, target.x, soon)
+  proved require continues(second.point.y, third.point.y, step, target.y, soon)
+
+  claim every position in 0..list.rows().size {
+    if list.is_inside(target, position) { list.is_held(position) }
+  }
+
+  list.move_pointer(first.point, first.at)
+  list.move_pointer(second.point, second.at)
+  list.move_pointer(third.point, third.at)
+
+  spec look_ahead = list.settings().look_ahead
+  proof sooner_is_nearer(
+    third.point.x - second.point.x,
+    step.micros(),
+    soon.micros(),
+    look_ahead.micros(),
+  )
+  proof sooner_is_nearer(
+    third.point.y - second.point.y,
+    step.micros(),
+    soon.micros(),
+    look_ahead.micros(),
+  )
+}
+
+spec fn is_step(from: Report, to: Report) -> Bool {
+  from.point != to.point and to.at - from.at >= 20ms
+}
+
+// A coordinate that took `step` to go from `start` to `end` will be at `target` after `soon`. The
+// distance to that has to fit in an Int.
+spec fn continues(start: Int, end: Int, step: Duration, target: Int, soon: Duration) -> Bool {
+  step > 0s
+    and target - end == (end - start) * soon.micros() / step.micros()
+    and Int.min_value() <= target - end <= Int.max_value()
+}
+
+proof fn sooner_is_nearer(distance: Int, step: Int, soon: Int, later: Int) {
+  require step > 0, 0 <= soon <= later
+  claim 0 <= distance * soon / step <= distance * later / step
+    or distance * later / step <= distance * soon / step <= 0
+}
+
 // Plays what happens after someone looks at the list. A row whose times are earlier than that is
 // still as they saw it.
 fn look_then_play(edit list: Scores, looked_at: MonotonicTime, events: [(Event, MonotonicTime)]) {
   proved require every event in events { event.1 >= looked_at }
   spec seen = (old list).rows()
   claim dates_changes(seen, list.rows(), looked_at)
-  claim list.reaction_time() == (old list).reaction_time()
+  claim list.settings() == (old list).settings()
 
   for (event, now) in events {
     invariant dates_changes(seen, list.rows(), looked_at)
@@ -107,7 +167,7 @@ pub fn look_then_click(
   clicked_at: MonotonicTime,
 ) -> Verdict<Text> {
   proved require every event in events { event.1 >= looked_at }
-  proved require clicked_at - looked_at <= list.reaction_time()
+  proved require clicked_at - looked_at <= list.settings().reaction_time
   spec seen = (old list).rows()
 
   claim every position, row in list.rows() {
@@ -131,7 +191,7 @@ pub fn look_then_activate(
   chosen_at: MonotonicTime,
 ) -> Verdict<Text> {
   proved require every event in events { event.1 >= looked_at }
-  proved require chosen_at - looked_at <= list.reaction_time()
+  proved require chosen_at - looked_at <= list.settings().reaction_time
   spec seen = (old list).rows()
 
   claim if result is :trusted(key) | :just_edited(key) {

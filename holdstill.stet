@@ -340,6 +340,8 @@ internal spec fn LiveList.is_inside(self, point: Point, position: Int) -> Bool {
     and position * @layout.row_height <= point.y < (position + 1) * @layout.row_height
 }
 
+internal spec fn LiveList.has_pointer_at(self, point: Point) -> Bool { @pointer?.point == point }
+
 spec fn LiveList.is_pointed_at(self, position: Int) -> Bool {
   @is_pointer_active(@now) and @pointer is some(current) and @is_inside(current.point, position)
 }

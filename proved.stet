@@ -128,6 +128,41 @@ proof fn sooner_is_nearer(distance: Int, step: Int, soon: Int, later: Int) {
     or distance * later / step <= distance * soon / step <= 0
 }
 
+// Someone points at a row that they've had time to see, and presses it before the pointer lapses.
+// However the other rows change, and wherever this one is sorted to, their click on it is trusted.
+pub fn point_then_click(
+  edit list: Scores,
+  position: Size,
+  pointed: Report,
+  updates: [(List<(Text, Int)>, MonotonicTime)],
+  pressed_at: MonotonicTime,
+  clicked_at: MonotonicTime,
+) -> Verdict<Text> {
+  proved require position < list.rows().size and list.is_inside(pointed.point, position)
+  proved require not list.has_pointer_at(pointed.point)
+  proved require list.time() <= pointed.at <= pressed_at <= clicked_at
+  proved require pressed_at - pointed.at < list.settings().pointer_timeout
+  spec meant = (old list).rows()[position]
+  proved require not meant.is_deleted
+  proved require pointed.at - max(meant.arrived_at, meant.edited_at) > list.settings().reaction_time
+  proved require every update in updates {
+    update.1 <= pressed_at and update.0.any(item => item.0 == meant.key and item.1 == meant.content)
+  }
+
+  claim result is :trusted(key) and key == meant.key
+
+  list.move_pointer(pointed.point, pointed.at)
+  for (ordering, now) in updates {
+    invariant position < list.rows().size and identical(list.rows()[position], meant)
+    invariant list.time() <= pressed_at
+
+    list.update(ordering, now) catch _ {}
+  }
+
+  list.press(pointed.point, pressed_at)
+  list.click(pointed.point, clicked_at)
+}
+
 // Plays what happens after someone looks at the list. A row whose times are earlier than that is
 // still as they saw it.
 fn look_then_play(edit list: Scores, looked_at: MonotonicTime, events: [(Event, MonotonicTime)]) {

@@ -13,7 +13,7 @@ fn arrange<K: Key + Copy + Owned, V: Equal + Copy + Owned>(
   proved require shown.all_distinct(row => row.key)
   claim keeps_held(shown, result, hold) and records_changes(shown, result, now)
   claim every row in result { is_up_to_date(row, latest) }
-  claim has_each_once(result, latest)
+  claim has_each_once(result, latest) and flows_in_order(result, latest, hold)
   claim if hold.is_empty() { is_in_order(result, latest) }
 
   flowing = flowing_ranks(shown, latest, hold)
@@ -45,6 +45,7 @@ fn arrange<K: Key + Copy + Owned, V: Equal + Copy + Owned>(
 
     invariant every j in 0..next { rows.any(row => row.key == latest.key_at(flowing[j])) }
     invariant rows.all_distinct(row => row.key)
+    invariant flows_in_order(rows, latest, hold)
     invariant rows.size >= stays.size
       or next == stays[..rows.size].count(is_staying => not is_staying)
 

@@ -46,7 +46,10 @@ pub fn Display.update(edit self, ordering: [(K, V)], hold: Hold, now: MonotonicT
     keeps_held(old @rows, @rows, hold) and records_changes(old @rows, @rows, now)
   }
 
-  claim if succeeds { lists(@latest, ordering) }
+  claim if succeeds {
+    lists(@latest, ordering) and flows_in_order(@rows, @latest, hold)
+  }
+
   claim if succeeds and hold.is_empty() { @waiting == 0 }
   claim succeeds == ordering.all_distinct(item => item.0)
 
@@ -109,6 +112,21 @@ pub spec fn keeps_held<K: Key + Copy + Owned, V: Equal + Copy + Owned>(
 ) -> Bool {
   every i, row in before {
     if hold.has(i) { i < after.size and after[i].key == row.key }
+  }
+}
+
+// Apart from held rows and placeholders, the rows are in the latest order.
+pub spec fn flows_in_order<K: Key + Copy + Owned, V: Equal + Copy + Owned>(
+  rows: [Row<K, V>],
+  latest: Map<K, V>,
+  hold: Hold,
+) -> Bool {
+  every i, row in rows {
+    if not hold.has(i) and latest.position(row.key) is some(rank) {
+      every j in 0..i {
+        if not hold.has(j) and latest.position(rows[j].key) is some(earlier) { earlier < rank }
+      }
+    }
   }
 }
 

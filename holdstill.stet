@@ -8,7 +8,7 @@ pub module
 
 must not panic
 
-import ./display { Display, keeps_position, lists, records_changes }
+import ./display { Display, flows_in_order, keeps_position, lists, records_changes }
 import ./hold { Hold, Span }
 import ./layout
 import ./pointer { Pointer, Press }
@@ -140,6 +140,7 @@ pub fn LiveList.update(edit self, ordering: [(K, V)], now: MonotonicTime) fails 
   claim if fails { identical(self, old self) } else { @now == max(old @now, now) }
   claim succeeds == ordering.all_distinct(item => item.0)
   claim if succeeds { @follows(ordering) and @waits_only_while_held() }
+  claim if succeeds { flows_in_order(@rows(), @display.latest, @hold()) }
 
   time = max(@now, now)
   held = @hold_at(time)

@@ -13,6 +13,8 @@ type Down = Int where -2 <= it < 20
 table Pause | ms: Int {
   instant   | 0
   blink     | 1
+  frame     | 19
+  sample    | 20
   quick     | 250
   reaction  | 500
   rest      | 3000
@@ -30,16 +32,22 @@ type Action =
   | activate(Id)
   | blur
   | tick
+  | timer
 
 data Seen { id: Int, score: Int, is_deleted: Bool }
 data Frame { since: Int, rows: List<Seen> }
+data Movement { point: Point, ms: Int }
+
+const small = Layout { width: 4, row_height: 2, margin: 1 }
 
 type Session {
-  list: LiveList<Int, Int> = LiveList.new(Layout { width: 4, row_height: 2, margin: 1 }),
+  list: LiveList<Int, Int> = LiveList.new(small),
+  layout: Layout = small,
   ms: Int = 0,
   latest: List<(Int, Int)> = [],
   frames: List<Frame> = [Frame { since: 0, rows: [] }],
-  point: Point? = none,
+  // Everywhere that the pointer has been since it appeared.
+  trail: List<Movement> = [],
   pointer_used: Int = 0,
   // The position that was pressed, if it had a row, and when.
   pressed: (Int?, Int)? = none,
@@ -47,17 +55,103 @@ type Session {
   focus_used: Int = 0,
 }
 
+fn time_at(ms: Int) -> MonotonicTime { MonotonicTime.distant_past() + Duration.from_ms(ms) }
+
+fn look_at(list: LiveList<Int, Int>) -> List<Seen> {
+  list.rows().map(row => Seen { id: row.key, score: row.content, is_deleted: row.is_deleted })
+}
+
 fn Session.screen(self) -> [Seen] { @frames[@frames.size - 1].rows }
 
+fn Session.caught_up(self) -> List<Seen> {
+  @latest.map(((id, score)) => Seen { id, score, is_deleted: false })
+}
+
+fn Session.point(self) -> Point? { @trail.last()?.point }
+
 fn Session.position_at(self, point: Point) -> Int? {
-  if 0 <= point.x < 4 and 0 <= point.y < 2 * @screen().size { point.y / 2 } else { none }
+  height = @layout.row_height
+  if 0 <= point.x < @layout.width and 0 <= point.y < height * @screen().size {
+    point.y / height
+  } else {
+    none
+  }
 }
 
 fn Session.is_pointer_active(self) -> Bool {
-  @point is not none and (@pressed is not none or @ms - @pointer_used < 3000)
+  @point() is not none and (@pressed is not none or @ms - @pointer_used < 3000)
 }
 
 fn Session.is_focus_active(self) -> Bool { @focused is not none and @ms - @focus_used < 10_000 }
+
+// Thins the trail to points that are at least 20 ms apart, and continues the last step of that.
+fn Session.heading_from(self, point: Point) -> Point {
+  var samples = List<Movement>()
+  for movement in @trail {
+    if samples.all(sample => movement.ms - sample.ms >= 20) { samples.push(movement) }
+  }
+
+  [from, to] = samples.last_items(2) else return point
+  Point {
+    x: point.x + (to.point.x - from.point.x) * 500 / (to.ms - from.ms),
+    y: point.y + (to.point.y - from.point.y) * 500 / (to.ms - from.ms),
+  }
+}
+
+// Tries every pixel of every row against the pointer's path.
+fn Session.held_by_pointer(self) -> List<Int> {
+  here = @point() else return []
+  there = @heading_from(here)
+  Layout { width, row_height, margin } = @layout
+  up_to(@screen().size).filter(position => {
+    @is_pointer_active()
+      and up_to(width).any(x => is_near(x, here.x, there.x, margin))
+      and up_to(row_height).any(y => is_near(position * row_height + y, here.y, there.y, margin))
+  })
+}
+
+fn Session.held_by_focus(self) -> List<Int> {
+  at = @screen().find_where(row => row.id == @focused) else return []
+  up_to(@screen().size).filter(position => @is_focus_active() and (position - at).abs() <= 1)
+}
+
+fn Session.held(self) -> List<Int> {
+  Set.of(@held_by_pointer() + @held_by_focus()).keys().sorted()
+}
+
+fn up_to(end: Int) -> List<Int> { List.filled_by(end, i => i) }
+
+fn is_near(value: Int, a: Int, b: Int, margin: Int) -> Bool {
+  (value - value.clamp(min(a, b), max(a, b))).abs() <= margin
+}
+
+// When the first of the inputs that are holding rows will lapse.
+fn Session.next_lapse(self) -> Int? {
+  var lapses = List<Int>()
+  if not @held_by_pointer().is_empty() and @pressed is none { lapses.push(@pointer_used + 3000) }
+  if not @held_by_focus().is_empty() { lapses.push(@focus_used + 10_000) }
+  lapses.min()
+}
+
+// What an update should show. The held rows are taken out of the latest ordering, and put back
+// where they were. So are as many deleted rows as it takes to fill the space above them.
+fn Session.rearranged(self) -> List<Seen> {
+  before = @screen()
+  current = @caught_up()
+  var staying = @held()
+  var rows = current.filter(row => not staying.any(at => before[at].id == row.id))
+  end = (staying.last() else -1) + 1
+  var spare =
+    up_to(end).filter(at => not staying.has(at) and not current.any(row => row.id == before[at].id))
+  while rows.size + staying.size < end { staying.push(spare.pop() else panic("too few rows")) }
+
+  for at in staying.sorted() {
+    placeholder = Seen { ..before[at], is_deleted: true }
+    rows.insert(at, current.first_where(row => row.id == before[at].id) else placeholder)
+  }
+
+  rows
+}
 
 // Looks back through every frame that was up within the reaction time of a choice, or since.
 fn Session.fair_verdict(self, position: Int?, chosen: Int) -> Verdict<Int> {
@@ -76,12 +170,18 @@ fn Session.fair_verdict(self, position: Int?, chosen: Int) -> Verdict<Int> {
   if is_edited { :just_edited(row.id) } else { :trusted(row.id) }
 }
 
+fn Session.move(edit self, point: Point) {
+  if @point() == point { return }
+  @trail.push(Movement { point, ms: @ms })
+  @pointer_used = @ms
+}
+
 fn Session.click(edit self, point: Point, now: MonotonicTime) {
   position = @position_at(point)
   (began, chosen) = @pressed else (position, @ms)
   fair = @fair_verdict(if began == position { position } else { none }, chosen)
   expect @list.click(point, now) == fair
-  @point = point
+  @move(point)
   @pointer_used = @ms
   @pressed = none
 }
@@ -92,7 +192,7 @@ fn Session.focus(edit self, id: Int) {
 }
 
 fn Session.act(edit self, action: Action) {
-  now = MonotonicTime.distant_past() + Duration.from_ms(@ms)
+  now = time_at(@ms)
   match action {
     :update(items) => {
       @latest = []
@@ -104,19 +204,18 @@ fn Session.act(edit self, action: Action) {
     }
     :move(x, y) => {
       @list.move_pointer(Point { x, y }, now)
-      if @point != Point { x, y } { @pointer_used = @ms }
-      @point = Point { x, y }
+      @move(Point { x, y })
     }
     :press(x, y) => {
       @list.press(Point { x, y }, now)
-      @point = Point { x, y }
+      @move(Point { x, y })
       @pressed = (@position_at(Point { x, y }), @ms)
     }
     :click(x, y) => @click(Point { x, y }, now)
-    :click_here => @click(@point else Point { x: 0, y: 0 }, now)
+    :click_here => @click(@point() else Point { x: 0, y: 0 }, now)
     :leave => {
       @list.remove_pointer(now)
-      @point = none
+      @trail = []
       @pressed = none
     }
     :focus(id) => {
@@ -133,6 +232,10 @@ fn Session.act(edit self, action: Action) {
       @focused = none
     }
     :tick => @list.tick(now)
+    :timer => {
+      @ms = max(@ms, @next_lapse() else @ms)
+      @list.tick(time_at(@ms))
+    }
   }
 }
 
@@ -153,11 +256,10 @@ fn Session.step(edit self, pause: Pause, action: Action) {
   @ms += pause.ms
   @act(action)
   before = @screen()
-  rows =
-    @list.rows().map(row => Seen { id: row.key, score: row.content, is_deleted: row.is_deleted })
+  rows = look_at(@list)
 
   // The rows that are in use hold still.
-  if @is_pointer_active() and @point is some(point) and @position_at(point) is some(position) {
+  if @is_pointer_active() and @point() is some(point) and @position_at(point) is some(position) {
     expect rows[position].id == before[position].id
   }
 
@@ -180,17 +282,33 @@ fn Session.step(edit self, pause: Pause, action: Action) {
 
   // A new ordering takes effect at once outside the held rows, and nothing else half applies one.
   if action is :update(_) {
-    var free = List<Seen>()
-    for position, row in rows {
-      if not @list.is_held(position) and not row.is_deleted { free.push(row) }
-    }
-
-    expect changes_needed(free, @latest) == 0
+    expect rows == @rearranged()
+  } else if @held().is_empty() {
+    expect is_exact
   } else {
-    expect is_exact or rows == before
+    expect rows == before
   }
 
   @frames.push(Frame { since: @ms, rows })
+  held = @held()
+  for position in -1..=@screen().size { expect @list.is_held(position) == held.has(position) }
+  @check_ticks()
+}
+
+// A caller who now only ticked when asked to would catch up, after at most a tick for each input.
+fn Session.check_ticks(self) {
+  expect @list.next_tick() == @next_lapse().map(ms => time_at(ms))
+
+  var alone = copy @list, now = time_at(@ms)
+  for _ in 0..2 {
+    due = alone.next_tick() else break
+    expect due > now
+    now = due
+    alone.tick(now)
+  }
+
+  expect alone.next_tick() is none
+  expect look_at(alone) == @caught_up() or @pressed is not none
 }
 
 test "the rules hold in any session" (steps: List<(Pause, Action)>) {
@@ -215,6 +333,7 @@ fn random_action(edit rng: random.Rng) -> Action {
     11 => :leave
     12 => if rng.below(2) == 0 { :focus(rng.below(8)) } else { :activate(rng.below(8)) }
     13 => :blur
+    14 => :timer
     else => :tick
   }
 }

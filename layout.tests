@@ -14,6 +14,12 @@ test "rows within the margin are near" {
   expect near(50, 44) == [3] and near(50, 45) == []
 }
 
+test "a list that has no width still has its margin" {
+  collapsed = Layout { ..layout, width: 0 }
+  point = Point { x: each(-5, 4), y: 15 }
+  expect collapsed.rows_near(point, point, 4) == Span { start: 1, end: 3 }
+}
+
 test "a rectangle may be as large as the numbers allow" {
   low = Point { x: Int.min_value(), y: Int.min_value() }
   high = Point { x: Int.max_value(), y: Int.max_value() }

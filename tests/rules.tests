@@ -1,7 +1,7 @@
 // Plays random sessions, and watches the screen as a user would. The watcher keeps every frame, and
 // works out from those alone what each rule requires. It shares no code with the package.
 
-import holdstill { Layout, LiveList, Point, Verdict }
+import holdstill { DuplicateKey, Layout, LiveList, Options, Point, Verdict }
 import random
 
 // These are small, so that steps often meet on the same row or at a limit. Times are in ms.
@@ -9,6 +9,7 @@ type Id = Int where 0 <= it < 8
 type Score = Int where 0 <= it < 2
 type Across = Int where -2 <= it < 6
 type Down = Int where -2 <= it < 20
+type Length = Int where 0 <= it < 5
 
 table Pause | ms: Int {
   instant   | 0
@@ -21,8 +22,46 @@ table Pause | ms: Int {
   absence   | 10_000
 }
 
+// How long an event waits to be handled. One that waits may be overtaken by later ones.
+table Delay | ms: Int {
+  prompt    | 0
+  slight    | 1
+  queued    | 300
+  stalled   | 4000
+}
+
+data Shape { width: Length, extra_height: Length, margin: Length }
+
+fn Shape.layout(self) -> Layout {
+  Layout { width: @width, row_height: @extra_height + 1, margin: @margin }
+}
+
+// The package's options. These defaults are the ones that README.md gives.
+data Settings {
+  reaction_time: Pause = :reaction,
+  look_ahead: Pause = :reaction,
+  pointer_timeout: Timeout = :rest,
+  focus_timeout: Timeout = :absence,
+  focus_margin: Length = 1,
+}
+
+type Timeout = Pause where it.ms > 0
+
+fn Settings.options(self) -> Options {
+  Options {
+    reaction_time: Duration.from_ms(@reaction_time.ms),
+    look_ahead: Duration.from_ms(@look_ahead.ms),
+    pointer_timeout: Duration.from_ms(@pointer_timeout.ms),
+    focus_timeout: Duration.from_ms(@focus_timeout.ms),
+    focus_margin: @focus_margin,
+  }
+}
+
 type Action =
   | update(List<(Id, Score)>)
+  // An update with this key both before and after the items.
+  | repeat(Id, List<(Id, Score)>)
+  | resize(Shape)
   | move(Across, Down)
   | press(Across, Down)
   | click(Across, Down)
@@ -43,6 +82,9 @@ const small = Layout { width: 4, row_height: 2, margin: 1 }
 type Session {
   list: LiveList<Int, Int> = LiveList.new(small),
   layout: Layout = small,
+  settings: Settings = Settings {},
+  // The real time, and the latest that the list has been told of.
+  clock: Int = 10_000,
   ms: Int = 0,
   latest: List<(Int, Int)> = [],
   frames: List<Frame> = [Frame { since: 0, rows: [] }],
@@ -53,6 +95,11 @@ type Session {
   pressed: (Int?, Int)? = none,
   focused: Int? = none,
   focus_used: Int = 0,
+}
+
+fn Session.new(shape: Shape, settings: Settings) -> Session {
+  layout = shape.layout()
+  Session { list: LiveList.new(layout, settings.options()), layout, settings }
 }
 
 fn time_at(ms: Int) -> MonotonicTime { MonotonicTime.distant_past() + Duration.from_ms(ms) }
@@ -79,10 +126,13 @@ fn Session.position_at(self, point: Point) -> Int? {
 }
 
 fn Session.is_pointer_active(self) -> Bool {
-  @point() is not none and (@pressed is not none or @ms - @pointer_used < 3000)
+  @point() is not none
+    and (@pressed is not none or @ms - @pointer_used < @settings.pointer_timeout.ms)
 }
 
-fn Session.is_focus_active(self) -> Bool { @focused is not none and @ms - @focus_used < 10_000 }
+fn Session.is_focus_active(self) -> Bool {
+  @focused is not none and @ms - @focus_used < @settings.focus_timeout.ms
+}
 
 // Thins the trail to points that are at least 20 ms apart, and continues the last step of that.
 fn Session.heading_from(self, point: Point) -> Point {
@@ -93,26 +143,28 @@ fn Session.heading_from(self, point: Point) -> Point {
 
   [from, to] = samples.last_items(2) else return point
   Point {
-    x: point.x + (to.point.x - from.point.x) * 500 / (to.ms - from.ms),
-    y: point.y + (to.point.y - from.point.y) * 500 / (to.ms - from.ms),
+    x: point.x + (to.point.x - from.point.x) * @settings.look_ahead.ms / (to.ms - from.ms),
+    y: point.y + (to.point.y - from.point.y) * @settings.look_ahead.ms / (to.ms - from.ms),
   }
 }
 
-// Tries every pixel of every row against the pointer's path.
+// Tries each row, with the margin around it, against the pointer's path.
 fn Session.held_by_pointer(self) -> List<Int> {
   here = @point() else return []
   there = @heading_from(here)
   Layout { width, row_height, margin } = @layout
   up_to(@screen().size).filter(position => {
+    top = position * row_height
     @is_pointer_active()
-      and up_to(width).any(x => is_near(x, here.x, there.x, margin))
-      and up_to(row_height).any(y => is_near(position * row_height + y, here.y, there.y, margin))
+      and crosses(here.x, there.x, -margin, width + margin)
+      and crosses(here.y, there.y, top - margin, top + row_height + margin)
   })
 }
 
 fn Session.held_by_focus(self) -> List<Int> {
   at = @screen().find_where(row => row.id == @focused) else return []
-  up_to(@screen().size).filter(position => @is_focus_active() and (position - at).abs() <= 1)
+  up_to(@screen().size)
+    .filter(position => @is_focus_active() and (position - at).abs() <= @settings.focus_margin)
 }
 
 fn Session.held(self) -> List<Int> {
@@ -121,15 +173,19 @@ fn Session.held(self) -> List<Int> {
 
 fn up_to(end: Int) -> List<Int> { List.filled_by(end, i => i) }
 
-fn is_near(value: Int, a: Int, b: Int, margin: Int) -> Bool {
-  (value - value.clamp(min(a, b), max(a, b))).abs() <= margin
+// A path only misses a range if both of its ends are on the same side of it.
+fn crosses(from: Int, to: Int, start: Int, end: Int) -> Bool {
+  not [from, to].all(at => at < start) and not [from, to].all(at => at >= end)
 }
 
 // When the first of the inputs that are holding rows will lapse.
 fn Session.next_lapse(self) -> Int? {
   var lapses = List<Int>()
-  if not @held_by_pointer().is_empty() and @pressed is none { lapses.push(@pointer_used + 3000) }
-  if not @held_by_focus().is_empty() { lapses.push(@focus_used + 10_000) }
+  if not @held_by_pointer().is_empty() and @pressed is none {
+    lapses.push(@pointer_used + @settings.pointer_timeout.ms)
+  }
+
+  if not @held_by_focus().is_empty() { lapses.push(@focus_used + @settings.focus_timeout.ms) }
   lapses.min()
 }
 
@@ -161,7 +217,7 @@ fn Session.fair_verdict(self, position: Int?, chosen: Int) -> Verdict<Int> {
 
   var is_edited = false
   for next in reverse 1..@frames.size {
-    if @frames[next].since < chosen - 500 { break }
+    if @frames[next].since < chosen - @settings.reaction_time.ms { break }
     earlier = @frames[next - 1].rows.get(at) else return :just_arrived(row.id)
     if earlier.id != row.id or earlier.is_deleted { return :just_arrived(row.id) }
     if earlier.score != row.score { is_edited = true }
@@ -176,11 +232,11 @@ fn Session.move(edit self, point: Point) {
   @pointer_used = @ms
 }
 
-fn Session.click(edit self, point: Point, now: MonotonicTime) {
+fn Session.click(edit self, point: Point, stamp: Int) {
   position = @position_at(point)
-  (began, chosen) = @pressed else (position, @ms)
-  fair = @fair_verdict(if began == position { position } else { none }, chosen)
-  expect @list.click(point, now) == fair
+  (began, chosen) = @pressed else (position, stamp)
+  fair = @fair_verdict(if began == position { position } else { none }, min(chosen, stamp))
+  expect @list.click(point, time_at(stamp)) == fair
   @move(point)
   @pointer_used = @ms
   @pressed = none
@@ -191,8 +247,22 @@ fn Session.focus(edit self, id: Int) {
   @focus_used = @ms
 }
 
-fn Session.act(edit self, action: Action) {
-  now = time_at(@ms)
+fn Session.refuse(edit self, ordering: [(Int, Int)], now: MonotonicTime) {
+  before = copy @list
+  position = up_to(ordering.size)
+      .find_where(at => ordering[..at].any(item => item.0 == ordering[at].0))
+    else panic("no key is repeated")
+  @list.update(ordering, now) catch e {
+    expect e == DuplicateKey { position } and @list == before
+    return
+  }
+
+  panic("a repeated key was accepted")
+}
+
+fn Session.act(edit self, action: Action, stamp: Int) {
+  now = time_at(stamp)
+  if action is not :repeat(_, _) { @ms = max(@ms, stamp) }
   match action {
     :update(items) => {
       @latest = []
@@ -202,6 +272,16 @@ fn Session.act(edit self, action: Action) {
 
       @list.update(@latest, now)
     }
+    :repeat(id, items) => {
+      var ordering: List<(Int, Int)> = [(id, 0)]
+      for (other, score) in items { ordering.push((other, score)) }
+      ordering.push((id, 0))
+      @refuse(ordering, now)
+    }
+    :resize(shape) => {
+      @layout = shape.layout()
+      @list.resize(@layout, now)
+    }
     :move(x, y) => {
       @list.move_pointer(Point { x, y }, now)
       @move(Point { x, y })
@@ -209,10 +289,10 @@ fn Session.act(edit self, action: Action) {
     :press(x, y) => {
       @list.press(Point { x, y }, now)
       @move(Point { x, y })
-      @pressed = (@position_at(Point { x, y }), @ms)
+      @pressed = (@position_at(Point { x, y }), stamp)
     }
-    :click(x, y) => @click(Point { x, y }, now)
-    :click_here => @click(@point() else Point { x: 0, y: 0 }, now)
+    :click(x, y) => @click(Point { x, y }, stamp)
+    :click_here => @click(@point() else Point { x: 0, y: 0 }, stamp)
     :leave => {
       @list.remove_pointer(now)
       @trail = []
@@ -223,7 +303,7 @@ fn Session.act(edit self, action: Action) {
       @focus(id)
     }
     :activate(id) => {
-      fair = @fair_verdict(@screen().find_where(row => row.id == id), @ms)
+      fair = @fair_verdict(@screen().find_where(row => row.id == id), stamp)
       expect @list.activate(id, now) == fair
       @focus(id)
     }
@@ -234,6 +314,7 @@ fn Session.act(edit self, action: Action) {
     :tick => @list.tick(now)
     :timer => {
       @ms = max(@ms, @next_lapse() else @ms)
+      @clock = max(@clock, @ms)
       @list.tick(time_at(@ms))
     }
   }
@@ -252,9 +333,9 @@ fn changes_needed(rows: [Seen], latest: [(Int, Int)]) -> Int {
   rows.size - (longest.max() else 0)
 }
 
-fn Session.step(edit self, pause: Pause, action: Action) {
-  @ms += pause.ms
-  @act(action)
+fn Session.step(edit self, pause: Pause, action: Action, delay: Delay = :prompt) {
+  @clock += pause.ms
+  @act(action, @clock - delay.ms)
   before = @screen()
   rows = look_at(@list)
 
@@ -316,10 +397,37 @@ test "the rules hold in any session" (steps: List<(Pause, Action)>) {
   for (pause, action) in steps { session.step(pause, action) }
 }
 
+test "the rules hold with any options, and events out of order" (
+  shape: Shape,
+  settings: Settings,
+  steps: List<(Pause, Action, Delay)>,
+) {
+  var session = Session.new(shape, settings)
+  for (pause, action, delay) in steps { session.step(pause, action, delay) }
+}
+
+fn pick<T: Copy + Owned>(edit rng: random.Rng, choices: [T]) -> T {
+  choices[rng.below(choices.size)]
+}
+
+fn random_shape(edit rng: random.Rng) -> Shape {
+  Shape { width: rng.below(5), extra_height: rng.below(5), margin: rng.below(5) }
+}
+
+fn random_settings(edit rng: random.Rng) -> Settings {
+  Settings {
+    reaction_time: pick(edit rng, Pause.all),
+    look_ahead: pick(edit rng, Pause.all),
+    pointer_timeout: pick(edit rng, Pause.all[1..]),
+    focus_timeout: pick(edit rng, Pause.all[1..]),
+    focus_margin: rng.below(5),
+  }
+}
+
 fn random_action(edit rng: random.Rng) -> Action {
   x: Across = rng.below(8) - 2
   y: Down = rng.below(22) - 2
-  match rng.below(16) {
+  match rng.below(18) {
     0..=4 => {
       var items = List.filled_by<(Id, Score)>(8, id => (id, rng.below(9) / 8))
       if rng.below(2) == 0 { rng.shuffle(edit items) }
@@ -334,6 +442,8 @@ fn random_action(edit rng: random.Rng) -> Action {
     12 => if rng.below(2) == 0 { :focus(rng.below(8)) } else { :activate(rng.below(8)) }
     13 => :blur
     14 => :timer
+    15 => :resize(random_shape(edit rng))
+    16 => :repeat(rng.below(8), [(rng.below(8), 1)])
     else => :tick
   }
 }
@@ -342,6 +452,14 @@ fn random_action(edit rng: random.Rng) -> Action {
 test "the rules hold in long, busy sessions" {
   var session = Session {}, rng = random.new(each(0..10))
   for _ in 0..2000 {
-    session.step(Pause.all[rng.below(Pause.all.size)], random_action(edit rng))
+    session.step(pick(edit rng, Pause.all), random_action(edit rng))
+  }
+}
+
+test "the rules hold in busy sessions with any options, and events out of order" {
+  var rng = random.new(each(0..100))
+  var session = Session.new(random_shape(edit rng), random_settings(edit rng))
+  for _ in 0..300 {
+    session.step(pick(edit rng, Pause.all), random_action(edit rng), pick(edit rng, Delay.all))
   }
 }

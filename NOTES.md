@@ -21,6 +21,7 @@
 - The first rows of a new list arrive like any others, so a click on one at once is flagged.
 - A change exactly one reaction time ago is still flagged. A pointer or focus that was used exactly one timeout ago has lapsed.
 - A pressed pointer never lapses, and nor does an input whose timeout runs past the end of the clock. Neither asks for a tick.
+- The pointer's speed is measured over at least 20 ms. If it stops dead, the rows that it was heading for stay held until it moves again or lapses.
 - Reporting the same point again doesn't keep the pointer active.
 - A click that follows a press is judged by the time of the press. It is judged against the rows that were last returned, even if a tick is overdue.
 - A call whose time is earlier than a previous call's is taken to happen at the later time, except that a click is judged by its own time.

@@ -6,6 +6,23 @@ test "a mouse that reports every millisecond isn't taken to be faster than it is
   expect pointer.aim() == Point { x: 0, y: 60 }
 }
 
+test "speed is first measured after 20 ms" {
+  var pointer = Pointer.new(Point { x: 0, y: 0 }, at(0))
+  pointer.move_to(Point { x: 0, y: 1 }, 500ms, at(20) - 1us)
+  expect pointer.aim() == Point { x: 0, y: 1 }
+  pointer.move_to(Point { x: 0, y: 2 }, 500ms, at(20))
+  expect pointer.aim() == Point { x: 0, y: 52 }
+}
+
+test "a hand that trembles by a pixel doesn't aim far" {
+  var pointer = Pointer.new(Point { x: 0, y: 0 }, at(0))
+  period = each(1..40)
+  for ms in 1..=200 {
+    pointer.move_to(Point { x: 0, y: ms / period % 2 }, 500ms, at(ms))
+    expect (pointer.aim().y - pointer.point.y).abs() <= 25
+  }
+}
+
 test "two movements at the same moment give no speed" {
   var pointer = Pointer.new(Point { x: 0, y: 0 }, at(0))
   pointer.move_to(Point { x: 9, y: 9 }, 500ms, at(0))

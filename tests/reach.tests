@@ -1,0 +1,87 @@
+// Plays a hand reaching for a row, which speeds up and then slows down, while the list is reordered
+// between every two reports of the pointer. Nothing here knows how the package predicts a path.
+
+import holdstill { Layout, LiveList, Point }
+
+const row_count = 60
+const layout = Layout { width: 400, row_height: 30 }
+
+// Every reach ends in the middle of this row.
+const target_position = 30
+const target = Point { x: 200, y: 915 }
+
+// From above, from below, from each side, and from a corner.
+const starts = [
+  Point { x: 200, y: 315 },
+  Point { x: 200, y: 1515 },
+  Point { x: 1000, y: 915 },
+  Point { x: -600, y: 915 },
+  Point { x: 1000, y: 315 },
+]
+
+type Reach {
+  list: LiveList<Int, Int> = LiveList.new(layout),
+  start: Point,
+  duration_ms: Int,
+  updates: Int = 0,
+}
+
+fn at(ms: Int) -> MonotonicTime { MonotonicTime.distant_past() + 1h + Duration.from_ms(ms) }
+
+// The pointer has been resting at the start for so long that it has lapsed.
+fn Reach.new(start: Point, duration_ms: Int) -> Reach {
+  var reach = Reach { start, duration_ms }
+  reach.play(-60_000)
+  reach.list.tick(at(0))
+  reach
+}
+
+// The minimum-jerk curve, which is the usual model of an arm's movement.
+fn Reach.point_at(self, ms: Int) -> Point {
+  t = (F64(ms) / F64(@duration_ms)).clamp(0.0, 1.0)
+  done = 10.0 * t.powi(3) - 15.0 * t.powi(4) + 6.0 * t.powi(5)
+  Point { x: part_way(@start.x, target.x, done), y: part_way(@start.y, target.y, done) }
+}
+
+fn part_way(from: Int, to: Int, done: F64) -> Int {
+  from + ((F64(to - from) * done).round().to_int() else panic("the screen isn't that large"))
+}
+
+// Reports the pointer, and then gives every row a new rank.
+fn Reach.play(edit self, ms: Int) {
+  @list.move_pointer(@point_at(ms), at(ms))
+  @updates += 1
+  @list.update(List.filled_by(row_count, i => ((i + @updates) % row_count, 0)), at(ms))
+}
+
+fn Reach.key_at(self, position: Int) -> Int { @list.rows()[position].key }
+
+test "the row that's reached for is frozen by halfway, stays frozen, and its click is trusted" {
+  (duration, frozen_by) = each((300, 100), (600, 200), (1000, 400), (2000, 1000))
+  var reach = Reach.new(each(starts), duration), seen: Int? = none
+  for ms in 0..=duration by each(1, 8, 16, 33) {
+    reach.play(ms)
+    if ms < frozen_by { seen = reach.key_at(target_position) }
+    expect reach.key_at(target_position) == seen
+  }
+
+  // After a quick reach, they still need their reaction time to see which row it is.
+  pressed = max(duration, frozen_by + 501)
+  reach.list.press(target, at(pressed))
+  reach.play(pressed + 40)
+  expect reach.list.click(target, at(pressed + 80)) is :trusted(key) and key == seen
+}
+
+test "a reach doesn't hold the rows behind it, or those beyond it after a last small correction" {
+  duration = each(300, 600, 1000, 2000)
+  var reach = Reach.new(starts[0], duration)
+  for ms in 0..=duration by each(1, 8, 16, 33) {
+    reach.play(ms)
+    expect not reach.list.is_held(reach.point_at(ms).y / layout.row_height - 2)
+  }
+
+  reach.list.move_pointer(Point { ..target, y: target.y + 1 }, at(duration + 200))
+  for position in 0..row_count {
+    expect reach.list.is_held(position) == ((position - target_position).abs() <= 1)
+  }
+}

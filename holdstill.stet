@@ -160,7 +160,7 @@ pub fn LiveList.move_pointer(edit self, point: Point, now: MonotonicTime) {
     == if (old @pointer)?.point == point { (old @pointer)?.used_at } else { @now }
 
   @now = max(@now, now)
-  @pointer = @pointer_moved_to(point)
+  @pointer = @pointer_moved_to(point, now)
   @settle_unless_held()
 }
 
@@ -264,15 +264,15 @@ pub fn LiveList.tick(edit self, now: MonotonicTime) {
 
 fn LiveList.use_button(edit self, point: Point, press: Press?, now: MonotonicTime) {
   @now = max(@now, now)
-  var moved = @pointer_moved_to(point)
+  var moved = @pointer_moved_to(point, now)
   moved.set_press(press, @now)
   @pointer = moved
   @settle_unless_held()
 }
 
-fn LiveList.pointer_moved_to(self, point: Point) -> Pointer {
-  var moved = @pointer else Pointer.new(point, @now)
-  moved.move_to(point, @options.look_ahead, @now)
+fn LiveList.pointer_moved_to(self, point: Point, moved_at: MonotonicTime) -> Pointer {
+  var moved = @pointer else Pointer.new(point, moved_at, @now)
+  moved.move_to(point, @options.look_ahead, moved_at, @now)
   moved
 }
 

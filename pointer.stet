@@ -1,4 +1,7 @@
 // Follows a mouse, a pen or a finger, and predicts where it's going.
+//
+// A report has two times: `moved_at`, when it was made, and `now`, when it's handled. Speed goes by
+// the first, or reports that had queued up would look like a hand that was slowing down.
 
 import ./layout { Point }
 
@@ -21,18 +24,24 @@ pub type Pointer {
   pub readonly sample_started_at: MonotonicTime,
 }
 
-pub fn Pointer.new(point: Point, now: MonotonicTime) -> Pointer {
-  Pointer { point, used_at: now, sample_start: point, sample_started_at: now }
+pub fn Pointer.new(point: Point, moved_at: MonotonicTime, now: MonotonicTime) -> Pointer {
+  Pointer { point, used_at: now, sample_start: point, sample_started_at: moved_at }
 }
 
 // The same point again isn't movement, or a caller that reports it on every frame would hold the
 // list forever.
-pub fn Pointer.move_to(edit self, point: Point, look_ahead: Duration, now: MonotonicTime) {
+pub fn Pointer.move_to(
+  edit self,
+  point: Point,
+  look_ahead: Duration,
+  moved_at: MonotonicTime,
+  now: MonotonicTime,
+) {
   if point == @point { return }
   @point = point
   @used_at = now
 
-  elapsed = now - @sample_started_at
+  elapsed = moved_at - @sample_started_at
   if elapsed < shortest_sample { return }
   @lead = Point {
     x: distance_ahead(@sample_start.x, point.x, elapsed, look_ahead),
@@ -40,7 +49,7 @@ pub fn Pointer.move_to(edit self, point: Point, look_ahead: Duration, now: Monot
   }
 
   @sample_start = point
-  @sample_started_at = now
+  @sample_started_at = moved_at
 }
 
 // Where it's heading. That stops at the edge of the coordinates, since no row is beyond it.

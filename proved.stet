@@ -72,9 +72,11 @@ pub fn delete_then_choose(
 }
 
 // Someone moves the pointer through three points, at least 20 ms apart. Any row that it would reach
-// within the look-ahead, at the speed of its last step, is now held.
+// within the look-ahead, at the speed of its last step, is now held. That's so even if a later
+// call overtook the reports.
 pub fn reach(
   edit list: Scores,
+  overtaken_at: MonotonicTime,
   first: Report,
   second: Report,
   third: Report,
@@ -91,6 +93,7 @@ pub fn reach(
     if list.is_inside(target, position) { list.is_held(position) }
   }
 
+  list.tick(overtaken_at)
   list.move_pointer(first.point, first.at)
   list.move_pointer(second.point, second.at)
   list.move_pointer(third.point, third.at)

@@ -85,3 +85,15 @@ test "a reach doesn't hold the rows behind it, or those beyond it after a last s
     expect reach.list.is_held(position) == ((position - target_position).abs() <= 1)
   }
 }
+
+test "the row stays frozen if the program stalls, and then handles the pointer's reports late" {
+  var reach = Reach.new(each(starts), 1000)
+  for ms in 0..=400 by 8 { reach.play(ms) }
+  seen = reach.key_at(target_position)
+
+  reach.list.tick(at(400 + each(30, 100, 250)))
+  for ms in 408..=1000 by 8 {
+    reach.play(ms)
+    expect reach.key_at(target_position) == seen
+  }
+}

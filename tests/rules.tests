@@ -226,9 +226,9 @@ fn Session.fair_verdict(self, position: Int?, chosen: Int) -> Verdict<Int> {
   if is_edited { :just_edited(row.id) } else { :trusted(row.id) }
 }
 
-fn Session.move(edit self, point: Point) {
+fn Session.move(edit self, point: Point, stamp: Int) {
   if @point() == point { return }
-  @trail.push(Movement { point, ms: @ms })
+  @trail.push(Movement { point, ms: stamp })
   @pointer_used = @ms
 }
 
@@ -237,7 +237,7 @@ fn Session.click(edit self, point: Point, stamp: Int) {
   (began, chosen) = @pressed else (position, stamp)
   fair = @fair_verdict(if began == position { position } else { none }, min(chosen, stamp))
   expect @list.click(point, time_at(stamp)) == fair
-  @move(point)
+  @move(point, stamp)
   @pointer_used = @ms
   @pressed = none
 }
@@ -284,11 +284,11 @@ fn Session.act(edit self, action: Action, stamp: Int) {
     }
     :move(x, y) => {
       @list.move_pointer(Point { x, y }, now)
-      @move(Point { x, y })
+      @move(Point { x, y }, stamp)
     }
     :press(x, y) => {
       @list.press(Point { x, y }, now)
-      @move(Point { x, y })
+      @move(Point { x, y }, stamp)
       @pressed = (@position_at(Point { x, y }), stamp)
     }
     :click(x, y) => @click(Point { x, y }, stamp)

@@ -193,7 +193,6 @@ proof fn enough_rows_flow<K: Key + Copy + Owned, V: Equal + Copy + Owned>(
   claim stays.count(is_staying => not is_staying) <= flowing.size
 
   open = range_list(0, stays.size).filter(i => not stays[i])
-  prove open.all_distinct(i => i)
   ranks = open.map(i => latest.position(shown[i].key) else -1)
 
   pigeonhole(ranks, rank => rank, flowing)

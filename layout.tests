@@ -14,6 +14,10 @@ test "rows within the margin are near" {
   expect near(50, 44) == [3] and near(50, 45) == []
 }
 
+test "the margin is 24 unless it's given" {
+  expect Layout { width: 100, row_height: 10 }.margin == 24
+}
+
 test "a list that has no width still has its margin" {
   collapsed = Layout { ..layout, width: 0 }
   point = Point { x: each(-5, 4), y: 15 }

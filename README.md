@@ -59,6 +59,8 @@ That prints `Ada 9`, `Bo 7`, `Cy 12`, `1 waiting`, `Opening Ada` and `Cy is now 
 
 After each one, draw `rows()`. `waiting()` is the number of changes that are held back, and `is_held(position)` says whether a row is frozen.
 
+Give each input the time that it happened, even if it's handled late. Give `update` and `tick` the current time, and not one from your data, since rows are taken to have been on screen from then.
+
 A point is measured from the top left corner of the first row, so add the scroll offset to it. All rows, including placeholders, must be drawn at the same height. If that isn't a whole number of pixels, use a finer unit for both points and the layout.
 
 | Verdict | The row |
@@ -89,22 +91,34 @@ A pointer event takes constant time, unless it's the one that lets the list catc
 
 ## What's proved
 
-- No call moves the row that's under an active pointer, or the one that has an active focus.
-- A click is trusted exactly when it begins and ends on a row that exists, whose recorded arrival and last edit are older than the reaction time. Every arrival and edit is recorded. So if someone looks at the list and clicks within the reaction time, a trusted click is on the row and content that they saw in that place, whatever happened in between.
-- No verdict gives the key of a row that the latest ordering leaves out.
-- Whenever a call finds neither the pointer nor the focus active, the rows are exactly the latest ordering.
-- Every row of the latest ordering is always there exactly once, with its latest content.
-- The waiting count is zero exactly when the rows are the latest ordering.
-- An update is refused exactly when a key is repeated, and then it changes nothing.
-- No call panics.
+**Holding still**
+- No call moves the row that's under an active pointer, the one that has an active focus, or any other that's still held when it returns. While anything is held, only an update changes the rows.
+- The held rows are exactly those within the margin of an active pointer's predicted path, or of an active focus.
+- If a pointer's last three reports were each at a new point, and at least 20 ms apart, then every row that it would reach within the look-ahead at its last speed is held. That's so even if the reports are handled late. It stops at distances too large for an Int.
 
-The proofs are checked for Text keys with Int contents. The laws about whole sessions are in proved.stet.
+**Verdicts**
+- A click is trusted exactly when it begins and ends on a row that exists, whose recorded arrival and last edit are older than the reaction time. `activate` judges its row in the same way, and gives it the focus.
+- Every arrival and edit is recorded, and a row that has neither moved nor changed keeps its times.
+- So if someone looks at the list, and clicks or presses Enter within the reaction time, a trusted row is one that they saw in that place with that content. That holds whatever happened in between, as long as those calls weren't given times from before the look.
+- If someone moves the pointer onto a row that they've had time to see, and presses before the pointer lapses, their click is trusted. That holds through any updates before the press that keep the row and its content.
+- No verdict gives the key of a row that the latest ordering leaves out.
+
+**Keeping up**
+- An update is refused exactly when a key is repeated, and then it changes nothing. It doesn't even let the list catch up.
+- After any other call that finds neither the pointer nor the focus active, the rows are exactly the latest ordering.
+- `next_tick` gives the first time at which an input that's holding rows will lapse, or none if none will. That's later than any time that the list has accepted. A caller who only ticks then, or late, isn't kept ticking forever, and has exactly the latest ordering once both inputs have lapsed and the ticks that were due are made.
+- Every row of the latest ordering is always there exactly once, with its latest content. A placeholder stays where its row was, with its last content.
+- After an accepted update, the rows are in its order, apart from held rows and placeholders.
+- The waiting count is zero exactly when the rows are the latest ordering.
+
+No call panics. The proofs are checked for Text keys with Int contents. The laws about whole sessions are in proved.stet.
 
 ## What's only tested
 
-- Which rows are held beyond the one in use: the margins and the prediction of the pointer's path.
-- That the rows that aren't held follow the latest order, and which deleted rows stay as placeholders.
-- That a row whose content hasn't changed isn't reported as edited.
-- That the waiting count is the fewest changes, and that `next_tick` gives the right time.
+- The prediction of the pointer's path when reports are less than 20 ms apart, as most mice send them, and that it doesn't reach too far.
+- That a hand that speeds up and slows down has its row frozen by halfway. tests/reach.tests plays such reaches, which are modeled and not recorded from people.
+- Which deleted rows stay as placeholders when they aren't held.
+- That the waiting count is the fewest changes.
+- Which position a `DuplicateKey` gives, the options' defaults, and contents that hold a NaN.
 
-tests/rules.tests also plays random sessions, and checks the rules against what was on screen.
+tests/rules.tests also plays random sessions, with resizes, late events, repeated keys and varied options. After each call it compares the rows, the held positions, the verdict, the count and the next tick with a model that shares no code with the package.

@@ -13,7 +13,7 @@
 5. Even while rows are held, I see every current row once, with its current contents.
 6. The count of waiting changes is zero exactly when I'm seeing the latest ordering.
 7. The rows that I'm reaching for are frozen before I get to them.
-8. If I point at a row that I've had time to see, and it isn't edited or deleted, my click on it is trusted.
+8. If I point at a row that I've had time to see, and press it before my pointer lapses, my click is trusted unless the row was edited or deleted.
 
 ## Other rules
 - Rows move only when a new ordering comes in, or when nothing is held any more. Rows that the pointer has passed wait for one of those.

@@ -94,7 +94,7 @@ A pointer event takes constant time, unless it's the one that lets the list catc
 **Holding still**
 - No call moves the row that's under an active pointer, the one that has an active focus, or any other that's still held when it returns. While anything is held, only an update changes the rows.
 - The held rows are exactly those within the margin of an active pointer's predicted path, or of an active focus.
-- If a pointer's last three reports were each at a new point, and at least 20 ms apart, then every row that it would reach within the look-ahead at its last speed is held. That's so even if the reports are handled late. It stops at distances too large for an Int.
+- After three reports in a row, each at a new point and at least 20 ms apart, every row that the pointer would reach within the look-ahead at its last speed is held. That's so even if a tick overtook all three. The proof leaves out other orders of late calls, and distances too large for an Int.
 
 **Verdicts**
 - A click is trusted exactly when it begins and ends on a row that exists, whose recorded arrival and last edit are older than the reaction time. `activate` judges its row in the same way, and gives it the focus.
@@ -115,7 +115,7 @@ No call panics. The proofs are checked for Text keys with Int contents. The laws
 
 ## What's only tested
 
-- The prediction of the pointer's path when reports are less than 20 ms apart, as most mice send them, and that it doesn't reach too far.
+- The prediction of the pointer's path when reports are less than 20 ms apart, as most mice send them, or are overtaken in other ways, and that it doesn't reach too far.
 - That a hand that speeds up and slows down has its row frozen by halfway. tests/reach.tests plays such reaches, which are modeled and not recorded from people.
 - Which deleted rows stay as placeholders when they aren't held.
 - That the waiting count is the fewest changes.

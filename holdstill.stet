@@ -52,6 +52,7 @@ pub type LiveList<K: Key + Copy + Owned, V: Equal + Copy + Owned> {
   pointer: Pointer? = none,
   focus: Focus? = none,
 }
+  // A measurement of speed never begins in the future, so a later report can always finish it.
   claim if @pointer is some(current) { current.sample_started_at <= @now }
 
   // No call moves a row that's held, or one that's under an active pointer or has the focus.

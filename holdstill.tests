@@ -155,6 +155,18 @@ test "a click that's handled late is judged by when it was made" {
   expect list.click(over(0), at(90)) == :just_arrived('b')
 }
 
+test "rows that move when a late input lets the list catch up don't arrive before that" {
+  // The program stalls until 1000. The pointer leaves at 100, and is back to click on the c at 700.
+  var list = reversed_under_pointer()
+  if each(false, true) {
+    list.remove_pointer(at(100))
+  } else {
+    list.move_pointer(Point { x: 500, y: 25 }, at(100))
+  }
+
+  expect list.click(over(2), at(700)) == :just_arrived('e')
+}
+
 test "a click on a row whose content has just changed gets its own verdict" {
   var list = showing("ab")
   list.update(ordering("ab", content: 1), at(0))

@@ -20,11 +20,15 @@ pub type Input =
 
 pub type Event = input(Input) | update(List<(Text, Int)>)
 
+// When something happened, and when the program got to it and drew the rows.
+pub data Times { made_at: MonotonicTime, handled_at: MonotonicTime }
+
 // Where the pointer was, and when.
 pub data Report { point: Point, at: MonotonicTime }
 
-// Returns the verdict, if the input has one.
-fn give(edit list: Scores, input: Input, now: MonotonicTime) -> Verdict<Text>? {
+// Makes the call as README.md says to, and returns the verdict, if the input has one.
+fn give(edit list: Scores, input: Input, times: Times) -> Verdict<Text>? {
+  now = times.made_at
   match input {
     :click(point) => return list.click(point, now)
     :activate(key) => return list.activate(key, now)
@@ -34,16 +38,16 @@ fn give(edit list: Scores, input: Input, now: MonotonicTime) -> Verdict<Text>? {
     :move_focus(key) => list.move_focus(key, now)
     :remove_focus => list.remove_focus(now)
     :resize(layout) => list.resize(layout, now)
-    :tick => list.tick(now)
+    :tick => list.tick(times.handled_at)
   }
 
   none
 }
 
-fn play(edit list: Scores, event: Event, now: MonotonicTime) {
+fn play(edit list: Scores, event: Event, times: Times) {
   match event {
-    :input(input) => _ = give(edit list, input, now)
-    :update(ordering) => list.update(ordering, now) catch _ {}
+    :input(input) => _ = give(edit list, input, times)
+    :update(ordering) => list.update(ordering, times.handled_at) catch _ {}
   }
 }
 
@@ -52,7 +56,7 @@ pub fn delete_then_choose(
   edit list: Scores,
   ordering: [(Text, Int)],
   updated_at: MonotonicTime,
-  inputs: [(Input, MonotonicTime)],
+  inputs: [(Input, Times)],
 ) -> Verdict<Text>? {
   claim if succeeds and result is some(:trusted(key) | :just_arrived(key) | :just_edited(key)) {
     ordering.any(item => item.0 == key)
@@ -60,12 +64,12 @@ pub fn delete_then_choose(
 
   list.update(ordering, updated_at)
   var outcome: Verdict<Text>? = none
-  for (input, now) in inputs {
+  for (input, times) in inputs {
     invariant if outcome is some(:trusted(key) | :just_arrived(key) | :just_edited(key)) {
       ordering.any(item => item.0 == key)
     }
 
-    outcome = give(edit list, input, now)
+    outcome = give(edit list, input, times)
   }
 
   outcome
@@ -166,18 +170,18 @@ pub fn point_then_click(
   list.click(pointed.point, clicked_at)
 }
 
-// Plays what happens after someone looks at the list. A row whose times are earlier than that is
-// still as they saw it.
-fn look_then_play(edit list: Scores, looked_at: MonotonicTime, events: [(Event, MonotonicTime)]) {
-  proved require every event in events { event.1 >= looked_at }
+// Plays what's handled after someone looks at the list, however long ago it happened. A row whose
+// times are earlier than the look is still as they saw it.
+fn look_then_play(edit list: Scores, looked_at: MonotonicTime, events: [(Event, Times)]) {
+  proved require every event in events { event.1.handled_at >= looked_at }
   spec seen = (old list).rows()
   claim dates_changes(seen, list.rows(), looked_at)
   claim list.settings() == (old list).settings()
 
-  for (event, now) in events {
+  for (event, times) in events {
     invariant dates_changes(seen, list.rows(), looked_at)
 
-    play(edit list, event, now)
+    play(edit list, event, times)
   }
 }
 
@@ -200,11 +204,11 @@ spec fn was_at(seen: [Score], position: Int, key: Text) -> Bool {
 pub fn look_then_click(
   edit list: Scores,
   looked_at: MonotonicTime,
-  events: [(Event, MonotonicTime)],
+  events: [(Event, Times)],
   point: Point,
   clicked_at: MonotonicTime,
 ) -> Verdict<Text> {
-  proved require every event in events { event.1 >= looked_at }
+  proved require every event in events { event.1.handled_at >= looked_at }
   proved require clicked_at - looked_at <= list.settings().reaction_time
   spec seen = (old list).rows()
 
@@ -224,11 +228,11 @@ pub fn look_then_click(
 pub fn look_then_activate(
   edit list: Scores,
   looked_at: MonotonicTime,
-  events: [(Event, MonotonicTime)],
+  events: [(Event, Times)],
   chosen: Text,
   chosen_at: MonotonicTime,
 ) -> Verdict<Text> {
-  proved require every event in events { event.1 >= looked_at }
+  proved require every event in events { event.1.handled_at >= looked_at }
   proved require chosen_at - looked_at <= list.settings().reaction_time
   spec seen = (old list).rows()
 
@@ -257,7 +261,7 @@ pub fn update_then_use(
   edit list: Scores,
   ordering: [(Text, Int)],
   updated_at: MonotonicTime,
-  inputs: [(Input, MonotonicTime)],
+  inputs: [(Input, Times)],
 ) {
   claim if succeeds {
     every item in ordering {
@@ -270,10 +274,10 @@ pub fn update_then_use(
   claim if succeeds { list.follows(ordering) and list.waits_only_while_held() }
 
   list.update(ordering, updated_at)
-  for (input, now) in inputs {
+  for (input, times) in inputs {
     invariant list.follows(ordering) and list.waits_only_while_held()
 
-    _ = give(edit list, input, now)
+    _ = give(edit list, input, times)
   }
 }
 
@@ -283,7 +287,7 @@ pub fn use_then_wait(
   edit list: Scores,
   ordering: [(Text, Int)],
   updated_at: MonotonicTime,
-  inputs: [(Input, MonotonicTime)],
+  inputs: [(Input, Times)],
   until: MonotonicTime,
   lateness: Interval,
 ) {

@@ -26,6 +26,7 @@
 - The pointer's speed is measured over at least 20 ms. If it stops dead, the rows that it was heading for stay held until it moves again or lapses.
 - Reporting the same point again doesn't keep the pointer active.
 - A click that follows a press is judged by the time of the press. It is judged against the rows that were last returned, even if a tick is overdue.
-- A call whose time is earlier than a previous call's is taken to happen at the later time, except that a click or an activation is judged by its own time, and the pointer's speed is measured by its reports' own times.
+- A click or an activation is judged by its own time, and the pointer's speed is measured by its reports' own times. That's `made_at`, or the call's time if that's earlier or there is no `made_at`.
+- For everything else, a call whose time is earlier than a previous call's is taken to happen at the later time.
 - `activate` also gives its row the focus. Focusing a key that isn't on screen removes the focus.
 - Scrolling or resizing doesn't count as rows arriving, since the user did it.

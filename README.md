@@ -2,7 +2,7 @@
 
 In a list that's sorted by live data, a row can move away just as someone clicks it. This Stet package freezes the rows that they're reaching for, and catches clicks on rows that have only just changed. Frozen rows still get new contents, deleted ones leave placeholders, and the rest of the list keeps flowing around them.
 
-It draws nothing and reads no clock. You pass in each event with its time, and then draw the rows that it returns.
+It draws nothing and reads no clock. You pass in each event with the current time, and then draw the rows that it returns.
 
 Add it with `stet add DIR you/holdstill`, where DIR is this folder.
 
@@ -27,15 +27,20 @@ fn main() {
 
   Console.print("{scores.waiting()} waiting")
 
-  scores.press(point, start + 1200ms)
-  match scores.click(point, start + 1300ms) {
+  // An input may wait to be handled, so pass its own timestamp too.
+  scores.press(point, start + 1210ms, made_at: start + 1200ms)
+  match scores.click(point, start + 1310ms, made_at: start + 1300ms) {
     :trusted(name) => Console.print("Opening {name}")
     :just_arrived(name) | :just_edited(name) => Console.print("Did you mean {name}?")
     :deleted | :missed => {}
   }
 
-  // In a real program, set a timer for this after each event.
-  if scores.next_tick() is some(time) { scores.tick(time) }
+  // In a real program, set a timer for this after each event, and read the clock when it fires.
+  if scores.next_tick() is some(due) {
+    fired_at = due + 10ms
+    scores.tick(fired_at)
+  }
+
   Console.print("{scores.rows()[0].key} is now first")
 }
 ```
@@ -44,7 +49,7 @@ That prints `Ada 9`, `Bo 7`, `Cy 12`, `1 waiting`, `Opening Ada` and `Cy is now 
 
 ## Calls
 
-| When | Call, with the time as the last argument |
+| When | Call, with the current time as the next argument |
 |-|-|
 | The data changes | `update(ordering)`, with every row. If a key is repeated, it fails and changes nothing. |
 | The pointer moves, or the list scrolls under it | `move_pointer(point)`. Report points outside the list too, so that it sees the pointer coming. |
@@ -59,7 +64,7 @@ That prints `Ada 9`, `Bo 7`, `Cy 12`, `1 waiting`, `Opening Ada` and `Cy is now 
 
 After each one, draw `rows()`. `waiting()` is the number of changes that are held back, and `is_held(position)` says whether a row is frozen.
 
-Give each input the time that it happened, even if it's handled late. Give `update` and `tick` the current time, and not one from your data, since rows are taken to have been on screen from then.
+Give every call the current time, and not one from an event, a timer or your data. Any call may move rows, and they're taken to have been on screen from then. Also give `move_pointer`, `press`, `click` and `activate` the input's own timestamp as `made_at`. Without it, a click that waited to be handled is judged as if there had been that much longer to react.
 
 A point is measured from the top left corner of the first row, so add the scroll offset to it. All rows, including placeholders, must be drawn at the same height. If that isn't a whole number of pixels, use a finer unit for both points and the layout.
 
@@ -94,12 +99,12 @@ A pointer event takes constant time, unless it's the one that lets the list catc
 **Holding still**
 - No call moves the row that's under an active pointer, the one that has an active focus, or any other that's still held when it returns. While anything is held, only an update changes the rows.
 - The held rows are exactly those within the margin of an active pointer's predicted path, or of an active focus.
-- After three reports in a row, each at a new point and at least 20 ms apart, every row that the pointer would reach within the look-ahead at its last speed is held. That's so even if a tick overtook all three. The proof leaves out other orders of late calls, and distances too large for an Int.
+- After three reports in a row, each at a new point and at least 20 ms apart, every row that the pointer would reach within the look-ahead at its last speed is held. That's so even if they're handled late, or a tick overtook all three. The proof leaves out other orders of late calls, and distances too large for an Int.
 
 **Verdicts**
 - A click is trusted exactly when it begins and ends on a row that exists, whose recorded arrival and last edit are older than the reaction time. `activate` judges its row in the same way, and gives it the focus.
 - Every arrival and edit is recorded, and a row that has neither moved nor changed keeps its times.
-- So if someone looks at the list, and clicks or presses Enter within the reaction time, a trusted row is one that they saw in that place with that content. That holds whatever happened in between, as long as those calls weren't given times from before the look.
+- So if someone looks at the list, and clicks or presses Enter within the reaction time, a trusted row is one that they saw in that place with that content. That holds whatever happened in between, and however late it was handled, as long as each call was given the current time, and the click its own.
 - If someone moves the pointer onto a row that they've had time to see, and presses before the pointer lapses, their click is trusted. That holds through any updates before the press that keep the row and its content.
 - No verdict gives the key of a row that the latest ordering leaves out.
 

@@ -1,8 +1,11 @@
 // Delays the reordering of a live list around someone who is about to click, and catches clicks on
 // rows that have only just changed.
 //
-// Tell a LiveList about each event and its time, and then draw its rows. They only move when a new
-// ordering comes in, or when nothing holds them any more.
+// Tell a LiveList about each event, and then draw its rows. They only move when a new ordering
+// comes in, or when nothing holds them any more.
+//
+// `now` is always the current time, since rows that a call moves are taken to be on screen from
+// then. An input may have waited to be handled, so `made_at` says when it happened.
 
 pub module
 
@@ -154,35 +157,46 @@ pub fn LiveList.update(edit self, ordering: [(K, V)], now: MonotonicTime) fails 
 }
 
 // Says where the pointer is, whether or not that's over the list. Scrolling changes that too.
-pub fn LiveList.move_pointer(edit self, point: Point, now: MonotonicTime) {
+pub fn LiveList.move_pointer(
+  edit self,
+  point: Point,
+  now: MonotonicTime,
+  made_at: MonotonicTime? = none,
+) {
   claim @now == max(old @now, now)
   claim @pointer?.point == point and @pointer?.press == (old @pointer)?.press
   claim @pointer?.used_at
     == if (old @pointer)?.point == point { (old @pointer)?.used_at } else { @now }
 
   @now = max(@now, now)
-  @pointer = @pointer_moved_to(point, now)
+  @pointer = @pointer_moved_to(point, input_time(now, made_at))
   @settle_unless_held()
 }
 
 // Says that the button went down, or a finger touched. The pointer then stays active until `click`
 // or `remove_pointer`.
-pub fn LiveList.press(edit self, point: Point, now: MonotonicTime) {
+pub fn LiveList.press(edit self, point: Point, now: MonotonicTime, made_at: MonotonicTime? = none) {
   claim @now == max(old @now, now)
-  claim @pointer?.point == point and @pointer?.press?.at == now
+  claim @pointer?.point == point and @pointer?.press?.at == min(made_at else now, now)
   claim every position in 0..(old self).rows().size {
     @is_inside(point, position) == (@pointer?.press?.position == position)
   }
 
   position = @layout.row_at(point, @display.rows.size)
-  @use_button(point, Press { position, at: now }, now)
+  pressed_at = input_time(now, made_at)
+  @use_button(point, Press { position, at: pressed_at }, pressed_at, now)
 }
 
 // Says that the button came up, and judges the click against the rows that were on screen. After a
 // `press`, it's judged by the time of that, and has to be on the same row.
-pub fn LiveList.click(edit self, point: Point, now: MonotonicTime) -> Verdict<K> {
+pub fn LiveList.click(
+  edit self,
+  point: Point,
+  now: MonotonicTime,
+  made_at: MonotonicTime? = none,
+) -> Verdict<K> {
   spec press = (old @pointer)?.press
-  spec chosen_at = min(press?.at else now, now)
+  spec chosen_at = min(min(press?.at else now, made_at else now), now)
 
   claim every position, row in (old self).rows() {
     if @is_inside(point, position) and (press is none or press?.position == position) {
@@ -197,9 +211,10 @@ pub fn LiveList.click(edit self, point: Point, now: MonotonicTime) -> Verdict<K>
   claim @now == max(old @now, now)
   claim @pointer?.point == point and @pointer?.used_at == @now and @pointer?.press is none
 
-  outcome = @judge_click(point, now)
+  released_at = input_time(now, made_at)
+  outcome = @judge_click(point, released_at)
   spec hit = @layout.row_at(point, @rows().size)
-  @use_button(point, none, now)
+  @use_button(point, none, released_at, now)
   prove if hit is some(position) { @is_inside(point, position) }
   outcome
 }
@@ -231,15 +246,21 @@ pub fn LiveList.remove_focus(edit self, now: MonotonicTime) {
 }
 
 // Judges a row that was chosen by its key, as with Enter, and gives it the focus.
-pub fn LiveList.activate(edit self, key: K, now: MonotonicTime) -> Verdict<K> {
+pub fn LiveList.activate(
+  edit self,
+  key: K,
+  now: MonotonicTime,
+  made_at: MonotonicTime? = none,
+) -> Verdict<K> {
   claim @now == max(old @now, now) and @has_just_focused(key, (old self).rows())
   claim match (old self).rows().first_where(row => row.key == key) {
-    some(row) => is_fair(result, row, now, @options.reaction_time)
+    some(row) => is_fair(result, row, min(made_at else now, now), @options.reaction_time)
     none => result is :missed
   }
 
+  chosen_at = input_time(now, made_at)
   outcome: Verdict<K> = match @display.position_of(key) {
-    some(position) => judge(@display.rows[position], now, @options.reaction_time)
+    some(position) => judge(@display.rows[position], chosen_at, @options.reaction_time)
     none => :missed
   }
 
@@ -263,9 +284,22 @@ pub fn LiveList.tick(edit self, now: MonotonicTime) {
   @settle_unless_held()
 }
 
-fn LiveList.use_button(edit self, point: Point, press: Press?, now: MonotonicTime) {
+// An input can't have happened after it was handled, even if its source's clock says so.
+fn input_time(now: MonotonicTime, made_at: MonotonicTime?) -> MonotonicTime {
+  min(made_at else now, now)
+}
+
+fn LiveList.use_button(
+  edit self,
+  point: Point,
+  press: Press?,
+  made_at: MonotonicTime,
+  now: MonotonicTime,
+) {
+  proved require made_at <= now
+
   @now = max(@now, now)
-  var moved = @pointer_moved_to(point, now)
+  var moved = @pointer_moved_to(point, made_at)
   moved.set_press(press, @now)
   @pointer = moved
   @settle_unless_held()
@@ -279,11 +313,11 @@ fn LiveList.pointer_moved_to(self, point: Point, moved_at: MonotonicTime) -> Poi
 
 // This uses the click's own time and not the list's, since rows that arrived while the click was
 // waiting to be handled can't have been seen.
-fn LiveList.judge_click(self, point: Point, now: MonotonicTime) -> Verdict<K> {
+fn LiveList.judge_click(self, point: Point, released_at: MonotonicTime) -> Verdict<K> {
   position = @layout.row_at(point, @display.rows.size) else return :missed
-  began = @pointer?.press else Press { position, at: now }
+  began = @pointer?.press else Press { position, at: released_at }
   if began.position != position { return :missed }
-  judge(@display.rows[position], min(began.at, now), @options.reaction_time)
+  judge(@display.rows[position], min(began.at, released_at), @options.reaction_time)
 }
 
 // Rows aren't let go one at a time as the pointer passes on. That would shift the rows ahead of it,

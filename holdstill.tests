@@ -159,12 +159,21 @@ test "rows that move when a late input lets the list catch up don't arrive befor
   // The program stalls until 1000. The pointer leaves at 100, and is back to click on the c at 700.
   var list = reversed_under_pointer()
   if each(false, true) {
-    list.remove_pointer(at(100))
+    list.remove_pointer(at(1000))
   } else {
-    list.move_pointer(Point { x: 500, y: 25 }, at(100))
+    list.move_pointer(Point { x: 500, y: 25 }, at(1000), made_at: at(100))
   }
 
-  expect list.click(over(2), at(700)) == :just_arrived('e')
+  expect list.click(over(2), at(1000), made_at: at(700)) == :just_arrived('e')
+  expect list.click(over(2), at(1500)) == :just_arrived('e')
+  expect list.click(over(2), at(1501)) == :trusted('e')
+}
+
+test "an input isn't taken to have happened after it was handled" {
+  var list = showing("ab")
+  list.update(ordering("ba"), at(0))
+  expect list.click(over(0), at(100), made_at: at(9000)) == :just_arrived('b')
+  expect list.activate('b', at(100), made_at: at(9000)) == :just_arrived('b')
 }
 
 test "a click on a row whose content has just changed gets its own verdict" {

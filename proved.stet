@@ -23,22 +23,22 @@ pub type Event = input(Input) | update(List<(Text, Int)>)
 // When something happened, and when the program got to it and drew the rows.
 pub data Times { made_at: MonotonicTime, handled_at: MonotonicTime }
 
-// Where the pointer was, and when.
-pub data Report { point: Point, at: MonotonicTime }
+// Where the pointer was, when, and how long the report of that waited to be handled.
+pub data Report { point: Point, at: MonotonicTime, delay: Interval }
 
 // Makes the call as README.md says to, and returns the verdict, if the input has one.
 fn give(edit list: Scores, input: Input, times: Times) -> Verdict<Text>? {
-  now = times.made_at
+  Times { made_at, handled_at: now } = times
   match input {
-    :click(point) => return list.click(point, now)
-    :activate(key) => return list.activate(key, now)
-    :move_pointer(point) => list.move_pointer(point, now)
-    :press(point) => list.press(point, now)
+    :click(point) => return list.click(point, now, made_at)
+    :activate(key) => return list.activate(key, now, made_at)
+    :move_pointer(point) => list.move_pointer(point, now, made_at)
+    :press(point) => list.press(point, now, made_at)
     :remove_pointer => list.remove_pointer(now)
     :move_focus(key) => list.move_focus(key, now)
     :remove_focus => list.remove_focus(now)
     :resize(layout) => list.resize(layout, now)
-    :tick => list.tick(times.handled_at)
+    :tick => list.tick(now)
   }
 
   none
@@ -76,8 +76,8 @@ pub fn delete_then_choose(
 }
 
 // Someone moves the pointer through three points, at least 20 ms apart. Any row that it would reach
-// within the look-ahead, at the speed of its last step, is now held. That's so even if a later
-// call overtook the reports.
+// within the look-ahead, at the speed of its last step, is now held. That's so even if the reports
+// are handled late, or a later call overtook them.
 pub fn reach(
   edit list: Scores,
   overtaken_at: MonotonicTime,
@@ -98,9 +98,9 @@ pub fn reach(
   }
 
   list.tick(overtaken_at)
-  list.move_pointer(first.point, first.at)
-  list.move_pointer(second.point, second.at)
-  list.move_pointer(third.point, third.at)
+  list.move_pointer(first.point, first.at + first.delay, first.at)
+  list.move_pointer(second.point, second.at + second.delay, second.at)
+  list.move_pointer(third.point, third.at + third.delay, third.at)
 
   spec look_ahead = list.settings().look_ahead
   proof sooner_is_nearer(
@@ -147,7 +147,8 @@ pub fn point_then_click(
 ) -> Verdict<Text> {
   proved require position < list.rows().size and list.is_inside(pointed.point, position)
   proved require not list.has_pointer_at(pointed.point)
-  proved require list.time() <= pointed.at <= pressed_at <= clicked_at
+  proved require list.time() <= pointed.at
+    and pointed.at + pointed.delay <= pressed_at <= clicked_at
   proved require pressed_at - pointed.at < list.settings().pointer_timeout
   spec meant = (old list).rows()[position]
   proved require not meant.is_deleted
@@ -158,7 +159,7 @@ pub fn point_then_click(
 
   claim result is :trusted(key) and key == meant.key
 
-  list.move_pointer(pointed.point, pointed.at)
+  list.move_pointer(pointed.point, pointed.at + pointed.delay, pointed.at)
   for (ordering, now) in updates {
     invariant position < list.rows().size and identical(list.rows()[position], meant)
     invariant list.time() <= pressed_at
@@ -206,10 +207,10 @@ pub fn look_then_click(
   looked_at: MonotonicTime,
   events: [(Event, Times)],
   point: Point,
-  clicked_at: MonotonicTime,
+  clicked: Times,
 ) -> Verdict<Text> {
   proved require every event in events { event.1.handled_at >= looked_at }
-  proved require clicked_at - looked_at <= list.settings().reaction_time
+  proved require clicked.made_at - looked_at <= list.settings().reaction_time
   spec seen = (old list).rows()
 
   claim every position, row in list.rows() {
@@ -220,7 +221,7 @@ pub fn look_then_click(
   }
 
   look_then_play(edit list, looked_at, events)
-  list.click(point, clicked_at)
+  list.click(point, clicked.handled_at, clicked.made_at)
 }
 
 // The same goes for the keyboard: a trusted row is one that they saw, in the same place and with
@@ -230,10 +231,10 @@ pub fn look_then_activate(
   looked_at: MonotonicTime,
   events: [(Event, Times)],
   chosen: Text,
-  chosen_at: MonotonicTime,
+  activated: Times,
 ) -> Verdict<Text> {
   proved require every event in events { event.1.handled_at >= looked_at }
-  proved require chosen_at - looked_at <= list.settings().reaction_time
+  proved require activated.made_at - looked_at <= list.settings().reaction_time
   spec seen = (old list).rows()
 
   claim if result is :trusted(key) | :just_edited(key) {
@@ -245,7 +246,7 @@ pub fn look_then_activate(
   }
 
   look_then_play(edit list, looked_at, events)
-  list.activate(chosen, chosen_at)
+  list.activate(chosen, activated.handled_at, activated.made_at)
 }
 
 // Whether the rows are exactly this ordering, with no placeholders.

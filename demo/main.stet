@@ -41,7 +41,7 @@ fn main() {
   click(edit queue, email, start + 1400ms)
   click(edit queue, Point { x: 300, y: 45 }, start + 2000ms)
 
-  // A real program would set a timer for this.
+  // A real program would set a timer for this, and read the clock when it fires.
   if queue.next_tick() is some(time) { queue.tick(time) }
   draw("The pointer rests, and the queue catches up", queue)
   click(edit queue, email, start + 5100ms)

@@ -22,7 +22,7 @@ table Pause | ms: Int {
   absence   | 10_000
 }
 
-// How long an event waits to be handled. One that waits may be overtaken by later ones.
+// How long an input waits to be handled, or how far behind the time that a call is given is.
 table Delay | ms: Int {
   prompt    | 0
   slight    | 1
@@ -103,6 +103,11 @@ fn Session.new(shape: Shape, settings: Settings) -> Session {
 }
 
 fn time_at(ms: Int) -> MonotonicTime { MonotonicTime.distant_past() + Duration.from_ms(ms) }
+
+// An input that's handled at once doesn't have to say when it was made.
+fn if_earlier(made: Int, stamp: Int) -> MonotonicTime? {
+  if made < stamp { time_at(made) } else { none }
+}
 
 fn look_at(list: LiveList<Int, Int>) -> List<Seen> {
   list.rows().map(row => Seen { id: row.key, score: row.content, is_deleted: row.is_deleted })
@@ -226,18 +231,18 @@ fn Session.fair_verdict(self, position: Int?, chosen: Int) -> Verdict<Int> {
   if is_edited { :just_edited(row.id) } else { :trusted(row.id) }
 }
 
-fn Session.move(edit self, point: Point, stamp: Int) {
+fn Session.move(edit self, point: Point, made: Int) {
   if @point() == point { return }
-  @trail.push(Movement { point, ms: stamp })
+  @trail.push(Movement { point, ms: made })
   @pointer_used = @ms
 }
 
-fn Session.click(edit self, point: Point, stamp: Int) {
+fn Session.click(edit self, point: Point, stamp: Int, made: Int) {
   position = @position_at(point)
-  (began, chosen) = @pressed else (position, stamp)
-  fair = @fair_verdict(if began == position { position } else { none }, min(chosen, stamp))
-  expect @list.click(point, time_at(stamp)) == fair
-  @move(point, stamp)
+  (began, chosen) = @pressed else (position, made)
+  fair = @fair_verdict(if began == position { position } else { none }, min(chosen, made))
+  expect @list.click(point, time_at(stamp), if_earlier(made, stamp)) == fair
+  @move(point, made)
   @pointer_used = @ms
   @pressed = none
 }
@@ -260,8 +265,9 @@ fn Session.refuse(edit self, ordering: [(Int, Int)], now: MonotonicTime) {
   panic("a repeated key was accepted")
 }
 
-fn Session.act(edit self, action: Action, stamp: Int) {
+fn Session.act(edit self, action: Action, stamp: Int, made: Int) {
   now = time_at(stamp)
+  made_at = if_earlier(made, stamp)
   if action is not :repeat(_, _) { @ms = max(@ms, stamp) }
   match action {
     :update(items) => {
@@ -283,16 +289,16 @@ fn Session.act(edit self, action: Action, stamp: Int) {
       @list.resize(@layout, now)
     }
     :move(x, y) => {
-      @list.move_pointer(Point { x, y }, now)
-      @move(Point { x, y }, stamp)
+      @list.move_pointer(Point { x, y }, now, made_at)
+      @move(Point { x, y }, made)
     }
     :press(x, y) => {
-      @list.press(Point { x, y }, now)
-      @move(Point { x, y }, stamp)
-      @pressed = (@position_at(Point { x, y }), stamp)
+      @list.press(Point { x, y }, now, made_at)
+      @move(Point { x, y }, made)
+      @pressed = (@position_at(Point { x, y }), made)
     }
-    :click(x, y) => @click(Point { x, y }, stamp)
-    :click_here => @click(@point() else Point { x: 0, y: 0 }, stamp)
+    :click(x, y) => @click(Point { x, y }, stamp, made)
+    :click_here => @click(@point() else Point { x: 0, y: 0 }, stamp, made)
     :leave => {
       @list.remove_pointer(now)
       @trail = []
@@ -303,8 +309,8 @@ fn Session.act(edit self, action: Action, stamp: Int) {
       @focus(id)
     }
     :activate(id) => {
-      fair = @fair_verdict(@screen().find_where(row => row.id == id), stamp)
-      expect @list.activate(id, now) == fair
+      fair = @fair_verdict(@screen().find_where(row => row.id == id), made)
+      expect @list.activate(id, now, made_at) == fair
       @focus(id)
     }
     :blur => {
@@ -333,9 +339,16 @@ fn changes_needed(rows: [Seen], latest: [(Int, Int)]) -> Int {
   rows.size - (longest.max() else 0)
 }
 
-fn Session.step(edit self, pause: Pause, action: Action, delay: Delay = :prompt) {
+fn Session.step(
+  edit self,
+  pause: Pause,
+  action: Action,
+  lag: Delay = :prompt,
+  wait: Delay = :prompt,
+) {
   @clock += pause.ms
-  @act(action, @clock - delay.ms)
+  stamp = @clock - lag.ms
+  @act(action, stamp, stamp - wait.ms)
   before = @screen()
   rows = look_at(@list)
 
@@ -400,10 +413,10 @@ test "the rules hold in any session" (steps: List<(Pause, Action)>) {
 test "the rules hold with any options, and events out of order" (
   shape: Shape,
   settings: Settings,
-  steps: List<(Pause, Action, Delay)>,
+  steps: List<(Pause, Action, Delay, Delay)>,
 ) {
   var session = Session.new(shape, settings)
-  for (pause, action, delay) in steps { session.step(pause, action, delay) }
+  for (pause, action, lag, wait) in steps { session.step(pause, action, lag, wait) }
 }
 
 fn pick<T: Copy + Owned>(edit rng: random.Rng, choices: [T]) -> T {
@@ -460,6 +473,8 @@ test "the rules hold in busy sessions with any options, and events out of order"
   var rng = random.new(each(0..100))
   var session = Session.new(random_shape(edit rng), random_settings(edit rng))
   for _ in 0..300 {
-    session.step(pick(edit rng, Pause.all), random_action(edit rng), pick(edit rng, Delay.all))
+    lag = pick(edit rng, Delay.all)
+    wait = pick(edit rng, Delay.all)
+    session.step(pick(edit rng, Pause.all), random_action(edit rng), lag, wait)
   }
 }

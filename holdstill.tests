@@ -235,6 +235,22 @@ test "a drag from one row to another isn't a click" {
   expect list.click(over(1), at(100)) == :missed
 }
 
+test "a drag from one row to another isn't a click, even if it goes out of the window" {
+  var list = showing("abc")
+  list.press(over(0), at(0))
+  list.remove_pointer(at(100))
+  list.move_pointer(over(2), at(200))
+  expect list.click(over(2), at(300)) == :missed
+}
+
+test "a click is judged by its press, even if the pointer left in between" {
+  var list = showing("abc")
+  list.update(ordering("cba"), at(0))
+  list.press(over(0), at(100))
+  list.remove_pointer(at(200))
+  expect list.click(over(0), at(2000)) == :just_arrived('c')
+}
+
 test "a touch that's canceled lets go" {
   var list = reversed_under_pointer()
   list.press(over(2), at(1))

@@ -419,6 +419,9 @@ internal spec fn LiveList.follows(self, ordering: [(K, V)]) -> Bool {
   lists(@display.latest, ordering)
 }
 
+// The press that the next click will be judged by.
+internal spec fn LiveList.open_press(self) -> Press? { @pointer?.press }
+
 internal spec fn LiveList.time(self) -> MonotonicTime { @now }
 
 internal spec fn LiveList.settings(self) -> Options { @options }

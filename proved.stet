@@ -171,6 +171,50 @@ pub fn point_then_click(
   list.click(pointed.point, clicked_at)
 }
 
+// Someone presses the button, and anything at all happens before it comes up. Unless their click is
+// flagged as just arrived, it's on the row that they pressed, which they'd had time to see by then.
+pub fn press_then_click(
+  edit list: Scores,
+  pressed_point: Point,
+  pressed: Times,
+  events: [(Event, Times)],
+  released_point: Point,
+  released: Times,
+) -> Verdict<Text> {
+  proved require pressed.handled_at >= pressed.made_at
+  proved require every event in events {
+    event.1.handled_at >= pressed.made_at and event.0 is not :input(:press(_) | :click(_))
+  }
+
+  spec seen = (old list).rows()
+  claim if result is :trusted(key) | :just_edited(key) {
+    any position, row in seen {
+      (old list).is_inside(pressed_point, position)
+        and row.key == key
+        and pressed.made_at - row.arrived_at > list.settings().reaction_time
+    }
+  }
+
+  list.press(pressed_point, pressed.handled_at, pressed.made_at)
+  spec press = list.open_press()
+  for (event, times) in events {
+    invariant list.open_press() == press
+    invariant dates_arrivals(seen, list.rows(), pressed.made_at)
+
+    play(edit list, event, times)
+  }
+
+  list.click(released_point, released.handled_at, released.made_at)
+}
+
+spec fn dates_arrivals(seen: [Score], rows: [Score], since: MonotonicTime) -> Bool {
+  every i, row in rows {
+    row.is_deleted
+      or row.arrived_at >= since
+      or (was_at(seen, i, row.key) and row.arrived_at == seen[i].arrived_at)
+  }
+}
+
 // Plays what's handled after someone looks at the list, however long ago it happened. A row whose
 // times are earlier than the look is still as they saw it.
 fn look_then_play(edit list: Scores, looked_at: MonotonicTime, events: [(Event, Times)]) {

@@ -22,10 +22,11 @@
 - Contents are compared with `==`, so one that holds a NaN counts as edited by every update.
 - The first rows of a new list arrive like any others, so a click on one at once is flagged.
 - A change exactly one reaction time ago is still flagged. A pointer or focus that was used exactly one timeout ago has lapsed.
-- A pressed pointer never lapses, and nor does an input whose timeout runs past the end of the clock. Neither asks for a tick.
+- A pressed pointer never lapses, unless it has been removed since the press, and nor does an input whose timeout runs past the end of the clock. Neither asks for a tick.
 - The pointer's speed is measured over at least 20 ms. If it stops dead, the rows that it was heading for stay held until it moves again or lapses.
 - Reporting the same point again doesn't keep the pointer active.
-- A click that follows a press is judged by the time of the press. It is judged against the rows that were last returned, even if a tick is overdue.
+- A click that follows a press is judged by the time and the position of the press, even if the pointer was removed in between. A click with no press since the last one is taken to begin where and when it ends.
+- A click is judged against the rows that were last returned, even if a tick is overdue.
 - A click or an activation is judged by its own time, and the pointer's speed is measured by its reports' own times. That's `made_at`, or the call's time if that's earlier or there is no `made_at`.
 - For everything else, a call whose time is earlier than a previous call's is taken to happen at the later time.
 - `activate` also gives its row the focus. Focusing a key that isn't on screen removes the focus.

@@ -54,7 +54,7 @@ That prints `Ada 9`, `Bo 7`, `Cy 12`, `1 waiting`, `Opening Ada` and `Cy is now 
 | The data changes | `update(ordering)`, with every row. If a key is repeated, it fails and changes nothing. |
 | The pointer moves, or the list scrolls under it | `move_pointer(point)`. Report points outside the list too, so that it sees the pointer coming. |
 | The button goes down | `press(point)` |
-| The button comes up, wherever that is | `click(point)`, which returns a verdict |
+| The button that you reported comes up, wherever that is | `click(point)`, which returns a verdict |
 | The pointer leaves the window, or a touch is over or canceled | `remove_pointer()` |
 | A row gets the focus, or a key is pressed on it | `move_focus(key)` |
 | Enter is pressed on a row | `activate(key)`, which returns a verdict |
@@ -103,6 +103,7 @@ A pointer event takes constant time, unless it's the one that lets the list catc
 
 **Verdicts**
 - A click is trusted exactly when it begins and ends on a row that exists, whose recorded arrival and last edit are older than the reaction time. `activate` judges its row in the same way, and gives it the focus.
+- Whatever happens between a press and its click, even the pointer leaving, a trusted click is on the row that was pressed, and that row had been there for longer than the reaction time by then.
 - Every arrival and edit is recorded, and a row that has neither moved nor changed keeps its times.
 - So if someone looks at the list, and clicks or presses Enter within the reaction time, a trusted row is one that they saw in that place with that content. That holds whatever happened in between, and however late it was handled, as long as each call was given the current time, and the click its own.
 - If someone moves the pointer onto a row that they've had time to see, and presses before the pointer lapses, their click is trusted. That holds through any updates before the press that keep the row and its content.

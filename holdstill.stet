@@ -14,7 +14,7 @@ must not panic
 import ./display { Display, flows_in_order, keeps_position, lists, records_changes }
 import ./hold { Hold, Span }
 import ./layout
-import ./pointer { Pointer, Press }
+import ./pointer { Pointer }
 import ./verdict { is_fair, judge }
 
 pub type Row<K: Key + Copy + Owned, V: Equal + Copy + Owned> = display.Row<K, V>
@@ -44,6 +44,9 @@ pub data Options {
 // The focused row is held until the focus lapses, so its position is enough to know it by.
 type Focus { position: Size, used_at: MonotonicTime }
 
+// The position is that of the row that was pressed, if any.
+internal data Press { position: Size?, at: MonotonicTime }
+
 // A list whose rows have keys of type K and contents of type V.
 pub type LiveList<K: Key + Copy + Owned, V: Equal + Copy + Owned> {
   display: Display<K, V>,
@@ -53,6 +56,9 @@ pub type LiveList<K: Key + Copy + Owned, V: Equal + Copy + Owned> {
   // but this never goes back.
   now: MonotonicTime = MonotonicTime.distant_past(),
   pointer: Pointer? = none,
+  // The press that the next click is judged by. It outlasts the pointer, which may leave the window
+  // and come back with its button still down.
+  open_press: Press? = none,
   focus: Focus? = none,
 }
   // A measurement of speed never begins in the future, so a later report can always finish it.
@@ -88,12 +94,13 @@ pub type LiveList<K: Key + Copy + Owned, V: Equal + Copy + Owned> {
   claim every pub method except [move_pointer, press, click, remove_pointer] {
     @pointer == old @pointer
   }
+  claim every pub method except [press, click] { @open_press == old @open_press }
   claim every pub method except [update] { identical(@display.latest, old @display.latest) }
 
 pub fn LiveList.new(layout: Layout, options: Options = Options {}) -> LiveList<K, V> {
   claim result.rows().is_empty() and result.waits_only_while_held()
   claim result.layout == layout and result.options == options
-  claim result.pointer is none and result.focus is none
+  claim result.pointer is none and result.open_press is none and result.focus is none
 
   LiveList { display: Display.new(), layout, options }
 }
@@ -164,7 +171,7 @@ pub fn LiveList.move_pointer(
   made_at: MonotonicTime? = none,
 ) {
   claim @now == max(old @now, now)
-  claim @pointer?.point == point and @pointer?.press == (old @pointer)?.press
+  claim @pointer?.point == point and @pointer?.is_pressed == ((old @pointer)?.is_pressed else false)
   claim @pointer?.used_at
     == if (old @pointer)?.point == point { (old @pointer)?.used_at } else { @now }
 
@@ -177,9 +184,10 @@ pub fn LiveList.move_pointer(
 // or `remove_pointer`.
 pub fn LiveList.press(edit self, point: Point, now: MonotonicTime, made_at: MonotonicTime? = none) {
   claim @now == max(old @now, now)
-  claim @pointer?.point == point and @pointer?.press?.at == min(made_at else now, now)
+  claim @pointer?.point == point and @pointer?.is_pressed == true
+  claim @open_press?.at == min(made_at else now, now)
   claim every position in 0..(old self).rows().size {
-    @is_inside(point, position) == (@pointer?.press?.position == position)
+    @is_inside(point, position) == (@open_press?.position == position)
   }
 
   position = @layout.row_at(point, @display.rows.size)
@@ -195,7 +203,7 @@ pub fn LiveList.click(
   now: MonotonicTime,
   made_at: MonotonicTime? = none,
 ) -> Verdict<K> {
-  spec press = (old @pointer)?.press
+  spec press = old @open_press
   spec chosen_at = min(min(press?.at else now, made_at else now), now)
 
   claim every position, row in (old self).rows() {
@@ -209,7 +217,8 @@ pub fn LiveList.click(
   }
 
   claim @now == max(old @now, now)
-  claim @pointer?.point == point and @pointer?.used_at == @now and @pointer?.press is none
+  claim @pointer?.point == point and @pointer?.used_at == @now
+  claim @pointer?.is_pressed == false and @open_press is none
 
   released_at = input_time(now, made_at)
   outcome = @judge_click(point, released_at)
@@ -219,7 +228,8 @@ pub fn LiveList.click(
   outcome
 }
 
-// Says that the pointer has gone, as when a mouse leaves the window or a finger is lifted.
+// Says that the pointer has gone, as when a mouse leaves the window or a finger is lifted. If its
+// button was down, the next `click` is still judged by that press.
 pub fn LiveList.remove_pointer(edit self, now: MonotonicTime) {
   claim @now == max(old @now, now) and @pointer is none
 
@@ -300,8 +310,9 @@ fn LiveList.use_button(
 
   @now = max(@now, now)
   var moved = @pointer_moved_to(point, made_at)
-  moved.set_press(press, @now)
+  moved.use_button(press is not none, @now)
   @pointer = moved
+  @open_press = press
   @settle_unless_held()
 }
 
@@ -315,7 +326,7 @@ fn LiveList.pointer_moved_to(self, point: Point, moved_at: MonotonicTime) -> Poi
 // waiting to be handled can't have been seen.
 fn LiveList.judge_click(self, point: Point, released_at: MonotonicTime) -> Verdict<K> {
   position = @layout.row_at(point, @display.rows.size) else return :missed
-  began = @pointer?.press else Press { position, at: released_at }
+  began = @open_press else Press { position, at: released_at }
   if began.position != position { return :missed }
   judge(@display.rows[position], min(began.at, released_at), @options.reaction_time)
 }
@@ -351,7 +362,7 @@ fn LiveList.focus_span(self, now: MonotonicTime) -> Span {
 
 spec fn LiveList.is_pointer_active(self, time: MonotonicTime) -> Bool {
   @pointer is some(current)
-    and (current.press is not none or time - current.used_at < @options.pointer_timeout)
+    and (current.is_pressed or time - current.used_at < @options.pointer_timeout)
 }
 
 spec fn LiveList.is_focus_active(self, time: MonotonicTime) -> Bool {
@@ -419,8 +430,7 @@ internal spec fn LiveList.follows(self, ordering: [(K, V)]) -> Bool {
   lists(@display.latest, ordering)
 }
 
-// The press that the next click will be judged by.
-internal spec fn LiveList.open_press(self) -> Press? { @pointer?.press }
+internal spec fn LiveList.last_press(self) -> Press? { @open_press }
 
 internal spec fn LiveList.time(self) -> MonotonicTime { @now }
 

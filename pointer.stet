@@ -9,14 +9,10 @@ import ./layout { Point }
 // pixel in that time would look like a dash across the screen.
 const shortest_sample = 20ms
 
-// The position is that of the row that was pressed, if any.
-pub data Press { position: Size?, at: MonotonicTime }
-
 pub type Pointer {
   pub readonly point: Point,
   pub readonly used_at: MonotonicTime,
-  // This is none while the button is up.
-  pub readonly press: Press? = none,
+  pub readonly is_pressed: Bool = false,
   // How much further it will soon have gone, if it keeps going.
   lead: Point = Point { x: 0, y: 0 },
   // Where and when the current measurement of its speed began.
@@ -57,14 +53,14 @@ pub fn Pointer.aim(self) -> Point {
   Point { x: @point.x.saturating_add(@lead.x), y: @point.y.saturating_add(@lead.y) }
 }
 
-// Puts the button down, or with none, lets it up.
-pub fn Pointer.set_press(edit self, press: Press?, now: MonotonicTime) {
-  @press = press
+// Puts the button down, or lets it up.
+pub fn Pointer.use_button(edit self, is_pressed: Bool, now: MonotonicTime) {
+  @is_pressed = is_pressed
   @used_at = now
 }
 
 pub fn Pointer.is_active(self, timeout: Duration, now: MonotonicTime) -> Bool {
-  @press is not none or now - @used_at < timeout
+  @is_pressed or now - @used_at < timeout
 }
 
 // Continues a movement at the same speed, but no further than coordinates go.

@@ -196,9 +196,9 @@ pub fn press_then_click(
   }
 
   list.press(pressed_point, pressed.handled_at, pressed.made_at)
-  spec press = list.open_press()
+  spec press = list.last_press()
   for (event, times) in events {
-    invariant list.open_press() == press
+    invariant list.last_press() == press
     invariant dates_arrivals(seen, list.rows(), pressed.made_at)
 
     play(edit list, event, times)

@@ -91,7 +91,9 @@ type Session {
   // Everywhere that the pointer has been since it appeared.
   trail: List<Movement> = [],
   pointer_used: Int = 0,
-  // The position that was pressed, if it had a row, and when.
+  // Whether the pointer has stayed since its button went down.
+  is_held_down: Bool = false,
+  // The position that was pressed since the last click, if it had a row, and when.
   pressed: (Int?, Int)? = none,
   focused: Int? = none,
   focus_used: Int = 0,
@@ -131,8 +133,7 @@ fn Session.position_at(self, point: Point) -> Int? {
 }
 
 fn Session.is_pointer_active(self) -> Bool {
-  @point() is not none
-    and (@pressed is not none or @ms - @pointer_used < @settings.pointer_timeout.ms)
+  @point() is not none and (@is_held_down or @ms - @pointer_used < @settings.pointer_timeout.ms)
 }
 
 fn Session.is_focus_active(self) -> Bool {
@@ -186,7 +187,7 @@ fn crosses(from: Int, to: Int, start: Int, end: Int) -> Bool {
 // When the first of the inputs that are holding rows will lapse.
 fn Session.next_lapse(self) -> Int? {
   var lapses = List<Int>()
-  if not @held_by_pointer().is_empty() and @pressed is none {
+  if not @held_by_pointer().is_empty() and not @is_held_down {
     lapses.push(@pointer_used + @settings.pointer_timeout.ms)
   }
 
@@ -244,6 +245,7 @@ fn Session.click(edit self, point: Point, stamp: Int, made: Int) {
   expect @list.click(point, time_at(stamp), if_earlier(made, stamp)) == fair
   @move(point, made)
   @pointer_used = @ms
+  @is_held_down = false
   @pressed = none
 }
 
@@ -295,6 +297,7 @@ fn Session.act(edit self, action: Action, stamp: Int, made: Int) {
     :press(x, y) => {
       @list.press(Point { x, y }, now, made_at)
       @move(Point { x, y }, made)
+      @is_held_down = true
       @pressed = (@position_at(Point { x, y }), made)
     }
     :click(x, y) => @click(Point { x, y }, stamp, made)
@@ -302,7 +305,7 @@ fn Session.act(edit self, action: Action, stamp: Int, made: Int) {
     :leave => {
       @list.remove_pointer(now)
       @trail = []
-      @pressed = none
+      @is_held_down = false
     }
     :focus(id) => {
       @list.move_focus(id, now)
@@ -370,7 +373,7 @@ fn Session.step(
   // The list only falls behind while it's in use, and says by how much.
   is_exact = live == @latest and live.size == rows.size
   expect is_exact or @is_pointer_active() or @is_focus_active()
-  expect is_exact or @pressed is not none or @list.next_tick() is not none
+  expect is_exact or @is_held_down or @list.next_tick() is not none
   expect (@list.waiting() == 0) == is_exact
   expect @list.waiting() == changes_needed(rows, @latest)
 
@@ -402,7 +405,7 @@ fn Session.check_ticks(self) {
   }
 
   expect alone.next_tick() is none
-  expect look_at(alone) == @caught_up() or @pressed is not none
+  expect look_at(alone) == @caught_up() or @is_held_down
 }
 
 test "the rules hold in any session" (steps: List<(Pause, Action)>) {

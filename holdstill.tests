@@ -114,6 +114,29 @@ test "rows are held before a pointer reaches them from the side, but not as it g
   expect held(list) == ""
 }
 
+test "clicking something beside the list doesn't hold rows that the pointer once headed for" {
+  var list = showing("abc")
+  button = Point { x: 300, y: 15 }
+  list.move_pointer(Point { x: 400, y: 15 }, at(0))
+  list.move_pointer(button, at(100))
+
+  for ms in each(600, 60_000)..70_000 by 2000 {
+    list.press(button, at(ms))
+    expect held(list) == ""
+    expect list.click(button, at(ms + 100)) == :missed
+    list.update(ordering("cba"), at(ms + 200))
+    expect picture(list.rows()) == "cba"
+  }
+}
+
+test "a click on the way to the list doesn't let go of the rows ahead" {
+  var list = showing("abc")
+  list.move_pointer(Point { x: 400, y: 15 }, at(0))
+  list.move_pointer(Point { x: 300, y: 15 }, at(100))
+  expect list.click(Point { x: 300, y: 15 }, at(599)) == :missed
+  expect held(list) == "abc"
+}
+
 test "a click on a held row is trusted, however the ordering has changed" {
   var list = reversed_under_pointer()
   expect list.click(over(2), at(1)) == :trusted('c')

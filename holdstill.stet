@@ -408,7 +408,21 @@ spec fn LiveList.is_approached(self, position: Int) -> Bool {
     and max(here.y, there.y) + @layout.margin >= position * @layout.row_height
 }
 
-spec fn LiveList.is_near_focus(self, position: Int) -> Bool {
+// The row is within the margin of this point.
+internal spec fn LiveList.is_near(self, point: Point, position: Int) -> Bool {
+  -@layout.margin <= point.x < @layout.width + @layout.margin
+    and point.y - @layout.margin < (position + 1) * @layout.row_height
+    and point.y + @layout.margin >= position * @layout.row_height
+}
+
+// If there's a pointer, it's at this point, and its speed hasn't been measured since this time.
+internal spec fn LiveList.has_rested_at(self, point: Point, since: MonotonicTime) -> Bool {
+  if @pointer is some(current) {
+    current.point == point and current.sample_started_at <= since
+  }
+}
+
+internal spec fn LiveList.is_near_focus(self, position: Int) -> Bool {
   focus = @focus else return false
   @is_focus_active(@now)
     and focus.position - @options.focus_margin <= position <= focus.position + @options.focus_margin

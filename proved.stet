@@ -135,6 +135,36 @@ proof fn sooner_is_nearer(distance: Int, step: Int, soon: Int, later: Int) {
     or distance * later / step <= distance * soon / step <= 0
 }
 
+// Someone's pointer has been still for the look-ahead when they use its button. However it got
+// there, it isn't reaching for anything, so it only holds the rows that are around it.
+pub fn rest_then_use_button(
+  edit list: Scores,
+  stopped: Report,
+  events: [(Event, Times)],
+  is_press: Bool,
+  used: Times,
+) {
+  proved require list.time() <= stopped.at and used.made_at <= used.handled_at
+  proved require used.made_at - stopped.at >= list.settings().look_ahead
+  proved require every event in events {
+    event.0 is not :input(:move_pointer(_) | :press(_) | :click(_))
+  }
+
+  claim every position in 0..list.rows().size {
+    list.is_held(position)
+      == (list.is_near(stopped.point, position) or list.is_near_focus(position))
+  }
+
+  list.move_pointer(stopped.point, stopped.at + stopped.delay, stopped.at)
+  for (event, times) in events {
+    invariant list.has_rested_at(stopped.point, stopped.at)
+
+    play(edit list, event, times)
+  }
+
+  _ = give(edit list, if is_press { :press(stopped.point) } else { :click(stopped.point) }, used)
+}
+
 // Someone points at a row that they've had time to see, and presses it before the pointer lapses.
 // However the other rows change, and wherever this one is sorted to, their click on it is trusted.
 pub fn point_then_click(

@@ -310,7 +310,7 @@ fn LiveList.use_button(
 
   @now = max(@now, now)
   var moved = @pointer_moved_to(point, made_at)
-  moved.use_button(press is not none, @now)
+  moved.use_button(press is not none, @options.look_ahead, made_at, @now)
   @pointer = moved
   @open_press = press
   @settle_unless_held()

@@ -54,9 +54,19 @@ pub fn Pointer.aim(self) -> Point {
 }
 
 // Puts the button down, or lets it up.
-pub fn Pointer.use_button(edit self, is_pressed: Bool, now: MonotonicTime) {
+pub fn Pointer.use_button(
+  edit self,
+  is_pressed: Bool,
+  look_ahead: Duration,
+  made_at: MonotonicTime,
+  now: MonotonicTime,
+) {
   @is_pressed = is_pressed
   @used_at = now
+
+  // It should have arrived by now, so it has stopped short. Otherwise, clicks on something beside
+  // the list would keep holding the rows that it was once heading for.
+  if made_at - @sample_started_at >= look_ahead { @lead = Point { x: 0, y: 0 } }
 }
 
 pub fn Pointer.is_active(self, timeout: Duration, now: MonotonicTime) -> Bool {

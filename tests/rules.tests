@@ -90,6 +90,8 @@ type Session {
   frames: List<Frame> = [Frame { since: 0, rows: [] }],
   // Everywhere that the pointer has been since it appeared.
   trail: List<Movement> = [],
+  // The last sample of the trail whose look-ahead had run out when the button was used.
+  spent: Movement? = none,
   pointer_used: Int = 0,
   // Whether the pointer has stayed since its button went down.
   is_held_down: Bool = false,
@@ -140,14 +142,21 @@ fn Session.is_focus_active(self) -> Bool {
   @focused is not none and @ms - @focus_used < @settings.focus_timeout.ms
 }
 
-// Thins the trail to points that are at least 20 ms apart, and continues the last step of that.
-fn Session.heading_from(self, point: Point) -> Point {
+// Thins the trail to points that are at least 20 ms apart.
+fn Session.samples(self) -> List<Movement> {
   var samples = List<Movement>()
   for movement in @trail {
     if samples.all(sample => movement.ms - sample.ms >= 20) { samples.push(movement) }
   }
 
+  samples
+}
+
+// Continues the last step between samples.
+fn Session.heading_from(self, point: Point) -> Point {
+  samples = @samples()
   [from, to] = samples.last_items(2) else return point
+  if @spent == to { return point }
   Point {
     x: point.x + (to.point.x - from.point.x) * @settings.look_ahead.ms / (to.ms - from.ms),
     y: point.y + (to.point.y - from.point.y) * @settings.look_ahead.ms / (to.ms - from.ms),
@@ -238,13 +247,19 @@ fn Session.move(edit self, point: Point, made: Int) {
   @pointer_used = @ms
 }
 
+fn Session.use_button(edit self, point: Point, made: Int) {
+  @move(point, made)
+  @pointer_used = @ms
+  samples = @samples()
+  if samples.last() is some(last) and made - last.ms >= @settings.look_ahead.ms { @spent = last }
+}
+
 fn Session.click(edit self, point: Point, stamp: Int, made: Int) {
   position = @position_at(point)
   (began, chosen) = @pressed else (position, made)
   fair = @fair_verdict(if began == position { position } else { none }, min(chosen, made))
   expect @list.click(point, time_at(stamp), if_earlier(made, stamp)) == fair
-  @move(point, made)
-  @pointer_used = @ms
+  @use_button(point, made)
   @is_held_down = false
   @pressed = none
 }
@@ -296,7 +311,7 @@ fn Session.act(edit self, action: Action, stamp: Int, made: Int) {
     }
     :press(x, y) => {
       @list.press(Point { x, y }, now, made_at)
-      @move(Point { x, y }, made)
+      @use_button(Point { x, y }, made)
       @is_held_down = true
       @pressed = (@position_at(Point { x, y }), made)
     }
@@ -305,6 +320,7 @@ fn Session.act(edit self, action: Action, stamp: Int, made: Int) {
     :leave => {
       @list.remove_pointer(now)
       @trail = []
+      @spent = none
       @is_held_down = false
     }
     :focus(id) => {

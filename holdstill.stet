@@ -100,6 +100,7 @@ pub type LiveList<K: Key + Copy + Owned, V: Equal + Copy + Owned> {
 pub fn LiveList.new(layout: Layout, options: Options = Options {}) -> LiveList<K, V> {
   claim result.rows().is_empty() and result.waits_only_while_held()
   claim result.layout == layout and result.options == options
+  claim result.now == MonotonicTime.distant_past()
   claim result.pointer is none and result.open_press is none and result.focus is none
 
   LiveList { display: Display.new(), layout, options }

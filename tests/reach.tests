@@ -97,3 +97,19 @@ test "the row stays frozen if the program stalls, and then handles the pointer's
     expect reach.key_at(target_position) == seen
   }
 }
+
+// Points are whole pixels, so a pixel in a sample of 20 ms may put the prediction out by 25.
+test "a steady pointer that reports often holds as far as it will get, and little further" {
+  var reach = Reach.new(Point { x: 200, y: 0 }, 1000)
+  pixels_per_second = each(30, 55, 99, 130, 333, 777, 1500)
+  stall = each(0, 300)
+  for ms in 0..600 by each(1, 2, 4, 7, 8, 16, 19) {
+    point = Point { x: 200, y: ms * pixels_per_second / 1000 }
+    reach.list.move_pointer(point, at(max(ms, stall)), made_at: at(ms))
+    if ms < 100 { continue }
+
+    reached = (ms + 500) * pixels_per_second / 1000
+    expect reach.list.is_held(reached / layout.row_height)
+    expect not reach.list.is_held((reached + 25 + layout.margin) / layout.row_height + 1)
+  }
+}

@@ -1,6 +1,9 @@
 # Notes
 
 ## Open questions
+- **Should a click just after a resize or a scroll be flagged?** Neither counts as rows arriving, since the user usually did it. But if the program changes the row height, or the view scrolls because the list got shorter, another row comes under the pointer and a click on it is trusted. The alternative is to flag every click for a reaction time after a change of height, and to add a call for scrolls that the user didn't ask for.
+- **How long should a reach be remembered?** Only the latest speed counts. A hand that slows to a pause outside the margin lets the list catch up just before it gets there, so its click may be flagged. One that stops dead holds the rows ahead of it for the whole timeout. The alternative is to keep each prediction for just the look-ahead, which would take more ticks.
+- **Should a list of width 0 hold rows?** Nothing in it can be clicked, but it still holds the rows within the margin of an active pointer. The alternative is to treat it as hidden.
 - **Does a change of contents make a click doubtful?** SPEC.md speaks both of rows that "have only just changed" and of rows that "arrived". Both are flagged, with different verdicts, so a list whose numbers tick all the time can accept the first kind.
 - **When does a pointer stop being active?** SPEC.md doesn't say. If a parked pointer counted, the list would be stale for as long as someone was away from their desk. So a pointer is active while it's pressed, and for a set time after it last moved. Keyboard focus lapses in the same way.
 - **What is one waiting change?** It's taken to be one row that still has to be moved or removed, counting as few as would do.
@@ -13,13 +16,13 @@
 5. Even while rows are held, I see every current row once, with its current contents.
 6. The count of waiting changes is zero exactly when I'm seeing the latest ordering.
 7. The rows that I'm reaching for are frozen before I get to them.
-8. If I point at a row that I've had time to see, and press it before my pointer lapses, my click is trusted unless the row was edited or deleted.
+8. If I point at a row that I've had time to see, and press it before my pointer lapses, my click is trusted unless the row was edited or deleted, or I scrolled or resized the list.
 
 ## Other rules
 - Rows move only when a new ordering comes in, or when nothing is held any more. Rows that the pointer has passed wait for one of those.
 - A deleted row that isn't held disappears at once, unless there are too few rows to fill the space above a held one. Then the nearest deleted rows stay as placeholders.
 - A placeholder keeps its last content. If its key comes back, it's restored in place, and counts as having just arrived.
-- Contents are compared with `==`, so one that holds a NaN counts as edited by every update.
+- Contents are compared with `==`, so one that holds a NaN counts as edited by every update, and whenever the list catches up.
 - The first rows of a new list arrive like any others, so a click on one at once is flagged.
 - A change exactly one reaction time ago is still flagged. A pointer or focus that was used exactly one timeout ago has lapsed.
 - A pressed pointer never lapses, unless it has been removed since the press, and nor does an input whose timeout runs past the end of the clock. Neither asks for a tick.
@@ -30,4 +33,3 @@
 - A click or an activation is judged by its own time, and the pointer's speed is measured by its reports' own times. That's `made_at`, or the call's time if that's earlier or there is no `made_at`.
 - For everything else, a call whose time is earlier than a previous call's is taken to happen at the later time.
 - `activate` also gives its row the focus. Focusing a key that isn't on screen removes the focus.
-- Scrolling or resizing doesn't count as rows arriving, since the user did it.

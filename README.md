@@ -68,6 +68,8 @@ Give every call the current time, and not one from an event, a timer or your dat
 
 A point is measured from the top left corner of the first row, so add the scroll offset to it. All rows, including placeholders, must be drawn at the same height. If that isn't a whole number of pixels, use a finer unit for both points and the layout.
 
+Rows are held by their positions in the list, so a scroll or a new row height can still bring another one under the pointer, and a click on it isn't flagged. Avoid causing either while any row is held. In particular, don't let the scrolling area shrink then, since that can scroll the view.
+
 | Verdict | The row |
 |-|-|
 | `:trusted(key)` | had been there, unchanged, for longer than the reaction time |
@@ -97,16 +99,16 @@ A pointer event takes constant time, unless it's the one that lets the list catc
 ## What's proved
 
 **Holding still**
-- No call moves the row that's under an active pointer, the one that has an active focus, or any other that's still held when it returns. While anything is held, only an update changes the rows.
+- No call changes the position in the list of the row that's under an active pointer, the one that has an active focus, or any other that's still held when it returns. While anything is held, only an update changes the rows.
 - The held rows are exactly those within the margin of an active pointer's predicted path, or of an active focus.
 - After three reports in a row, each at a new point and at least 20 ms apart, every row that the pointer would reach within the look-ahead at its last speed is held. That's so even if they're handled late, or a tick overtook all three. The proof leaves out other orders of late calls, and distances too large for an Int.
 - A pointer that has been still for the look-ahead, and is then pressed or clicked, only holds the rows within the margin of it.
 
 **Verdicts**
-- A click is trusted exactly when it begins and ends on a row that exists, whose recorded arrival and last edit are older than the reaction time. `activate` judges its row in the same way, and gives it the focus.
+- A click is trusted exactly when it begins and ends on a row that exists, whose recorded arrival and last edit are older than the reaction time. One whose press wasn't reported begins where it ends. `activate` judges its row in the same way, and gives it the focus.
 - Whatever happens between a press and its click, even the pointer leaving, a trusted click is on the row that was pressed, and that row had been there for longer than the reaction time by then.
 - Every arrival and edit is recorded, and a row that has neither moved nor changed keeps its times.
-- So if someone looks at the list, and clicks or presses Enter within the reaction time, a trusted row is one that they saw in that place with that content. That holds whatever happened in between, and however late it was handled, as long as each call was given the current time, and the click its own.
+- So if someone looks at the list, and clicks or presses Enter within the reaction time, a trusted row is one that they saw at that position in the list, with that content. That holds whatever happened in between, and however late it was handled, as long as each call was given the current time, and the click its own.
 - If someone moves the pointer onto a row that they've had time to see, and presses before the pointer lapses, their click is trusted. That holds through any updates before the press that keep the row and its content.
 - No verdict gives the key of a row that the latest ordering leaves out.
 
@@ -122,7 +124,7 @@ No call panics. The proofs are checked for Text keys with Int contents. The laws
 
 ## What's only tested
 
-- The prediction of the pointer's path when reports are less than 20 ms apart, as most mice send them, or are overtaken in other ways, and that it doesn't reach too far.
+- The prediction of the pointer's path when reports are less than 20 ms apart, as most mice send them, or are overtaken in other ways, that it doesn't reach too far, and that a click within the look-ahead keeps it.
 - That a hand that speeds up and slows down has its row frozen by halfway. tests/reach.tests plays such reaches, which are modeled and not recorded from people.
 - Which deleted rows stay as placeholders when they aren't held.
 - That the waiting count is the fewest changes.

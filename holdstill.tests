@@ -114,6 +114,17 @@ test "rows are held before a pointer reaches them from the side, but not as it g
   expect held(list) == ""
 }
 
+test "a hand that pauses short of the margin lets the list catch up, and its click is flagged" {
+  var list = showing("abc")
+  list.move_pointer(Point { x: 400, y: 5 }, at(0))
+  list.move_pointer(Point { x: 131, y: 5 }, at(200))
+  list.update(ordering("cba"), at(210))
+  expect picture(list.rows()) == "abc"
+  list.move_pointer(Point { x: 130, y: 5 }, at(300))
+  expect picture(list.rows()) == "cba"
+  expect list.click(Point { x: 95, y: 5 }, at(500)) == :just_arrived('c')
+}
+
 test "clicking something beside the list doesn't hold rows that the pointer once headed for" {
   var list = showing("abc")
   button = Point { x: 300, y: 15 }
@@ -215,6 +226,23 @@ test "a NaN counts as edited by every update, and a change from 0.0 to -0.0 does
   expect list.click(over(1), at(1000)) == :trusted('b')
   expect list.click(over(0), at(1500)) == :just_edited('a')
   expect list.click(over(0), at(1501)) == :trusted('a')
+}
+
+test "a NaN counts as edited when the list catches up too" {
+  nan = 0.0 / 0.0
+  var list = LiveList<Char, F64>.new(ten_high)
+  list.update([('a', nan), ('b', 0.0), ('c', 0.0)], at(0))
+  list.move_pointer(over(1), at(0))
+  list.update([('a', nan), ('c', 0.0), ('b', 0.0)], at(0))
+  list.tick(at(5000))
+  expect list.click(over(0), at(5001)) == :just_edited('a')
+}
+
+test "a row that a resize brings under the pointer hasn't just arrived" {
+  var list = showing("abc")
+  list.move_pointer(over(2), at(0))
+  list.resize(Layout { ..ten_high, row_height: 20 }, at(100))
+  expect list.click(over(2), at(110)) == :trusted('b')
 }
 
 test "a double click that deletes a row doesn't delete the next one too" {

@@ -25,7 +25,7 @@
 - Contents are compared with `==`, so one that holds a NaN counts as edited by every update, and whenever the list catches up.
 - The first rows of a new list arrive like any others, so a click on one at once is flagged.
 - A change exactly one reaction time ago is still flagged. A pointer or focus that was used exactly one timeout ago has lapsed.
-- A pressed pointer never lapses, unless it has been removed since the press, and nor does an input whose timeout runs past the end of the clock. Neither asks for a tick.
+- A pressed pointer never lapses, and nor does an input whose timeout runs past the end of the clock. Neither asks for a tick. A pointer that's removed and comes back no longer counts as pressed.
 - The pointer's speed is measured over at least 20 ms. If it stops dead, the rows that it was heading for stay held until it moves again or lapses, or its button is used once the look-ahead has passed.
 - Reporting the same point again doesn't keep the pointer active.
 - A click that follows a press is judged by the time and the position of the press, even if the pointer was removed in between. A click with no press since the last one is taken to begin where and when it ends.

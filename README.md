@@ -102,7 +102,7 @@ A pointer event takes constant time, unless it's the one that lets the list catc
 - No call changes the position in the list of the row that's under an active pointer, the one that has an active focus, or any other that's still held when it returns. While anything is held, only an update changes the rows.
 - The held rows are exactly those within the margin of an active pointer's predicted path, or of an active focus.
 - After three reports in a row, each at a new point and at least 20 ms apart, every row that the pointer would reach within the look-ahead at its last speed is held. That's so even if they're handled late, or a tick overtook all three. The proof leaves out other orders of late calls, and distances too large for an Int.
-- A pointer that has been still for the look-ahead, and is then pressed or clicked, only holds the rows within the margin of it.
+- A pointer that has been still for the look-ahead, and is then pressed or clicked, only holds the rows within the margin of it. The proof leaves out a last movement that another call overtook.
 
 **Verdicts**
 - A click is trusted exactly when it begins and ends on a row that exists, whose recorded arrival and last edit are older than the reaction time. One whose press wasn't reported begins where it ends. `activate` judges its row in the same way, and gives it the focus.

@@ -201,8 +201,8 @@ pub fn point_then_click(
   list.click(pointed.point, clicked_at)
 }
 
-// Someone presses the button, and anything at all happens before it comes up. Unless their click is
-// flagged as just arrived, it's on the row that they pressed, which they'd had time to see by then.
+// Someone presses the button, and anything at all happens before it comes up. If their click is
+// trusted, it's on the row that they pressed, which they'd had time to see by then.
 pub fn press_then_click(
   edit list: Scores,
   pressed_point: Point,

@@ -4,9 +4,6 @@
 - **Should a click just after a resize or a scroll be flagged?** Neither counts as rows arriving, since the user usually did it. But if the program changes the row height, or the view scrolls because the list got shorter, another row comes under the pointer and a click on it is trusted. The alternative is to flag every click for a reaction time after a change of height, and to add a call for scrolls that the user didn't ask for.
 - **How long should a reach be remembered?** Only the latest speed counts. A hand that slows to a pause outside the margin lets the list catch up just before it gets there, so its click may be flagged. One that stops dead holds the rows ahead of it for the whole timeout. The alternative is to keep each prediction for just the look-ahead, which would take more ticks.
 - **Should a list of width 0 hold rows?** Nothing in it can be clicked, but it still holds the rows within the margin of an active pointer. The alternative is to treat it as hidden.
-- **Does a change of contents make a click doubtful?** SPEC.md speaks both of rows that "have only just changed" and of rows that "arrived". Both are flagged, with different verdicts, so a list whose numbers tick all the time can accept the first kind.
-- **When does a pointer stop being active?** SPEC.md doesn't say. If a parked pointer counted, the list would be stale for as long as someone was away from their desk. So a pointer is active while it's pressed, and for a set time after it last moved. Keyboard focus lapses in the same way.
-- **What is one waiting change?** It's taken to be one row that still has to be moved or removed, counting as few as would do.
 
 ## Rules that must always hold
 1. The row under my pointer stays where it is while I'm using the pointer, and so does the row that has my keyboard focus.
@@ -19,6 +16,9 @@
 8. If I point at a row that I've had time to see, and press it before my pointer lapses, my click is trusted unless the row was edited or deleted, or I scrolled or resized the list.
 
 ## Other rules
+- A click on a row whose content has just changed is flagged with its own verdict, so a list whose numbers tick all the time can accept it.
+- A pointer is active while it's pressed, and for its timeout after it was last used. Then it lapses, so that a parked one doesn't keep the list stale. The focus lapses after its own timeout.
+- The waiting count is the fewest rows that have to be moved or removed to show the latest ordering.
 - Rows move only when a new ordering comes in, or when nothing is held any more. Rows that the pointer has passed wait for one of those.
 - A deleted row that isn't held disappears at once, unless there are too few rows to fill the space above a held one. Then the nearest deleted rows stay as placeholders.
 - A placeholder keeps its last content. If its key comes back, it's restored in place, and counts as having just arrived.

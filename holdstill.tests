@@ -22,6 +22,19 @@ fn reversed_under_pointer() -> Letters {
   list
 }
 
+const wide = Layout { width: 400, row_height: 30 }
+
+// Returns a wide list that was given A to F at time 0.
+fn a_to_f(options: Options = Options {}) -> Letters {
+  var list = Letters.new(wide, options)
+  list.update(ordering("ABCDEF"), at(0)) catch _ { panic("a letter is repeated") }
+  list
+}
+
+fn level_with_c(x: Int) -> Point { Point { x, y: 75 } }
+
+const on_c = level_with_c(100)
+
 fn held(list: Letters) -> Text {
   rows = list.rows()
   picture(List.filled_by(rows.size, i => i).filter(i => list.is_held(i)).map(i => rows[i]))
@@ -238,11 +251,59 @@ test "a NaN counts as edited when the list catches up too" {
   expect list.click(over(0), at(5001)) == :just_edited('a')
 }
 
-test "a row that a resize brings under the pointer hasn't just arrived" {
+test "a click on a row that a resize has just brought under the pointer is flagged" {
   var list = showing("abc")
   list.move_pointer(over(2), at(0))
   list.resize(Layout { ..ten_high, row_height: 20 }, at(100))
-  expect list.click(over(2), at(110)) == :trusted('b')
+  expect list.click(over(2), at(110)) == :just_arrived('b')
+}
+
+// Returns a list whose rows got shorter at 2100, which took the pointer from C to D.
+fn shrunk_under_pointer() -> Letters {
+  var list = a_to_f()
+  list.move_pointer(on_c, at(2000))
+  list.resize(Layout { ..wide, row_height: 20 }, at(2100))
+  list
+}
+
+test "a press just after a new row height is flagged, however late it's handled or released" {
+  var list = shrunk_under_pointer()
+  (handled, released) = each((2200, 2280), (2200, 9000), (8000, 9000))
+  list.press(on_c, at(handled), made_at: at(2200))
+  expect list.click(on_c, at(released)) == :just_arrived('D')
+}
+
+test "a shift flags clicks for exactly one reaction time" {
+  var list = shrunk_under_pointer()
+  if each(false, true) {
+    expect list.click(on_c, at(2600)) == :just_arrived('D')
+  } else {
+    expect list.click(on_c, at(2601)) == :trusted('D')
+  }
+}
+
+test "a shift doesn't affect the keyboard, or the rows' own times" {
+  var list = shrunk_under_pointer()
+  expect list.rows() == a_to_f().rows()
+  expect list.activate('D', at(2200)) == :trusted('D')
+}
+
+test "a shift outranks an edit, but not a deletion or a miss" {
+  var list = shrunk_under_pointer()
+  list.update(ordering("ABCDEF", content: 1), at(2150))
+  expect list.click(on_c, at(2200)) == :just_arrived('D')
+  list.update(ordering("ABCEF"), at(2250))
+  expect list.click(on_c, at(2300)) == :deleted
+  expect list.click(level_with_c(400), at(2350)) == :missed
+}
+
+test "a new width or margin isn't a shift, unless the width was 0" {
+  var list = a_to_f()
+  list.resize(Layout { ..wide, width: 380, margin: 10 }, at(2100))
+  expect list.click(on_c, at(2200)) == :trusted('C')
+  list.resize(Layout { ..wide, width: 0 }, at(2300))
+  list.resize(wide, at(3000))
+  expect list.click(on_c, at(3100)) == :just_arrived('C')
 }
 
 test "a double click that deletes a row doesn't delete the next one too" {

@@ -388,6 +388,15 @@ internal spec fn LiveList.is_inside(self, point: Point, position: Int) -> Bool {
     and position * @layout.row_height <= point.y < (position + 1) * @layout.row_height
 }
 
+// The list is showing, and has this position at the height of the point.
+internal spec fn LiveList.is_level_with(self, point: Point, position: Int) -> Bool {
+  @is_inside(Point { x: 0, y: point.y }, position)
+}
+
+internal spec fn LiveList.is_shifted_by(self, layout: Layout) -> Bool {
+  layout.row_height != @layout.row_height or (@layout.width == 0 and layout.width > 0)
+}
+
 internal spec fn LiveList.has_pointer_at(self, point: Point) -> Bool { @pointer?.point == point }
 
 spec fn LiveList.is_pointed_at(self, position: Int) -> Bool {

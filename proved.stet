@@ -26,6 +26,15 @@ pub data Times { made_at: MonotonicTime, handled_at: MonotonicTime }
 // Where the pointer was, when, and how long the report of that waited to be handled.
 pub data Report { point: Point, at: MonotonicTime, delay: Interval }
 
+// The button goes down, some other events are handled, and it comes up.
+pub data Stroke {
+  pressed_point: Point,
+  pressed: Times,
+  events: List<(Event, Times)>,
+  released_point: Point,
+  released: Times,
+}
+
 // Makes the call as README.md says to, and returns the verdict, if the input has one.
 fn give(edit list: Scores, input: Input, times: Times) -> Verdict<Text>? {
   Times { made_at, handled_at: now } = times
@@ -203,38 +212,35 @@ pub fn point_then_click(
 
 // Someone presses the button, and anything at all happens before it comes up. If their click is
 // trusted, it's on the row that they pressed, which they'd had time to see by then.
-pub fn press_then_click(
-  edit list: Scores,
-  pressed_point: Point,
-  pressed: Times,
-  events: [(Event, Times)],
-  released_point: Point,
-  released: Times,
-) -> Verdict<Text> {
-  proved require pressed.handled_at >= pressed.made_at
-  proved require every event in events {
-    event.1.handled_at >= pressed.made_at and event.0 is not :input(:press(_) | :click(_))
-  }
+pub fn press_then_click(edit list: Scores, stroke: Stroke) -> Verdict<Text> {
+  proved require is_one_click(stroke)
 
   spec seen = (old list).rows()
   claim if result is :trusted(key) | :just_edited(key) {
     any position, row in seen {
-      (old list).is_inside(pressed_point, position)
+      (old list).is_inside(stroke.pressed_point, position)
         and row.key == key
-        and pressed.made_at - row.arrived_at > list.settings().reaction_time
+        and stroke.pressed.made_at - row.arrived_at > list.settings().reaction_time
     }
   }
 
-  list.press(pressed_point, pressed.handled_at, pressed.made_at)
+  list.press(stroke.pressed_point, stroke.pressed.handled_at, stroke.pressed.made_at)
   spec press = list.last_press()
-  for (event, times) in events {
+  for (event, times) in stroke.events {
     invariant list.last_press() == press
-    invariant dates_arrivals(seen, list.rows(), pressed.made_at)
+    invariant dates_arrivals(seen, list.rows(), stroke.pressed.made_at)
 
     play(edit list, event, times)
   }
 
-  list.click(released_point, released.handled_at, released.made_at)
+  list.click(stroke.released_point, stroke.released.handled_at, stroke.released.made_at)
+}
+
+// Nothing is handled before the press is made, and the button isn't used in between.
+spec fn is_one_click(stroke: Stroke) -> Bool {
+  stroke.pressed.handled_at >= stroke.pressed.made_at and every event in stroke.events {
+    event.1.handled_at >= stroke.pressed.made_at and event.0 is not :input(:press(_) | :click(_))
+  }
 }
 
 spec fn dates_arrivals(seen: [Score], rows: [Score], since: MonotonicTime) -> Bool {
@@ -321,6 +327,70 @@ pub fn look_then_activate(
 
   look_then_play(edit list, looked_at, events)
   list.activate(chosen, activated.handled_at, activated.made_at)
+}
+
+// Someone looks at the screen, and presses before they can react to whatever happens next, which
+// may change the layout. If their click is trusted, it's on the row that they saw at that height.
+pub fn look_then_press(
+  edit list: Scores,
+  looked_at: MonotonicTime,
+  events: [(Event, Times)],
+  stroke: Stroke,
+) -> Verdict<Text> {
+  proved require every event in events { event.1.handled_at >= looked_at }
+  proved require is_one_click(stroke)
+  proved require stroke.pressed.made_at - looked_at <= list.settings().reaction_time
+
+  claim if result is :trusted(key) | :just_edited(key) {
+    any position, row in (old list).rows() {
+      row.key == key and (old list).is_level_with(stroke.pressed_point, position)
+    }
+  }
+
+  look_then_play(edit list, looked_at, events)
+  press_then_click(edit list, stroke)
+}
+
+// The list shifts, and someone presses before they can have seen that. Whatever else happens, and
+// however late it's all handled, their click isn't trusted.
+pub fn shift_then_press(
+  edit list: Scores,
+  shift: Input,
+  shifted: Times,
+  events: [(Event, Times)],
+  stroke: Stroke,
+) -> Verdict<Text> {
+  proved require is_shift(list, shift) and is_one_click(stroke)
+  proved require stroke.pressed.made_at - shifted.handled_at <= list.settings().reaction_time
+
+  claim result is not :trusted(_) | :just_edited(_)
+
+  _ = give(edit list, shift, shifted)
+  for (event, times) in events { play(edit list, event, times) }
+  press_then_click(edit list, stroke)
+}
+
+// The same goes for a click whose press isn't reported.
+pub fn shift_then_click(
+  edit list: Scores,
+  shift: Input,
+  shifted: Times,
+  events: [(Event, Times)],
+  point: Point,
+  clicked: Times,
+) -> Verdict<Text> {
+  proved require is_shift(list, shift) and list.last_press() is none
+  proved require clicked.made_at - shifted.handled_at <= list.settings().reaction_time
+
+  claim result is not :trusted(_) | :just_edited(_)
+
+  _ = give(edit list, shift, shifted)
+  for (event, times) in events { play(edit list, event, times) }
+  list.click(point, clicked.handled_at, clicked.made_at)
+}
+
+spec fn is_shift(list: Scores, input: Input) -> Bool {
+  input is :resize(layout) and list.is_shifted_by(layout)
 }
 
 // Whether the rows are exactly this ordering, with no placeholders.

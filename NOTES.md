@@ -1,7 +1,6 @@
 # Notes
 
 ## Open questions
-- **Should a click just after a resize or a scroll be flagged?** Neither counts as rows arriving, since the user usually did it. But if the program changes the row height, or the view scrolls because the list got shorter, another row comes under the pointer and a click on it is trusted. The alternative is to flag every click for a reaction time after a change of height, and to add a call for scrolls that the user didn't ask for.
 - **How long should a reach be remembered?** Only the latest speed counts. A hand that slows to a pause outside the margin lets the list catch up just before it gets there, so its click may be flagged. One that stops dead holds the rows ahead of it for the whole timeout. The alternative is to keep each prediction for just the look-ahead, which would take more ticks.
 - **Should a list of width 0 hold rows?** Nothing in it can be clicked, but it still holds the rows within the margin of an active pointer. The alternative is to treat it as hidden.
 
@@ -14,6 +13,7 @@
 6. The count of waiting changes is zero exactly when I'm seeing the latest ordering.
 7. The rows that I'm reaching for are frozen before I get to them.
 8. If I point at a row that I've had time to see, and press it before my pointer lapses, my click is trusted unless the row was edited or deleted, or I scrolled or resized the list.
+9. If the list shifted too recently for me to have seen it before I pressed, my click isn't trusted, however late it's handled.
 
 ## Other rules
 - A click on a row whose content has just changed is flagged with its own verdict, so a list whose numbers tick all the time can accept it.
@@ -24,11 +24,12 @@
 - A placeholder keeps its last content. If its key comes back, it's restored in place, and counts as having just arrived.
 - Contents are compared with `==`, so one that holds a NaN counts as edited by every update, and whenever the list catches up.
 - The first rows of a new list arrive like any others, so a click on one at once is flagged.
-- A change exactly one reaction time ago is still flagged. A pointer or focus that was used exactly one timeout ago has lapsed.
+- A change or a shift exactly one reaction time ago is still flagged. A pointer or focus that was used exactly one timeout ago has lapsed.
 - A pressed pointer never lapses, and nor does an input whose timeout runs past the end of the clock. Neither asks for a tick. A pointer that's removed and comes back no longer counts as pressed.
 - The pointer's speed is measured over at least 20 ms. If it stops dead, the rows that it was heading for stay held until it moves again or lapses, or its button is used once the look-ahead has passed.
 - Reporting the same point again doesn't keep the pointer active.
 - A click that follows a press is judged by the time and the position of the press, even if the pointer was removed in between. A click with no press since the last one is taken to begin where and when it ends.
+- A click with a press only counts the shifts that were reported before that press, even those that happened after it was made. A shift doesn't affect `activate`, or the rows' own times.
 - A click is judged against the rows that were last returned, even if a tick is overdue.
 - A click or an activation is judged by its own time, and the pointer's speed is measured by its reports' own times. That's `made_at`, or the call's time if that's earlier or there is no `made_at`.
 - For everything else, a call whose time is earlier than a previous call's is taken to happen at the later time.

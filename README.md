@@ -68,12 +68,12 @@ Give every call the current time, and not one from an event, a timer or your dat
 
 A point is measured from the top left corner of the first row, so add the scroll offset to it. All rows, including placeholders, must be drawn at the same height. If that isn't a whole number of pixels, use a finer unit for both points and the layout.
 
-Rows are held by their positions in the list, so a scroll or a new row height can still bring another one under the pointer, and a click on it isn't flagged. Avoid causing either while any row is held. In particular, don't let the scrolling area shrink then, since that can scroll the view.
+Rows are held by their positions in the list, so a *shift* of the whole list can still bring another one under the pointer. A resize is a shift if it changes the row height, or takes the width from 0 to more. Clicks that begin within the reaction time of one are flagged, and `activate` isn't affected.
 
 | Verdict | The row |
 |-|-|
 | `:trusted(key)` | had been there, unchanged, for longer than the reaction time |
-| `:just_arrived(key)` | was added, moved or restored within the reaction time, so another may have been meant |
+| `:just_arrived(key)` | was added, moved or restored within the reaction time, or the list shifted, so another may have been meant |
 | `:just_edited(key)` | is the one that was meant, but its content changed within the reaction time. If your contents tick all the time, treat this as trusted. |
 | `:deleted` | is a placeholder |
 | `:missed` | isn't there, or the button went down somewhere else |

@@ -44,8 +44,13 @@ pub data Options {
 // The focused row is held until the focus lapses, so its position is enough to know it by.
 type Focus { position: Size, used_at: MonotonicTime }
 
-// The position is that of the row that was pressed, if any.
-internal data Press { position: Size?, at: MonotonicTime }
+internal data Press {
+  // The position of the row that was pressed, if any.
+  position: Size?,
+  at: MonotonicTime,
+  // The last shift that was reported before it. A later one can't change which row was pressed.
+  shifted_at: MonotonicTime?,
+}
 
 // A list whose rows have keys of type K and contents of type V.
 pub type LiveList<K: Key + Copy + Owned, V: Equal + Copy + Owned> {
@@ -55,6 +60,8 @@ pub type LiveList<K: Key + Copy + Owned, V: Equal + Copy + Owned> {
   // The latest time that a call has given. Events from different sources may arrive out of order,
   // but this never goes back.
   now: MonotonicTime = MonotonicTime.distant_past(),
+  // When the rows last moved on screen without changing their positions in the list.
+  shifted_at: MonotonicTime? = none,
   pointer: Pointer? = none,
   // The press that the next click is judged by. It outlasts the pointer, which may leave the window
   // and come back with its button still down.
@@ -63,6 +70,9 @@ pub type LiveList<K: Key + Copy + Owned, V: Equal + Copy + Owned> {
 }
   // A measurement of speed never begins in the future, so a later report can always finish it.
   claim if @pointer is some(current) { current.sample_started_at <= @now }
+
+  // Nor is a shift in the future, so the last one covers all the others.
+  claim if @shifted_at is some(time) { time <= @now }
 
   // No call moves a row that's held, or one that's under an active pointer or has the focus.
   claim every pub method {
@@ -90,6 +100,7 @@ pub type LiveList<K: Key + Copy + Owned, V: Equal + Copy + Owned> {
   // Each call changes only the input that it's about.
   claim every pub method { @options == old @options }
   claim every pub method except [resize] { @layout == old @layout }
+  claim every pub method except [resize] { @shifted_at == old @shifted_at }
   claim every pub method except [move_focus, remove_focus, activate] { @focus == old @focus }
   claim every pub method except [move_pointer, press, click, remove_pointer] {
     @pointer == old @pointer
@@ -100,7 +111,7 @@ pub type LiveList<K: Key + Copy + Owned, V: Equal + Copy + Owned> {
 pub fn LiveList.new(layout: Layout, options: Options = Options {}) -> LiveList<K, V> {
   claim result.rows().is_empty() and result.waits_only_while_held()
   claim result.layout == layout and result.options == options
-  claim result.now == MonotonicTime.distant_past()
+  claim result.now == MonotonicTime.distant_past() and result.shifted_at is none
   claim result.pointer is none and result.open_press is none and result.focus is none
 
   LiveList { display: Display.new(), layout, options }
@@ -186,14 +197,14 @@ pub fn LiveList.move_pointer(
 pub fn LiveList.press(edit self, point: Point, now: MonotonicTime, made_at: MonotonicTime? = none) {
   claim @now == max(old @now, now)
   claim @pointer?.point == point and @pointer?.is_pressed == true
-  claim @open_press?.at == min(made_at else now, now)
+  claim @open_press?.at == min(made_at else now, now) and @open_press?.shifted_at == @shifted_at
   claim every position in 0..(old self).rows().size {
     @is_inside(point, position) == (@open_press?.position == position)
   }
 
   position = @layout.row_at(point, @display.rows.size)
   pressed_at = input_time(now, made_at)
-  @use_button(point, Press { position, at: pressed_at }, pressed_at, now)
+  @use_button(point, Press { position, at: pressed_at, shifted_at: @shifted_at }, pressed_at, now)
 }
 
 // Says that the button came up, and judges the click against the rows that were on screen. After a
@@ -206,10 +217,11 @@ pub fn LiveList.click(
 ) -> Verdict<K> {
   spec press = old @open_press
   spec chosen_at = min(min(press?.at else now, made_at else now), now)
+  spec shifted_at = if press is some(began) { began.shifted_at } else { old @shifted_at }
 
   claim every position, row in (old self).rows() {
     if @is_inside(point, position) and (press is none or press?.position == position) {
-      is_fair(result, row, chosen_at, @options.reaction_time)
+      is_fair(result, row, shifted_at, chosen_at, @options.reaction_time)
     }
   }
 
@@ -256,7 +268,8 @@ pub fn LiveList.remove_focus(edit self, now: MonotonicTime) {
   @tick(now)
 }
 
-// Judges a row that was chosen by its key, as with Enter, and gives it the focus.
+// Judges a row that was chosen by its key, as with Enter, and gives it the focus. A shift can't
+// change which row that is, so it doesn't count.
 pub fn LiveList.activate(
   edit self,
   key: K,
@@ -265,13 +278,13 @@ pub fn LiveList.activate(
 ) -> Verdict<K> {
   claim @now == max(old @now, now) and @has_just_focused(key, (old self).rows())
   claim match (old self).rows().first_where(row => row.key == key) {
-    some(row) => is_fair(result, row, min(made_at else now, now), @options.reaction_time)
+    some(row) => is_fair(result, row, none, min(made_at else now, now), @options.reaction_time)
     none => result is :missed
   }
 
   chosen_at = input_time(now, made_at)
   outcome: Verdict<K> = match @display.position_of(key) {
-    some(position) => judge(@display.rows[position], chosen_at, @options.reaction_time)
+    some(position) => judge(@display.rows[position], none, chosen_at, @options.reaction_time)
     none => :missed
   }
 
@@ -279,12 +292,19 @@ pub fn LiveList.activate(
   outcome
 }
 
-// Takes the layout that the rows are now drawn with.
+// Takes the layout that the rows are now drawn with. It's a shift if the row height changes, or the
+// width goes from 0 to more, and then clicks are flagged for the reaction time.
 pub fn LiveList.resize(edit self, layout: Layout, now: MonotonicTime) {
   claim @now == max(old @now, now) and @layout == layout
+  claim @shifted_at == if (old self).is_shifted_by(layout) { some(@now) } else { old @shifted_at }
+
+  @now = max(@now, now)
+  if layout.row_height != @layout.row_height or (@layout.width == 0 and layout.width > 0) {
+    @shifted_at = @now
+  }
 
   @layout = layout
-  @tick(now)
+  @settle_unless_held()
 }
 
 // Says that time has passed, so that a list that's no longer in use can catch up.
@@ -327,9 +347,10 @@ fn LiveList.pointer_moved_to(self, point: Point, moved_at: MonotonicTime) -> Poi
 // waiting to be handled can't have been seen.
 fn LiveList.judge_click(self, point: Point, released_at: MonotonicTime) -> Verdict<K> {
   position = @layout.row_at(point, @display.rows.size) else return :missed
-  began = @open_press else Press { position, at: released_at }
+  began = @open_press else Press { position, at: released_at, shifted_at: @shifted_at }
   if began.position != position { return :missed }
-  judge(@display.rows[position], min(began.at, released_at), @options.reaction_time)
+  chosen_at = min(began.at, released_at)
+  judge(@display.rows[position], began.shifted_at, chosen_at, @options.reaction_time)
 }
 
 // Rows aren't let go one at a time as the pointer passes on. That would shift the rows ahead of it,
@@ -456,7 +477,11 @@ internal spec fn LiveList.follows(self, ordering: [(K, V)]) -> Bool {
 
 internal spec fn LiveList.last_press(self) -> Press? { @open_press }
 
+internal spec fn LiveList.last_shift(self) -> MonotonicTime? { @shifted_at }
+
 internal spec fn LiveList.time(self) -> MonotonicTime { @now }
+
+internal spec fn LiveList.drawn_with(self) -> Layout { @layout }
 
 internal spec fn LiveList.settings(self) -> Options { @options }
 

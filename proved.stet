@@ -175,7 +175,8 @@ pub fn rest_then_use_button(
 }
 
 // Someone points at a row that they've had time to see, and presses it before the pointer lapses.
-// However the other rows change, and wherever this one is sorted to, their click on it is trusted.
+// However the other rows change, and wherever this one is sorted to, their click on it is trusted,
+// unless the list had only just shifted.
 pub fn point_then_click(
   edit list: Scores,
   position: Size,
@@ -192,6 +193,10 @@ pub fn point_then_click(
   spec meant = (old list).rows()[position]
   proved require not meant.is_deleted
   proved require pointed.at - max(meant.arrived_at, meant.edited_at) > list.settings().reaction_time
+  proved require if list.last_shift() is some(shifted_at) {
+    pressed_at - shifted_at > list.settings().reaction_time
+  }
+
   proved require every update in updates {
     update.1 <= pressed_at and update.0.any(item => item.0 == meant.key and item.1 == meant.content)
   }
@@ -257,10 +262,12 @@ fn look_then_play(edit list: Scores, looked_at: MonotonicTime, events: [(Event, 
   proved require every event in events { event.1.handled_at >= looked_at }
   spec seen = (old list).rows()
   claim dates_changes(seen, list.rows(), looked_at)
+  claim dates_shift(old list, list, looked_at)
   claim list.settings() == (old list).settings()
 
   for (event, times) in events {
     invariant dates_changes(seen, list.rows(), looked_at)
+    invariant dates_shift(old list, list, looked_at)
 
     play(edit list, event, times)
   }
@@ -273,6 +280,10 @@ spec fn dates_changes(seen: [Score], rows: [Score], looked_at: MonotonicTime) ->
       or (was_at(seen, i, row.key)
         and (row.edited_at >= looked_at or seen[i].content == row.content))
   }
+}
+
+spec fn dates_shift(seen: Scores, list: Scores, looked_at: MonotonicTime) -> Bool {
+  if seen.is_shifted_by(list.drawn_with()) { is_since(list.last_shift(), looked_at) }
 }
 
 spec fn was_at(seen: [Score], position: Int, key: Text) -> Bool {
@@ -366,7 +377,12 @@ pub fn shift_then_press(
   claim result is not :trusted(_) | :just_edited(_)
 
   _ = give(edit list, shift, shifted)
-  for (event, times) in events { play(edit list, event, times) }
+  for (event, times) in events {
+    invariant is_since(list.last_shift(), shifted.handled_at)
+
+    play(edit list, event, times)
+  }
+
   press_then_click(edit list, stroke)
 }
 
@@ -385,12 +401,22 @@ pub fn shift_then_click(
   claim result is not :trusted(_) | :just_edited(_)
 
   _ = give(edit list, shift, shifted)
-  for (event, times) in events { play(edit list, event, times) }
+  for (event, times) in events {
+    invariant is_since(list.last_shift(), shifted.handled_at)
+    invariant if list.last_press() is some(press) { is_since(press.shifted_at, shifted.handled_at) }
+
+    play(edit list, event, times)
+  }
+
   list.click(point, clicked.handled_at, clicked.made_at)
 }
 
 spec fn is_shift(list: Scores, input: Input) -> Bool {
   input is :resize(layout) and list.is_shifted_by(layout)
+}
+
+spec fn is_since(time: MonotonicTime?, since: MonotonicTime) -> Bool {
+  time is some(at) and at >= since
 }
 
 // Whether the rows are exactly this ordering, with no placeholders.

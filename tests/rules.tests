@@ -77,6 +77,9 @@ data Seen { id: Int, score: Int, is_deleted: Bool }
 data Frame { since: Int, rows: List<Seen> }
 data Movement { point: Point, ms: Int }
 
+// The position that was pressed, if it had a row, and the shifts that had been reported by then.
+data Press { position: Int?, ms: Int, shifts: List<Int> }
+
 const small = Layout { width: 4, row_height: 2, margin: 1 }
 
 type Session {
@@ -88,6 +91,8 @@ type Session {
   ms: Int = 0,
   latest: List<(Int, Int)> = [],
   frames: List<Frame> = [Frame { since: 0, rows: [] }],
+  // The time of every shift so far.
+  shifts: List<Int> = [],
   // Everywhere that the pointer has been since it appeared.
   trail: List<Movement> = [],
   // The last sample of the trail whose look-ahead had run out when the button was used.
@@ -95,8 +100,8 @@ type Session {
   pointer_used: Int = 0,
   // Whether the pointer has stayed since its button went down.
   is_held_down: Bool = false,
-  // The position that was pressed since the last click, if it had a row, and when.
-  pressed: (Int?, Int)? = none,
+  // The press that's waiting for its click.
+  pressed: Press? = none,
   focused: Int? = none,
   focus_used: Int = 0,
 }
@@ -256,8 +261,11 @@ fn Session.use_button(edit self, point: Point, made: Int) {
 
 fn Session.click(edit self, point: Point, stamp: Int, made: Int) {
   position = @position_at(point)
-  (began, chosen) = @pressed else (position, made)
-  fair = @fair_verdict(if began == position { position } else { none }, min(chosen, made))
+  began = @pressed else Press { position, ms: made, shifts: @shifts }
+  chosen = min(began.ms, made)
+  var fair = @fair_verdict(if began.position == position { position } else { none }, chosen)
+  is_misled = began.shifts.any(shift => chosen <= shift + @settings.reaction_time.ms)
+  if is_misled and fair is :trusted(id) | :just_edited(id) { fair = :just_arrived(id) }
   expect @list.click(point, time_at(stamp), if_earlier(made, stamp)) == fair
   @use_button(point, made)
   @is_held_down = false
@@ -302,7 +310,11 @@ fn Session.act(edit self, action: Action, stamp: Int, made: Int) {
       @refuse(ordering, now)
     }
     :resize(shape) => {
-      @layout = shape.layout()
+      was = replace(edit @layout, shape.layout())
+      if was.row_height != @layout.row_height or (was.width == 0 and @layout.width != 0) {
+        @shifts.push(@ms)
+      }
+
       @list.resize(@layout, now)
     }
     :move(x, y) => {
@@ -313,7 +325,7 @@ fn Session.act(edit self, action: Action, stamp: Int, made: Int) {
       @list.press(Point { x, y }, now, made_at)
       @use_button(Point { x, y }, made)
       @is_held_down = true
-      @pressed = (@position_at(Point { x, y }), made)
+      @pressed = Press { position: @position_at(Point { x, y }), ms: made, shifts: @shifts }
     }
     :click(x, y) => @click(Point { x, y }, stamp, made)
     :click_here => @click(@point() else Point { x: 0, y: 0 }, stamp, made)

@@ -12,7 +12,7 @@
 5. Even while rows are held, I see every current row once, with its current contents.
 6. The count of waiting changes is zero exactly when I'm seeing the latest ordering.
 7. The rows that I'm reaching for are frozen before I get to them.
-8. If I point at a row that I've had time to see, and press it before my pointer lapses, my click is trusted unless the row was edited or deleted, or I scrolled or resized the list.
+8. If I point at a row that I've had time to see, and press it before my pointer lapses, my click is trusted unless the row was edited or deleted, or the list was scrolled, resized or shifted.
 9. If the list shifted too recently for me to have seen it before I pressed, my click isn't trusted, however late it's handled.
 
 ## Other rules

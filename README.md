@@ -60,6 +60,7 @@ That prints `Ada 9`, `Bo 7`, `Cy 12`, `1 waiting`, `Opening Ada` and `Cy is now 
 | Enter is pressed on a row | `activate(key)`, which returns a verdict |
 | The focus leaves the list | `remove_focus()` |
 | The layout changes | `resize(layout)` |
+| Your program moves the list on screen, as with a scroll that the user didn't ask for | `report_shift()`, and then `move_pointer(point)` with the pointer's new point |
 | The time that `next_tick()` gave has come | `tick()` |
 
 After each one, draw `rows()`. `waiting()` is the number of changes that are held back, and `is_held(position)` says whether a row is frozen.
@@ -68,7 +69,7 @@ Give every call the current time, and not one from an event, a timer or your dat
 
 A point is measured from the top left corner of the first row, so add the scroll offset to it. All rows, including placeholders, must be drawn at the same height. If that isn't a whole number of pixels, use a finer unit for both points and the layout.
 
-Rows are held by their positions in the list, so a *shift* of the whole list can still bring another one under the pointer. A resize is a shift if it changes the row height, or takes the width from 0 to more. Clicks that begin within the reaction time of one are flagged, and `activate` isn't affected.
+Rows are held by their positions in the list, so a *shift* of the whole list can still bring another one under the pointer. A resize is a shift if it changes the row height, or takes the width from 0 to more. The package can't see any others, so report them, as when the view scrolls because the list got shorter. Clicks that begin within the reaction time of a shift are flagged, and `activate` isn't affected.
 
 | Verdict | The row |
 |-|-|

@@ -100,7 +100,7 @@ pub type LiveList<K: Key + Copy + Owned, V: Equal + Copy + Owned> {
   // Each call changes only the input that it's about.
   claim every pub method { @options == old @options }
   claim every pub method except [resize] { @layout == old @layout }
-  claim every pub method except [resize] { @shifted_at == old @shifted_at }
+  claim every pub method except [resize, report_shift] { @shifted_at == old @shifted_at }
   claim every pub method except [move_focus, remove_focus, activate] { @focus == old @focus }
   claim every pub method except [move_pointer, press, click, remove_pointer] {
     @pointer == old @pointer
@@ -298,13 +298,18 @@ pub fn LiveList.resize(edit self, layout: Layout, now: MonotonicTime) {
   claim @now == max(old @now, now) and @layout == layout
   claim @shifted_at == if (old self).is_shifted_by(layout) { some(@now) } else { old @shifted_at }
 
-  @now = max(@now, now)
-  if layout.row_height != @layout.row_height or (@layout.width == 0 and layout.width > 0) {
-    @shifted_at = @now
-  }
-
+  is_shift = layout.row_height != @layout.row_height or (@layout.width == 0 and layout.width > 0)
   @layout = layout
-  @settle_unless_held()
+  if is_shift { @report_shift(now) } else { @tick(now) }
+}
+
+// Says that the program has moved the list on screen, as with a scroll that the user didn't ask
+// for, so that clicks are flagged for the reaction time. Give `move_pointer` the new point too.
+pub fn LiveList.report_shift(edit self, now: MonotonicTime) {
+  claim @now == max(old @now, now) and @shifted_at == @now
+
+  @tick(now)
+  @shifted_at = @now
 }
 
 // Says that time has passed, so that a list that's no longer in use can catch up.

@@ -306,6 +306,36 @@ test "a new width or margin isn't a shift, unless the width was 0" {
   expect list.click(on_c, at(3100)) == :just_arrived('C')
 }
 
+test "a shift that the program reports flags a click" {
+  var list = a_to_f()
+  list.report_shift(at(2100))
+  expect list.click(on_c, at(2200)) == :just_arrived('C')
+}
+
+test "a shift that's reported after a press doesn't count against its click" {
+  var list = a_to_f()
+  list.press(on_c, at(2000))
+  list.report_shift(at(2100))
+  expect list.click(on_c, at(2200)) == :trusted('C')
+  expect list.click(on_c, at(2300)) == :just_arrived('C')
+}
+
+test "a shift that's reported before a press counts, even if the press was made first" {
+  var list = a_to_f()
+  list.report_shift(at(2100))
+  list.press(on_c, at(3000), made_at: at(2000))
+  if each(false, true) { list.report_shift(at(3005)) }
+  expect list.click(on_c, at(3010)) == :just_arrived('C')
+}
+
+test "a reported shift also acts as a tick" {
+  var list = reversed_under_pointer()
+  list.report_shift(at(2999))
+  expect picture(list.rows()) == "gbcdfea"
+  list.report_shift(at(3000))
+  expect picture(list.rows()) == "gfedcba" and list.next_tick() is none
+}
+
 test "a double click that deletes a row doesn't delete the next one too" {
   var list = showing("abc")
   expect list.click(over(0), at(0)) == :trusted('a')

@@ -16,6 +16,7 @@ pub type Input =
   | remove_focus
   | activate(Text)
   | resize(Layout)
+  | report_shift
   | tick
 
 pub type Event = input(Input) | update(List<(Text, Int)>)
@@ -47,6 +48,7 @@ fn give(edit list: Scores, input: Input, times: Times) -> Verdict<Text>? {
     :move_focus(key) => list.move_focus(key, now)
     :remove_focus => list.remove_focus(now)
     :resize(layout) => list.resize(layout, now)
+    :report_shift => list.report_shift(now)
     :tick => list.tick(now)
   }
 
@@ -412,7 +414,7 @@ pub fn shift_then_click(
 }
 
 spec fn is_shift(list: Scores, input: Input) -> Bool {
-  input is :resize(layout) and list.is_shifted_by(layout)
+  input is :report_shift or (input is :resize(layout) and list.is_shifted_by(layout))
 }
 
 spec fn is_since(time: MonotonicTime?, since: MonotonicTime) -> Bool {

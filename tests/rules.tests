@@ -62,6 +62,7 @@ type Action =
   // An update with this key both before and after the items.
   | repeat(Id, List<(Id, Score)>)
   | resize(Shape)
+  | shift
   | move(Across, Down)
   | press(Across, Down)
   | click(Across, Down)
@@ -317,6 +318,10 @@ fn Session.act(edit self, action: Action, stamp: Int, made: Int) {
 
       @list.resize(@layout, now)
     }
+    :shift => {
+      @list.report_shift(now)
+      @shifts.push(@ms)
+    }
     :move(x, y) => {
       @list.move_pointer(Point { x, y }, now, made_at)
       @move(Point { x, y }, made)
@@ -471,7 +476,7 @@ fn random_settings(edit rng: random.Rng) -> Settings {
 fn random_action(edit rng: random.Rng) -> Action {
   x: Across = rng.below(8) - 2
   y: Down = rng.below(22) - 2
-  match rng.below(18) {
+  match rng.below(19) {
     0..=4 => {
       var items = List.filled_by<(Id, Score)>(8, id => (id, rng.below(9) / 8))
       if rng.below(2) == 0 { rng.shuffle(edit items) }
@@ -488,6 +493,7 @@ fn random_action(edit rng: random.Rng) -> Action {
     14 => :timer
     15 => :resize(random_shape(edit rng))
     16 => :repeat(rng.below(8), [(rng.below(8), 1)])
+    17 => :shift
     else => :tick
   }
 }

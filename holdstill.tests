@@ -40,6 +40,13 @@ fn held(list: Letters) -> Text {
   picture(List.filled_by(rows.size, i => i).filter(i => list.is_held(i)).map(i => rows[i]))
 }
 
+fn is_at_rest(list: Letters, letters: Str) -> Bool {
+  picture(list.rows()) == letters
+    and held(list) == ""
+    and list.waiting() == 0
+    and list.next_tick() is none
+}
+
 test "a list that nobody is using follows each ordering" {
   var list = Letters.new(ten_high)
   expect picture(list.rows()) == ""
@@ -127,15 +134,52 @@ test "rows are held before a pointer reaches them from the side, but not as it g
   expect held(list) == ""
 }
 
-test "a hand that pauses short of the margin lets the list catch up, and its click is flagged" {
+test "a hand that pauses short of the margin doesn't let the list catch up" {
   var list = showing("abc")
   list.move_pointer(Point { x: 400, y: 5 }, at(0))
   list.move_pointer(Point { x: 131, y: 5 }, at(200))
   list.update(ordering("cba"), at(210))
   expect picture(list.rows()) == "abc"
   list.move_pointer(Point { x: 130, y: 5 }, at(300))
-  expect picture(list.rows()) == "cba"
-  expect list.click(Point { x: 95, y: 5 }, at(500)) == :just_arrived('c')
+  expect picture(list.rows()) == "abc"
+  expect list.click(Point { x: 95, y: 5 }, at(500)) == :trusted('a')
+}
+
+// Returns a list that was reversed during a reach for C, which paused outside the margin at 2300.
+fn paused(options: Options = Options {}) -> Letters {
+  var list = a_to_f(options)
+  list.move_pointer(level_with_c(700), at(2000))
+  list.move_pointer(level_with_c(500), at(2100))
+  list.update(ordering("FEDCBA"), at(2150)) catch _ { panic("a letter is repeated") }
+  list.move_pointer(level_with_c(441), at(2200))
+  list.move_pointer(level_with_c(440), at(2300))
+  list
+}
+
+test "a reach that goes on after a pause finds its row where it was" {
+  var list = paused()
+  expect picture(list.rows()) == "FBCDEA"
+  expect held(list) == "BCD" and list.next_tick() == at(2800)
+  list.move_pointer(level_with_c(380), at(2400))
+  expect list.click(level_with_c(380), at(2500)) == :trusted('C')
+}
+
+test "a pause keeps rows for exactly one look-ahead, even if the pointer drifts" {
+  var list = paused()
+  list.move_pointer(level_with_c(445), at(2600))
+  expect list.next_tick() == at(2800)
+  list.tick(at(2799))
+  expect picture(list.rows()) == "FBCDEA" and held(list) == "BCD"
+  list.tick(at(2800))
+  expect is_at_rest(list, "FEDCBA")
+}
+
+test "removing the pointer lets go of the kept rows, even if it comes back" {
+  var list = paused()
+  list.remove_pointer(at(2400))
+  expect is_at_rest(list, "FEDCBA")
+  list.move_pointer(level_with_c(440), at(2410))
+  expect is_at_rest(list, "FEDCBA")
 }
 
 test "clicking something beside the list doesn't hold rows that the pointer once headed for" {

@@ -387,7 +387,7 @@ fn LiveList.focus_span(self, now: MonotonicTime) -> Span {
 
 // The claims above are written in terms of these definitions.
 
-spec fn LiveList.is_pointer_active(self, time: MonotonicTime) -> Bool {
+internal spec fn LiveList.is_pointer_active(self, time: MonotonicTime) -> Bool {
   @pointer is some(current)
     and (current.is_pressed or time - current.used_at < @options.pointer_timeout)
 }
@@ -434,7 +434,7 @@ spec fn LiveList.is_focused(self, position: Int) -> Bool {
 }
 
 // The row is within the margin of the rectangle between an active pointer and where it's heading.
-spec fn LiveList.is_approached(self, position: Int) -> Bool {
+internal spec fn LiveList.is_approached(self, position: Int) -> Bool {
   current = @pointer else return false
   (here, there) = (current.point, current.aim())
   @is_pointer_active(@now)

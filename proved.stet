@@ -146,6 +146,32 @@ proof fn sooner_is_nearer(distance: Int, step: Int, soon: Int, later: Int) {
     or distance * later / step <= distance * soon / step <= 0
 }
 
+// Someone who is reaching for a row slows down, or turns. Wherever their pointer goes next, the
+// list doesn't catch up within the look-ahead, unless the pointer's timeout is shorter.
+pub fn reach_then_pause(
+  edit list: Scores,
+  meant: Size,
+  point: Point,
+  slowed: Times,
+  events: [(Event, Times)],
+) {
+  proved require meant < list.rows().size and list.is_approached(meant)
+  proved require list.time() <= slowed.handled_at and list.is_pointer_active(slowed.handled_at)
+  proved require not list.has_pointer_at(point)
+  spec limit = min((old list).settings().look_ahead, (old list).settings().pointer_timeout)
+  proved require limit > 0s
+  proved require every event in events {
+    event.1.handled_at - slowed.handled_at < limit
+      and event.0 is not :input(:press(_) | :click(_) | :remove_pointer | :resize(_))
+  }
+
+  claim any position in 0..list.rows().size { list.is_held(position) }
+  claim events.any(event => event.0 is :update(_)) or identical(list.rows(), (old list).rows())
+
+  list.move_pointer(point, slowed.handled_at, slowed.made_at)
+  for (event, times) in events { play(edit list, event, times) }
+}
+
 // Someone's pointer has been still for the look-ahead when they use its button. However it got
 // there, it isn't reaching for anything, so it only holds the rows that are around it.
 pub fn rest_then_use_button(

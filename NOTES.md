@@ -1,7 +1,6 @@
 # Notes
 
 ## Open questions
-- **How long should a reach be remembered?** Only the latest speed counts. A hand that slows to a pause outside the margin lets the list catch up just before it gets there, so its click may be flagged. One that stops dead holds the rows ahead of it for the whole timeout. The alternative is to keep each prediction for just the look-ahead, which would take more ticks.
 - **Should a list of width 0 hold rows?** Nothing in it can be clicked, but it still holds the rows within the margin of an active pointer. The alternative is to treat it as hidden.
 
 ## Rules that must always hold
@@ -14,6 +13,7 @@
 7. The rows that I'm reaching for are frozen before I get to them.
 8. If I point at a row that I've had time to see, and press it before my pointer lapses, my click is trusted unless the row was edited or deleted, or the list was scrolled, resized or shifted.
 9. If the list shifted too recently for me to have seen it before I pressed, my click isn't trusted, however late it's handled.
+10. Slowing to a pause shorter than the look-ahead doesn't make the list catch up while my pointer is active.
 
 ## Other rules
 - A click on a row whose content has just changed is flagged with its own verdict, so a list whose numbers tick all the time can accept it.
@@ -25,8 +25,10 @@
 - Contents are compared with `==`, so one that holds a NaN counts as edited by every update, and whenever the list catches up.
 - The first rows of a new list arrive like any others, so a click on one at once is flagged.
 - A change or a shift exactly one reaction time ago is still flagged. A pointer or focus that was used exactly one timeout ago has lapsed.
-- A pressed pointer never lapses, and nor does an input whose timeout runs past the end of the clock. Neither asks for a tick. A pointer that's removed and comes back no longer counts as pressed.
+- A pressed pointer never lapses, and nor does an input whose timeout runs past the end of the clock. Neither asks for a tick, except to let go of kept rows. A pointer that's removed and comes back no longer counts as pressed.
 - The pointer's speed is measured over at least 20 ms. If it stops dead, the rows that it was heading for stay held until it moves again or lapses, or its button is used once the look-ahead has passed.
+- Only `move_pointer` starts keeping rows through a pause, and only if the pointer hasn't lapsed by that call. They're let go exactly one look-ahead after the call, whatever its `made_at`, so a look-ahead of 0 keeps none.
+- Kept rows are let go sooner, and for good, if the pointer lapses or is removed, or its path holds rows again after any call. If that call is an update that lengthens the list, it still leaves the kept rows in place.
 - Reporting the same point again doesn't keep the pointer active.
 - A click that follows a press is judged by the time and the position of the press, even if the pointer was removed in between. A click with no press since the last one is taken to begin where and when it ends.
 - A click with a press only counts the shifts that were reported before that press, even those that happened after it was made. A shift doesn't affect `activate`, or the rows' own times.

@@ -71,6 +71,8 @@ A point is measured from the top left corner of the first row, so add the scroll
 
 Rows are held by their positions in the list, so a *shift* of the whole list can still bring another one under the pointer. A resize is a shift if it changes the row height, or takes the width from 0 to more. The package can't see any others, so report them, as when the view scrolls because the list got shorter. Clicks that begin within the reaction time of a shift are flagged, and `activate` isn't affected.
 
+A hand often pauses just short of its target. So when `move_pointer` leaves the pointer heading for no rows, those that it held are *kept* for one look-ahead, or until it heads for rows again, lapses or is removed. A longer pause still lets the list catch up, and the click that follows may be flagged.
+
 | Verdict | The row |
 |-|-|
 | `:trusted(key)` | had been there, unchanged, for longer than the reaction time |
@@ -86,7 +88,7 @@ Pass an `Options` after the layout to change any of these.
 | Option | Default | What it sets |
 |-|-|-|
 | `reaction_time` | 500ms | How long someone needs to notice a change |
-| `look_ahead` | 500ms | How far ahead of a moving pointer rows are held |
+| `look_ahead` | 500ms | How far ahead of a moving pointer rows are held, and how long they're kept through a pause |
 | `pointer_timeout` | 3s | How long a pointer that isn't pressed stays active after its last use |
 | `focus_timeout` | 10s | How long the focus stays active after its last use |
 | `focus_margin` | 1 | How many rows are held on each side of the focused one |

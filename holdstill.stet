@@ -44,6 +44,10 @@ pub data Options {
 // The focused row is held until the focus lapses, so its position is enough to know it by.
 type Focus { position: Size, used_at: MonotonicTime }
 
+// The rows that the pointer's path held until it stopped reaching any, and when that was. They stay
+// held for one look-ahead, since a hand often pauses just short of its target.
+type Kept { rows: Span, since: MonotonicTime }
+
 internal data Press {
   // The position of the row that was pressed, if any.
   position: Size?,
@@ -63,6 +67,8 @@ pub type LiveList<K: Key + Copy + Owned, V: Equal + Copy + Owned> {
   // When the rows last moved on screen without changing their positions in the list.
   shifted_at: MonotonicTime? = none,
   pointer: Pointer? = none,
+  // This is cleared as soon as its rows are let go, so that no later call can bring them back.
+  kept: Kept? = none,
   // The press that the next click is judged by. It outlasts the pointer, which may leave the window
   // and come back with its button still down.
   open_press: Press? = none,
@@ -73,6 +79,24 @@ pub type LiveList<K: Key + Copy + Owned, V: Equal + Copy + Owned> {
 
   // Nor is a shift in the future, so the last one covers all the others.
   claim if @shifted_at is some(time) { time <= @now }
+
+  // Kept rows have been held ever since, so they're all still there.
+  claim if @kept is some(kept) {
+    kept.since <= @now and kept.rows.start < kept.rows.end <= @display.rows.size
+  }
+
+  // Only a movement starts keeping rows. No call extends that, or ends it without a reason.
+  claim every pub method except [move_pointer] { @kept is none or @kept == old @kept }
+  claim every pub method {
+    if old @kept is some(kept) and (old self).may_keep(kept, old @now) {
+      @kept
+        == if (old self).is_pointer_active(@now) and @may_keep(kept, @now) {
+          old @kept
+        } else {
+          none
+        }
+    }
+  }
 
   // No call moves a row that's held, or one that's under an active pointer or has the focus.
   claim every pub method {
@@ -127,7 +151,8 @@ pub fn LiveList.waiting(self) -> Size { @display.waiting }
 // Whether the row at this position would stay there if a new ordering came in now.
 pub fn LiveList.is_held(self, position: Int) -> Bool {
   claim result
-    == (0 <= position < @rows().size and (@is_approached(position) or @is_near_focus(position)))
+    == (0 <= position < @rows().size
+      and (@is_approached(position) or @is_kept(position) or @is_near_focus(position)))
 
   @hold().has(position)
 }
@@ -149,6 +174,11 @@ pub fn LiveList.next_tick(self) -> MonotonicTime? {
     if @pointer_span(time).is_empty() { times.push(time) }
   }
 
+  if @kept_at(@now) is some(kept) {
+    time = kept.since + @options.look_ahead
+    if @pointer_span(time).is_empty() { times.push(time) }
+  }
+
   if not held.focus.is_empty() and @focus is some(focus) {
     time = focus.used_at + @options.focus_timeout
     if @focus_span(time).is_empty() { times.push(time) }
@@ -163,19 +193,27 @@ pub fn LiveList.update(edit self, ordering: [(K, V)], now: MonotonicTime) fails 
   claim if fails { identical(self, old self) } else { @now == max(old @now, now) }
   claim succeeds == ordering.all_distinct(item => item.0)
   claim if succeeds { @follows(ordering) and @waits_only_while_held() }
-  claim if succeeds { flows_in_order(@rows(), @display.latest, @hold()) }
+  claim if succeeds {
+    flows_in_order(@rows(), @display.latest, (old self).hold_at(@now))
+  }
 
   time = max(@now, now)
   held = @hold_at(time)
+  kept = @kept_at(time)
   @display.update(ordering, held, time)
-  @now = time
+  @kept = kept
 
   // The held rows are still there, so they're still held.
-  proof keeps_position((old self).rows(), @rows(), held, held.pointer.start)
-  proof keeps_position((old self).rows(), @rows(), held, held.focus.start)
+  proof keeps_position((old self).rows(), @display.rows, held, held.pointer.start)
+  proof keeps_position((old self).rows(), @display.rows, held, held.focus.start)
+  proof keeps_position((old self).rows(), @display.rows, held, max(held.pointer.end - 1, 0))
+
+  // The list may have grown into the pointer's path, which lets go of any kept rows.
+  @advance(now)
 }
 
-// Says where the pointer is, whether or not that's over the list. Scrolling changes that too.
+// Says where the pointer is, whether or not that's over the list. Scrolling changes that too. If
+// its path no longer reaches any rows, those that it did reach are kept for one look-ahead.
 pub fn LiveList.move_pointer(
   edit self,
   point: Point,
@@ -187,9 +225,26 @@ pub fn LiveList.move_pointer(
   claim @pointer?.used_at
     == if (old @pointer)?.point == point { (old @pointer)?.used_at } else { @now }
 
-  @now = max(@now, now)
+  claim if old @kept is none {
+    every position in 0..(old self).rows().size {
+      @is_kept(position)
+        == ((old self).is_pointer_active(@now)
+          and (old self).is_approached(position)
+          and @path_span(@now).is_empty()
+          and @options.look_ahead > 0s)
+    }
+  }
+
+  claim @kept is none or @kept == old @kept or @kept?.since == @now
+
+  @advance(now)
+  reached = @path_span(@now)
   @pointer = @pointer_moved_to(point, input_time(now, made_at))
-  @settle_unless_held()
+  if not reached.is_empty() and @path_span(@now).is_empty() {
+    @kept = Kept { rows: reached, since: @now }
+  }
+
+  @tick(now)
 }
 
 // Says that the button went down, or a finger touched. The pointer then stays active until `click`
@@ -316,8 +371,18 @@ pub fn LiveList.report_shift(edit self, now: MonotonicTime) {
 pub fn LiveList.tick(edit self, now: MonotonicTime) {
   claim @now == max(old @now, now)
 
+  @advance(now)
+
+  // Rows aren't let go one at a time as the pointer passes on. That would move the rows ahead of
+  // it, so that reaching for a row would be what made it move.
+  if @hold().is_empty() { @display.settle(@now) }
+}
+
+// Moves the clock on, and forgets any kept rows that have been let go. This has to come before the
+// pointer is used, or one that had lapsed would wake up with its kept rows.
+fn LiveList.advance(edit self, now: MonotonicTime) {
   @now = max(@now, now)
-  @settle_unless_held()
+  @kept = @kept_at(@now)
 }
 
 // An input can't have happened after it was handled, even if its source's clock says so.
@@ -334,12 +399,12 @@ fn LiveList.use_button(
 ) {
   proved require made_at <= now
 
-  @now = max(@now, now)
+  @advance(now)
   var moved = @pointer_moved_to(point, made_at)
   moved.use_button(press is not none, @options.look_ahead, made_at, @now)
   @pointer = moved
   @open_press = press
-  @settle_unless_held()
+  @tick(now)
 }
 
 fn LiveList.pointer_moved_to(self, point: Point, moved_at: MonotonicTime) -> Pointer {
@@ -358,12 +423,6 @@ fn LiveList.judge_click(self, point: Point, released_at: MonotonicTime) -> Verdi
   judge(@display.rows[position], began.shifted_at, chosen_at, @options.reaction_time)
 }
 
-// Rows aren't let go one at a time as the pointer passes on. That would shift the rows ahead of it,
-// so that reaching for a row would be what made it move.
-fn LiveList.settle_unless_held(edit self) {
-  if @hold().is_empty() { @display.settle(@now) }
-}
-
 fn LiveList.hold(self) -> Hold { @hold_at(@now) }
 
 fn LiveList.hold_at(self, now: MonotonicTime) -> Hold {
@@ -371,9 +430,22 @@ fn LiveList.hold_at(self, now: MonotonicTime) -> Hold {
 }
 
 fn LiveList.pointer_span(self, now: MonotonicTime) -> Span {
+  @kept_at(now)?.rows else @path_span(now)
+}
+
+fn LiveList.path_span(self, now: MonotonicTime) -> Span {
   current = @pointer else return Span {}
   if not current.is_active(@options.pointer_timeout, now) { return Span {} }
   @layout.rows_near(current.point, current.aim(), @display.rows.size)
+}
+
+// Returns the kept rows, unless they've been let go by this time.
+fn LiveList.kept_at(self, now: MonotonicTime) -> Kept? {
+  kept = try @kept
+  current = try @pointer
+  if not current.is_active(@options.pointer_timeout, now) { return none }
+  if now - kept.since >= @options.look_ahead or not @path_span(now).is_empty() { return none }
+  kept
 }
 
 fn LiveList.focus_span(self, now: MonotonicTime) -> Span {
@@ -403,9 +475,11 @@ internal spec fn LiveList.is_in_use_at(self, time: MonotonicTime) -> Bool {
 
 internal spec fn LiveList.is_in_use(self) -> Bool { @is_in_use_at(@now) }
 
-// Whether an input that's holding rows will have lapsed by this time.
+// Whether an input that's holding rows will have lapsed by this time, or kept rows will have had
+// their look-ahead.
 spec fn LiveList.lets_go_by(self, time: MonotonicTime) -> Bool {
   (not @hold().pointer.is_empty() and not @is_pointer_active(time))
+    or (@kept is some(kept) and @may_keep(kept, @now) and time - kept.since >= @options.look_ahead)
     or (not @hold().focus.is_empty() and not @is_focus_active(time))
 }
 
@@ -443,6 +517,21 @@ internal spec fn LiveList.is_approached(self, position: Int) -> Bool {
     and min(here.y, there.y) - @layout.margin < (position + 1) * @layout.row_height
     and max(here.y, there.y) + @layout.margin >= position * @layout.row_height
 }
+
+// The look-ahead hasn't passed, and the pointer is active but its path holds no rows.
+spec fn LiveList.may_keep(self, kept: Kept, time: MonotonicTime) -> Bool {
+  time - kept.since < @options.look_ahead
+    and @is_pointer_active(time)
+    and @path_span(time).is_empty()
+}
+
+internal spec fn LiveList.is_kept(self, position: Int) -> Bool {
+  @kept is some(kept) and @may_keep(kept, @now) and kept.rows.has(position)
+}
+
+internal spec fn LiveList.kept_since(self) -> MonotonicTime? { @kept?.since }
+
+internal spec fn LiveList.held_by_pointer(self) -> Span { @hold().pointer }
 
 // The row is within the margin of this point.
 internal spec fn LiveList.is_near(self, point: Point, position: Int) -> Bool {

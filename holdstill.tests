@@ -82,11 +82,15 @@ test "reporting the same point doesn't keep the pointer active" {
   expect picture(list.rows()) == "gfedcba"
 }
 
-test "the list catches up as soon as the pointer is elsewhere" {
+test "the list catches up once the pointer is elsewhere" {
   var list = reversed_under_pointer()
   match each(0..3) {
     0 => list.remove_pointer(at(1))
-    1 => list.move_pointer(Point { x: 500, y: 25 }, at(1))
+    1 => {
+      list.move_pointer(Point { x: 500, y: 25 }, at(1))
+      expect held(list) == "bcd" and list.next_tick() == at(501)
+      list.tick(at(501))
+    }
     else => list.resize(Layout { ..ten_high, width: 20 }, at(1))
   }
 
@@ -124,13 +128,15 @@ test "the rows that the pointer is heading for are held, and not those behind it
   expect held(list) == "bcdefghi"
 }
 
-test "rows are held before a pointer reaches them from the side, but not as it goes away" {
+test "rows are held before a pointer reaches them from the side, but not long after it turns" {
   var list = showing("abcde")
   list.move_pointer(Point { x: 400, y: 25 }, at(0))
   expect held(list) == ""
   list.move_pointer(Point { x: 300, y: 25 }, at(100))
   expect held(list) == "bcd"
   list.move_pointer(Point { x: 350, y: 25 }, at(200))
+  expect held(list) == "bcd"
+  list.move_pointer(Point { x: 400, y: 25 }, at(700))
   expect held(list) == ""
 }
 
@@ -180,6 +186,73 @@ test "removing the pointer lets go of the kept rows, even if it comes back" {
   expect is_at_rest(list, "FEDCBA")
   list.move_pointer(level_with_c(440), at(2410))
   expect is_at_rest(list, "FEDCBA")
+}
+
+test "kept rows are let go for good once the pointer's path holds rows again" {
+  var list = paused()
+  if each(false, true) {
+    list.resize(Layout { ..wide, width: 500, margin: 0 }, at(2400))
+    expect held(list) == "C"
+    list.resize(wide, at(2410))
+  } else {
+    list.press(Point { x: 380, y: 170 }, at(2400))
+    expect held(list) == "EA"
+    _ = list.click(Point { x: 900, y: 170 }, at(2500))
+  }
+
+  expect is_at_rest(list, "FEDCBA")
+}
+
+test "an update that grows into the pointer's path leaves the kept rows, and then lets them go" {
+  var list = showing("abc")
+  list.move_pointer(over(0), at(0))
+  list.move_pointer(over(5), at(1))
+  list.update(ordering("fedcba"), at(2))
+  expect picture(list.rows()) == "abfedc" and held(list) == "dc"
+  list.update(ordering("fedcba"), at(3))
+  expect picture(list.rows()) == "febadc"
+}
+
+test "kept rows are let go when the pointer lapses, even if it wakes before the tick" {
+  var list = paused(Options { pointer_timeout: 200ms })
+  expect list.next_tick() == at(2500)
+  match each(0..4) {
+    0 => list.tick(at(2500))
+    1 => list.move_pointer(level_with_c(445), at(2500))
+    2 => list.press(level_with_c(440), at(2500))
+    else => _ = list.click(level_with_c(440), at(2500))
+  }
+
+  expect is_at_rest(list, "FEDCBA")
+}
+
+test "a pointer that had lapsed keeps nothing as it leaves, even if a tick was missed" {
+  var list = reversed_under_pointer()
+  list.move_pointer(Point { x: 500, y: 25 }, at(3000))
+  expect is_at_rest(list, "gfedcba")
+}
+
+test "a pressed pointer's kept rows still ask for their tick" {
+  var list = paused()
+  list.press(level_with_c(440), at(2400))
+  expect held(list) == "BCD" and list.next_tick() == at(2800)
+  list.tick(at(2800))
+  expect is_at_rest(list, "FEDCBA")
+}
+
+test "a look-ahead of 0 keeps nothing" {
+  var list = a_to_f(Options { look_ahead: 0s })
+  list.move_pointer(on_c, at(2000))
+  list.update(ordering("FEDCBA"), at(2100))
+  list.move_pointer(level_with_c(440), at(2200))
+  expect is_at_rest(list, "FEDCBA")
+}
+
+test "an endless look-ahead keeps rows until the pointer lapses" {
+  var list = a_to_f(Options { look_ahead: Duration.from_seconds(Int.max_value()) })
+  list.move_pointer(on_c, at(2000))
+  list.move_pointer(level_with_c(440), at(2200))
+  expect held(list) == "BCD" and list.next_tick() == at(5200)
 }
 
 test "clicking something beside the list doesn't hold rows that the pointer once headed for" {
@@ -252,6 +325,8 @@ test "rows that move when a late input lets the list catch up don't arrive befor
   if each(false, true) {
     list.remove_pointer(at(1000))
   } else {
+    list.move_pointer(Point { x: 400, y: 25 }, at(0))
+    expect picture(list.rows()) == "gbcdfea"
     list.move_pointer(Point { x: 500, y: 25 }, at(1000), made_at: at(100))
   }
 

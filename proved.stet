@@ -169,11 +169,26 @@ pub fn reach_then_pause(
   claim events.any(event => event.0 is :update(_)) or identical(list.rows(), (old list).rows())
 
   list.move_pointer(point, slowed.handled_at, slowed.made_at)
-  for (event, times) in events { play(edit list, event, times) }
+  for at, (event, times) in events {
+    invariant list.time() - slowed.handled_at < limit and list.time() >= slowed.handled_at
+    invariant every time: MonotonicTime {
+      if time - slowed.handled_at < limit { list.is_pointer_active(time) }
+    }
+
+    invariant not list.held_by_pointer().is_empty()
+    invariant if list.kept_since() is some(since) { since >= slowed.handled_at }
+    invariant events[..at].any(done => done.0 is :update(_))
+      or identical(list.rows(), (old list).rows())
+
+    play(edit list, event, times)
+  }
+
+  prove list.is_held(list.held_by_pointer().start)
 }
 
 // Someone's pointer has been still for the look-ahead when they use its button. However it got
-// there, it isn't reaching for anything, so it only holds the rows that are around it.
+// there, it isn't reaching for anything, so it only holds the rows that are around it. Any that
+// were kept are let go one look-ahead after its last movement was handled.
 pub fn rest_then_use_button(
   edit list: Scores,
   stopped: Report,
@@ -189,12 +204,19 @@ pub fn rest_then_use_button(
 
   claim every position in 0..list.rows().size {
     list.is_held(position)
-      == (list.is_near(stopped.point, position) or list.is_near_focus(position))
+      == (list.is_near(stopped.point, position)
+        or list.is_kept(position)
+        or list.is_near_focus(position))
+  }
+
+  claim if used.handled_at - (stopped.at + stopped.delay) >= list.settings().look_ahead {
+    every position: Int { not list.is_kept(position) }
   }
 
   list.move_pointer(stopped.point, stopped.at + stopped.delay, stopped.at)
   for (event, times) in events {
     invariant list.has_rested_at(stopped.point, stopped.at)
+    invariant if list.kept_since() is some(since) { since <= stopped.at + stopped.delay }
 
     play(edit list, event, times)
   }

@@ -98,6 +98,9 @@ type Session {
   trail: List<Movement> = [],
   // The last sample of the trail whose look-ahead had run out when the button was used.
   spent: Movement? = none,
+  // The positions that are kept through a pause, and when they'll be let go.
+  kept: List<Int> = [],
+  kept_until: Int = 0,
   pointer_used: Int = 0,
   // Whether the pointer has stayed since its button went down.
   is_held_down: Bool = false,
@@ -170,7 +173,7 @@ fn Session.heading_from(self, point: Point) -> Point {
 }
 
 // Tries each row, with the margin around it, against the pointer's path.
-fn Session.held_by_pointer(self) -> List<Int> {
+fn Session.held_by_path(self) -> List<Int> {
   here = @point() else return []
   there = @heading_from(here)
   Layout { width, row_height, margin } = @layout
@@ -180,6 +183,12 @@ fn Session.held_by_pointer(self) -> List<Int> {
       and crosses(here.x, there.x, -margin, width + margin)
       and crosses(here.y, there.y, top - margin, top + row_height + margin)
   })
+}
+
+fn Session.held_by_pointer(self) -> List<Int> { @held_by_path() + @kept }
+
+fn Session.end_pause_if_over(edit self) {
+  if @ms >= @kept_until or not @held_by_path().is_empty() or not @is_pointer_active() { @kept = [] }
 }
 
 fn Session.held_by_focus(self) -> List<Int> {
@@ -199,13 +208,14 @@ fn crosses(from: Int, to: Int, start: Int, end: Int) -> Bool {
   not [from, to].all(at => at < start) and not [from, to].all(at => at >= end)
 }
 
-// When the first of the inputs that are holding rows will lapse.
+// When the first of the inputs that are holding rows will lapse, or the kept rows will be let go.
 fn Session.next_lapse(self) -> Int? {
   var lapses = List<Int>()
   if not @held_by_pointer().is_empty() and not @is_held_down {
     lapses.push(@pointer_used + @settings.pointer_timeout.ms)
   }
 
+  if not @kept.is_empty() { lapses.push(@kept_until) }
   if not @held_by_focus().is_empty() { lapses.push(@focus_used + @settings.focus_timeout.ms) }
   lapses.min()
 }
@@ -295,6 +305,7 @@ fn Session.act(edit self, action: Action, stamp: Int, made: Int) {
   now = time_at(stamp)
   made_at = if_earlier(made, stamp)
   if action is not :repeat(_, _) { @ms = max(@ms, stamp) }
+  @end_pause_if_over()
   match action {
     :update(items) => {
       @latest = []
@@ -324,7 +335,12 @@ fn Session.act(edit self, action: Action, stamp: Int, made: Int) {
     }
     :move(x, y) => {
       @list.move_pointer(Point { x, y }, now, made_at)
+      reached = @held_by_path()
       @move(Point { x, y }, made)
+      if not reached.is_empty() and @held_by_path().is_empty() {
+        @kept = reached
+        @kept_until = @ms + @settings.look_ahead.ms
+      }
     }
     :press(x, y) => {
       @list.press(Point { x, y }, now, made_at)
@@ -385,6 +401,7 @@ fn Session.step(
   @clock += pause.ms
   stamp = @clock - lag.ms
   @act(action, stamp, stamp - wait.ms)
+  @end_pause_if_over()
   before = @screen()
   rows = look_at(@list)
 
@@ -420,6 +437,7 @@ fn Session.step(
   }
 
   @frames.push(Frame { since: @ms, rows })
+  @end_pause_if_over()  // New rows may be in the pointer's path.
   held = @held()
   for position in -1..=@screen().size { expect @list.is_held(position) == held.has(position) }
   @check_ticks()

@@ -519,6 +519,13 @@ test "a touch that's canceled lets go" {
   expect picture(list.rows()) == "gfedcba"
 }
 
+test "a touch that's canceled doesn't spoil a later click" {
+  var list = a_to_f()
+  list.press(Point { x: 100, y: 15 }, at(1000))
+  list.remove_pointer(at(1100))
+  expect list.click(on_c, at(60_000)) == :trusted('C')
+}
+
 test "the focused row and its neighbors are held until the focus leaves or lapses" {
   var list = showing("abcdefg")
   list.move_focus('c', at(0))

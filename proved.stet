@@ -2,6 +2,7 @@
 // and the package's users can't import it.
 
 import ./holdstill { Interval, Layout, LiveList, Point, Row, Verdict }
+import ./verdict { is_fair }
 
 pub type Scores = LiveList<Text, Int>
 pub type Score = Row<Text, Int>
@@ -12,6 +13,7 @@ pub type Input =
   | press(Point)
   | click(Point)
   | remove_pointer
+  | cancel_pointer
   | move_focus(Text)
   | remove_focus
   | activate(Text)
@@ -44,7 +46,7 @@ fn give(edit list: Scores, input: Input, times: Times) -> Verdict<Text>? {
     :activate(key) => return list.activate(key, now, made_at)
     :move_pointer(point) => list.move_pointer(point, now, made_at)
     :press(point) => list.press(point, now, made_at)
-    :remove_pointer => list.remove_pointer(now)
+    :remove_pointer | :cancel_pointer => list.remove_pointer(now)
     :move_focus(key) => list.move_focus(key, now)
     :remove_focus => list.remove_focus(now)
     :resize(layout) => list.resize(layout, now)
@@ -162,7 +164,8 @@ pub fn reach_then_pause(
   proved require limit > 0s
   proved require every event in events {
     event.1.handled_at - slowed.handled_at < limit
-      and event.0 is not :input(:press(_) | :click(_) | :remove_pointer | :resize(_))
+      and event.0
+        is not :input(:press(_) | :click(_) | :remove_pointer | :cancel_pointer | :resize(_))
   }
 
   claim any position in 0..list.rows().size { list.is_held(position) }
@@ -304,6 +307,34 @@ spec fn dates_arrivals(seen: [Score], rows: [Score], since: MonotonicTime) -> Bo
       or row.arrived_at >= since
       or (was_at(seen, i, row.key) and row.arrived_at == seen[i].arrived_at)
   }
+}
+
+// Someone's touch is canceled, and later they click with no press reported. Whatever they had
+// touched, the click is judged by its own place and time alone.
+pub fn cancel_then_click(
+  edit list: Scores,
+  canceled: Times,
+  events: [(Event, Times)],
+  point: Point,
+  clicked: Times,
+) -> Verdict<Text> {
+  proved require every event in events { event.0 is not :input(:press(_)) }
+  proved require clicked.made_at <= clicked.handled_at
+
+  claim every position, row in list.rows() {
+    if list.is_inside(point, position) {
+      is_fair(result, row, list.last_shift(), clicked.made_at, list.settings().reaction_time)
+    }
+  }
+
+  _ = give(edit list, :cancel_pointer, canceled)
+  for (event, times) in events {
+    invariant list.last_press() is none
+
+    play(edit list, event, times)
+  }
+
+  list.click(point, clicked.handled_at, clicked.made_at)
 }
 
 // Plays what's handled after someone looks at the list, however long ago it happened. A row whose

@@ -30,7 +30,7 @@
 - Only `move_pointer` starts keeping rows through a pause, and only if the pointer hasn't lapsed by that call. They're let go exactly one look-ahead after the call, whatever its `made_at`, so a look-ahead of 0 keeps none.
 - Kept rows are let go sooner, and for good, if the pointer lapses or is removed, or its path holds rows again after any call. If that call is an update that lengthens the list, it still leaves the kept rows in place.
 - Reporting the same point again doesn't keep the pointer active.
-- A click that follows a press is judged by the time and the position of the press, even if the pointer was removed in between. A click with no press since the last one is taken to begin where and when it ends.
+- A click that follows a press is judged by the time and the position of the press, even if the pointer was removed in between. A click with no press since the last click or `cancel_pointer` is taken to begin where and when it ends.
 - A click with a press only counts the shifts that were reported before that press, even those that happened after it was made. A shift doesn't affect `activate`, or the rows' own times.
 - A click is judged against the rows that were last returned, even if a tick is overdue.
 - A click or an activation is judged by its own time, and the pointer's speed is measured by its reports' own times. That's `made_at`, or the call's time if that's earlier or there is no `made_at`.

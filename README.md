@@ -55,7 +55,8 @@ That prints `Ada 9`, `Bo 7`, `Cy 12`, `1 waiting`, `Opening Ada` and `Cy is now 
 | The pointer moves, or the list scrolls under it | `move_pointer(point)`. Report points outside the list too, so that it sees the pointer coming. |
 | The button goes down | `press(point)` |
 | The button that you reported comes up, wherever that is | `click(point)`, which returns a verdict |
-| The pointer leaves the window, or a touch is over or canceled | `remove_pointer()` |
+| The pointer leaves the window, or a finger has been lifted | `remove_pointer()`. It keeps any press, since the button may still come up. |
+| A touch or a press is canceled, as when it turns into a scroll | `cancel_pointer()`. It also forgets the press, which would otherwise spoil a later click. |
 | A row gets the focus, or a key is pressed on it | `move_focus(key)` |
 | Enter is pressed on a row | `activate(key)`, which returns a verdict |
 | The focus leaves the list | `remove_focus()` |

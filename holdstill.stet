@@ -126,10 +126,10 @@ pub type LiveList<K: Key + Copy + Owned, V: Equal + Copy + Owned> {
   claim every pub method except [resize] { @layout == old @layout }
   claim every pub method except [resize, report_shift] { @shifted_at == old @shifted_at }
   claim every pub method except [move_focus, remove_focus, activate] { @focus == old @focus }
-  claim every pub method except [move_pointer, press, click, remove_pointer] {
+  claim every pub method except [move_pointer, press, click, remove_pointer, cancel_pointer] {
     @pointer == old @pointer
   }
-  claim every pub method except [press, click] { @open_press == old @open_press }
+  claim every pub method except [press, click, cancel_pointer] { @open_press == old @open_press }
   claim every pub method except [update] { identical(@display.latest, old @display.latest) }
 
 pub fn LiveList.new(layout: Layout, options: Options = Options {}) -> LiveList<K, V> {
@@ -247,8 +247,8 @@ pub fn LiveList.move_pointer(
   @tick(now)
 }
 
-// Says that the button went down, or a finger touched. The pointer then stays active until `click`
-// or `remove_pointer`.
+// Says that the button went down, or a finger touched. The pointer then stays active until `click`,
+// `remove_pointer` or `cancel_pointer`.
 pub fn LiveList.press(edit self, point: Point, now: MonotonicTime, made_at: MonotonicTime? = none) {
   claim @now == max(old @now, now)
   claim @pointer?.point == point and @pointer?.is_pressed == true
@@ -303,6 +303,15 @@ pub fn LiveList.remove_pointer(edit self, now: MonotonicTime) {
 
   @pointer = none
   @tick(now)
+}
+
+// Says that a touch or a press was canceled, as when it turns into a scroll, so that no click will
+// come of it. That removes the pointer, and forgets any press.
+pub fn LiveList.cancel_pointer(edit self, now: MonotonicTime) {
+  claim @now == max(old @now, now) and @pointer is none and @open_press is none
+
+  @open_press = none
+  @remove_pointer(now)
 }
 
 // Says that a row has the keyboard focus. Call it again on each key press, to keep the row held. A

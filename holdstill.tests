@@ -182,7 +182,7 @@ test "a pause keeps rows for exactly one look-ahead, even if the pointer drifts"
 
 test "removing the pointer lets go of the kept rows, even if it comes back" {
   var list = paused()
-  list.remove_pointer(at(2400))
+  if each(false, true) { list.cancel_pointer(at(2400)) } else { list.remove_pointer(at(2400)) }
   expect is_at_rest(list, "FEDCBA")
   list.move_pointer(level_with_c(440), at(2410))
   expect is_at_rest(list, "FEDCBA")
@@ -512,18 +512,30 @@ test "a click is judged by its press, even if the pointer left in between" {
   expect list.click(over(0), at(2000)) == :just_arrived('c')
 }
 
-test "a touch that's canceled lets go" {
+test "a touch that's canceled or removed lets go" {
   var list = reversed_under_pointer()
   list.press(over(2), at(1))
-  list.remove_pointer(at(2))
+  if each(false, true) { list.cancel_pointer(at(2)) } else { list.remove_pointer(at(2)) }
   expect picture(list.rows()) == "gfedcba"
 }
 
 test "a touch that's canceled doesn't spoil a later click" {
   var list = a_to_f()
   list.press(Point { x: 100, y: 15 }, at(1000))
-  list.remove_pointer(at(1100))
+  list.cancel_pointer(at(1100))
   expect list.click(on_c, at(60_000)) == :trusted('C')
+}
+
+test "a press outlasts its pointer until it's canceled" {
+  var list = a_to_f()
+  list.press(Point { x: 100, y: 15 }, at(1000))
+  list.remove_pointer(at(1100))
+  if each(false, true) {
+    list.cancel_pointer(at(1200))
+    expect list.click(on_c, at(60_000)) == :trusted('C')
+  } else {
+    expect list.click(on_c, at(60_000)) == :missed
+  }
 }
 
 test "the focused row and its neighbors are held until the focus leaves or lapses" {

@@ -46,7 +46,8 @@ fn give(edit list: Scores, input: Input, times: Times) -> Verdict<Text>? {
     :activate(key) => return list.activate(key, now, made_at)
     :move_pointer(point) => list.move_pointer(point, now, made_at)
     :press(point) => list.press(point, now, made_at)
-    :remove_pointer | :cancel_pointer => list.remove_pointer(now)
+    :remove_pointer => list.remove_pointer(now)
+    :cancel_pointer => list.cancel_pointer(now)
     :move_focus(key) => list.move_focus(key, now)
     :remove_focus => list.remove_focus(now)
     :resize(layout) => list.resize(layout, now)
@@ -294,10 +295,11 @@ pub fn press_then_click(edit list: Scores, stroke: Stroke) -> Verdict<Text> {
   list.click(stroke.released_point, stroke.released.handled_at, stroke.released.made_at)
 }
 
-// Nothing is handled before the press is made, and the button isn't used in between.
+// Nothing is handled before the press is made, and the press isn't ended or replaced in between.
 spec fn is_one_click(stroke: Stroke) -> Bool {
   stroke.pressed.handled_at >= stroke.pressed.made_at and every event in stroke.events {
-    event.1.handled_at >= stroke.pressed.made_at and event.0 is not :input(:press(_) | :click(_))
+    event.1.handled_at >= stroke.pressed.made_at
+      and event.0 is not :input(:press(_) | :click(_) | :cancel_pointer)
   }
 }
 

@@ -68,6 +68,7 @@ type Action =
   | click(Across, Down)
   | click_here
   | leave
+  | cancel
   | focus(Id)
   | activate(Id)
   | blur
@@ -283,6 +284,12 @@ fn Session.click(edit self, point: Point, stamp: Int, made: Int) {
   @pressed = none
 }
 
+fn Session.leave(edit self) {
+  @trail = []
+  @spent = none
+  @is_held_down = false
+}
+
 fn Session.focus(edit self, id: Int) {
   @focused = if @screen().any(row => row.id == id) { id } else { none }
   @focus_used = @ms
@@ -352,9 +359,12 @@ fn Session.act(edit self, action: Action, stamp: Int, made: Int) {
     :click_here => @click(@point() else Point { x: 0, y: 0 }, stamp, made)
     :leave => {
       @list.remove_pointer(now)
-      @trail = []
-      @spent = none
-      @is_held_down = false
+      @leave()
+    }
+    :cancel => {
+      @list.cancel_pointer(now)
+      @leave()
+      @pressed = none
     }
     :focus(id) => {
       @list.move_focus(id, now)
@@ -494,7 +504,7 @@ fn random_settings(edit rng: random.Rng) -> Settings {
 fn random_action(edit rng: random.Rng) -> Action {
   x: Across = rng.below(8) - 2
   y: Down = rng.below(22) - 2
-  match rng.below(19) {
+  match rng.below(20) {
     0..=4 => {
       var items = List.filled_by<(Id, Score)>(8, id => (id, rng.below(9) / 8))
       if rng.below(2) == 0 { rng.shuffle(edit items) }
@@ -512,6 +522,7 @@ fn random_action(edit rng: random.Rng) -> Action {
     15 => :resize(random_shape(edit rng))
     16 => :repeat(rng.below(8), [(rng.below(8), 1)])
     17 => :shift
+    18 => :cancel
     else => :tick
   }
 }

@@ -23,6 +23,7 @@ fn reversed_under_pointer() -> Letters {
 }
 
 const wide = Layout { width: 400, row_height: 30 }
+const hidden = Layout { ..wide, width: 0 }
 
 // Returns a wide list that was given A to F at time 0.
 fn a_to_f(options: Options = Options {}) -> Letters {
@@ -420,7 +421,7 @@ test "a new width or margin isn't a shift, unless the width was 0" {
   var list = a_to_f()
   list.resize(Layout { ..wide, width: 380, margin: 10 }, at(2100))
   expect list.click(on_c, at(2200)) == :trusted('C')
-  list.resize(Layout { ..wide, width: 0 }, at(2300))
+  list.resize(hidden, at(2300))
   list.resize(wide, at(3000))
   expect list.click(on_c, at(3100)) == :just_arrived('C')
 }
@@ -536,6 +537,41 @@ test "a press outlasts its pointer until it's canceled" {
   } else {
     expect list.click(on_c, at(60_000)) == :missed
   }
+}
+
+test "a pointer holds nothing in a hidden list, and its click is flagged as the list appears" {
+  var list = a_to_f()
+  list.resize(hidden, at(1000))
+  list.move_pointer(level_with_c(10), at(2000))
+  list.update(ordering("FEDCBA"), at(2100))
+  expect is_at_rest(list, "FEDCBA")
+  list.resize(wide, at(3000))
+  expect list.click(level_with_c(10), at(3100)) == :just_arrived('D')
+}
+
+test "hiding a list lets go of its kept rows for good" {
+  var list = paused()
+  list.resize(hidden, at(2400))
+  expect is_at_rest(list, "FEDCBA")
+  list.resize(wide, at(2410))
+  expect is_at_rest(list, "FEDCBA")
+}
+
+test "a pressed row that's replaced while the list is hidden doesn't give a trusted click" {
+  var list = a_to_f()
+  list.press(level_with_c(10), at(2000))
+  list.update(ordering("FEDCBA"), at(2100))
+  list.resize(hidden, at(2200))
+  list.resize(wide, at(2300))
+  expect list.click(level_with_c(10), at(9000)) == :just_arrived('D')
+}
+
+test "the focus still holds rows in a hidden list" {
+  var list = a_to_f()
+  list.move_focus('C', at(1000))
+  list.resize(hidden, at(2000))
+  list.update(ordering("FEDCBA"), at(2100))
+  expect picture(list.rows()) == "FBCDEA" and list.next_tick() == at(11_000)
 }
 
 test "the focused row and its neighbors are held until the focus leaves or lapses" {

@@ -18,10 +18,10 @@ test "the margin is 24 unless it's given" {
   expect Layout { width: 100, row_height: 10 }.margin == 24
 }
 
-test "a list that has no width still has its margin" {
+test "a list that has no width has no rows near, even within its margin" {
   collapsed = Layout { ..layout, width: 0 }
   point = Point { x: each(-5, 4), y: 15 }
-  expect collapsed.rows_near(point, point, 4) == Span { start: 1, end: 3 }
+  expect collapsed.rows_near(point, point, 4).is_empty()
 }
 
 test "a rectangle may be as large as the numbers allow" {

@@ -154,6 +154,9 @@ pub fn LiveList.is_held(self, position: Int) -> Bool {
     == (0 <= position < @rows().size
       and (@is_approached(position) or @is_kept(position) or @is_near_focus(position)))
 
+  // Only the focus holds a row that can't be clicked anywhere.
+  claim if result and not @is_near_focus(position) { @layout.width > 0 }
+
   @hold().has(position)
 }
 
@@ -473,7 +476,7 @@ internal spec fn LiveList.is_pointer_active(self, time: MonotonicTime) -> Bool {
     and (current.is_pressed or time - current.used_at < @options.pointer_timeout)
 }
 
-spec fn LiveList.is_focus_active(self, time: MonotonicTime) -> Bool {
+internal spec fn LiveList.is_focus_active(self, time: MonotonicTime) -> Bool {
   @focus is some(focus) and time - focus.used_at < @options.focus_timeout
 }
 

@@ -510,7 +510,8 @@ spec fn shows(list: Scores, ordering: [(Text, Int)]) -> Bool {
 }
 
 // Whatever has happened since an ordering came in, it's all there. The count is zero exactly when
-// it's in order too, and that's so whenever the pointer and the keyboard are both out of use.
+// it's in order too, and that's so whenever the pointer and the keyboard are both out of use. In a
+// hidden list, only the keyboard counts.
 pub fn update_then_use(
   edit list: Scores,
   ordering: [(Text, Int)],
@@ -525,6 +526,10 @@ pub fn update_then_use(
 
   claim if succeeds { (list.waiting() == 0) == shows(list, ordering) }
   claim if succeeds { list.is_in_use() or shows(list, ordering) }
+  claim if succeeds and list.drawn_with().width == 0 and not list.is_focus_active(list.time()) {
+    shows(list, ordering) and list.next_tick() is none
+  }
+
   claim if succeeds { list.follows(ordering) and list.waits_only_while_held() }
 
   list.update(ordering, updated_at)

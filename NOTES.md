@@ -1,8 +1,5 @@
 # Notes
 
-## Open questions
-- **Should a list of width 0 hold rows?** Nothing in it can be clicked, but it still holds the rows within the margin of an active pointer. The alternative is to treat it as hidden.
-
 ## Rules that must always hold
 1. The row under my pointer stays where it is while I'm using the pointer, and so does the row that has my keyboard focus.
 2. If I click a row that got there too recently for me to have seen it, the click is flagged.
@@ -28,7 +25,7 @@
 - A pressed pointer never lapses, and nor does an input whose timeout runs past the end of the clock. Neither asks for a tick, except to let go of kept rows. A pointer that's removed and comes back no longer counts as pressed.
 - The pointer's speed is measured over at least 20 ms. If it stops dead, the rows that it was heading for stay held until it moves again or lapses, or its button is used once the look-ahead has passed.
 - Only `move_pointer` starts keeping rows through a pause, and only if the pointer hasn't lapsed by that call. They're let go exactly one look-ahead after the call, whatever its `made_at`, so a look-ahead of 0 keeps none.
-- Kept rows are let go sooner, and for good, if the pointer lapses or is removed, or its path holds rows again after any call. If that call is an update that lengthens the list, it still leaves the kept rows in place.
+- Kept rows are let go sooner, and for good, if the pointer lapses or is removed, the width becomes 0, or its path holds rows again after any call. If that call is an update that lengthens the list, it still leaves the kept rows in place.
 - Reporting the same point again doesn't keep the pointer active.
 - A click that follows a press is judged by the time and the position of the press, even if the pointer was removed in between. A click with no press since the last click or `cancel_pointer` is taken to begin where and when it ends.
 - A click with a press only counts the shifts that were reported before that press, even those that happened after it was made. A shift doesn't affect `activate`, or the rows' own times.

@@ -94,7 +94,7 @@ Pass an `Options` after the layout to change any of these.
 | `focus_timeout` | 10s | How long the focus stays active after its last use |
 | `focus_margin` | 1 | How many rows are held on each side of the focused one |
 
-The layout's `margin`, which is 24 by default, is the distance around the pointer's path within which rows are held.
+The layout's `margin`, which is 24 by default, is the distance around the pointer's path within which rows are held. A list of width 0 is hidden: the pointer holds and keeps none of its rows, though the focus still holds its own.
 
 ## Speed
 

@@ -365,7 +365,8 @@ pub fn LiveList.resize(edit self, layout: Layout, now: MonotonicTime) {
   claim @now == max(old @now, now) and @layout == layout
   claim @shifted_at == if (old self).is_shifted_by(layout) { some(@now) } else { old @shifted_at }
 
-  is_shift = layout.row_height != @layout.row_height or (@layout.width == 0 and layout.width > 0)
+  appears = @layout.is_hidden() and not layout.is_hidden()
+  is_shift = appears or layout.row_height != @layout.row_height
   @layout = layout
   if is_shift { @report_shift(now) } else { @tick(now) }
 }
@@ -455,7 +456,7 @@ fn LiveList.path_span(self, now: MonotonicTime) -> Span {
 fn LiveList.kept_at(self, now: MonotonicTime) -> Kept? {
   kept = try @kept
   current = try @pointer
-  if not current.is_active(@options.pointer_timeout, now) { return none }
+  if @layout.is_hidden() or not current.is_active(@options.pointer_timeout, now) { return none }
   if now - kept.since >= @options.look_ahead or not @path_span(now).is_empty() { return none }
   kept
 }
@@ -519,20 +520,23 @@ spec fn LiveList.is_focused(self, position: Int) -> Bool {
   @is_focus_active(@now) and @focus is some(focus) and focus.position == position
 }
 
-// The row is within the margin of the rectangle between an active pointer and where it's heading.
+// The row is showing, and within the margin of the rectangle between an active pointer and where
+// it's heading.
 internal spec fn LiveList.is_approached(self, position: Int) -> Bool {
   current = @pointer else return false
   (here, there) = (current.point, current.aim())
   @is_pointer_active(@now)
+    and @layout.width > 0
     and min(here.x, there.x) - @layout.margin < @layout.width
     and max(here.x, there.x) + @layout.margin >= 0
     and min(here.y, there.y) - @layout.margin < (position + 1) * @layout.row_height
     and max(here.y, there.y) + @layout.margin >= position * @layout.row_height
 }
 
-// The look-ahead hasn't passed, and the pointer is active but its path holds no rows.
+// The look-ahead hasn't passed, the list is showing, and an active pointer's path holds no rows.
 spec fn LiveList.may_keep(self, kept: Kept, time: MonotonicTime) -> Bool {
   time - kept.since < @options.look_ahead
+    and @layout.width > 0
     and @is_pointer_active(time)
     and @path_span(time).is_empty()
 }
@@ -545,9 +549,10 @@ internal spec fn LiveList.kept_since(self) -> MonotonicTime? { @kept?.since }
 
 internal spec fn LiveList.held_by_pointer(self) -> Span { @hold().pointer }
 
-// The row is within the margin of this point.
+// The row is showing, and within the margin of this point.
 internal spec fn LiveList.is_near(self, point: Point, position: Int) -> Bool {
-  -@layout.margin <= point.x < @layout.width + @layout.margin
+  @layout.width > 0
+    and -@layout.margin <= point.x < @layout.width + @layout.margin
     and point.y - @layout.margin < (position + 1) * @layout.row_height
     and point.y + @layout.margin >= position * @layout.row_height
 }

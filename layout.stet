@@ -9,12 +9,15 @@ pub data Point { x: Int, y: Int }
 pub type RowHeight = Int where it > 0
 
 pub data Layout {
+  // At 0 the list is hidden, so the pointer holds none of its rows.
   width: Size,
   // The distance from the top of one row to the top of the next.
   row_height: RowHeight,
   // Rows that are within this distance of the pointer are held too.
   margin: Size = 24,
 }
+
+internal fn Layout.is_hidden(self) -> Bool { @width == 0 }
 
 // Returns the position of the row at a point, if there is one.
 internal fn Layout.row_at(self, point: Point, row_count: Size) -> Size? {
@@ -24,11 +27,11 @@ internal fn Layout.row_at(self, point: Point, row_count: Size) -> Size? {
 }
 
 // Returns the positions of the rows that are within the margin of the rectangle that has these two
-// corners.
+// corners. A hidden list has none.
 internal fn Layout.rows_near(self, corner: Point, opposite: Point, row_count: Size) -> Span {
   left = i128(min(corner.x, opposite.x)) - @margin
   right = i128(max(corner.x, opposite.x)) + @margin
-  if right < 0 or left >= @width { return Span {} }
+  if @is_hidden() or right < 0 or left >= @width { return Span {} }
 
   first = (i128(min(corner.y, opposite.y)) - @margin).floor_div(@row_height)
   last = (i128(max(corner.y, opposite.y)) + @margin).floor_div(@row_height)

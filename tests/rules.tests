@@ -181,6 +181,7 @@ fn Session.held_by_path(self) -> List<Int> {
   up_to(@screen().size).filter(position => {
     top = position * row_height
     @is_pointer_active()
+      and width != 0
       and crosses(here.x, there.x, -margin, width + margin)
       and crosses(here.y, there.y, top - margin, top + row_height + margin)
   })
@@ -189,7 +190,8 @@ fn Session.held_by_path(self) -> List<Int> {
 fn Session.held_by_pointer(self) -> List<Int> { @held_by_path() + @kept }
 
 fn Session.end_pause_if_over(edit self) {
-  if @ms >= @kept_until or not @held_by_path().is_empty() or not @is_pointer_active() { @kept = [] }
+  can_hold = @is_pointer_active() and @layout.width != 0
+  if @ms >= @kept_until or not @held_by_path().is_empty() or not can_hold { @kept = [] }
 }
 
 fn Session.held_by_focus(self) -> List<Int> {

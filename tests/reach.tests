@@ -6,7 +6,7 @@ import holdstill { Layout, LiveList, Point }
 const row_count = 60
 const layout = Layout { width: 400, row_height: 30 }
 
-// Every reach ends in the middle of this row.
+// Every reach is for this row, and ends in its middle unless a test says otherwise.
 const target_position = 30
 const target = Point { x: 200, y: 915 }
 
@@ -22,6 +22,8 @@ const starts = [
 type Reach {
   list: LiveList<Int, Int> = LiveList.new(layout),
   start: Point,
+  end: Point = target,
+  started_ms: Int = 0,
   duration_ms: Int,
   updates: Int = 0,
 }
@@ -38,9 +40,9 @@ fn Reach.new(start: Point, duration_ms: Int) -> Reach {
 
 // The minimum-jerk curve, which is the usual model of an arm's movement.
 fn Reach.point_at(self, ms: Int) -> Point {
-  t = (F64(ms) / F64(@duration_ms)).clamp(0.0, 1.0)
+  t = (F64(ms - @started_ms) / F64(@duration_ms)).clamp(0.0, 1.0)
   done = 10.0 * t.powi(3) - 15.0 * t.powi(4) + 6.0 * t.powi(5)
-  Point { x: part_way(@start.x, target.x, done), y: part_way(@start.y, target.y, done) }
+  Point { x: part_way(@start.x, @end.x, done), y: part_way(@start.y, @end.y, done) }
 }
 
 fn part_way(from: Int, to: Int, done: F64) -> Int {
@@ -70,6 +72,27 @@ test "the row that's reached for is frozen by halfway, stays frozen, and its cli
   reach.list.press(target, at(pressed))
   reach.play(pressed + 40)
   expect reach.list.click(target, at(pressed + 80)) is :trusted(key) and key == seen
+}
+
+test "a reach for a row's end that falls short, pauses and is corrected finds the same row" {
+  duration = each(300, 600, 1000)
+  var reach = Reach.new(starts[2], duration)
+  reach.end.x = layout.width + layout.margin + each(1, 16, 60)
+  interval = each(8, 16, 33)
+  corrected_at = duration + each(0, 100, 200)
+  var seen: Int? = none
+  for ms in 0..=corrected_at + 300 by interval {
+    if ms >= corrected_at and reach.started_ms == 0 {
+      button = Point { ..target, x: layout.width - 20 }
+      reach = Reach { ..reach, start: reach.end, end: button, started_ms: ms, duration_ms: 250 }
+    }
+
+    reach.play(ms)
+    if ms < duration / 2 { seen = reach.key_at(target_position) }
+    expect reach.key_at(target_position) == seen
+  }
+
+  expect reach.list.click(reach.end, at(corrected_at + 400)) is :trusted(key) and key == seen
 }
 
 test "a reach doesn't hold the rows behind it, or those beyond it after a last small correction" {

@@ -11,7 +11,7 @@ pub module
 
 must not panic
 
-import ./display { Display, flows_in_order, keeps_position, lists, records_changes }
+import ./display { Display, flows_in_order, keeps_held, keeps_position, lists, records_changes }
 import ./hold { Hold, Span }
 import ./layout
 import ./pointer { Pointer }
@@ -89,12 +89,8 @@ pub type LiveList<K: Key + Copy + Owned, V: Equal + Copy + Owned> {
   claim every pub method except [move_pointer] { @kept is none or @kept == old @kept }
   claim every pub method {
     if old @kept is some(kept) and (old self).may_keep(kept, old @now) {
-      @kept
-        == if (old self).is_pointer_active(@now) and @may_keep(kept, @now) {
-          old @kept
-        } else {
-          none
-        }
+      is_still_kept = (old self).is_pointer_active(@now) and @may_keep(kept, @now)
+      @kept == if is_still_kept { old @kept } else { none }
     }
   }
 
@@ -137,6 +133,7 @@ pub fn LiveList.new(layout: Layout, options: Options = Options {}) -> LiveList<K
   claim result.layout == layout and result.options == options
   claim result.now == MonotonicTime.distant_past() and result.shifted_at is none
   claim result.pointer is none and result.open_press is none and result.focus is none
+  claim result.kept is none
 
   LiveList { display: Display.new(), layout, options }
 }
@@ -197,14 +194,16 @@ pub fn LiveList.update(edit self, ordering: [(K, V)], now: MonotonicTime) fails 
   claim succeeds == ordering.all_distinct(item => item.0)
   claim if succeeds { @follows(ordering) and @waits_only_while_held() }
   claim if succeeds {
-    flows_in_order(@rows(), @display.latest, (old self).hold_at(@now))
+    was_held = (old self).hold_at(@now)
+    keeps_held((old self).rows(), @rows(), was_held)
+      and flows_in_order(@rows(), @display.latest, was_held)
   }
 
   time = max(@now, now)
   held = @hold_at(time)
   kept = @kept_at(time)
   @display.update(ordering, held, time)
-  @kept = kept
+  @kept = kept  // Kept rows whose time was up may be gone now.
 
   // The held rows are still there, so they're still held.
   proof keeps_position((old self).rows(), @display.rows, held, held.pointer.start)
@@ -238,7 +237,9 @@ pub fn LiveList.move_pointer(
     }
   }
 
-  claim @kept is none or @kept == old @kept or @kept?.since == @now
+  claim if @kept is some(kept) {
+    @may_keep(kept, @now) and (@kept == old @kept or kept.since == @now)
+  }
 
   @advance(now)
   reached = @path_span(@now)

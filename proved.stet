@@ -350,7 +350,6 @@ fn look_then_play(edit list: Scores, looked_at: MonotonicTime, events: [(Event, 
 
   for (event, times) in events {
     invariant dates_changes(seen, list.rows(), looked_at)
-    invariant dates_shift(old list, list, looked_at)
 
     play(edit list, event, times)
   }

@@ -104,24 +104,29 @@ A pointer event takes constant time, unless it's the one that lets the list catc
 
 **Holding still**
 - No call changes the position in the list of the row that's under an active pointer, the one that has an active focus, or any other that's still held when it returns. While anything is held, only an update changes the rows.
-- The held rows are exactly those within the margin of an active pointer's predicted path, or of an active focus.
+- The held rows are exactly those within the margin of an active pointer's predicted path, or of an active focus, and those that are kept. In a hidden list, only the focus holds rows.
+- When a movement takes the pointer's path from some rows to none, just those rows are kept, for exactly one look-ahead. No call extends that. It ends sooner exactly when the path holds rows again, the pointer lapses or is removed, or the list is hidden.
+- So the list doesn't catch up during a pause in a reach, whatever movements, ticks and updates come in. The proof is for a pause that's shorter than both the look-ahead and the pointer's timeout, with no resize, use of the button or removal of the pointer.
 - After three reports in a row, each at a new point and at least 20 ms apart, every row that the pointer would reach within the look-ahead at its last speed is held. That's so even if they're handled late, or a tick overtook all three. The proof leaves out other orders of late calls, and distances too large for an Int.
-- A pointer that has been still for the look-ahead, and is then pressed or clicked, only holds the rows within the margin of it. The proof leaves out a last movement that another call overtook.
+- A pointer that has been still for the look-ahead, and is then pressed or clicked, only holds the rows within the margin of it, and any that are still kept because its last movement was handled late. The proof leaves out a last movement that another call overtook.
 
 **Verdicts**
-- A click is trusted exactly when it begins and ends on a row that exists, whose recorded arrival and last edit are older than the reaction time. One whose press wasn't reported begins where it ends. `activate` judges its row in the same way, and gives it the focus.
-- Whatever happens between a press and its click, even the pointer leaving, a trusted click is on the row that was pressed, and that row had been there for longer than the reaction time by then.
+- A click is trusted exactly when it begins and ends on a row that exists, whose recorded arrival and last edit are older than the reaction time, as is any shift that was reported before its press. One whose press wasn't reported begins where and when it ends. `activate` judges its row in the same way, apart from shifts, and gives it the focus.
+- Whatever happens between a press and its click, even the pointer leaving, short of `cancel_pointer`, a trusted click is on the row that was pressed, and that row had been there for longer than the reaction time by then.
+- After `cancel_pointer`, a click with no new press is judged by its own place and time.
+- If the list shifts, and a press is then reported that was made no more than the reaction time later, its click isn't trusted, however late it's handled. Nor is such a click with no press.
 - Every arrival and edit is recorded, and a row that has neither moved nor changed keeps its times.
 - So if someone looks at the list, and clicks or presses Enter within the reaction time, a trusted row is one that they saw at that position in the list, with that content. That holds whatever happened in between, and however late it was handled, as long as each call was given the current time, and the click its own.
-- If someone moves the pointer onto a row that they've had time to see, and presses before the pointer lapses, their click is trusted. That holds through any updates before the press that keep the row and its content.
+- If they press within the reaction time of looking, a trusted row is also the one that they saw at that point's `y`, whatever resizes came in between. Scrolls are only caught if you report them.
+- If someone moves the pointer onto a row that they've had time to see, and presses before the pointer lapses, their click is trusted, unless the list shifted within the reaction time of the press. That holds through any updates before the press that keep the row and its content.
 - No verdict gives the key of a row that the latest ordering leaves out.
 
 **Keeping up**
 - An update is refused exactly when a key is repeated, and then it changes nothing. It doesn't even let the list catch up.
-- After any other call that finds neither the pointer nor the focus active, the rows are exactly the latest ordering.
-- `next_tick` gives the first time at which an input that's holding rows will lapse, or none if none will. That's later than any time that the list has accepted. A caller who only ticks then, or late, isn't kept ticking forever, and has exactly the latest ordering once both inputs have lapsed and the ticks that were due are made.
+- After any other call that finds neither the pointer nor the focus active, the rows are exactly the latest ordering. In a hidden list, that's so whatever the pointer does.
+- `next_tick` gives the first time at which an input that's holding rows will lapse or kept rows will be let go, or none if there's no such time. That's later than any time that the list has accepted. A caller who only ticks then, or late, isn't kept ticking forever, and has exactly the latest ordering once both inputs have lapsed and the ticks that were due are made.
 - Every row of the latest ordering is always there exactly once, with its latest content. A placeholder stays where its row was, with its last content.
-- After an accepted update, the rows are in its order, apart from held rows and placeholders.
+- After an accepted update, the rows are in its order, apart from placeholders and the rows that were held when it came in, which stay where they were.
 - The waiting count is zero exactly when the rows are the latest ordering.
 
 No call panics. The proofs are checked for Text keys with Int contents. The laws about whole sessions are in proved.stet.
@@ -129,9 +134,9 @@ No call panics. The proofs are checked for Text keys with Int contents. The laws
 ## What's only tested
 
 - The prediction of the pointer's path when reports are less than 20 ms apart, as most mice send them, or are overtaken in other ways, that it doesn't reach too far, and that a click within the look-ahead keeps it.
-- That a hand that speeds up and slows down has its row frozen by halfway. tests/reach.tests plays such reaches, which are modeled and not recorded from people.
+- That a hand that speeds up and slows down has its row frozen by halfway, and through a short pause before a correction. tests/reach.tests plays such reaches, which are modeled and not recorded from people.
 - Which deleted rows stay as placeholders when they aren't held.
 - That the waiting count is the fewest changes.
 - Which position a `DuplicateKey` gives, the options' defaults, and contents that hold a NaN.
 
-tests/rules.tests also plays random sessions, with resizes, late events, repeated keys and varied options. After each call it compares the rows, the held positions, the verdict, the count and the next tick with a model that shares no code with the package.
+tests/rules.tests also plays random sessions, with resizes, shifts, canceled touches, late events, repeated keys and varied options. After each call it compares the rows, the held positions, the verdict, the count and the next tick with a model that shares no code with the package.

@@ -210,8 +210,14 @@ test "an update that grows into the pointer's path leaves the kept rows, and the
   list.move_pointer(over(5), at(1))
   list.update(ordering("fedcba"), at(2))
   expect picture(list.rows()) == "abfedc" and held(list) == "dc"
-  list.update(ordering("fedcba"), at(3))
-  expect picture(list.rows()) == "febadc"
+  if each(false, true) {
+    list.update(ordering("fedcba"), at(3))
+    expect picture(list.rows()) == "febadc"
+  } else {
+    // They don't come back when the path holds nothing again.
+    list.resize(Layout { ..ten_high, width: 20 }, at(3))
+    expect is_at_rest(list, "fedcba")
+  }
 }
 
 test "kept rows are let go when the pointer lapses, even if it wakes before the tick" {

@@ -4,19 +4,28 @@
 1. The row under my pointer stays where it is while I'm using the pointer, and so does the row that has my keyboard focus.
 2. If I click a row that got there too recently for me to have seen it, the click is flagged.
 3. I can't activate a row that has been deleted.
-4. Once I stop interacting, I see exactly the latest ordering, even if my program only ticks when `next_tick` says to.
+4. Once I stop interacting, I see exactly the latest ordering at its latest heights, even if my program only ticks when `next_tick` says to.
 5. Even while rows are held, I see every current row once, with its current contents.
-6. The count of waiting changes is zero exactly when I'm seeing the latest ordering.
+6. The count of waiting changes is zero exactly when I'm seeing the latest ordering at its latest heights.
 7. The rows that I'm reaching for are frozen before I get to them.
 8. If I point at a row that I've had time to see, and press it before my pointer lapses, my click is trusted unless the row was edited or deleted, or the list was scrolled, resized or shifted.
 9. If the list shifted too recently for me to have seen it before I pressed, my click isn't trusted, however late it's handled.
 10. Slowing to a pause shorter than the look-ahead doesn't make the list catch up while my pointer is active.
+11. A held row keeps its top and its height, whatever orderings come in, and rows never overlap or leave a gap.
+12. If I press within the reaction time of looking, a trusted row is the one that I saw at that point, whatever heights have changed.
 
 ## Other rules
 - A click on a row whose content has just changed is flagged with its own verdict, so a list whose numbers tick all the time can accept it.
 - A pointer is active while it's pressed, and for its timeout after it was last used. Then it lapses, so that a parked one doesn't keep the list stale. The focus lapses after its own timeout.
-- The waiting count is the fewest rows that have to be moved or removed to show the latest ordering.
-- Rows move only when a new ordering comes in, or when nothing is held any more. Rows that the pointer has passed wait for one of those.
+- A row's own height is from 1 to 1,000,000,000. A row that the latest ordering gives none has the layout's, even if an earlier ordering gave it one.
+- A top or a total that's too large for an Int is reported as the largest Int. Holding, arrivals and the position at a y go by the exact amounts.
+- The waiting count is the fewest rows that have to be moved, removed or given another height to show the latest ordering. A row counts once, and an own height equals a layout's of the same amount.
+- A held row's new height waits, even if it's a placeholder that's restored. A placeholder keeps the height that it was drawn at.
+- If letting the other rows flow would change a held row's top, every row down to the last held one stays as if it were held, and the rest follow below. That doesn't make them held, and the next ordering tries to flow again.
+- What a call leaves in place goes by where the rows were drawn before it. Rows that an update or catching up brings into the pointer's path are held from then on.
+- A row arrives when an update or catching up changes its position, its top or its height, for the keyboard too. A placeholder keeps its times, even if it isn't held and its top changes.
+- A resize that changes the layout's row height gives every row its latest height at once, and that changes no row's times. A placeholder takes its own height from the last ordering to list it, or else the layout's. Whether the pointer still holds anything, and which rows arrive if the list then catches up, go by the resized rows.
+- Rows change position only when a new ordering comes in, or when nothing is held any more. Rows that the pointer has passed wait for one of those.
 - A deleted row that isn't held disappears at once, unless there are too few rows to fill the space above a held one. Then the nearest deleted rows stay as placeholders.
 - A placeholder keeps its last content. If its key comes back, it's restored in place, and counts as having just arrived.
 - Contents are compared with `==`, so one that holds a NaN counts as edited by every update, and whenever the list catches up.

@@ -2,19 +2,23 @@
 
 part of display
 
-// Returns the rows to show next. Some stay where they are, and the rest of the latest ordering
-// flows around them.
+// Decides which row to show at each position. Some stay where they are, and the rest of the latest
+// ordering flows around them. A row is given by its rank, which is its position in that ordering,
+// or by none if it stays as a placeholder.
 fn arrange<K: Key + Copy + Owned, V: Equal + Copy + Owned>(
   shown: [Row<K, V>],
   latest: Map<K, V>,
   hold: Hold,
-  now: MonotonicTime,
-) -> List<Row<K, V>> {
+) -> List<Int?> {
   proved require shown.all_distinct(row => row.key)
-  claim keeps_held(shown, result, hold) and records_changes(shown, result, now)
-  claim every row in result { is_up_to_date(row, latest) }
-  claim has_each_once(result, latest) and flows_in_order(result, latest, hold)
-  claim if hold.is_empty() { is_in_order(result, latest) }
+  claim is_arrangement(result, shown, latest) and ranks_rise_around(result, hold)
+  claim every i, row in shown {
+    if hold.has(i) { i < result.size and result[i] == latest.position(row.key) }
+  }
+
+  claim if hold.is_empty() {
+    result.size == latest.size and every i, entry in result { entry == i }
+  }
 
   flowing = flowing_ranks(shown, latest, hold)
   stays = staying_rows(shown, latest, hold, flowing.size)
@@ -24,46 +28,42 @@ fn arrange<K: Key + Copy + Owned, V: Equal + Copy + Owned>(
     }
   }
 
-  var rows = List<Row<K, V>>(), next = 0
-  rows.reserve(latest.size)
-  while rows.size < stays.size or next < flowing.size {
-    invariant records_changes(shown, rows, now)
-    invariant every row in rows { is_up_to_date(row, latest) }
-    invariant every i in 0..min(rows.size, stays.size) {
-      if stays[i] { rows[i].key == shown[i].key }
+  var ranks = List<Int?>(), next = 0
+  ranks.reserve(latest.size)
+  while ranks.size < stays.size or next < flowing.size {
+    invariant every i in 0..min(ranks.size, stays.size) {
+      if stays[i] { ranks[i] == latest.position(shown[i].key) }
     }
 
-    decreases max(stays.size - rows.size, 0) + flowing.size - next
+    decreases max(stays.size - ranks.size, 0) + flowing.size - next
     invariant next <= flowing.size
     invariant if hold.is_empty() {
-      next == rows.size and every i, row in rows { row.key == latest.key_at(i) }
+      next == ranks.size and every i, entry in ranks { entry == i }
     }
 
-    invariant every i, row in rows {
-      (i < stays.size and stays[i]) or any j in 0..next { row.key == latest.key_at(flowing[j]) }
+    invariant every i, entry in ranks {
+      (i < stays.size and stays[i]) or any j in 0..next { entry == flowing[j] }
     }
 
-    invariant every j in 0..next { rows.any(row => row.key == latest.key_at(flowing[j])) }
-    invariant rows.all_distinct(row => row.key)
-    invariant flows_in_order(rows, latest, hold)
-    invariant rows.size >= stays.size
-      or next == stays[..rows.size].count(is_staying => not is_staying)
+    invariant every j in 0..next { ranks.any(entry => entry == flowing[j]) }
+    invariant repeats_no_rank(ranks)
+    invariant ranks_rise_around(ranks, hold)
+    invariant ranks.size >= stays.size
+      or next == stays[..ranks.size].count(is_staying => not is_staying)
 
-    position = rows.size
+    position = ranks.size
     if position < stays.size and stays[position] {
-      rows.push(refreshed(shown[position], latest, now))
+      ranks.push(latest.position(shown[position].key))
     } else {
-      rank = flowing[next]
-      rows.push(placed(latest.key_at(rank), latest.value_at(rank), shown.get(position), now))
+      ranks.push(flowing[next])
       next += 1
     }
   }
 
-  rows
+  ranks
 }
 
-// A row's rank is its position in the latest ordering. This lists the ranks of the rows that aren't
-// held, in order.
+// Lists the ranks of the rows that aren't held, in order.
 fn flowing_ranks<K: Key + Copy + Owned, V: Equal + Copy + Owned>(
   shown: [Row<K, V>],
   latest: Map<K, V>,
@@ -140,14 +140,33 @@ fn staying_rows<K: Key + Copy + Owned, V: Equal + Copy + Owned>(
   stays
 }
 
-// Brings a row up to date without moving it.
-fn refreshed<K: Key + Copy + Owned, V: Equal + Copy + Owned>(
-  row: Row<K, V>,
+// Makes the rows that an arrangement calls for.
+fn arranged_rows<K: Key + Copy + Owned, V: Equal + Copy + Owned>(
+  ranks: [Int?],
+  shown: [Row<K, V>],
   latest: Map<K, V>,
   now: MonotonicTime,
-) -> Row<K, V> {
-  content = latest.get(row.key) else return Row { ..row, is_deleted: true }
-  placed(row.key, content, row, now)
+) -> List<Row<K, V>> {
+  proved require shown.all_distinct(row => row.key) and is_arrangement(ranks, shown, latest)
+  claim has_ranks(result, latest, ranks) and has_each_once(result, latest)
+  claim every row in result { is_up_to_date(row, latest) }
+  claim records_changes(shown, result, now)
+
+  var rows = List<Row<K, V>>()
+  rows.reserve(ranks.size)
+  for position, entry in ranks {
+    invariant has_ranks(rows, latest, ranks[..position])
+    invariant every row in rows { is_up_to_date(row, latest) }
+    invariant records_changes(shown, rows, now)
+
+    if entry is some(rank) {
+      rows.push(placed(latest.key_at(rank), latest.value_at(rank), shown.get(position), now))
+    } else {
+      rows.push(Row { ..shown[position], is_deleted: true })
+    }
+  }
+
+  rows
 }
 
 // Makes the row that takes over a position from the previous one. If they're the same row, it keeps
@@ -168,6 +187,46 @@ fn placed<K: Key + Copy + Owned, V: Equal + Copy + Owned>(
 }
 
 // The rest of this file is only for proofs.
+
+// Each rank is there once, and a placeholder is only where a row that's now deleted was.
+spec fn is_arrangement<K: Key + Copy + Owned, V: Equal + Copy + Owned>(
+  ranks: [Int?],
+  shown: [Row<K, V>],
+  latest: Map<K, V>,
+) -> Bool {
+  repeats_no_rank(ranks)
+    and every rank in 0..latest.size { ranks.any(entry => entry == rank) }
+    and every i, entry in ranks {
+      match entry {
+        some(rank) => 0 <= rank < latest.size
+        none => i < shown.size and not latest.has(shown[i].key)
+      }
+    }
+}
+
+spec fn repeats_no_rank(ranks: [Int?]) -> Bool {
+  every i, entry in ranks {
+    entry is none or every j in 0..i { ranks[j] != entry }
+  }
+}
+
+spec fn ranks_rise_around(ranks: [Int?], hold: Hold) -> Bool {
+  every i, entry in ranks {
+    if not hold.has(i) and entry is some(rank) {
+      every j in 0..i {
+        if not hold.has(j) and ranks[j] is some(earlier) { earlier < rank }
+      }
+    }
+  }
+}
+
+spec fn has_ranks<K: Key + Copy + Owned, V: Equal + Copy + Owned>(
+  rows: [Row<K, V>],
+  latest: Map<K, V>,
+  ranks: [Int?],
+) -> Bool {
+  rows.size == ranks.size and every i, row in rows { ranks[i] == latest.position(row.key) }
+}
 
 spec fn holds_key<K: Key + Copy + Owned, V: Equal + Copy + Owned>(
   rows: [Row<K, V>],

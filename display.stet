@@ -54,8 +54,10 @@ pub fn Display.update(edit self, ordering: [(K, V)], hold: Hold, now: MonotonicT
   claim succeeds == ordering.all_distinct(item => item.0)
 
   @latest = by_key(ordering)
-  @rows = arrange(@rows, @latest, hold, now)
-  @waiting = count_waiting(@rows, @latest)
+  ranks = arrange(@rows, @latest, hold)
+  @rows = arranged_rows(ranks, @rows, @latest, now)
+  proof rising_is_in_order(@rows, @latest, ranks)
+  @waiting = fewest_changes(ranks)
 }
 
 // Shows the latest ordering exactly.
@@ -65,7 +67,7 @@ pub fn Display.settle(edit self, now: MonotonicTime) {
 
   if @waiting == 0 { return }
   proof pigeonhole(@latest.keys(), key => key, @rows.map(row => row.key))
-  @rows = arrange(@rows, @latest, Hold {}, now)
+  @rows = arranged_rows(arrange(@rows, @latest, Hold {}), @rows, @latest, now)
   @waiting = 0
 }
 
@@ -86,20 +88,6 @@ fn by_key<K: Key + Copy + Owned, V: Equal + Copy + Owned>(ordering: [(K, V)]) ->
   }
 
   contents
-}
-
-fn count_waiting<K: Key + Copy + Owned, V: Equal + Copy + Owned>(
-  rows: [Row<K, V>],
-  latest: Map<K, V>,
-) -> Size {
-  claim if has_each_once(rows, latest) { (result == 0) == is_in_order(rows, latest) }
-
-  ranks = rows.map(row => latest.position(row.key))
-  prove if has_each_once(rows, latest) and is_rising(ranks) { is_in_order(rows, latest) } by {
-    rising_ranks_are_positions(ranks, latest.size)
-  }
-
-  fewest_changes(ranks)
 }
 
 // The claims above are written in terms of these definitions.
@@ -207,4 +195,15 @@ pub proof fn keeps_position<K: Key + Copy + Owned, V: Equal + Copy + Owned>(
 ) {
   require keeps_held(before, after, hold)
   claim if hold.has(position) and position < before.size { position < after.size }
+}
+
+proof fn rising_is_in_order<K: Key + Copy + Owned, V: Equal + Copy + Owned>(
+  rows: [Row<K, V>],
+  latest: Map<K, V>,
+  ranks: [Int?],
+) {
+  require has_each_once(rows, latest), has_ranks(rows, latest, ranks)
+  claim is_rising(ranks) == is_in_order(rows, latest)
+
+  if is_rising(ranks) { rising_ranks_are_positions(ranks, latest.size) }
 }

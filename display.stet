@@ -2,6 +2,7 @@
 
 part arrange
 
+import ./column { Column, RowHeight }
 import ./hold { Hold }
 import ./waiting { fewest_changes, is_rising, rising_ranks_are_positions }
 
@@ -28,15 +29,20 @@ DuplicateKey is Shown {
 
 pub type Display<K: Key + Copy + Owned, V: Equal + Copy + Owned> {
   pub readonly rows: List<Row<K, V>>,
+  // Where each row is drawn.
+  pub readonly column: Column,
   // Nothing is ever removed from this Map, so its entries stay in the caller's order.
   pub readonly latest: Map<K, V>,
   pub readonly waiting: Size,
 }
+  claim @column.slots.size == @rows.size
   claim every row in @rows { is_up_to_date(row, @latest) }
   claim has_each_once(@rows, @latest)
   claim (@waiting == 0) == is_in_order(@rows, @latest)
 
-pub fn Display.new() -> Display<K, V> { Display { rows: [], latest: Map(), waiting: 0 } }
+pub fn Display.new(row_height: RowHeight) -> Display<K, V> {
+  Display { rows: [], column: Column.new(row_height), latest: Map(), waiting: 0 }
+}
 
 // Shows a new ordering, except that the held positions keep their rows.
 pub fn Display.update(edit self, ordering: [(K, V)], hold: Hold, now: MonotonicTime)
@@ -56,6 +62,7 @@ pub fn Display.update(edit self, ordering: [(K, V)], hold: Hold, now: MonotonicT
   @latest = by_key(ordering)
   ranks = arrange(@rows, @latest, hold)
   @rows = arranged_rows(ranks, @rows, @latest, now)
+  @column = @column.rearranged(ranks)
   proof rising_is_in_order(@rows, @latest, ranks)
   @waiting = fewest_changes(ranks)
 }
@@ -67,9 +74,14 @@ pub fn Display.settle(edit self, now: MonotonicTime) {
 
   if @waiting == 0 { return }
   proof pigeonhole(@latest.keys(), key => key, @rows.map(row => row.key))
-  @rows = arranged_rows(arrange(@rows, @latest, Hold {}), @rows, @latest, now)
+  ranks = arrange(@rows, @latest, Hold {})
+  @rows = arranged_rows(ranks, @rows, @latest, now)
+  @column = @column.rearranged(ranks)
   @waiting = 0
 }
+
+// Takes a new row height from the layout.
+pub fn Display.resize(edit self, row_height: RowHeight) { @column = @column.resized(row_height) }
 
 pub fn Display.position_of(self, key: K) -> Size? { @rows.find_where(row => row.key == key) }
 

@@ -5,7 +5,7 @@ fn holding(start: Size, end: Size) -> Hold { Hold { pointer: Span { start, end }
 
 // Shows "abcde", and then each of the orderings under the hold.
 fn after(orderings: [Str], hold: Hold) -> Text {
-  var display = Display<Char, Int>.new()
+  var display = Display<Char, Int>.new(10)
   display.update(ordering("abcde"), Hold {}, at(0))
   for letters in orderings { display.update(ordering(letters), hold, at(0)) }
   picture(display.rows)
@@ -39,7 +39,7 @@ test "deleted rows above the held ones stay only while nothing can replace them"
 }
 
 test "a held row's content is updated in place, and a placeholder keeps its last" {
-  var display = Display<Char, Int>.new()
+  var display = Display<Char, Int>.new(10)
   display.update([('a', 1), ('b', 2)], Hold {}, at(0))
   display.update([('b', 4), ('a', 3)], holding(0, 2), at(0))
   display.update([('b', 5)], holding(0, 2), at(0))

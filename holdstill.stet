@@ -11,6 +11,7 @@ pub module
 
 must not panic
 
+import ./column
 import ./display { Display, flows_in_order, keeps_held, keeps_position, lists, records_changes }
 import ./hold { Hold, Span }
 import ./layout
@@ -21,7 +22,8 @@ pub type Row<K: Key + Copy + Owned, V: Equal + Copy + Owned> = display.Row<K, V>
 pub type Verdict<K: Key + Copy + Owned> = verdict.Verdict<K>
 pub type DuplicateKey = display.DuplicateKey
 pub type Layout = layout.Layout
-pub type RowHeight = layout.RowHeight
+pub type RowHeight = column.RowHeight
+pub type Place = column.Place
 pub type Point = layout.Point
 
 pub type Interval = Duration where it >= 0s
@@ -74,6 +76,8 @@ pub type LiveList<K: Key + Copy + Owned, V: Equal + Copy + Owned> {
   open_press: Press? = none,
   focus: Focus? = none,
 }
+  claim @display.column.row_height == @layout.row_height
+
   // A measurement of speed never begins in the future, so a later report can always finish it.
   claim if @pointer is some(current) { current.sample_started_at <= @now }
 
@@ -135,11 +139,20 @@ pub fn LiveList.new(layout: Layout, options: Options = Options {}) -> LiveList<K
   claim result.pointer is none and result.open_press is none and result.focus is none
   claim result.kept is none
 
-  LiveList { display: Display.new(), layout, options }
+  LiveList { display: Display.new(layout.row_height), layout, options }
 }
 
 // The rows to draw, from the top.
 pub fn LiveList.rows(self) -> [Row<K, V>] { @display.rows }
+
+// Where to draw the row at this position, if there is one.
+pub fn LiveList.place_of(self, position: Int) -> Place? { @display.column.place_of(position) }
+
+// Where the last row ends, or the largest Int if that's less.
+pub fn LiveList.total_height(self) -> Int { @display.column.total_height() }
+
+// The position of the row that's drawn at this distance from the top of the list, if any.
+pub fn LiveList.position_at(self, y: Int) -> Size? { @display.column.position_at(y) }
 
 // How many changes are waiting: the fewest rows that have to be moved or removed for the display to
 // equal the latest ordering.
@@ -261,7 +274,7 @@ pub fn LiveList.press(edit self, point: Point, now: MonotonicTime, made_at: Mono
     @is_inside(point, position) == (@open_press?.position == position)
   }
 
-  position = @layout.row_at(point, @display.rows.size)
+  position = @layout.row_at(point, @display.column)
   pressed_at = input_time(now, made_at)
   @use_button(point, Press { position, at: pressed_at, shifted_at: @shifted_at }, pressed_at, now)
 }
@@ -294,7 +307,7 @@ pub fn LiveList.click(
 
   released_at = input_time(now, made_at)
   outcome = @judge_click(point, released_at)
-  spec hit = @layout.row_at(point, @rows().size)
+  spec hit = @layout.row_at(point, @display.column)
   @use_button(point, none, released_at, now)
   prove if hit is some(position) { @is_inside(point, position) }
   outcome
@@ -367,9 +380,10 @@ pub fn LiveList.resize(edit self, layout: Layout, now: MonotonicTime) {
   claim @shifted_at == if (old self).is_shifted_by(layout) { some(@now) } else { old @shifted_at }
 
   appears = @layout.is_hidden() and not layout.is_hidden()
-  is_shift = appears or layout.row_height != @layout.row_height
+  has_new_height = layout.row_height != @layout.row_height
   @layout = layout
-  if is_shift { @report_shift(now) } else { @tick(now) }
+  if has_new_height { @display.resize(layout.row_height) }
+  if appears or has_new_height { @report_shift(now) } else { @tick(now) }
 }
 
 // Says that the program has moved the list on screen, as with a scroll that the user didn't ask
@@ -430,7 +444,7 @@ fn LiveList.pointer_moved_to(self, point: Point, moved_at: MonotonicTime) -> Poi
 // This uses the click's own time and not the list's, since rows that arrived while the click was
 // waiting to be handled can't have been seen.
 fn LiveList.judge_click(self, point: Point, released_at: MonotonicTime) -> Verdict<K> {
-  position = @layout.row_at(point, @display.rows.size) else return :missed
+  position = @layout.row_at(point, @display.column) else return :missed
   began = @open_press else Press { position, at: released_at, shifted_at: @shifted_at }
   if began.position != position { return :missed }
   chosen_at = min(began.at, released_at)
@@ -450,7 +464,7 @@ fn LiveList.pointer_span(self, now: MonotonicTime) -> Span {
 fn LiveList.path_span(self, now: MonotonicTime) -> Span {
   current = @pointer else return Span {}
   if not current.is_active(@options.pointer_timeout, now) { return Span {} }
-  @layout.rows_near(current.point, current.aim(), @display.rows.size)
+  @layout.rows_near(current.point, current.aim(), @display.column)
 }
 
 // Returns the kept rows, unless they've been let go by this time.
@@ -498,8 +512,7 @@ spec fn LiveList.lets_go_by(self, time: MonotonicTime) -> Bool {
 }
 
 internal spec fn LiveList.is_inside(self, point: Point, position: Int) -> Bool {
-  0 <= point.x < @layout.width
-    and position * @layout.row_height <= point.y < (position + 1) * @layout.row_height
+  0 <= point.x < @layout.width and @display.column.meets(position, point.y, point.y)
 }
 
 // The list is showing, and has this position at the height of the point.
@@ -530,8 +543,11 @@ internal spec fn LiveList.is_approached(self, position: Int) -> Bool {
     and @layout.width > 0
     and min(here.x, there.x) - @layout.margin < @layout.width
     and max(here.x, there.x) + @layout.margin >= 0
-    and min(here.y, there.y) - @layout.margin < (position + 1) * @layout.row_height
-    and max(here.y, there.y) + @layout.margin >= position * @layout.row_height
+    and @display.column.meets(
+      position,
+      min(here.y, there.y) - @layout.margin,
+      max(here.y, there.y) + @layout.margin,
+    )
 }
 
 // The look-ahead hasn't passed, the list is showing, and an active pointer's path holds no rows.
@@ -554,8 +570,7 @@ internal spec fn LiveList.held_by_pointer(self) -> Span { @hold().pointer }
 internal spec fn LiveList.is_near(self, point: Point, position: Int) -> Bool {
   @layout.width > 0
     and -@layout.margin <= point.x < @layout.width + @layout.margin
-    and point.y - @layout.margin < (position + 1) * @layout.row_height
-    and point.y + @layout.margin >= position * @layout.row_height
+    and @display.column.meets(position, point.y - @layout.margin, point.y + @layout.margin)
 }
 
 // If there's a pointer, it's at this point, and its speed hasn't been measured since this time.

@@ -57,6 +57,15 @@ test "a list that nobody is using follows each ordering" {
   }
 }
 
+test "rows are drawn at the layout's row height, and follow a resize" {
+  var list = a_to_f()
+  expect list.place_of(2) == Place { top: 60, height: 30 } and list.place_of(6) is none
+  expect list.total_height() == 180 and list.position_at(75) == 2
+  list.resize(Layout { ..wide, row_height: 20 }, at(1))
+  expect list.place_of(2) == Place { top: 40, height: 20 }
+  expect list.total_height() == 120 and list.position_at(75) == 3
+}
+
 test "an ordering with a repeated key is refused, and changes nothing" {
   var list = reversed_under_pointer()
   expect list.update(ordering("cbxb"), at(9000)) fails DuplicateKey { position: 3 }

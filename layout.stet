@@ -1,12 +1,11 @@
 // Works out which rows are at or near a point.
 
+import ./column { Column, RowHeight }
 import ./hold { Span }
 
 // A point's distance from the top left corner of the first row, so y includes any scrolling. Any
 // unit will do, as long as the Layout uses the same one.
 pub data Point { x: Int, y: Int }
-
-pub type RowHeight = Int where it > 0
 
 pub data Layout {
   // At 0 the list is hidden, so the pointer holds none of its rows.
@@ -20,20 +19,19 @@ pub data Layout {
 internal fn Layout.is_hidden(self) -> Bool { @width == 0 }
 
 // Returns the position of the row at a point, if there is one.
-internal fn Layout.row_at(self, point: Point, row_count: Size) -> Size? {
-  if point.x < 0 or point.x >= @width or point.y < 0 { return none }
-  position = point.y / @row_height
-  if position < row_count { position } else { none }
+internal fn Layout.row_at(self, point: Point, column: Column) -> Size? {
+  if point.x < 0 or point.x >= @width { return none }
+  column.position_at(point.y)
 }
 
 // Returns the positions of the rows that are within the margin of the rectangle that has these two
 // corners. A hidden list has none.
-internal fn Layout.rows_near(self, corner: Point, opposite: Point, row_count: Size) -> Span {
+internal fn Layout.rows_near(self, corner: Point, opposite: Point, column: Column) -> Span {
   left = i128(min(corner.x, opposite.x)) - @margin
   right = i128(max(corner.x, opposite.x)) + @margin
   if @is_hidden() or right < 0 or left >= @width { return Span {} }
 
-  first = (i128(min(corner.y, opposite.y)) - @margin).floor_div(@row_height)
-  last = (i128(max(corner.y, opposite.y)) + @margin).floor_div(@row_height)
-  Span { start: Int(first.clamp(0, row_count)), end: Int((last + 1).clamp(0, row_count)) }
+  top = i128(min(corner.y, opposite.y)) - @margin
+  bottom = i128(max(corner.y, opposite.y)) + @margin
+  column.positions_between(top, bottom)
 }

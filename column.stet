@@ -1,0 +1,106 @@
+// Stacks the rows one below another, and finds them by their distance from the top.
+
+import ./hold { Span }
+
+pub type RowHeight = Int where it > 0
+
+// Where to draw a row. A top that's too large for an Int is given as the largest one.
+pub data Place { top: Int, height: RowHeight }
+
+// The space that a row takes up. Its top is exact, so that rows beyond an Int's range can be held.
+pub data Slot { top: i128, height: RowHeight }
+
+pub type Column {
+  pub readonly slots: List<Slot>,
+  // The layout's row height.
+  pub readonly row_height: RowHeight,
+  pub readonly bottom: i128,
+}
+  // The first top is 0, and each row begins where the one above ends.
+  claim @bottom == if @slots.last() is some(last) { last.top + last.height } else { 0 }
+  claim if @slots.first() is some(first) { first.top == 0 }
+  claim every i, slot in @slots {
+    every j, above in @slots {
+      if j < i { above.top + above.height <= slot.top }
+    }
+  }
+
+  claim every i, slot in @slots {
+    every j, above in @slots {
+      if j + 1 == i { above.top + above.height == slot.top }
+    }
+  }
+
+  claim every slot in @slots { 0 <= slot.top and slot.top + slot.height <= @bottom }
+  claim 0 <= @bottom <= @slots.size * Int.max_value()
+
+pub fn Column.new(row_height: RowHeight, capacity: Size = 0) -> Column {
+  var slots = List<Slot>()
+  slots.reserve(capacity)
+  Column { slots, row_height, bottom: 0 }
+}
+
+// Adds a row below the others.
+pub fn Column.push(edit self, height: RowHeight) {
+  @slots.push(Slot { top: @bottom, height })
+  @bottom += height
+}
+
+// Returns the column for a new arrangement of the rows.
+pub fn Column.rearranged(self, ranks: [Int?]) -> Column {
+  var column = Column.new(@row_height, ranks.size)
+  for _ in ranks { column.push(@row_height) }
+  column
+}
+
+// Returns the same rows under a layout that has this row height.
+pub fn Column.resized(self, row_height: RowHeight) -> Column {
+  var column = Column.new(row_height, @slots.size)
+  for _ in @slots { column.push(row_height) }
+  column
+}
+
+pub fn Column.place_of(self, position: Int) -> Place? {
+  slot = try @slots.get(position)
+  Place { top: reported(slot.top), height: slot.height }
+}
+
+pub fn Column.total_height(self) -> Int { reported(@bottom) }
+
+fn reported(distance: i128) -> Int {
+  proved require distance >= 0
+
+  Int(min(distance, Int.max_value()))
+}
+
+pub fn Column.position_at(self, y: Int) -> Size? {
+  claim every position, slot in @slots { (result == position) == slot.meets(y, y) }
+  claim if result is some(position) { position < @slots.size }
+  claim (result is not none) == (0 <= y < @bottom)
+
+  position = @count_ended_by(y)
+  if y >= 0 and position < @slots.size { position } else { none }
+}
+
+// Returns the positions of the rows that have any y from `first` to `last`, inclusive.
+pub fn Column.positions_between(self, first: i128, last: i128) -> Span {
+  claim every position, slot in @slots { result.has(position) == slot.meets(first, last) }
+  claim result.end <= @slots.size
+
+  Span { start: @count_ended_by(first), end: @slots.partition_point(slot => slot.top <= last) }
+}
+
+fn Column.count_ended_by(self, y: i128) -> Size {
+  @slots.partition_point(slot => slot.top + slot.height <= y)
+}
+
+// The claims are written in terms of these definitions.
+
+pub spec fn Slot.meets(self, first: Int, last: Int) -> Bool {
+  first < @top + @height and last >= @top
+}
+
+// There's a row at this position, and it has some y from `first` to `last`, inclusive.
+pub spec fn Column.meets(self, position: Int, first: Int, last: Int) -> Bool {
+  0 <= position < @slots.size and @slots[position].meets(first, last)
+}

@@ -1,18 +1,27 @@
 // Stacks the rows one below another, and finds them by their distance from the top.
 
-import ./hold { Span }
+import ./hold { Hold, Span }
 
 pub type RowHeight = Int where it > 0
+
+// A height that an ordering gives to one row.
+pub type OwnHeight = Int where 1 <= it <= 1_000_000_000
 
 // Where to draw a row. A top that's too large for an Int is given as the largest one.
 pub data Place { top: Int, height: RowHeight }
 
-// The space that a row takes up. Its top is exact, so that rows beyond an Int's range can be held.
-pub data Slot { top: i128, height: RowHeight }
+// The space that a row takes up.
+pub data Slot {
+  // This is exact, even beyond an Int's range, since the layout's row height has no limit.
+  top: i128,
+  height: RowHeight,
+  // What the last ordering to list the row gave it. The row may still be waiting for that.
+  own_height: OwnHeight?,
+}
 
 pub type Column {
   pub readonly slots: List<Slot>,
-  // The layout's row height.
+  // The layout's row height, for rows that have none of their own.
   pub readonly row_height: RowHeight,
   pub readonly bottom: i128,
 }
@@ -41,23 +50,46 @@ pub fn Column.new(row_height: RowHeight, capacity: Size = 0) -> Column {
 }
 
 // Adds a row below the others.
-pub fn Column.push(edit self, height: RowHeight) {
-  @slots.push(Slot { top: @bottom, height })
+pub fn Column.push(edit self, height: RowHeight, own_height: OwnHeight? = none) {
+  @slots.push(Slot { top: @bottom, height, own_height })
   @bottom += height
 }
 
-// Returns the column for a new arrangement of the rows.
-pub fn Column.rearranged(self, ranks: [Int?]) -> Column {
+// Returns the column for a new arrangement, in which each row is given by its index in
+// `own_heights`, or by none if it's a placeholder. Those and the held rows keep their heights.
+pub fn Column.rearranged(self, ranks: [Int?], own_heights: [OwnHeight?], hold: Hold) -> Column {
+  proved require every i, entry in ranks {
+    if entry is some(rank) { 0 <= rank < own_heights.size } else { i < @slots.size }
+  }
+
   var column = Column.new(@row_height, ranks.size)
-  for _ in ranks { column.push(@row_height) }
+  for position, entry in ranks {
+    own_height = if entry is some(rank) { own_heights[rank] } else { @slots[position].own_height }
+    if (entry is none or hold.has(position)) and @slots.get(position) is some(drawn) {
+      column.push(drawn.height, own_height)
+    } else {
+      column.push(own_height else @row_height, own_height)
+    }
+  }
+
   column
 }
 
-// Returns the same rows under a layout that has this row height.
+// Returns the same rows at their latest heights, under a layout that has this row height.
 pub fn Column.resized(self, row_height: RowHeight) -> Column {
   var column = Column.new(row_height, @slots.size)
-  for _ in @slots { column.push(row_height) }
+  for slot in @slots {
+    column.push(slot.own_height else row_height, slot.own_height)
+  }
+
   column
+}
+
+pub fn Column.has_latest_height(self, position: Int) -> Bool {
+  proved require 0 <= position < @slots.size
+
+  slot = @slots[position]
+  slot.height == (slot.own_height else @row_height)
 }
 
 pub fn Column.place_of(self, position: Int) -> Place? {
@@ -103,4 +135,8 @@ pub spec fn Slot.meets(self, first: Int, last: Int) -> Bool {
 // There's a row at this position, and it has some y from `first` to `last`, inclusive.
 pub spec fn Column.meets(self, position: Int, first: Int, last: Int) -> Bool {
   0 <= position < @slots.size and @slots[position].meets(first, last)
+}
+
+pub spec fn Column.is_at_latest_heights(self) -> Bool {
+  every slot in @slots { slot.height == (slot.own_height else @row_height) }
 }

@@ -2,7 +2,7 @@
 
 part arrange
 
-import ./column { Column, RowHeight }
+import ./column { Column, OwnHeight, RowHeight }
 import ./hold { Hold }
 import ./waiting { fewest_changes, is_rising, rising_ranks_are_positions }
 
@@ -33,38 +33,40 @@ pub type Display<K: Key + Copy + Owned, V: Equal + Copy + Owned> {
   pub readonly column: Column,
   // Nothing is ever removed from this Map, so its entries stay in the caller's order.
   pub readonly latest: Map<K, V>,
+  // The heights that the latest ordering gives, in the same order.
+  pub readonly own_heights: List<OwnHeight?>,
   pub readonly waiting: Size,
 }
-  claim @column.slots.size == @rows.size
+  claim @column.slots.size == @rows.size and @own_heights.size == @latest.size
   claim every row in @rows { is_up_to_date(row, @latest) }
   claim has_each_once(@rows, @latest)
-  claim (@waiting == 0) == is_in_order(@rows, @latest)
+  claim (@waiting == 0) == (is_in_order(@rows, @latest) and @column.is_at_latest_heights())
 
 pub fn Display.new(row_height: RowHeight) -> Display<K, V> {
-  Display { rows: [], column: Column.new(row_height), latest: Map(), waiting: 0 }
+  Display { rows: [], column: Column.new(row_height), latest: Map(), own_heights: [], waiting: 0 }
 }
 
-// Shows a new ordering, except that the held positions keep their rows.
-pub fn Display.update(edit self, ordering: [(K, V)], hold: Hold, now: MonotonicTime)
-    fails DuplicateKey {
-  claim if fails { identical(self, old self) }
-  claim if succeeds {
-    keeps_held(old @rows, @rows, hold) and records_changes(old @rows, @rows, now)
-  }
+// Shows a new ordering, except that the held positions keep their rows and heights.
+pub fn Display.update(
+  edit self,
+  take latest: Map<K, V>,
+  take own_heights: List<OwnHeight?>,
+  hold: Hold,
+  now: MonotonicTime,
+) {
+  proved require own_heights.size == latest.size
+  claim keeps_held(old @rows, @rows, hold) and records_changes(old @rows, @rows, now)
+  claim identical(@latest, old latest) and @own_heights == old own_heights
+  claim flows_in_order(@rows, @latest, hold)
+  claim if hold.is_empty() { @waiting == 0 }
 
-  claim if succeeds {
-    lists(@latest, ordering) and flows_in_order(@rows, @latest, hold)
-  }
-
-  claim if succeeds and hold.is_empty() { @waiting == 0 }
-  claim succeeds == ordering.all_distinct(item => item.0)
-
-  @latest = by_key(ordering)
+  @latest = latest
+  @own_heights = own_heights
   ranks = arrange(@rows, @latest, hold)
   @rows = arranged_rows(ranks, @rows, @latest, now)
-  @column = @column.rearranged(ranks)
+  @column = @column.rearranged(ranks, @own_heights, hold)
   proof rising_is_in_order(@rows, @latest, ranks)
-  @waiting = fewest_changes(ranks)
+  @waiting = count_waiting(ranks, @column)
 }
 
 // Shows the latest ordering exactly.
@@ -76,30 +78,49 @@ pub fn Display.settle(edit self, now: MonotonicTime) {
   proof pigeonhole(@latest.keys(), key => key, @rows.map(row => row.key))
   ranks = arrange(@rows, @latest, Hold {})
   @rows = arranged_rows(ranks, @rows, @latest, now)
-  @column = @column.rearranged(ranks)
+  @column = @column.rearranged(ranks, @own_heights, Hold {})
   @waiting = 0
 }
 
-// Takes a new row height from the layout.
-pub fn Display.resize(edit self, row_height: RowHeight) { @column = @column.resized(row_height) }
+// Takes a new row height from the layout, and gives every row its latest height.
+pub fn Display.resize(edit self, row_height: RowHeight) {
+  @column = @column.resized(row_height)
+  ranks = @rows.map(row => @latest.position(row.key))
+  proof rising_is_in_order(@rows, @latest, ranks)
+  @waiting = count_waiting(ranks, @column)
+}
 
 pub fn Display.position_of(self, key: K) -> Size? { @rows.find_where(row => row.key == key) }
 
 // A repeated key is refused, since a click on it couldn't say which of the rows was meant.
-fn by_key<K: Key + Copy + Owned, V: Equal + Copy + Owned>(ordering: [(K, V)]) -> Map<K, V>
-    fails DuplicateKey {
-  claim if succeeds { lists(result, ordering) }
-  claim succeeds == ordering.all_distinct(item => item.0)
+pub fn by_key<Item, K: Key + Copy + Owned, V: Equal + Copy + Owned>(
+  ordering: [Item],
+  key_and_content: pure fn(Item) -> (K, V),
+) -> Map<K, V> fails DuplicateKey {
+  spec pairs = ordering.map(key_and_content)
+  claim if succeeds { lists(result, pairs) }
+  claim succeeds == pairs.all_distinct(pair => pair.0)
 
   var contents = Map<K, V>()
   contents.reserve(ordering.size)
-  for position, (key, content) in ordering {
-    invariant lists(contents, ordering[..position])
+  for position, item in ordering {
+    invariant lists(contents, pairs[..position])
 
+    (key, content) = key_and_content(item)
     if contents.put(key, content) is not none { fail DuplicateKey { position } }
   }
 
   contents
+}
+
+// A row that needs another height counts whether or not it's in order, so its rank is left out.
+fn count_waiting(ranks: [Int?], column: Column) -> Size {
+  proved require ranks.size == column.slots.size
+  claim (result == 0) == (is_rising(ranks) and column.is_at_latest_heights())
+
+  fitting =
+    List.filled_by(ranks.size, i => if column.has_latest_height(i) { ranks[i] } else { none })
+  fewest_changes(fitting)
 }
 
 // The claims above are written in terms of these definitions.

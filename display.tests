@@ -3,11 +3,15 @@ import ./hold { Span }
 
 fn holding(start: Size, end: Size) -> Hold { Hold { pointer: Span { start, end } } }
 
+fn show(edit display: Display<Char, Int>, items: [(Char, Int)], hold: Hold) {
+  display.update(by_key(items, item => item), List.filled(items.size, none), hold, at(0))
+}
+
 // Shows "abcde", and then each of the orderings under the hold.
 fn after(orderings: [Str], hold: Hold) -> Text {
   var display = Display<Char, Int>.new(10)
-  display.update(ordering("abcde"), Hold {}, at(0))
-  for letters in orderings { display.update(ordering(letters), hold, at(0)) }
+  show(edit display, ordering("abcde"), Hold {})
+  for letters in orderings { show(edit display, ordering(letters), hold) }
   picture(display.rows)
 }
 
@@ -40,8 +44,8 @@ test "deleted rows above the held ones stay only while nothing can replace them"
 
 test "a held row's content is updated in place, and a placeholder keeps its last" {
   var display = Display<Char, Int>.new(10)
-  display.update([('a', 1), ('b', 2)], Hold {}, at(0))
-  display.update([('b', 4), ('a', 3)], holding(0, 2), at(0))
-  display.update([('b', 5)], holding(0, 2), at(0))
+  show(edit display, [('a', 1), ('b', 2)], Hold {})
+  show(edit display, [('b', 4), ('a', 3)], holding(0, 2))
+  show(edit display, [('b', 5)], holding(0, 2))
   expect display.rows.map(row => (row.key, row.content)) == [('a', 3), ('b', 5)]
 }

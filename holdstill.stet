@@ -12,7 +12,9 @@ pub module
 must not panic
 
 import ./column
-import ./display { Display, flows_in_order, keeps_held, keeps_position, lists, records_changes }
+import ./display {
+  Display, by_key, flows_in_order, keeps_held, keeps_position, lists, records_changes,
+}
 import ./hold { Hold, Span }
 import ./layout
 import ./pointer { Pointer }
@@ -23,6 +25,7 @@ pub type Verdict<K: Key + Copy + Owned> = verdict.Verdict<K>
 pub type DuplicateKey = display.DuplicateKey
 pub type Layout = layout.Layout
 pub type RowHeight = column.RowHeight
+pub type OwnHeight = column.OwnHeight
 pub type Place = column.Place
 pub type Point = layout.Point
 
@@ -113,7 +116,7 @@ pub type LiveList<K: Key + Copy + Owned, V: Equal + Copy + Owned> {
   }
 
   // While anything is held, only a new ordering changes the rows.
-  claim every pub method except [update] {
+  claim every pub method except [update, update_with_heights] {
     @hold().is_empty() or identical(@rows(), (old self).rows())
   }
 
@@ -130,7 +133,9 @@ pub type LiveList<K: Key + Copy + Owned, V: Equal + Copy + Owned> {
     @pointer == old @pointer
   }
   claim every pub method except [press, click, cancel_pointer] { @open_press == old @open_press }
-  claim every pub method except [update] { identical(@display.latest, old @display.latest) }
+  claim every pub method except [update, update_with_heights] {
+    identical(@display.latest, old @display.latest)
+  }
 
 pub fn LiveList.new(layout: Layout, options: Options = Options {}) -> LiveList<K, V> {
   claim result.rows().is_empty() and result.waits_only_while_held()
@@ -154,8 +159,8 @@ pub fn LiveList.total_height(self) -> Int { @display.column.total_height() }
 // The position of the row that's drawn at this distance from the top of the list, if any.
 pub fn LiveList.position_at(self, y: Int) -> Size? { @display.column.position_at(y) }
 
-// How many changes are waiting: the fewest rows that have to be moved or removed for the display to
-// equal the latest ordering.
+// How many changes are waiting: the fewest rows that have to be moved, removed or given another
+// height for the display to equal the latest ordering.
 pub fn LiveList.waiting(self) -> Size { @display.waiting }
 
 // Whether the row at this position would stay there if a new ordering came in now.
@@ -201,7 +206,7 @@ pub fn LiveList.next_tick(self) -> MonotonicTime? {
 }
 
 // Takes a new ordering, which has the key and content of every row that now exists. If a key is
-// repeated, it fails and changes nothing.
+// repeated, it fails and changes nothing. Its rows all have the layout's row height.
 pub fn LiveList.update(edit self, ordering: [(K, V)], now: MonotonicTime) fails DuplicateKey {
   claim if fails { identical(self, old self) } else { @now == max(old @now, now) }
   claim succeeds == ordering.all_distinct(item => item.0)
@@ -212,10 +217,30 @@ pub fn LiveList.update(edit self, ordering: [(K, V)], now: MonotonicTime) fails 
       and flows_in_order(@rows(), @display.latest, was_held)
   }
 
+  @take_ordering(by_key(ordering, item => item), List.filled(ordering.size, none), now)
+}
+
+// The same as `update`, but a row may have its own height after its key and content.
+pub fn LiveList.update_with_heights(edit self, ordering: [(K, V, OwnHeight?)], now: MonotonicTime)
+    fails DuplicateKey {
+  claim if fails { identical(self, old self) } else { @now == max(old @now, now) }
+  claim succeeds == ordering.all_distinct(item => item.0)
+
+  @take_ordering(by_key(ordering, item => (item.0, item.1)), ordering.map(item => item.2), now)
+}
+
+fn LiveList.take_ordering(
+  edit self,
+  take latest: Map<K, V>,
+  take own_heights: List<OwnHeight?>,
+  now: MonotonicTime,
+) {
+  proved require own_heights.size == latest.size
+
   time = max(@now, now)
   held = @hold_at(time)
   kept = @kept_at(time)
-  @display.update(ordering, held, time)
+  @display.update(latest, own_heights, held, time)
   @kept = kept  // Kept rows whose time was up may be gone now.
 
   // The held rows are still there, so they're still held.
@@ -374,7 +399,8 @@ pub fn LiveList.activate(
 }
 
 // Takes the layout that the rows are now drawn with. It's a shift if the row height changes, or the
-// width goes from 0 to more, and then clicks are flagged for the reaction time.
+// width goes from 0 to more, and then clicks are flagged for the reaction time. A new row height
+// also gives every row its latest height, even if it's held.
 pub fn LiveList.resize(edit self, layout: Layout, now: MonotonicTime) {
   claim @now == max(old @now, now) and @layout == layout
   claim @shifted_at == if (old self).is_shifted_by(layout) { some(@now) } else { old @shifted_at }

@@ -10,7 +10,7 @@ pub data Point { x: Int, y: Int }
 pub data Layout {
   // At 0 the list is hidden, so the pointer holds none of its rows.
   width: Size,
-  // The distance from the top of one row to the top of the next.
+  // The distance from the top of one row to the top of the next, unless it has its own height.
   row_height: RowHeight,
   // Rows that are within this distance of the pointer are held too.
   margin: Size = 24,

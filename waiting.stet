@@ -1,7 +1,8 @@
 // Counts the changes that a display is behind by.
 
-// Returns the fewest rows that have to be moved or removed to put the rest in order. It takes each
-// row's position in the latest ordering, or none for a row that has been deleted.
+// Returns the fewest rows that have to be changed to put the rest in order. It takes each row's
+// position in the latest ordering, or none for one that has to change anyway, as a deleted row
+// does.
 //
 // Counting the rows that are out of place would be simpler, but then one row that's added at the
 // top would count once for every held row.

@@ -1,0 +1,173 @@
+// Lists whose rows have their own heights. "B60" is row B at height 60, and a letter alone in an
+// ordering has no height of its own.
+
+import holdstill { DuplicateKey, Layout, LiveList, OwnHeight, Point }
+import ../helpers { at }
+
+type Letters = LiveList<Char, Int>
+
+const layout = Layout { width: 400, row_height: 30 }
+
+fn point(y: Int) -> Point { Point { x: 100, y } }
+
+fn give(edit list: Letters, ordering: Str, ms: Int, content: Int = 0) {
+  var items = List<(Char, Int, OwnHeight?)>()
+  for word in ordering.words() {
+    items.push((Char(word[0]), content, word[1..].to_int().map(height => OwnHeight(height))))
+  }
+
+  list.update_with_heights(items, at(ms))
+}
+
+const at_first = "A30 B60 C40 D100 E30 F50"
+
+fn mixed() -> Letters {
+  var list = Letters.new(layout)
+  give(edit list, "A B60 C40 D100 E F50", 0)
+  list
+}
+
+// Returns a list in which the pointer has held just D since 2000.
+fn holding_d() -> Letters {
+  var list = mixed()
+  list.move_pointer(point(180), at(2000))
+  list
+}
+
+fn positions(list: Letters) -> List<Int> { List.filled_by(list.rows().size, i => i) }
+
+// Writes each row's key and height, with a placeholder's in parentheses.
+fn drawn(list: Letters) -> Text {
+  var words = List<Text>()
+  for position, row in list.rows() {
+    place = list.place_of(position) else panic("a row has no place")
+    word = "{row.key}{place.height}"
+    words.push(if row.is_deleted { "({word})" } else { word })
+  }
+
+  words.join(" ")
+}
+
+fn tops(list: Letters) -> List<Int> { positions(list).filter_map(i => list.place_of(i)?.top) }
+
+fn held(list: Letters) -> Text {
+  positions(list).filter(i => list.is_held(i)).map(i => "{list.rows()[i].key}").join("")
+}
+
+test "rows are stacked at their own heights, or else the layout's" {
+  list = mixed()
+  expect drawn(list) == at_first and tops(list) == [0, 30, 90, 130, 230, 260]
+  expect list.total_height() == 310
+  expect [129, 130, 310].map(y => list.position_at(y)) == [2, 3, none]
+}
+
+test "an own height is from 1 to 1,000,000,000" {
+  expect OwnHeight.of(each(-1, 0, 1_000_000_001)) is none
+  var list = mixed()
+  give(edit list, "A1 B1000000000", 1)
+  expect list.total_height() == 1_000_000_001
+}
+
+test "clicks go by the rows as drawn" {
+  var list = mixed()
+  match each(0..3) {
+    0 => expect list.click(point(129), at(2000)) == :trusted('C')
+    1 => expect list.click(point(130), at(2000)) == :trusted('D')
+    else => expect list.click(point(310), at(2000)) == :missed
+  }
+}
+
+test "the pointer's margin is a distance, and the focus's is a number of rows" {
+  var list = mixed()
+  (y, letters) = each((153, "CD"), (154, "D"))
+  list.move_pointer(point(y), at(2000))
+  expect held(list) == letters
+  list.remove_pointer(at(2000))
+  list.move_focus('D', at(2000))
+  expect held(list) == "CDE"
+}
+
+test "an ordering with heights and a repeated key changes nothing" {
+  var list = holding_d()
+  expect give(edit list, "A10 B A20", 9000) fails DuplicateKey { position: 2 }
+  expect list == holding_d()
+}
+
+test "a plain update takes away the rows' own heights" {
+  var list = mixed()
+  list.update([('B', 0), ('D', 0)], at(1))
+  expect drawn(list) == "B30 D30"
+}
+
+test "rows flow around a held one if that leaves its top alone" {
+  var list = holding_d()
+  give(edit list, "C40 A B60 F80 E D100", 2100)
+  expect drawn(list) == "C40 A30 B60 D100 F80 E30"
+  expect list.total_height() == 340 and list.waiting() == 1
+}
+
+test "a held row gets new content at once, and a new height when the list catches up" {
+  var list = holding_d()
+  give(edit list, "A B60 C40 D120 E F50", 2100, content: 7)
+  expect drawn(list) == at_first and list.rows()[3].content == 7 and list.waiting() == 1
+  list.tick(at(5000))
+  expect drawn(list) == "A30 B60 C40 D120 E30 F50" and list.waiting() == 0
+}
+
+test "a row that needs both a move and a height counts once" {
+  var list = holding_d()
+  give(edit list, "A B60 C40 E F50 D20", 2100)
+  expect drawn(list) == at_first and list.waiting() == 1
+
+  // Moving E would put these in order too, but D has to change anyway.
+  give(edit list, "A B60 C40 E D20 F50", 2200)
+  expect drawn(list) == at_first and list.waiting() == 1
+}
+
+test "an own height that equals the layout's isn't a change, but outlasts a resize" {
+  var list = mixed()
+  list.move_pointer(point(2), at(2000))
+  give(edit list, "A30 B60 C40 D100 E F50", 2100)
+  expect list.waiting() == 0 and list.click(point(2), at(2100)) == :trusted('A')
+  list.resize(Layout { ..layout, row_height: 20 }, at(2200))
+  expect drawn(list) == "A30 B60 C40 D100 E20 F50"
+}
+
+test "a placeholder keeps the height that it was drawn at, even as it's restored" {
+  var list = holding_d()
+  give(edit list, "A B60 C40 D120 E F50", 2100)
+  give(edit list, "A B60 C40 E F50", 2200)
+  expect drawn(list) == "A30 B60 C40 (D100) E30 F50" and list.waiting() == 1
+  give(edit list, "A B60 C40 D E F50", 2300)
+  expect drawn(list) == at_first and list.waiting() == 1
+}
+
+test "a new row height gives a held row its latest height, as a shift" {
+  var list = holding_d()
+  give(edit list, "A B60 C40 D120 E F50", 2100)
+  list.resize(Layout { ..layout, row_height: 20 }, at(2200))
+  expect drawn(list) == "A20 B60 C40 D120 E20 F50" and list.waiting() == 0
+  expect list.rows() == mixed().rows()
+  expect list.click(point(180), at(2300)) == :just_arrived('D')
+  expect list.activate('D', at(2300)) == :trusted('D')
+}
+
+test "a new row height gives a placeholder the height from the last ordering to list it" {
+  var list = holding_d()
+  (last, height) = each(("D120", 120), ("D", 20))
+  list.move_focus('D', at(2000))
+  give(edit list, "A B60 C40 {last} E F50", 2100)
+  for ms in [2200, 2300] { give(edit list, "A B60 C40 E F50", ms) }
+  list.resize(Layout { ..layout, row_height: 20 }, at(2400))
+  expect drawn(list) == "A20 B60 C40 (D{height}) E20 F50" and list.waiting() == 1
+}
+
+test "other resizes and shifts leave a new height waiting" {
+  var list = mixed()
+  list.move_focus('D', at(2000))
+  give(edit list, "A B60 C40 D120 E F50", 2100)
+  list.resize(Layout { ..layout, width: 0, margin: 5 }, at(2200))
+  list.resize(layout, at(2300))
+  list.report_shift(at(2400))
+  expect drawn(list) == at_first and list.waiting() == 1
+}

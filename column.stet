@@ -85,6 +85,14 @@ pub fn Column.resized(self, row_height: RowHeight) -> Column {
   column
 }
 
+pub fn Column.moves_held_row(self, before: Column, hold: Hold) -> Bool {
+  for position, slot in before.slots {
+    if hold.has(position) and @slots.get(position)?.top != slot.top { return true }
+  }
+
+  false
+}
+
 pub fn Column.has_latest_height(self, position: Int) -> Bool {
   proved require 0 <= position < @slots.size
 

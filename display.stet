@@ -46,7 +46,8 @@ pub fn Display.new(row_height: RowHeight) -> Display<K, V> {
   Display { rows: [], column: Column.new(row_height), latest: Map(), own_heights: [], waiting: 0 }
 }
 
-// Shows a new ordering, except that the held positions keep their rows and heights.
+// Shows a new ordering, except that the held positions keep their rows, tops and heights. If the
+// others can't flow around them without changing a top, all the rows above them stay too.
 pub fn Display.update(
   edit self,
   take latest: Map<K, V>,
@@ -58,13 +59,22 @@ pub fn Display.update(
   claim keeps_held(old @rows, @rows, hold) and records_changes(old @rows, @rows, now)
   claim identical(@latest, old latest) and @own_heights == old own_heights
   claim flows_in_order(@rows, @latest, hold)
+    or (keeps_held(old @rows, @rows, hold.extended_to_top())
+      and flows_in_order(@rows, @latest, hold.extended_to_top()))
   claim if hold.is_empty() { @waiting == 0 }
 
   @latest = latest
   @own_heights = own_heights
-  ranks = arrange(@rows, @latest, hold)
+  var ranks = arrange(@rows, @latest, hold)
+  var column = @column.rearranged(ranks, @own_heights, hold)
+  if column.moves_held_row(@column, hold) {
+    staying = hold.extended_to_top()
+    ranks = arrange(@rows, @latest, staying)
+    column = @column.rearranged(ranks, @own_heights, staying)
+  }
+
   @rows = arranged_rows(ranks, @rows, @latest, now)
-  @column = @column.rearranged(ranks, @own_heights, hold)
+  @column = column
   proof rising_is_in_order(@rows, @latest, ranks)
   @waiting = count_waiting(ranks, @column)
 }

@@ -171,3 +171,60 @@ test "other resizes and shifts leave a new height waiting" {
   list.report_shift(at(2400))
   expect drawn(list) == at_first and list.waiting() == 1
 }
+
+test "the rows above a held one stay if flowing would move it, but aren't held" {
+  var list = holding_d()
+  give(edit list, "N80 A B60 C40 D100 E F50", 2100)
+  expect drawn(list) == "A30 B60 C40 D100 N80 E30 F50"
+  expect held(list) == "D" and list.waiting() == 1
+  expect list.click(point(180), at(2200)) == :trusted('D')
+  expect list.next_tick() == at(5200)
+  list.tick(at(5200))
+  expect drawn(list) == "N80 {at_first}" and tops(list)[4] == 210
+}
+
+test "a deleted row stays as a placeholder if a held row's top depends on it" {
+  var list = holding_d()
+  give(edit list, "A C40 D100 E F50", 2100)
+  expect drawn(list) == "A30 (B60) C40 D100 E30 F50"
+  expect tops(list) == tops(mixed()) and list.waiting() == 1
+  expect list.click(point(40), at(2200)) == :deleted
+}
+
+test "new heights wait down to the held row, and apply below it" {
+  var list = holding_d()
+  give(edit list, "A B90 C40 D20 E45 F50", 2100)
+  expect drawn(list) == "A30 B60 C40 D100 E45 F50" and list.waiting() == 2
+  list.remove_pointer(at(2300))
+  expect tops(list) == [0, 30, 120, 160, 180, 225]
+  expect list.total_height() == 275 and list.waiting() == 0
+}
+
+test "each ordering tries again to flow between the pointer's rows and the focus's" {
+  var list = mixed()
+  list.move_pointer(point(2), at(2000))
+  list.move_focus('F', at(2000))
+  expect held(list) == "AEF"
+  give(edit list, "A D100 C40 B60 E F50", 2100)
+  expect drawn(list) == "A30 D100 C40 B60 E30 F50" and list.waiting() == 0
+  give(edit list, "A B60 C50 D100 E F50", 2200)
+  expect drawn(list) == "A30 D100 C40 B60 E30 F50" and list.waiting() == 2
+  give(edit list, "A B60 C50 D90 E F50", 2300)
+  expect drawn(list) == "A30 B60 C50 D90 E30 F50" and list.waiting() == 0
+}
+
+test "a row that's kept through a pause keeps its top too" {
+  var list = holding_d()
+  list.move_pointer(Point { x: 900, y: 180 }, at(2100))
+  give(edit list, "A90 B60 C40 D100 E F50", 2200)
+  expect drawn(list) == at_first and held(list) == "D"
+}
+
+test "a held row's top is exact, even if it's too large to report" {
+  most = Int.max_value()
+  var list = Letters.new(Layout { ..layout, row_height: most })
+  give(edit list, "A B5 C5 D5", 0)
+  list.move_focus('D', at(2000))
+  give(edit list, "A B6 C5 D5", 2100)
+  expect drawn(list) == "A{most} B5 C5 D5" and tops(list) == [0, most, most, most]
+}

@@ -140,27 +140,30 @@ fn staying_rows<K: Key + Copy + Owned, V: Equal + Copy + Owned>(
   stays
 }
 
-// Makes the rows that an arrangement calls for.
+// Makes the rows that an arrangement calls for, as the column changes from `before` to `after`.
 fn arranged_rows<K: Key + Copy + Owned, V: Equal + Copy + Owned>(
   ranks: [Int?],
   shown: [Row<K, V>],
   latest: Map<K, V>,
+  before: Column,
+  after: Column,
   now: MonotonicTime,
 ) -> List<Row<K, V>> {
   proved require shown.all_distinct(row => row.key) and is_arrangement(ranks, shown, latest)
   claim has_ranks(result, latest, ranks) and has_each_once(result, latest)
   claim every row in result { is_up_to_date(row, latest) }
-  claim records_changes(shown, result, now)
+  claim records_changes(shown, before, result, after, now)
 
   var rows = List<Row<K, V>>()
   rows.reserve(ranks.size)
   for position, entry in ranks {
     invariant has_ranks(rows, latest, ranks[..position])
     invariant every row in rows { is_up_to_date(row, latest) }
-    invariant records_changes(shown, rows, now)
+    invariant records_changes(shown, before, rows, after, now)
 
     if entry is some(rank) {
-      rows.push(placed(latest.key_at(rank), latest.value_at(rank), shown.get(position), now))
+      previous = if after.has_same_place(before, position) { shown.get(position) } else { none }
+      rows.push(placed(latest.key_at(rank), latest.value_at(rank), previous, now))
     } else {
       rows.push(Row { ..shown[position], is_deleted: true })
     }
@@ -169,8 +172,8 @@ fn arranged_rows<K: Key + Copy + Owned, V: Equal + Copy + Owned>(
   rows
 }
 
-// Makes the row that takes over a position from the previous one. If they're the same row, it keeps
-// its age.
+// Makes the row that takes over a position, a top and a height from the previous one. If they're
+// the same row, it keeps its age.
 fn placed<K: Key + Copy + Owned, V: Equal + Copy + Owned>(
   key: K,
   content: V,

@@ -93,6 +93,13 @@ pub fn Column.moves_held_row(self, before: Column, hold: Hold) -> Bool {
   false
 }
 
+// Whether both have a row at this position, with the same top and height.
+pub fn Column.has_same_place(self, other: Column, position: Int) -> Bool {
+  slot = @slots.get(position) else return false
+  other_slot = other.slots.get(position) else return false
+  slot.top == other_slot.top and slot.height == other_slot.height
+}
+
 pub fn Column.has_latest_height(self, position: Int) -> Bool {
   proved require 0 <= position < @slots.size
 
@@ -147,4 +154,10 @@ pub spec fn Column.meets(self, position: Int, first: Int, last: Int) -> Bool {
 
 pub spec fn Column.is_at_latest_heights(self) -> Bool {
   every slot in @slots { slot.height == (slot.own_height else @row_height) }
+}
+
+pub spec fn keeps_place(before: Column, after: Column, position: Int) -> Bool {
+  0 <= position < min(before.slots.size, after.slots.size)
+    and after.slots[position].top == before.slots[position].top
+    and after.slots[position].height == before.slots[position].height
 }

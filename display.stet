@@ -2,7 +2,7 @@
 
 part arrange
 
-import ./column { Column, OwnHeight, RowHeight }
+import ./column { Column, OwnHeight, RowHeight, keeps_place }
 import ./hold { Hold }
 import ./waiting { fewest_changes, is_rising, rising_ranks_are_positions }
 
@@ -12,7 +12,8 @@ pub type Row<K: Key + Copy + Owned, V: Equal + Copy + Owned> {
   pub readonly content: V,
   // A deleted row is only a placeholder, which keeps the held rows where they are.
   pub readonly is_deleted: Bool,
-  // When it was added, moved or restored to the position that it's in.
+  // When it was added or restored, or an update or catching up last changed its position, its top
+  // or its height.
   pub readonly arrived_at: MonotonicTime,
   // When its content last changed, or when it arrived if that's later.
   pub readonly edited_at: MonotonicTime,
@@ -56,7 +57,8 @@ pub fn Display.update(
   now: MonotonicTime,
 ) {
   proved require own_heights.size == latest.size
-  claim keeps_held(old @rows, @rows, hold) and records_changes(old @rows, @rows, now)
+  claim keeps_held(old @rows, @rows, hold)
+    and records_changes(old @rows, old @column, @rows, @column, now)
   claim identical(@latest, old latest) and @own_heights == old own_heights
   claim flows_in_order(@rows, @latest, hold)
     or (keeps_held(old @rows, @rows, hold.extended_to_top())
@@ -73,7 +75,7 @@ pub fn Display.update(
     column = @column.rearranged(ranks, @own_heights, staying)
   }
 
-  @rows = arranged_rows(ranks, @rows, @latest, now)
+  @rows = arranged_rows(ranks, @rows, @latest, @column, column, now)
   @column = column
   proof rising_is_in_order(@rows, @latest, ranks)
   @waiting = count_waiting(ranks, @column)
@@ -82,13 +84,15 @@ pub fn Display.update(
 // Shows the latest ordering exactly.
 pub fn Display.settle(edit self, now: MonotonicTime) {
   claim @waiting == 0 and @rows.size <= (old @rows).size
-  claim records_changes(old @rows, @rows, now) and identical(@latest, old @latest)
+  claim records_changes(old @rows, old @column, @rows, @column, now)
+    and identical(@latest, old @latest)
 
   if @waiting == 0 { return }
   proof pigeonhole(@latest.keys(), key => key, @rows.map(row => row.key))
   ranks = arrange(@rows, @latest, Hold {})
-  @rows = arranged_rows(ranks, @rows, @latest, now)
-  @column = @column.rearranged(ranks, @own_heights, Hold {})
+  column = @column.rearranged(ranks, @own_heights, Hold {})
+  @rows = arranged_rows(ranks, @rows, @latest, @column, column, now)
+  @column = column
   @waiting = 0
 }
 
@@ -183,17 +187,22 @@ pub spec fn lists<K: Key + Copy + Owned, V: Equal + Copy + Owned>(
   }
 }
 
-// A row that's new to its position arrived `now`, and any other keeps its arrival time. A
-// placeholder is the row that was there before, with its last content and times.
+// A row that's new to its position, top or height arrived `now`, and any other keeps its arrival
+// time. A placeholder is the row that was there before, with its last content and times.
 pub spec fn records_changes<K: Key + Copy + Owned, V: Equal + Copy + Owned>(
   before: [Row<K, V>],
+  column_before: Column,
   after: [Row<K, V>],
+  column_after: Column,
   now: MonotonicTime,
 ) -> Bool {
   every i, row in after {
     if row.is_deleted {
       i < before.size and identical(row, Row { ..before[i], is_deleted: true })
-    } else if i < before.size and before[i].key == row.key and not before[i].is_deleted {
+    } else if i < before.size
+        and before[i].key == row.key
+        and not before[i].is_deleted
+        and keeps_place(column_before, column_after, i) {
       row.arrived_at == before[i].arrived_at and records_edit(before[i], row, now)
     } else {
       row.arrived_at == now and row.edited_at == now

@@ -122,7 +122,9 @@ pub type LiveList<K: Key + Copy + Owned, V: Equal + Copy + Owned> {
 
   // Whichever call moves or changes a row, its time is recorded for the verdicts. The other rows
   // keep their times.
-  claim every pub method { records_changes((old self).rows(), @rows(), @now) }
+  claim every pub method except [resize] {
+    records_changes((old self).rows(), old @display.column, @rows(), @display.column, @now)
+  }
 
   // Each call changes only the input that it's about.
   claim every pub method { @options == old @options }
@@ -404,6 +406,15 @@ pub fn LiveList.activate(
 pub fn LiveList.resize(edit self, layout: Layout, now: MonotonicTime) {
   claim @now == max(old @now, now) and @layout == layout
   claim @shifted_at == if (old self).is_shifted_by(layout) { some(@now) } else { old @shifted_at }
+
+  // The new heights change no row's times, though catching up afterward may.
+  spec drawn = if layout.row_height == old @layout.row_height {
+    old @display.column
+  } else {
+    (old @display.column).resized(layout.row_height)
+  }
+
+  claim records_changes((old self).rows(), drawn, @rows(), @display.column, @now)
 
   appears = @layout.is_hidden() and not layout.is_hidden()
   has_new_height = layout.row_height != @layout.row_height

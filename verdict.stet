@@ -6,8 +6,8 @@ import ./display { Row }
 pub type Verdict<K: Key + Copy + Owned> =
   // The row had been in its place, and unchanged, for longer than the reaction time.
   | trusted(K)
-  // The row was added, moved or restored within the reaction time, or the whole list shifted, so
-  // another may have been meant.
+  // The row was added, moved, restored or given another height within the reaction time, or the
+  // whole list shifted, so another may have been meant.
   | just_arrived(K)
   // It's the row that was meant, but its content changed within the reaction time.
   | just_edited(K)

@@ -228,3 +228,36 @@ test "a held row's top is exact, even if it's too large to report" {
   give(edit list, "A B6 C5 D5", 2100)
   expect drawn(list) == "A{most} B5 C5 D5" and tops(list) == [0, most, most, most]
 }
+
+test "a row arrives if its top or its height changes, for the keyboard too" {
+  var list = mixed()
+  give(edit list, "A B70 C40 D90 E F50", 2000)
+  (y, key) = each((15, 'A'), (95, 'B'), (120, 'C'), (180, 'D'), (245, 'E'))
+  verdict = if each(false, true) {
+    list.click(point(y), at(2100))
+  } else {
+    list.activate(key, at(2100))
+  }
+
+  expect verdict == if key is 'A' | 'E' { :trusted(key) } else { :just_arrived(key) }
+}
+
+test "a row whose height waited arrives when the list catches up, as do those below" {
+  var list = holding_d()
+  give(edit list, "A B60 C40 D120 E F50", 2100)
+  expect list.rows() == mixed().rows()
+  list.tick(at(5000))
+  expect list.rows().map(row => row.arrived_at) == [0, 0, 0, 5000, 5000, 5000].map(ms => at(ms))
+}
+
+test "rows that grow into the pointer's path arrive, and are held from then on" {
+  var list = mixed()
+  list.move_pointer(point(400), at(2000))
+  if each(false, true) { list.move_focus('A', at(2000)) }  // Then they grow by catching up.
+  give(edit list, "A145 B60 C40 D100 E F50", 2100)
+  list.remove_focus(at(2100))
+  expect tops(list)[5] == 375 and held(list) == "F" and list.next_tick() == at(5000)
+  give(edit list, "A B60 C40 D100 E F50", 2200)
+  expect tops(list)[5] == 375 and list.waiting() == 1
+  expect list.click(point(400), at(2300)) == :just_arrived('F')
+}

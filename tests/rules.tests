@@ -1,7 +1,7 @@
 // Plays random sessions, and watches the screen as a user would. The watcher keeps every frame, and
 // works out from those alone what each rule requires. It shares no code with the package.
 
-import holdstill { DuplicateKey, Layout, LiveList, Options, Point, Verdict }
+import holdstill { DuplicateKey, Layout, LiveList, Options, OwnHeight, Place, Point, Verdict }
 import random
 
 // These are small, so that steps often meet on the same row or at a limit. Times are in ms.
@@ -10,6 +10,7 @@ type Score = Int where 0 <= it < 2
 type Across = Int where -2 <= it < 6
 type Down = Int where -2 <= it < 20
 type Length = Int where 0 <= it < 5
+type Height = Int where 1 <= it <= 4
 
 table Pause | ms: Int {
   instant   | 0
@@ -59,6 +60,7 @@ fn Settings.options(self) -> Options {
 
 type Action =
   | update(List<(Id, Score)>)
+  | update_with_heights(List<(Id, Score, Height?)>)
   // An update with this key both before and after the items.
   | repeat(Id, List<(Id, Score)>)
   | resize(Shape)
@@ -75,8 +77,8 @@ type Action =
   | tick
   | timer
 
-data Seen { id: Int, score: Int, is_deleted: Bool }
-data Frame { since: Int, rows: List<Seen> }
+data Seen { id: Int, score: Int, is_deleted: Bool, height: Int }
+data Frame { since: Int, rows: List<Seen>, is_resized: Bool = false }
 data Movement { point: Point, ms: Int }
 
 // The position that was pressed, if it had a row, and the shifts that had been reported by then.
@@ -92,6 +94,8 @@ type Session {
   clock: Int = 10_000,
   ms: Int = 0,
   latest: List<(Int, Int)> = [],
+  // What the last ordering to list each row gave it.
+  own_heights: Map<Int, Height?> = Map(),
   frames: List<Frame> = [Frame { since: 0, rows: [] }],
   // The time of every shift so far.
   shifts: List<Int> = [],
@@ -124,24 +128,43 @@ fn if_earlier(made: Int, stamp: Int) -> MonotonicTime? {
 }
 
 fn look_at(list: LiveList<Int, Int>) -> List<Seen> {
-  list.rows().map(row => Seen { id: row.key, score: row.content, is_deleted: row.is_deleted })
+  var rows = List<Seen>()
+  for position, row in list.rows() {
+    Place { top, height } = list.place_of(position) else panic("a row has no place")
+    expect top == bottom_of(rows)
+    rows.push(Seen { id: row.key, score: row.content, is_deleted: row.is_deleted, height })
+  }
+
+  expect list.total_height() == bottom_of(rows)
+  rows
+}
+
+fn bottom_of(rows: [Seen]) -> Int { rows.sum(row => row.height) }
+
+fn is_unmoved(before: [Seen], after: [Seen], at: Int) -> Bool {
+  at < min(before.size, after.size)
+    and before[at].id == after[at].id
+    and before[at].height == after[at].height
+    and bottom_of(before[..at]) == bottom_of(after[..at])
 }
 
 fn Session.screen(self) -> [Seen] { @frames[@frames.size - 1].rows }
 
 fn Session.caught_up(self) -> List<Seen> {
-  @latest.map(((id, score)) => Seen { id, score, is_deleted: false })
+  @latest.map(((id, score)) => Seen { id, score, is_deleted: false, height: @latest_height(id) })
 }
+
+fn Session.latest_height(self, id: Int) -> Int { @own_heights[id] else @layout.row_height }
 
 fn Session.point(self) -> Point? { @trail.last()?.point }
 
 fn Session.position_at(self, point: Point) -> Int? {
-  height = @layout.row_height
-  if 0 <= point.x < @layout.width and 0 <= point.y < height * @screen().size {
-    point.y / height
-  } else {
-    none
-  }
+  if 0 <= point.x < @layout.width { @level_with(point.y) } else { none }
+}
+
+fn Session.level_with(self, y: Int) -> Int? {
+  rows = @screen()
+  up_to(rows.size).find_where(at => bottom_of(rows[..at]) <= y < bottom_of(rows[..at + 1]))
 }
 
 fn Session.is_pointer_active(self) -> Bool {
@@ -177,13 +200,13 @@ fn Session.heading_from(self, point: Point) -> Point {
 fn Session.held_by_path(self) -> List<Int> {
   here = @point() else return []
   there = @heading_from(here)
-  Layout { width, row_height, margin } = @layout
+  Layout { width, margin, .. } = @layout
   up_to(@screen().size).filter(position => {
-    top = position * row_height
+    top = bottom_of(@screen()[..position])
     @is_pointer_active()
       and width != 0
       and crosses(here.x, there.x, -margin, width + margin)
-      and crosses(here.y, there.y, top - margin, top + row_height + margin)
+      and crosses(here.y, there.y, top - margin, top + @screen()[position].height + margin)
   })
 }
 
@@ -223,12 +246,20 @@ fn Session.next_lapse(self) -> Int? {
   lapses.min()
 }
 
-// What an update should show. The held rows are taken out of the latest ordering, and put back
-// where they were. So are as many deleted rows as it takes to fill the space above them.
+// What an update should show.
 fn Session.rearranged(self) -> List<Seen> {
+  held = @held()
+  flowed = @arranged_around(held)
+  if held.all(at => bottom_of(flowed[..at]) == bottom_of(@screen()[..at])) { return flowed }
+  @arranged_around(up_to(held[held.size - 1] + 1))
+}
+
+// The held rows are taken out of the latest ordering, and put back
+// where they were. So are as many deleted rows as it takes to fill the space above them.
+fn Session.arranged_around(self, held: [Int]) -> List<Seen> {
   before = @screen()
   current = @caught_up()
-  var staying = @held()
+  var staying = copy held
   var rows = current.filter(row => not staying.any(at => before[at].id == row.id))
   end = (staying.last() else -1) + 1
   var spare =
@@ -237,7 +268,8 @@ fn Session.rearranged(self) -> List<Seen> {
 
   for at in staying.sorted() {
     placeholder = Seen { ..before[at], is_deleted: true }
-    rows.insert(at, current.first_where(row => row.id == before[at].id) else placeholder)
+    staying_row = current.first_where(row => row.id == before[at].id) else placeholder
+    rows.insert(at, Seen { ..staying_row, height: before[at].height })
   }
 
   rows
@@ -254,6 +286,8 @@ fn Session.fair_verdict(self, position: Int?, chosen: Int) -> Verdict<Int> {
     if @frames[next].since < chosen - @settings.reaction_time.ms { break }
     earlier = @frames[next - 1].rows.get(at) else return :just_arrived(row.id)
     if earlier.id != row.id or earlier.is_deleted { return :just_arrived(row.id) }
+    has_moved = not is_unmoved(@frames[next - 1].rows, @frames[next].rows, at)
+    if has_moved and not @frames[next].is_resized { return :just_arrived(row.id) }
     if earlier.score != row.score { is_edited = true }
   }
 
@@ -297,6 +331,12 @@ fn Session.focus(edit self, id: Int) {
   @focus_used = @ms
 }
 
+fn Session.add_if_new(edit self, id: Int, score: Int, height: Height?) {
+  if @latest.any(item => item.0 == id) { return }
+  @latest.push((id, score))
+  @own_heights[id] = height
+}
+
 fn Session.refuse(edit self, ordering: [(Int, Int)], now: MonotonicTime) {
   before = copy @list
   position = up_to(ordering.size)
@@ -318,11 +358,15 @@ fn Session.act(edit self, action: Action, stamp: Int, made: Int) {
   match action {
     :update(items) => {
       @latest = []
-      for (id, score) in items {
-        if not @latest.any(item => item.0 == id) { @latest.push((id, score)) }
-      }
-
+      for (id, score) in items { @add_if_new(id, score, none) }
       @list.update(@latest, now)
+    }
+    :update_with_heights(items) => {
+      @latest = []
+      for (id, score, height) in items { @add_if_new(id, score, height) }
+      var ordering = List<(Int, Int, OwnHeight?)>()
+      for (id, score) in @latest { ordering.push((id, score, @own_heights[id])) }
+      @list.update_with_heights(ordering, now)
     }
     :repeat(id, items) => {
       var ordering: List<(Int, Int)> = [(id, 0)]
@@ -334,6 +378,11 @@ fn Session.act(edit self, action: Action, stamp: Int, made: Int) {
       was = replace(edit @layout, shape.layout())
       if was.row_height != @layout.row_height or (was.width == 0 and @layout.width != 0) {
         @shifts.push(@ms)
+      }
+
+      if was.row_height != @layout.row_height {
+        rows = @screen().map(row => Seen { ..row, height: @latest_height(row.id) })
+        @frames.push(Frame { since: @ms, rows, is_resized: true })
       }
 
       @list.resize(@layout, now)
@@ -390,9 +439,12 @@ fn Session.act(edit self, action: Action, stamp: Int, made: Int) {
   }
 }
 
-// The number of rows that aren't in the longest run that's already in order, found the slow way.
-fn changes_needed(rows: [Seen], latest: [(Int, Int)]) -> Int {
-  ranks = rows.filter_map(row => latest.find_where(item => item.0 == row.id))
+// The number of rows that aren't in the longest run that's already in order and at the right
+// heights, found the slow way.
+fn changes_needed(rows: [Seen], latest: [Seen]) -> Int {
+  ranks = rows.filter_map(
+    row => latest.find_where(item => item.id == row.id and item.height == row.height)
+  )
   var longest = List.filled(ranks.size, 1)
   for i in 0..ranks.size {
     for j in 0..i {
@@ -419,7 +471,7 @@ fn Session.step(
 
   // The rows that are in use hold still.
   if @is_pointer_active() and @point() is some(point) and @position_at(point) is some(position) {
-    expect rows[position].id == before[position].id
+    expect is_unmoved(before, rows, position)
   }
 
   if @is_focus_active() {
@@ -433,14 +485,15 @@ fn Session.step(
   expect Set.of(rows.map(row => row.id)).size == rows.size
 
   // The list only falls behind while it's in use, and says by how much.
-  is_exact = live == @latest and live.size == rows.size
+  is_exact = rows == @caught_up()
   expect is_exact or @is_pointer_active() or @is_focus_active()
   expect is_exact or @is_held_down or @list.next_tick() is not none
   expect (@list.waiting() == 0) == is_exact
-  expect @list.waiting() == changes_needed(rows, @latest)
+  expect @list.waiting() == changes_needed(rows, @caught_up())
 
   // A new ordering takes effect at once outside the held rows, and nothing else half applies one.
-  if action is :update(_) {
+  for position in @held() { expect is_unmoved(before, rows, position) }
+  if action is :update(_) | :update_with_heights(_) {
     expect rows == @rearranged()
   } else if @held().is_empty() {
     expect is_exact
@@ -452,6 +505,11 @@ fn Session.step(
   @end_pause_if_over()  // New rows may be in the pointer's path.
   held = @held()
   for position in -1..=@screen().size { expect @list.is_held(position) == held.has(position) }
+  for position in 0..=rows.size {
+    edge = bottom_of(rows[..position])
+    for y in [edge - 1, edge] { expect @list.position_at(y) == @level_with(y) }
+  }
+
   @check_ticks()
 }
 
@@ -467,8 +525,16 @@ fn Session.check_ticks(self) {
     alone.tick(now)
   }
 
-  expect alone.next_tick() is none
   expect look_at(alone) == @caught_up() or @is_held_down
+
+  // If catching up grew the list into the pointer's path, those rows are held until it lapses.
+  if alone.next_tick() is some(due) {
+    expect @held_by_path().is_empty() and alone.total_height() > bottom_of(@screen())
+    expect due == time_at(@pointer_used + @settings.pointer_timeout.ms)
+    alone.tick(due)
+  }
+
+  expect alone.next_tick() is none
 }
 
 test "the rules hold in any session" (steps: List<(Pause, Action)>) {
@@ -545,4 +611,41 @@ test "the rules hold in busy sessions with any options, and events out of order"
     wait = pick(edit rng, Delay.all)
     session.step(pick(edit rng, Pause.all), random_action(edit rng), lag, wait)
   }
+}
+
+// The rows mostly keep their heights and their order, so that they can often flow around a held
+// one.
+fn Session.random_heights(self, edit rng: random.Rng) -> Action {
+  var items = List.filled_by<(Id, Score, Height?)>(8, id => {
+    is_changed = rng.below(8) == 0 or not @own_heights.has(id)
+    (id, rng.below(9) / 8, if is_changed { Height.of(rng.below(5)) } else { @own_heights[id] })
+  })
+
+  for _ in 0..rng.below(3) { items.swap(rng.below(8), rng.below(8)) }
+  items.retain(_ => rng.below(8) > 0)
+  :update_with_heights(items)
+}
+
+test "the rules hold in busy sessions with mixed heights" {
+  var rng = random.new(each(0..100))
+  var session = Session.new(random_shape(edit rng), random_settings(edit rng))
+  for _ in 0..300 {
+    var action = random_action(edit rng)
+    if action is :update(_) and rng.below(10) > 0 { action = session.random_heights(edit rng) }
+    lag = pick(edit rng, Delay.all)
+    wait = pick(edit rng, Delay.all)
+    session.step(pick(edit rng, Pause.all), action, lag, wait)
+  }
+}
+
+test "the rules hold when the last of two ticks makes the list grow into the pointer's path" {
+  var session = Session.new(
+    Shape { width: 4, extra_height: 0, margin: 0 },
+    Settings { focus_timeout: :reaction },
+  )
+  session.step(:instant, :update([(0, 0), (1, 0)]))
+  session.step(:instant, :move(0, 0))
+  session.step(:instant, :move(0, 4))
+  session.step(:blink, :focus(0))
+  session.step(:instant, :update_with_heights([(0, 0, 4), (1, 0, none)]))
 }

@@ -20,7 +20,10 @@ fn arrange<K: Key + Copy + Owned, V: Equal + Copy + Owned>(
     result.size == latest.size and every i, entry in result { entry == i }
   }
 
-  flowing = flowing_ranks(shown, latest, hold)
+  // Looking a key up is slow, and every row may be held, so it's only done once.
+  held =
+    List.filled_by(shown.size, i => if hold.has(i) { latest.position(shown[i].key) } else { none })
+  flowing = flowing_ranks(held, latest.size)
   stays = staying_rows(shown, latest, hold, flowing.size)
   prove stays.count(is_staying => not is_staying) <= flowing.size by {
     if stays.count(is_staying => not is_staying) > flowing.size {
@@ -53,7 +56,7 @@ fn arrange<K: Key + Copy + Owned, V: Equal + Copy + Owned>(
 
     position = ranks.size
     if position < stays.size and stays[position] {
-      ranks.push(latest.position(shown[position].key))
+      ranks.push(held[position])
     } else {
       ranks.push(flowing[next])
       next += 1
@@ -64,34 +67,29 @@ fn arrange<K: Key + Copy + Owned, V: Equal + Copy + Owned>(
 }
 
 // Lists the ranks of the rows that aren't held, in order.
-fn flowing_ranks<K: Key + Copy + Owned, V: Equal + Copy + Owned>(
-  shown: [Row<K, V>],
-  latest: Map<K, V>,
-  hold: Hold,
-) -> List<Int> {
+fn flowing_ranks(held: [Int?], count: Size) -> List<Int> {
+  proved require every entry in held {
+    if entry is some(rank) { 0 <= rank < count }
+  }
+
   claim every i, rank in result {
-    0 <= rank < latest.size and every j in 0..i { result[j] < rank }
+    0 <= rank < count and every j in 0..i { result[j] < rank }
   }
 
-  claim every rank in 0..latest.size {
-    result.has(rank) != holds_key(shown, hold, latest.key_at(rank))
+  claim every rank in 0..count { result.has(rank) != held.any(entry => entry == rank) }
+  claim if held.all(entry => entry is none) {
+    result.size == count and every i, rank in result { rank == i }
   }
 
-  claim if hold.is_empty() {
-    result.size == latest.size and every i, rank in result { rank == i }
-  }
+  var is_held = List.filled(count, false)
+  for position, entry in held {
+    invariant every rank in 0..count { is_held[rank] == held[..position].any(done => done == rank) }
 
-  var is_held = List.filled(latest.size, false)
-  for position, row in shown {
-    invariant every rank in 0..latest.size {
-      is_held[rank] == holds_key(shown[..position], hold, latest.key_at(rank))
-    }
-
-    if hold.has(position) and latest.position(row.key) is some(rank) { is_held[rank] = true }
+    if entry is some(rank) { is_held[rank] = true }
   }
 
   var ranks = List<Int>()
-  for rank in 0..latest.size {
+  for rank in 0..count {
     if not is_held[rank] { ranks.push(rank) }
   }
 
@@ -229,14 +227,6 @@ spec fn has_ranks<K: Key + Copy + Owned, V: Equal + Copy + Owned>(
   ranks: [Int?],
 ) -> Bool {
   rows.size == ranks.size and every i, row in rows { ranks[i] == latest.position(row.key) }
-}
-
-spec fn holds_key<K: Key + Copy + Owned, V: Equal + Copy + Owned>(
-  rows: [Row<K, V>],
-  hold: Hold,
-  key: K,
-) -> Bool {
-  any i, row in rows { hold.has(i) and row.key == key }
 }
 
 // If each position that has to be filled had a row that's now flowing, there are enough to fill

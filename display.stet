@@ -89,7 +89,7 @@ pub fn Display.settle(edit self, now: MonotonicTime) {
 
   if @waiting == 0 { return }
   proof pigeonhole(@latest.keys(), key => key, @rows.map(row => row.key))
-  ranks = arrange(@rows, @latest, Hold {})
+  ranks = List.filled_by<Int?>(@latest.size, rank => rank)
   column = @column.rearranged(ranks, @own_heights, Hold {})
   @rows = arranged_rows(ranks, @rows, @latest, @column, column, now)
   @column = column

@@ -18,7 +18,15 @@ pub fn fewest_changes(ranks: [Int?]) -> Size {
     }
 
     rank = entry else continue
-    length = lowest_ends.partition_point(end => end < rank)
+
+    // Most rows are usually in order, and need no search.
+    is_highest = lowest_ends.last() is some(last) and last < rank
+    length = if is_highest {
+      lowest_ends.size
+    } else {
+      lowest_ends.partition_point(end => end < rank)
+    }
+
     if length == lowest_ends.size { lowest_ends.push(rank) } else { lowest_ends[length] = rank }
   }
 

@@ -1,6 +1,6 @@
 // Runs a very long list through each kind of call, and prints how long they take.
 
-import holdstill { Layout, LiveList, Point }
+import holdstill { Layout, LiveList, OwnHeight, Point }
 import random
 
 const row_count = 100_000
@@ -17,6 +17,11 @@ fn check(is_right: Bool, what: Str) {
 }
 
 fn main() {
+  with_equal_heights()
+  with_mixed_heights()
+}
+
+fn with_equal_heights() {
   now = Clock.monotonic()
   var rng = random.new(1)
   var ordering = List.filled_by(row_count, i => ("row {i}", i))
@@ -39,4 +44,39 @@ fn main() {
   list.update(ordering, now + 3s)
   timed("catch up", 1, _ => list.tick(now + 1m))
   check(list.rows().map(row => (row.key, row.content)) == ordering, "the list caught up")
+}
+
+fn with_mixed_heights() {
+  now = Clock.monotonic()
+  var rng = random.new(1)
+  var ordering = List.filled_by(row_count, i => ("row {i}", i, OwnHeight.of(rng.below(200))))
+  var list = LiveList<Text, Int>.new(Layout { width: 400, row_height: 30 })
+  list.update_with_heights(ordering, now)
+
+  // This is the slowest kind of update: the rows can't flow, so they all have to stay.
+  total = list.total_height()
+  last = Point { x: 0, y: total - 1 }
+  last_key = ordering[row_count - 1].0
+  list.move_pointer(last, now + 1s)
+  ordering[0].2 = 1_000_000_000
+  rng.shuffle(edit ordering)
+  timed("mixed update", 10, _ => list.update_with_heights(ordering, now + 1s))
+  check(list.total_height() == total and list.rows()[0].key == "row 0", "every row stayed")
+  timed(
+    "mixed move_pointer",
+    100_000,
+    i => list.move_pointer(Point { ..last, x: i % 400 }, now + 1s),
+  )
+  timed("place_of and position_at", row_count, position => {
+    place = list.place_of(position) else panic("a row has no place")
+    check(list.position_at(place.top) == position, "each row is at its top")
+  })
+
+  check(list.click(last, now + 2s) == :trusted(last_key), "the last row held still")
+
+  list.move_focus(last_key, now + 2s)
+  timed("new row height", 1, _ => list.resize(Layout { width: 400, row_height: 20 }, now + 3s))
+  timed("mixed catch up", 1, _ => list.tick(now + 1m))
+  check(list.rows().map(row => row.key) == ordering.map(item => item.0), "the list caught up")
+  check(list.total_height() == ordering.sum(item => Int(item.2 else 20)), "no height is waiting")
 }

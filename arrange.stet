@@ -148,6 +148,7 @@ fn arranged_rows<K: Key + Copy + Owned, V: Equal + Copy + Owned>(
   now: MonotonicTime,
 ) -> List<Row<K, V>> {
   proved require shown.all_distinct(row => row.key) and is_arrangement(ranks, shown, latest)
+  proved require every i, entry in ranks { entry is not none or keeps_heights(before, after, i) }
   claim has_ranks(result, latest, ranks) and has_each_once(result, latest)
   claim every row in result { is_up_to_date(row, latest) }
   claim records_changes(shown, before, result, after, now)

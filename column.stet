@@ -62,8 +62,14 @@ pub fn Column.rearranged(self, ranks: [Int?], own_heights: [OwnHeight?], hold: H
     if entry is some(rank) { 0 <= rank < own_heights.size } else { i < @slots.size }
   }
 
+  claim result.row_height == @row_height and result.slots.size == ranks.size
+  claim every i, slot in result.slots { @calls_for(slot, i, ranks[i], own_heights, hold) }
+
   var column = Column.new(@row_height, ranks.size)
   for position, entry in ranks {
+    invariant column.row_height == @row_height and column.slots.size == position
+    invariant every i, slot in column.slots { @calls_for(slot, i, ranks[i], own_heights, hold) }
+
     own_height = if entry is some(rank) { own_heights[rank] } else { @slots[position].own_height }
     if (entry is none or hold.has(position)) and @slots.get(position) is some(drawn) {
       column.push(drawn.height, own_height)
@@ -77,8 +83,16 @@ pub fn Column.rearranged(self, ranks: [Int?], own_heights: [OwnHeight?], hold: H
 
 // Returns the same rows at their latest heights, under a layout that has this row height.
 pub fn Column.resized(self, row_height: RowHeight) -> Column {
+  claim result.row_height == row_height and result.is_at_latest_heights()
+  claim result.slots.size == @slots.size
+  claim every i, slot in result.slots { slot.own_height == @slots[i].own_height }
+
   var column = Column.new(row_height, @slots.size)
-  for slot in @slots {
+  for position, slot in @slots {
+    invariant column.row_height == row_height and column.is_at_latest_heights()
+    invariant column.slots.size == position
+    invariant every i, done in column.slots { done.own_height == @slots[i].own_height }
+
     column.push(slot.own_height else row_height, slot.own_height)
   }
 
@@ -86,6 +100,8 @@ pub fn Column.resized(self, row_height: RowHeight) -> Column {
 }
 
 pub fn Column.moves_held_row(self, before: Column, hold: Hold) -> Bool {
+  claim result == any i, slot in before.slots { hold.has(i) and @slots.get(i)?.top != slot.top }
+
   for position, slot in before.slots {
     if hold.has(position) and @slots.get(position)?.top != slot.top { return true }
   }
@@ -160,4 +176,46 @@ pub spec fn keeps_place(before: Column, after: Column, position: Int) -> Bool {
   0 <= position < min(before.slots.size, after.slots.size)
     and after.slots[position].top == before.slots[position].top
     and after.slots[position].height == before.slots[position].height
+}
+
+// Both the height that the row is drawn at and its own height are as they were.
+pub spec fn keeps_heights(before: Column, after: Column, position: Int) -> Bool {
+  0 <= position < min(before.slots.size, after.slots.size)
+    and after.slots[position].height == before.slots[position].height
+    and after.slots[position].own_height == before.slots[position].own_height
+}
+
+// The slot has the heights that `rearranged` should give the row with this position and rank.
+spec fn Column.calls_for(
+  self,
+  slot: Slot,
+  position: Int,
+  entry: Int?,
+  own_heights: [OwnHeight?],
+  hold: Hold,
+) -> Bool {
+  drawn = @slots.get(position)
+  match entry {
+    some(rank) => 0 <= rank < own_heights.size
+      and slot.own_height == own_heights[rank]
+      and slot.height
+        == if hold.has(position) and drawn is some(held) {
+          held.height
+        } else {
+          slot.own_height else @row_height
+        }
+    none =>
+      drawn is some(last) and slot.own_height == last.own_height and slot.height == last.height
+  }
+}
+
+// A row's top only depends on the heights above it.
+pub proof fn same_heights_keep_places(before: Column, after: Column, end: Int) {
+  require 0 <= end <= min(before.slots.size, after.slots.size)
+  require every i in 0..end { after.slots[i].height == before.slots[i].height }
+  claim every i in 0..end { keeps_place(before, after, i) }
+  decreases end
+
+  if end > 0 { same_heights_keep_places(before, after, end - 1) }
+  if end > 1 { prove keeps_place(before, after, end - 2) }
 }

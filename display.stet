@@ -2,7 +2,9 @@
 
 part arrange
 
-import ./column { Column, OwnHeight, RowHeight, keeps_place }
+import ./column {
+  Column, OwnHeight, RowHeight, keeps_heights, keeps_place, same_heights_keep_places,
+}
 import ./hold { Hold }
 import ./waiting { fewest_changes, is_rising, rising_ranks_are_positions }
 
@@ -40,6 +42,10 @@ pub type Display<K: Key + Copy + Owned, V: Equal + Copy + Owned> {
 }
   claim @column.slots.size == @rows.size and @own_heights.size == @latest.size
   claim every row in @rows { is_up_to_date(row, @latest) }
+  claim every i, row in @rows {
+    if @latest.position(row.key) is some(rank) { @column.slots[i].own_height == @own_heights[rank] }
+  }
+
   claim has_each_once(@rows, @latest)
   claim (@waiting == 0) == (is_in_order(@rows, @latest) and @column.is_at_latest_heights())
 
@@ -57,22 +63,36 @@ pub fn Display.update(
   now: MonotonicTime,
 ) {
   proved require own_heights.size == latest.size
-  claim keeps_held(old @rows, @rows, hold)
-    and records_changes(old @rows, old @column, @rows, @column, now)
+  claim records_changes(old @rows, old @column, @rows, @column, now)
   claim identical(@latest, old latest) and @own_heights == old own_heights
-  claim flows_in_order(@rows, @latest, hold)
-    or (keeps_held(old @rows, @rows, hold.extended_to_top())
-      and flows_in_order(@rows, @latest, hold.extended_to_top()))
+  claim @column.row_height == old @column.row_height
+  claim @keeps_held_from(old self, hold) and @is_updated_from(old self, hold)
   claim if hold.is_empty() { @waiting == 0 }
 
   @latest = latest
   @own_heights = own_heights
   var ranks = arrange(@rows, @latest, hold)
   var column = @column.rearranged(ranks, @own_heights, hold)
+  prove if has_one_height(@column, @own_heights) { not column.moves_held_row(@column, hold) } by {
+    same_heights_keep_places(@column, column, min(@rows.size, ranks.size))
+  }
+
   if column.moves_held_row(@column, hold) {
     staying = hold.extended_to_top()
     ranks = arrange(@rows, @latest, staying)
     column = @column.rearranged(ranks, @own_heights, staying)
+    spec end = min(
+      @rows.size,
+      max(
+        if hold.pointer.is_empty() { 0 } else { hold.pointer.end },
+        if hold.focus.is_empty() { 0 } else { hold.focus.end },
+      ),
+    )
+    prove if end > 0 {
+      end <= ranks.size and ranks[end - 1] == @latest.position(@rows[end - 1].key)
+    }
+
+    proof same_heights_keep_places(@column, column, end)
   }
 
   @rows = arranged_rows(ranks, @rows, @latest, @column, column, now)
@@ -86,6 +106,7 @@ pub fn Display.settle(edit self, now: MonotonicTime) {
   claim @waiting == 0 and @rows.size <= (old @rows).size
   claim records_changes(old @rows, old @column, @rows, @column, now)
     and identical(@latest, old @latest)
+  claim @own_heights == old @own_heights and @column.row_height == old @column.row_height
 
   if @waiting == 0 { return }
   proof pigeonhole(@latest.keys(), key => key, @rows.map(row => row.key))
@@ -98,6 +119,9 @@ pub fn Display.settle(edit self, now: MonotonicTime) {
 
 // Takes a new row height from the layout, and gives every row its latest height.
 pub fn Display.resize(edit self, row_height: RowHeight) {
+  claim identical(@column, (old @column).resized(row_height)) and identical(@rows, old @rows)
+  claim identical(@latest, old @latest) and @own_heights == old @own_heights
+
   @column = @column.resized(row_height)
   ranks = @rows.map(row => @latest.position(row.key))
   proof rising_is_in_order(@rows, @latest, ranks)
@@ -138,6 +162,34 @@ fn count_waiting(ranks: [Int?], column: Column) -> Size {
 }
 
 // The claims above are written in terms of these definitions.
+
+// The other rows have flowed around the held ones, or else have stayed down to the last of those.
+// They always flow if every row has the layout's height.
+pub spec fn Display.is_updated_from(self, before: Display<K, V>, hold: Hold) -> Bool {
+  @flows_around(hold)
+    or (not has_one_height(before.column, @own_heights)
+      and @keeps_held_from(before, hold.extended_to_top())
+      and @flows_around(hold.extended_to_top()))
+}
+
+spec fn has_one_height(column: Column, own_heights: [OwnHeight?]) -> Bool {
+  column.slots.all(slot => slot.height == column.row_height)
+    and own_heights.all(own => (own else column.row_height) == column.row_height)
+}
+
+// Each held row has the position, top and height that it had before.
+pub spec fn Display.keeps_held_from(self, before: Display<K, V>, hold: Hold) -> Bool {
+  keeps_held(before.rows, @rows, hold) and every i in 0..before.rows.size {
+    if hold.has(i) { keeps_place(before.column, @column, i) }
+  }
+}
+
+// Apart from held rows and placeholders, the rows are in the latest order at their latest heights.
+spec fn Display.flows_around(self, hold: Hold) -> Bool {
+  flows_in_order(@rows, @latest, hold) and every i, row in @rows {
+    hold.has(i) or row.is_deleted or @column.has_latest_height(i)
+  }
+}
 
 // Each held position has the row that it had before.
 pub spec fn keeps_held<K: Key + Copy + Owned, V: Equal + Copy + Owned>(
@@ -188,7 +240,7 @@ pub spec fn lists<K: Key + Copy + Owned, V: Equal + Copy + Owned>(
 }
 
 // A row that's new to its position, top or height arrived `now`, and any other keeps its arrival
-// time. A placeholder is the row that was there before, with its last content and times.
+// time. A placeholder is the row that was there before, with its last content, times and heights.
 pub spec fn records_changes<K: Key + Copy + Owned, V: Equal + Copy + Owned>(
   before: [Row<K, V>],
   column_before: Column,
@@ -198,7 +250,9 @@ pub spec fn records_changes<K: Key + Copy + Owned, V: Equal + Copy + Owned>(
 ) -> Bool {
   every i, row in after {
     if row.is_deleted {
-      i < before.size and identical(row, Row { ..before[i], is_deleted: true })
+      i < before.size
+        and identical(row, Row { ..before[i], is_deleted: true })
+        and keeps_heights(column_before, column_after, i)
     } else if i < before.size
         and before[i].key == row.key
         and not before[i].is_deleted

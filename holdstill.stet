@@ -11,7 +11,7 @@ pub module
 
 must not panic
 
-import ./column
+import ./column { Column, keeps_place }
 import ./display {
   Display, by_key, flows_in_order, keeps_held, keeps_position, lists, records_changes,
 }
@@ -101,23 +101,17 @@ pub type LiveList<K: Key + Copy + Owned, V: Equal + Copy + Owned> {
     }
   }
 
-  // No call moves a row that's held, or one that's under an active pointer or has the focus.
-  claim every pub method {
-    every position, row in (old self).rows() {
-      if @is_held(position) or @is_pointed_at(position) or @is_focused(position) {
-        position < @rows().size and @rows()[position].key == row.key
-      }
-    }
+  // No call moves a row that's held, or one that's under an active pointer or has the focus. While
+  // anything is held, only a new ordering changes the rows. `resize` makes the same claims about
+  // the rows as it has resized them.
+  claim every pub method except [resize] { @holds_still((old self).rows(), old @display.column) }
+  claim every pub method except [resize, update, update_with_heights] {
+    @waits_if_held((old self).rows(), old @display.column)
   }
 
   // Once nothing is held, nothing waits.
   claim every pub method {
     if (old self).waits_only_while_held() { @waits_only_while_held() }
-  }
-
-  // While anything is held, only a new ordering changes the rows.
-  claim every pub method except [update, update_with_heights] {
-    @hold().is_empty() or identical(@rows(), (old self).rows())
   }
 
   // Whichever call moves or changes a row, its time is recorded for the verdicts. The other rows
@@ -137,6 +131,7 @@ pub type LiveList<K: Key + Copy + Owned, V: Equal + Copy + Owned> {
   claim every pub method except [press, click, cancel_pointer] { @open_press == old @open_press }
   claim every pub method except [update, update_with_heights] {
     identical(@display.latest, old @display.latest)
+      and @display.own_heights == old @display.own_heights
   }
 
 pub fn LiveList.new(layout: Layout, options: Options = Options {}) -> LiveList<K, V> {
@@ -153,7 +148,14 @@ pub fn LiveList.new(layout: Layout, options: Options = Options {}) -> LiveList<K
 pub fn LiveList.rows(self) -> [Row<K, V>] { @display.rows }
 
 // Where to draw the row at this position, if there is one.
-pub fn LiveList.place_of(self, position: Int) -> Place? { @display.column.place_of(position) }
+pub fn LiveList.place_of(self, position: Int) -> Place? {
+  claim (result is not none) == (0 <= position < @rows().size)
+  claim if result is some(place) and @display.column.slots.get(position) is some(slot) {
+    place.top == min(slot.top, Int.max_value()) and place.height == slot.height
+  }
+
+  @display.column.place_of(position)
+}
 
 // Where the last row ends, or the largest Int if that's less.
 pub fn LiveList.total_height(self) -> Int { @display.column.total_height() }
@@ -213,11 +215,7 @@ pub fn LiveList.update(edit self, ordering: [(K, V)], now: MonotonicTime) fails 
   claim if fails { identical(self, old self) } else { @now == max(old @now, now) }
   claim succeeds == ordering.all_distinct(item => item.0)
   claim if succeeds { @follows(ordering) and @waits_only_while_held() }
-  claim if succeeds {
-    was_held = (old self).hold_at(@now)
-    keeps_held((old self).rows(), @rows(), was_held)
-      and flows_in_order(@rows(), @display.latest, was_held)
-  }
+  claim if succeeds { @is_updated_from(old self) }
 
   @take_ordering(by_key(ordering, item => item), List.filled(ordering.size, none), now)
 }
@@ -227,6 +225,8 @@ pub fn LiveList.update_with_heights(edit self, ordering: [(K, V, OwnHeight?)], n
     fails DuplicateKey {
   claim if fails { identical(self, old self) } else { @now == max(old @now, now) }
   claim succeeds == ordering.all_distinct(item => item.0)
+  claim if succeeds { @follows_with_heights(ordering) and @waits_only_while_held() }
+  claim if succeeds { @is_updated_from(old self) }
 
   @take_ordering(by_key(ordering, item => (item.0, item.1)), ordering.map(item => item.2), now)
 }
@@ -298,7 +298,7 @@ pub fn LiveList.press(edit self, point: Point, now: MonotonicTime, made_at: Mono
   claim @pointer?.point == point and @pointer?.is_pressed == true
   claim @open_press?.at == min(made_at else now, now) and @open_press?.shifted_at == @shifted_at
   claim every position in 0..(old self).rows().size {
-    @is_inside(point, position) == (@open_press?.position == position)
+    (old self).is_inside(point, position) == (@open_press?.position == position)
   }
 
   position = @layout.row_at(point, @display.column)
@@ -319,13 +319,13 @@ pub fn LiveList.click(
   spec shifted_at = if press is some(began) { began.shifted_at } else { old @shifted_at }
 
   claim every position, row in (old self).rows() {
-    if @is_inside(point, position) and (press is none or press?.position == position) {
+    if (old self).is_inside(point, position) and (press is none or press?.position == position) {
       is_fair(result, row, shifted_at, chosen_at, @options.reaction_time)
     }
   }
 
   claim result is :missed or any position in 0..(old self).rows().size {
-    @is_inside(point, position) and (press is none or press?.position == position)
+    (old self).is_inside(point, position) and (press is none or press?.position == position)
   }
 
   claim @now == max(old @now, now)
@@ -336,7 +336,7 @@ pub fn LiveList.click(
   outcome = @judge_click(point, released_at)
   spec hit = @layout.row_at(point, @display.column)
   @use_button(point, none, released_at, now)
-  prove if hit is some(position) { @is_inside(point, position) }
+  prove if hit is some(position) { (old self).is_inside(point, position) }
   outcome
 }
 
@@ -415,6 +415,8 @@ pub fn LiveList.resize(edit self, layout: Layout, now: MonotonicTime) {
   }
 
   claim records_changes((old self).rows(), drawn, @rows(), @display.column, @now)
+  claim @holds_still((old self).rows(), drawn) and @waits_if_held((old self).rows(), drawn)
+  claim layout.row_height == old @layout.row_height or @display.column.is_at_latest_heights()
 
   appears = @layout.is_hidden() and not layout.is_hidden()
   has_new_height = layout.row_height != @layout.row_height
@@ -563,8 +565,41 @@ internal spec fn LiveList.is_shifted_by(self, layout: Layout) -> Bool {
 
 internal spec fn LiveList.has_pointer_at(self, point: Point) -> Bool { @pointer?.point == point }
 
-spec fn LiveList.is_pointed_at(self, position: Int) -> Bool {
-  @is_pointer_active(@now) and @pointer is some(current) and @is_inside(current.point, position)
+// Whether the inputs hold this position, going by where the rows are in this column. A call may
+// bring other rows into the pointer's path, which it didn't have to leave in place.
+spec fn LiveList.is_held_in(self, drawn: Column, position: Int) -> Bool {
+  @is_approached_in(drawn, position) or @is_kept(position) or @is_near_focus(position)
+}
+
+spec fn LiveList.holds_still(self, before: [Row<K, V>], drawn: Column) -> Bool {
+  every position, row in before {
+    if @is_held_in(drawn, position) or @is_pointed_at(drawn, position) or @is_focused(position) {
+      position < @rows().size
+        and @rows()[position].key == row.key
+        and keeps_place(drawn, @display.column, position)
+    }
+  }
+}
+
+spec fn LiveList.waits_if_held(self, before: [Row<K, V>], drawn: Column) -> Bool {
+  every position in 0..before.size {
+    if @is_held_in(drawn, position) {
+      identical(@rows(), before) and identical(@display.column, drawn)
+    }
+  }
+}
+
+spec fn LiveList.is_updated_from(self, before: LiveList<K, V>) -> Bool {
+  was_held = before.hold_at(@now)
+  @display.keeps_held_from(before.display, was_held)
+    and @display.is_updated_from(before.display, was_held)
+}
+
+spec fn LiveList.is_pointed_at(self, drawn: Column, position: Int) -> Bool {
+  point = @pointer?.point else return false
+  @is_pointer_active(@now)
+    and 0 <= point.x < @layout.width
+    and drawn.meets(position, point.y, point.y)
 }
 
 spec fn LiveList.is_focused(self, position: Int) -> Bool {
@@ -574,13 +609,17 @@ spec fn LiveList.is_focused(self, position: Int) -> Bool {
 // The row is showing, and within the margin of the rectangle between an active pointer and where
 // it's heading.
 internal spec fn LiveList.is_approached(self, position: Int) -> Bool {
+  @is_approached_in(@display.column, position)
+}
+
+spec fn LiveList.is_approached_in(self, drawn: Column, position: Int) -> Bool {
   current = @pointer else return false
   (here, there) = (current.point, current.aim())
   @is_pointer_active(@now)
     and @layout.width > 0
     and min(here.x, there.x) - @layout.margin < @layout.width
     and max(here.x, there.x) + @layout.margin >= 0
-    and @display.column.meets(
+    and drawn.meets(
       position,
       min(here.y, there.y) - @layout.margin,
       max(here.y, there.y) + @layout.margin,
@@ -636,7 +675,12 @@ spec fn LiveList.has_just_focused(self, key: K, before: [Row<K, V>]) -> Bool {
 
 // Whether this is the latest ordering that the list was given.
 internal spec fn LiveList.follows(self, ordering: [(K, V)]) -> Bool {
-  lists(@display.latest, ordering)
+  lists(@display.latest, ordering) and @display.own_heights.all(own => own is none)
+}
+
+internal spec fn LiveList.follows_with_heights(self, ordering: [(K, V, OwnHeight?)]) -> Bool {
+  lists(@display.latest, ordering.map(item => (item.0, item.1)))
+    and every rank, item in ordering { @display.own_heights[rank] == item.2 }
 }
 
 internal spec fn LiveList.last_press(self) -> Press? { @open_press }
@@ -646,6 +690,8 @@ internal spec fn LiveList.last_shift(self) -> MonotonicTime? { @shifted_at }
 internal spec fn LiveList.time(self) -> MonotonicTime { @now }
 
 internal spec fn LiveList.drawn_with(self) -> Layout { @layout }
+
+internal spec fn LiveList.drawn_in(self) -> Column { @display.column }
 
 internal spec fn LiveList.settings(self) -> Options { @options }
 

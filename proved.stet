@@ -1,6 +1,7 @@
 // Laws about whole sessions, worded from the user's side. This file is only here for its proofs,
 // and the package's users can't import it.
 
+import ./column { keeps_place }
 import ./holdstill { Interval, Layout, LiveList, Point, Row, Verdict }
 import ./verdict { is_fair }
 
@@ -184,7 +185,12 @@ pub fn reach_then_pause(
     invariant events[..at].any(done => done.0 is :update(_))
       or identical(list.rows(), (old list).rows())
 
+    spec first = list.held_by_pointer().start
+    prove first < list.rows().size and (list.is_approached(first) or list.is_kept(first))
     play(edit list, event, times)
+    prove if event is :update(_) { not list.held_by_pointer().is_empty() }
+    prove if event is :input(:move_pointer(_)) { not list.held_by_pointer().is_empty() }
+    prove if event is :input(:tick) { not list.held_by_pointer().is_empty() }
   }
 
   prove list.is_held(list.held_by_pointer().start)
@@ -260,7 +266,7 @@ pub fn point_then_click(
   list.move_pointer(pointed.point, pointed.at + pointed.delay, pointed.at)
   for (ordering, now) in updates {
     invariant position < list.rows().size and identical(list.rows()[position], meant)
-    invariant list.time() <= pressed_at
+    invariant list.time() <= pressed_at and list.is_inside(pointed.point, position)
 
     list.update(ordering, now) catch _ {}
   }
@@ -336,7 +342,9 @@ pub fn cancel_then_click(
     play(edit list, event, times)
   }
 
-  list.click(point, clicked.handled_at, clicked.made_at)
+  // The claim is about the rows that were clicked on, and the click may let the list catch up.
+  var after = copy list
+  after.click(point, clicked.handled_at, clicked.made_at)
 }
 
 // Plays what's handled after someone looks at the list, however long ago it happened. A row whose
@@ -345,11 +353,12 @@ fn look_then_play(edit list: Scores, looked_at: MonotonicTime, events: [(Event, 
   proved require every event in events { event.1.handled_at >= looked_at }
   spec seen = (old list).rows()
   claim dates_changes(seen, list.rows(), looked_at)
-  claim dates_shift(old list, list, looked_at)
+  claim dates_shift(old list, list, looked_at) and dates_places(old list, list, looked_at)
   claim list.settings() == (old list).settings()
 
   for (event, times) in events {
     invariant dates_changes(seen, list.rows(), looked_at)
+    invariant dates_shift(old list, list, looked_at) and dates_places(old list, list, looked_at)
 
     play(edit list, event, times)
   }
@@ -366,6 +375,14 @@ spec fn dates_changes(seen: [Score], rows: [Score], looked_at: MonotonicTime) ->
 
 spec fn dates_shift(seen: Scores, list: Scores, looked_at: MonotonicTime) -> Bool {
   if seen.is_shifted_by(list.drawn_with()) { is_since(list.last_shift(), looked_at) }
+}
+
+spec fn dates_places(seen: Scores, list: Scores, looked_at: MonotonicTime) -> Bool {
+  is_since(list.last_shift(), looked_at) or every i, row in list.rows() {
+    row.is_deleted
+      or row.arrived_at >= looked_at
+      or keeps_place(seen.drawn_in(), list.drawn_in(), i)
+  }
 }
 
 spec fn was_at(seen: [Score], position: Int, key: Text) -> Bool {
@@ -501,10 +518,13 @@ spec fn is_since(time: MonotonicTime?, since: MonotonicTime) -> Bool {
   time is some(at) and at >= since
 }
 
-// Whether the rows are exactly this ordering, with no placeholders.
+// Whether the rows are exactly this ordering at its heights, with no placeholders.
 spec fn shows(list: Scores, ordering: [(Text, Int)]) -> Bool {
   list.rows().size == ordering.size and every position, row in list.rows() {
-    row.key == ordering[position].0 and row.content == ordering[position].1 and not row.is_deleted
+    row.key == ordering[position].0
+      and row.content == ordering[position].1
+      and not row.is_deleted
+      and list.place_of(position)?.height == list.drawn_with().row_height
   }
 }
 

@@ -2,7 +2,7 @@
 // and the package's users can't import it.
 
 import ./column { keeps_place }
-import ./holdstill { Interval, Layout, LiveList, Point, Row, Verdict }
+import ./holdstill { Interval, Layout, LiveList, OwnHeight, Point, Row, Verdict }
 import ./verdict { is_fair }
 
 pub type Scores = LiveList<Text, Int>
@@ -22,7 +22,9 @@ pub type Input =
   | report_shift
   | tick
 
-pub type Event = input(Input) | update(List<(Text, Int)>)
+pub type Ordering = plain(List<(Text, Int)>) | with_heights(List<(Text, Int, OwnHeight?)>)
+
+pub type Event = input(Input) | update(Ordering)
 
 // When something happened, and when the program got to it and drew the rows.
 pub data Times { made_at: MonotonicTime, handled_at: MonotonicTime }
@@ -59,29 +61,67 @@ fn give(edit list: Scores, input: Input, times: Times) -> Verdict<Text>? {
   none
 }
 
+fn send(edit list: Scores, ordering: Ordering, now: MonotonicTime) {
+  match ordering {
+    :plain(items) => list.update(items, now)
+    :with_heights(items) => list.update_with_heights(items, now)
+  }
+}
+
+// Each row's key, content and own height.
+spec fn Ordering.items(self) -> [(Text, Int, OwnHeight?)] {
+  match self {
+    :plain(items) => items.map(item => (item.0, item.1, none))
+    :with_heights(items) => items
+  }
+}
+
 fn play(edit list: Scores, event: Event, times: Times) {
   match event {
     :input(input) => _ = give(edit list, input, times)
-    :update(ordering) => list.update(ordering, times.handled_at) catch _ {}
+    :update(ordering) => send(edit list, ordering, times.handled_at) catch _ {}
   }
+}
+
+// In any list, the first row is drawn at 0, and each ends where the next begins, or the list ends.
+pub proof fn rows_leave_no_gap(list: Scores, position: Size) {
+  require position < list.rows().size
+  claim list.place_of(0)?.top == 0
+  claim list.place_of(position) is some(place)
+    and min(place.top + place.height, Int.max_value())
+      == (list.place_of(position + 1)?.top else list.total_height())
+}
+
+// The position at a y is that of the row that's drawn there. This leaves out the largest y, at
+// which any number of rows may be reported to begin.
+pub proof fn finds_what_is_drawn(list: Scores, position: Size, y: Int) {
+  require Int.min_value() <= y < Int.max_value()
+  claim (list.position_at(y) == position)
+    == (list.place_of(position) is some(place) and place.top <= y < place.top + place.height)
 }
 
 // Once an ordering leaves a row out, no input can get its key back.
 pub fn delete_then_choose(
   edit list: Scores,
-  ordering: [(Text, Int)],
+  ordering: Ordering,
   updated_at: MonotonicTime,
   inputs: [(Input, Times)],
 ) -> Verdict<Text>? {
   claim if succeeds and result is some(:trusted(key) | :just_arrived(key) | :just_edited(key)) {
-    ordering.any(item => item.0 == key)
+    ordering.items().any(item => item.0 == key)
   }
 
-  list.update(ordering, updated_at)
+  send(edit list, ordering, updated_at)
   var outcome: Verdict<Text>? = none
   for (input, times) in inputs {
     invariant if outcome is some(:trusted(key) | :just_arrived(key) | :just_edited(key)) {
-      ordering.any(item => item.0 == key)
+      ordering.items().any(item => item.0 == key)
+    }
+
+    invariant follows(list, ordering)
+
+    prove every row in list.rows() {
+      row.is_deleted or ordering.items().any(item => item.0 == row.key)
     }
 
     outcome = give(edit list, input, times)
@@ -241,7 +281,7 @@ pub fn point_then_click(
   edit list: Scores,
   position: Size,
   pointed: Report,
-  updates: [(List<(Text, Int)>, MonotonicTime)],
+  updates: [(Ordering, MonotonicTime)],
   pressed_at: MonotonicTime,
   clicked_at: MonotonicTime,
 ) -> Verdict<Text> {
@@ -258,7 +298,8 @@ pub fn point_then_click(
   }
 
   proved require every update in updates {
-    update.1 <= pressed_at and update.0.any(item => item.0 == meant.key and item.1 == meant.content)
+    update.1 <= pressed_at
+      and update.0.items().any(item => item.0 == meant.key and item.1 == meant.content)
   }
 
   claim result is :trusted(key) and key == meant.key
@@ -268,7 +309,7 @@ pub fn point_then_click(
     invariant position < list.rows().size and identical(list.rows()[position], meant)
     invariant list.time() <= pressed_at and list.is_inside(pointed.point, position)
 
-    list.update(ordering, now) catch _ {}
+    send(edit list, ordering, now) catch _ {}
   }
 
   list.press(pointed.point, pressed_at)
@@ -519,12 +560,20 @@ spec fn is_since(time: MonotonicTime?, since: MonotonicTime) -> Bool {
 }
 
 // Whether the rows are exactly this ordering at its heights, with no placeholders.
-spec fn shows(list: Scores, ordering: [(Text, Int)]) -> Bool {
-  list.rows().size == ordering.size and every position, row in list.rows() {
-    row.key == ordering[position].0
-      and row.content == ordering[position].1
+spec fn shows(list: Scores, ordering: Ordering) -> Bool {
+  items = ordering.items()
+  list.rows().size == items.size and every position, row in list.rows() {
+    row.key == items[position].0
+      and row.content == items[position].1
       and not row.is_deleted
-      and list.place_of(position)?.height == list.drawn_with().row_height
+      and list.place_of(position)?.height == (items[position].2 else list.drawn_with().row_height)
+  }
+}
+
+spec fn follows(list: Scores, ordering: Ordering) -> Bool {
+  match ordering {
+    :plain(items) => list.follows(items)
+    :with_heights(items) => list.follows_with_heights(items)
   }
 }
 
@@ -533,12 +582,12 @@ spec fn shows(list: Scores, ordering: [(Text, Int)]) -> Bool {
 // hidden list, only the keyboard counts.
 pub fn update_then_use(
   edit list: Scores,
-  ordering: [(Text, Int)],
+  ordering: Ordering,
   updated_at: MonotonicTime,
   inputs: [(Input, Times)],
 ) {
   claim if succeeds {
-    every item in ordering {
+    every item in ordering.items() {
       list.rows().any(row => row.key == item.0 and row.content == item.1 and not row.is_deleted)
     }
   }
@@ -549,11 +598,11 @@ pub fn update_then_use(
     shows(list, ordering) and list.next_tick() is none
   }
 
-  claim if succeeds { list.follows(ordering) and list.waits_only_while_held() }
+  claim if succeeds { follows(list, ordering) and list.waits_only_while_held() }
 
-  list.update(ordering, updated_at)
+  send(edit list, ordering, updated_at)
   for (input, times) in inputs {
-    invariant list.follows(ordering) and list.waits_only_while_held()
+    invariant follows(list, ordering) and list.waits_only_while_held()
 
     _ = give(edit list, input, times)
   }
@@ -563,7 +612,7 @@ pub fn update_then_use(
 // It isn't kept ticking forever, and once the inputs have lapsed the list has caught up.
 pub fn use_then_wait(
   edit list: Scores,
-  ordering: [(Text, Int)],
+  ordering: Ordering,
   updated_at: MonotonicTime,
   inputs: [(Input, Times)],
   until: MonotonicTime,
@@ -574,7 +623,7 @@ pub fn use_then_wait(
 
   update_then_use(edit list, ordering, updated_at, inputs)
   while list.next_tick() is some(due) and due <= until {
-    invariant list.follows(ordering) and list.waits_only_while_held()
+    invariant follows(list, ordering) and list.waits_only_while_held()
     decreases (MonotonicTime.distant_future() - list.time()).micros()
 
     list.tick(due + lateness)

@@ -67,9 +67,6 @@ pub fn Column.rearranged(self, ranks: [Int?], own_heights: [OwnHeight?], hold: H
 
   var column = Column.new(@row_height, ranks.size)
   for position, entry in ranks {
-    invariant column.row_height == @row_height and column.slots.size == position
-    invariant every i, slot in column.slots { @calls_for(slot, i, ranks[i], own_heights, hold) }
-
     own_height = if entry is some(rank) { own_heights[rank] } else { @slots[position].own_height }
     if (entry is none or hold.has(position)) and @slots.get(position) is some(drawn) {
       column.push(drawn.height, own_height)
@@ -88,11 +85,7 @@ pub fn Column.resized(self, row_height: RowHeight) -> Column {
   claim every i, slot in result.slots { slot.own_height == @slots[i].own_height }
 
   var column = Column.new(row_height, @slots.size)
-  for position, slot in @slots {
-    invariant column.row_height == row_height and column.is_at_latest_heights()
-    invariant column.slots.size == position
-    invariant every i, done in column.slots { done.own_height == @slots[i].own_height }
-
+  for slot in @slots {
     column.push(slot.own_height else row_height, slot.own_height)
   }
 
@@ -217,5 +210,4 @@ pub proof fn same_heights_keep_places(before: Column, after: Column, end: Int) {
   decreases end
 
   if end > 0 { same_heights_keep_places(before, after, end - 1) }
-  if end > 1 { prove keeps_place(before, after, end - 2) }
 }

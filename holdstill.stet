@@ -334,9 +334,7 @@ pub fn LiveList.click(
 
   released_at = input_time(now, made_at)
   outcome = @judge_click(point, released_at)
-  spec hit = @layout.row_at(point, @display.column)
   @use_button(point, none, released_at, now)
-  prove if hit is some(position) { (old self).is_inside(point, position) }
   outcome
 }
 

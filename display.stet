@@ -81,13 +81,7 @@ pub fn Display.update(
     staying = hold.extended_to_top()
     ranks = arrange(@rows, @latest, staying)
     column = @column.rearranged(ranks, @own_heights, staying)
-    spec end = min(
-      @rows.size,
-      max(
-        if hold.pointer.is_empty() { 0 } else { hold.pointer.end },
-        if hold.focus.is_empty() { 0 } else { hold.focus.end },
-      ),
-    )
+    spec end = min(@rows.size, hold.end())
     prove if end > 0 {
       end <= ranks.size and ranks[end - 1] == @latest.position(@rows[end - 1].key)
     }
@@ -187,7 +181,8 @@ pub spec fn Display.keeps_held_from(self, before: Display<K, V>, hold: Hold) -> 
 // Apart from held rows and placeholders, the rows are in the latest order at their latest heights.
 spec fn Display.flows_around(self, hold: Hold) -> Bool {
   flows_in_order(@rows, @latest, hold) and every i, row in @rows {
-    hold.has(i) or row.is_deleted or @column.has_latest_height(i)
+    slot = @column.slots[i]
+    hold.has(i) or row.is_deleted or slot.height == (slot.own_height else @column.row_height)
   }
 }
 

@@ -7,10 +7,6 @@ pub fn Span.has(self, position: Int) -> Bool { @start <= position < @end }
 
 pub fn Span.is_empty(self) -> Bool { @end <= @start }
 
-fn Span.extended_to_top(self) -> Span {
-  if @is_empty() { self } else { Span { end: @end } }
-}
-
 // The positions that are held for each kind of input. By default there are none.
 pub data Hold { pointer: Span = Span {}, focus: Span = Span {} }
 
@@ -18,7 +14,21 @@ pub fn Hold.has(self, position: Int) -> Bool { @pointer.has(position) or @focus.
 
 pub fn Hold.is_empty(self) -> Bool { @pointer.is_empty() and @focus.is_empty() }
 
-// Also has every position above the last held one.
+// Returns a hold on every position down to the last held one.
 pub fn Hold.extended_to_top(self) -> Hold {
-  Hold { pointer: @pointer.extended_to_top(), focus: @focus.extended_to_top() }
+  claim every i: Int { result.has(i) == (0 <= i < @end()) }
+
+  Hold { pointer: Span { end: @end() } }
+}
+
+// The position after the last held one, or 0 if there is none.
+pub fn Hold.end(self) -> Size {
+  claim result == 0 or @has(result - 1)
+  claim every i: Int { i < result or not @has(i) }
+
+  if @pointer.is_empty() {
+    return if @focus.is_empty() { 0 } else { @focus.end }
+  }
+
+  if @focus.is_empty() { @pointer.end } else { max(@pointer.end, @focus.end) }
 }

@@ -12,9 +12,7 @@ pub module
 must not panic
 
 import ./column { Column, keeps_place }
-import ./display {
-  Display, by_key, flows_in_order, keeps_held, keeps_position, lists, records_changes,
-}
+import ./display { Display, by_key, keeps_position, lists, records_changes }
 import ./hold { Hold, Span }
 import ./layout
 import ./pointer { Pointer }

@@ -225,15 +225,29 @@ pub fn reach_then_pause(
     invariant events[..at].any(done => done.0 is :update(_))
       or identical(list.rows(), (old list).rows())
 
-    spec first = list.held_by_pointer().start
-    prove first < list.rows().size and (list.is_approached(first) or list.is_kept(first))
-    play(edit list, event, times)
-    prove if event is :update(_) { not list.held_by_pointer().is_empty() }
-    prove if event is :input(:move_pointer(_)) { not list.held_by_pointer().is_empty() }
-    prove if event is :input(:tick) { not list.held_by_pointer().is_empty() }
+    play_while_held(edit list, event, times)
   }
 
   prove list.is_held(list.held_by_pointer().start)
+}
+
+// One event of that pause, which comes before the pointer lapses or any kept rows are let go.
+fn play_while_held(edit list: Scores, event: Event, times: Times) {
+  spec time = max((old list).time(), times.handled_at)
+  proved require list.settings().look_ahead > 0s and list.is_pointer_active(time)
+  proved require not list.held_by_pointer().is_empty()
+  proved require if list.kept_since() is some(since) { time - since < list.settings().look_ahead }
+  proved require event
+    is not :input(:press(_) | :click(_) | :remove_pointer | :cancel_pointer | :resize(_))
+
+  claim not list.held_by_pointer().is_empty()
+  claim event is :update(_) or identical(list.rows(), (old list).rows())
+
+  spec first = list.held_by_pointer().start
+  prove first < list.rows().size and (list.is_approached(first) or list.is_kept(first))
+  play(edit list, event, times)
+  prove if event is :update(_) { not list.held_by_pointer().is_empty() }
+  prove if event is :input(:move_pointer(_)) { not list.held_by_pointer().is_empty() }
 }
 
 // Someone's pointer has been still for the look-ahead when they use its button. However it got

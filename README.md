@@ -47,11 +47,62 @@ fn main() {
 
 That prints `Ada 9`, `Bo 7`, `Cy 12`, `1 waiting`, `Opening Ada` and `Cy is now first`. demo/main.stet is a longer example.
 
+## Mixed heights
+
+With `update_with_heights`, any row may have its own height. One that's given `none` has the layout's row height, as do all the rows of a plain `update`.
+
+```stet
+import you/holdstill { Layout, LiveList, Point }
+
+fn draw(feed: LiveList<Int, Text>) {
+  Console.print("{feed.total_height()} high, {feed.waiting()} waiting")
+  for position, row in feed.rows() {
+    if feed.place_of(position) is some(place) {
+      Console.print("  top {place.top}, clipped to {place.height}: {row.content}")
+    }
+  }
+}
+
+fn main() {
+  start = Clock.monotonic()
+  var feed = LiveList<Int, Text>.new(Layout { width: 400, row_height: 30 })
+  feed.update_with_heights([(1, "Today", 20), (2, "A post", 60), (3, "A reply", none)], start)
+
+  // The post grows just as someone reaches for the reply below it.
+  feed.move_pointer(Point { x: 100, y: 105 }, start + 1s)
+  feed.update_with_heights(
+    [(1, "Today", 20), (2, "A longer post", 90), (3, "A reply", none)],
+    start + 1100ms,
+  )
+  draw(feed)
+
+  feed.remove_pointer(start + 2s)
+  draw(feed)
+}
+```
+
+```text
+110 high, 1 waiting
+  top 0, clipped to 20: Today
+  top 20, clipped to 60: A longer post
+  top 80, clipped to 30: A reply
+140 high, 0 waiting
+  top 0, clipped to 20: Today
+  top 20, clipped to 90: A longer post
+  top 110, clipped to 30: A reply
+```
+
+Draw each row, including a placeholder, at the top and height that `place_of` gives, and not at the height that you asked for. A row gets new content at once, so **its content may have to be clipped while its height waits.** To draw just the rows in view, start from `position_at(scroll_offset)`. A top or a total that's too large for an Int is given as the largest one.
+
+An `OwnHeight` is an Int from 1 to 1,000,000,000, and the type lets no other into the list. For a height that you've measured, `OwnHeight(n)` panics if it's out of range, and `OwnHeight.of(n)` returns none.
+
+A held row keeps its position, top and height. The other rows flow around it at their latest heights, unless that would change a held row's top. Then every row down to the last held one stays as it is, though it isn't held, and the rest follow below. The next ordering tries to flow again. Catching up gives every row its latest height. So does a resize that changes the layout's row height, even for held rows and placeholders.
+
 ## Calls
 
 | When | Call, with the current time as the next argument |
 |-|-|
-| The data changes | `update(ordering)`, with every row. If a key is repeated, it fails and changes nothing. |
+| The data changes | `update(ordering)` or `update_with_heights(ordering)`, with every row. If a key is repeated, it fails and changes nothing. |
 | The pointer moves, or the list scrolls under it | `move_pointer(point)`. Report points outside the list too, so that it sees the pointer coming. |
 | The button goes down | `press(point)` |
 | The button that you reported comes up, wherever that is | `click(point)`, which returns a verdict |
@@ -64,20 +115,20 @@ That prints `Ada 9`, `Bo 7`, `Cy 12`, `1 waiting`, `Opening Ada` and `Cy is now 
 | Your program moves the list on screen, as with a scroll that the user didn't ask for | `report_shift()`, and then `move_pointer(point)` with the pointer's new point |
 | The time that `next_tick()` gave has come | `tick()` |
 
-After each one, draw `rows()`. `waiting()` is the number of changes that are held back, and `is_held(position)` says whether a row is frozen.
+After each one, draw `rows()`. `place_of(position)` gives a row's top and height, `total_height()` the list's height, and `position_at(y)` the position that's drawn at a y, if any. `waiting()` is the fewest rows that still have to be moved, removed or given another height, and `is_held(position)` says whether a row is frozen.
 
 Give every call the current time, and not one from an event, a timer or your data. Any call may move rows, and they're taken to have been on screen from then. Also give `move_pointer`, `press`, `click` and `activate` the input's own timestamp as `made_at`. Without it, a click that waited to be handled is judged as if there had been that much longer to react.
 
-A point is measured from the top left corner of the first row, so add the scroll offset to it. All rows, including placeholders, must be drawn at the same height. If that isn't a whole number of pixels, use a finer unit for both points and the layout.
+A point is measured from the top left corner of the first row, so add the scroll offset to it. If a height isn't a whole number of pixels, use a finer unit for points, heights and the layout.
 
-Rows are held by their positions in the list, so a *shift* of the whole list can still bring another one under the pointer. A resize is a shift if it changes the row height, or takes the width from 0 to more. The package can't see any others, so report them, as when the view scrolls because the list got shorter. Clicks that begin within the reaction time of a shift are flagged, and `activate` isn't affected.
+Rows are held by their places in the list, so a *shift* of the whole list can still bring another one under the pointer. A resize is a shift if it changes the layout's row height, or takes the width from 0 to more. The package can't see any others, so report them, as when the view scrolls because the list got shorter. Clicks that begin within the reaction time of a shift are flagged, and `activate` isn't affected.
 
 A hand often pauses just short of its target. So when `move_pointer` leaves the pointer heading for no rows, those that it held are *kept* for one look-ahead, or until it heads for rows again, lapses or is removed. A longer pause still lets the list catch up, and the click that follows may be flagged.
 
 | Verdict | The row |
 |-|-|
 | `:trusted(key)` | had been there, unchanged, for longer than the reaction time |
-| `:just_arrived(key)` | was added, moved or restored within the reaction time, or the list shifted, so another may have been meant |
+| `:just_arrived(key)` | was added or restored, or got another position, top or height, within the reaction time, or the list shifted, so another may have been meant |
 | `:just_edited(key)` | is the one that was meant, but its content changed within the reaction time. If your contents tick all the time, treat this as trusted. |
 | `:deleted` | is a placeholder |
 | `:missed` | isn't there, or the button went down somewhere else |
@@ -98,12 +149,19 @@ The layout's `margin`, which is 24 by default, is the distance around the pointe
 
 ## Speed
 
-A pointer event takes constant time, unless it's the one that lets the list catch up. `move_focus` and `activate` search the rows, and `update` takes O(n log n). With 100,000 rows, an update took about 17 ms, and catching up about 5 ms (test/large.stet).
+`place_of` and `total_height` take constant time. `position_at` takes O(log n), and so does a pointer event, unless it's the one that lets the list catch up. `move_focus` and `activate` search the rows. An update takes O(n log n), as does a change of the layout's row height.
+
+With 100,000 rows, an update took about 10 ms, catching up about 3 ms and `move_pointer` about 0.3 microseconds. The slowest update, which shuffles rows of mixed heights that all have to stay, took 15 to 30 ms (test/large.stet).
 
 ## What's proved
 
+**Drawing**
+- The first top is 0, each row begins where the one above ends, and the last ends at the total height. Any of those that's too large is given as the largest Int.
+- `position_at` gives the row that's drawn at that y, or none if there isn't one.
+
 **Holding still**
-- No call changes the position in the list of the row that's under an active pointer, the one that has an active focus, or any other that's still held when it returns. While anything is held, only an update changes the rows.
+- No call changes the position, top or height of the row that's under an active pointer, the one that has an active focus, or any other that the inputs still hold when it returns. While anything is held, only an update changes the rows. Both go by where the rows were drawn before the call, so they don't cover a row that it brings into the pointer's path.
+- A resize that changes the layout's row height is the exception. It first gives every row its latest height, without changing its times, and those rules then go by the resized rows.
 - The held rows are exactly those within the margin of an active pointer's predicted path, or of an active focus, and those that are kept. In a hidden list, only the focus holds rows.
 - When a movement takes the pointer's path from some rows to none, just those rows are kept, for exactly one look-ahead. No call extends that. It ends sooner exactly when the path holds rows again, the pointer lapses or is removed, or the list is hidden.
 - So the list doesn't catch up during a pause in a reach, whatever movements, ticks and updates come in. The proof is for a pause that's shorter than both the look-ahead and the pointer's timeout, with no resize, use of the button or removal of the pointer.
@@ -115,19 +173,19 @@ A pointer event takes constant time, unless it's the one that lets the list catc
 - Whatever happens between a press and its click, even the pointer leaving, short of `cancel_pointer`, a trusted click is on the row that was pressed, and that row had been there for longer than the reaction time by then.
 - After `cancel_pointer`, a click with no new press is judged by its own place and time.
 - If the list shifts, and a press is then reported that was made no more than the reaction time later, its click isn't trusted, however late it's handled. Nor is such a click with no press.
-- Every arrival and edit is recorded, and a row that has neither moved nor changed keeps its times.
+- Every arrival and edit is recorded, including a new top or height from an update or from catching up. A row that has neither moved nor changed keeps its times.
 - So if someone looks at the list, and clicks or presses Enter within the reaction time, a trusted row is one that they saw at that position in the list, with that content. That holds whatever happened in between, and however late it was handled, as long as each call was given the current time, and the click its own.
-- If they press within the reaction time of looking, a trusted row is also the one that they saw at that point's `y`, whatever resizes came in between. Scrolls are only caught if you report them.
+- If they press within the reaction time of looking, a trusted row is also the one that they saw at that point's `y`, whatever new heights and resizes came in between. Scrolls are only caught if you report them.
 - If someone moves the pointer onto a row that they've had time to see, and presses before the pointer lapses, their click is trusted, unless the list shifted within the reaction time of the press. That holds through any updates before the press that keep the row and its content.
 - No verdict gives the key of a row that the latest ordering leaves out.
 
 **Keeping up**
 - An update is refused exactly when a key is repeated, and then it changes nothing. It doesn't even let the list catch up.
-- After any other call that finds neither the pointer nor the focus active, the rows are exactly the latest ordering. In a hidden list, that's so whatever the pointer does.
-- `next_tick` gives the first time at which an input that's holding rows will lapse or kept rows will be let go, or none if there's no such time. That's later than any time that the list has accepted. A caller who only ticks then, or late, isn't kept ticking forever, and has exactly the latest ordering once both inputs have lapsed and the ticks that were due are made.
-- Every row of the latest ordering is always there exactly once, with its latest content. A placeholder stays where its row was, with its last content.
-- After an accepted update, the rows are in its order, apart from placeholders and the rows that were held when it came in, which stay where they were.
-- The waiting count is zero exactly when the rows are the latest ordering.
+- After any other call that finds neither the pointer nor the focus active, the rows are exactly the latest ordering at its latest heights. In a hidden list, that's so whatever the pointer does.
+- `next_tick` gives the first time at which an input that's holding rows will lapse or kept rows will be let go, or none if there's no such time. That's later than any time that the list has accepted. A caller who only ticks then, or late, isn't kept ticking forever, and has exactly the latest ordering and heights once both inputs have lapsed and the ticks that were due are made.
+- Every row of the latest ordering is always there exactly once, with its latest content. A placeholder has its row's position and last content, and keeps the height that it was drawn at until the layout's row height changes.
+- After an accepted update, the rows are in its order and at its heights, apart from placeholders and the rows that stay where they were. Those are either the rows that were held when it came in, or every row down to the last of them. If every height, drawn or new, is the layout's, they're just the held ones.
+- The waiting count is zero exactly when the rows are the latest ordering at its latest heights.
 
 No call panics. The proofs are checked for Text keys with Int contents. The laws about whole sessions are in proved.stet.
 
@@ -135,8 +193,9 @@ No call panics. The proofs are checked for Text keys with Int contents. The laws
 
 - The prediction of the pointer's path when reports are less than 20 ms apart, as most mice send them, or are overtaken in other ways, that it doesn't reach too far, and that a click within the look-ahead keeps it.
 - That a hand that speeds up and slows down has its row frozen by halfway, and through a short pause before a correction. tests/reach.tests plays such reaches, which are modeled and not recorded from people.
+- That rows of mixed heights flow whenever that would leave the held rows' tops alone.
 - Which deleted rows stay as placeholders when they aren't held.
 - That the waiting count is the fewest changes.
 - Which position a `DuplicateKey` gives, the options' defaults, and contents that hold a NaN.
 
-tests/rules.tests also plays random sessions, with resizes, shifts, canceled touches, late events, repeated keys and varied options. After each call it compares the rows, the held positions, the verdict, the count and the next tick with a model that shares no code with the package.
+tests/rules.tests also plays random sessions, with mixed heights, resizes, shifts, canceled touches, late events, repeated keys and varied options. After each call it compares the rows, their tops and heights, the held positions, the verdict, the count and the next tick with a model that shares no code with the package.

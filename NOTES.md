@@ -1,5 +1,8 @@
 # Notes
 
+## Open question
+- Should `show_waiting` also move the row that's right under an active pointer, or that has an active focus? Its ticket says that rows take the latest order, and that none stays for being *near* those. But it doesn't name rules 1 and 8, or SPEC.md's "The row under an active pointer never changes position", and none of its cases moves such a row. So those two rows stay, and a shortcut key that's pressed while one of them is out of place leaves changes waiting. Moving them would need an exception to those rules.
+
 ## Rules that must always hold
 1. The row under my pointer stays where it is while I'm using the pointer, and so does the row that has my keyboard focus.
 2. If I click a row that got there too recently for me to have seen it, the click is flagged.
@@ -7,10 +10,10 @@
 4. Once I stop interacting, I see exactly the latest ordering at its latest heights, even if my program only ticks when `next_tick` says to.
 5. Even while rows are held, I see every current row once, with its current contents.
 6. The count of waiting changes is zero exactly when I'm seeing the latest ordering at its latest heights.
-7. The rows that I'm reaching for are frozen before I get to them.
+7. The rows that I'm reaching for are frozen before I get to them, though I can still ask for the waiting changes.
 8. If I point at a row that I've had time to see, and press it before my pointer lapses, my click is trusted unless the row was edited or deleted, or the list was scrolled, resized or shifted.
 9. If the list shifted too recently for me to have seen it before I pressed, my click isn't trusted, however late it's handled.
-10. Slowing to a pause shorter than the look-ahead doesn't make the list catch up while my pointer is active.
+10. Slowing to a pause shorter than the look-ahead doesn't make the list catch up while my pointer is active, unless I ask it to.
 11. A held row keeps its top and its height, whatever orderings come in, and rows never overlap or leave a gap.
 12. If I press within the reaction time of looking, a trusted row is the one that I saw at that point, whatever heights have changed.
 
@@ -25,7 +28,9 @@
 - What a call leaves in place goes by where the rows were drawn before it. Rows that an update or catching up brings into the pointer's path are held from then on.
 - A row arrives when an update or catching up changes its position, its top or its height, for the keyboard too. A placeholder keeps its times, even if it isn't held and its top changes.
 - A resize that changes the layout's row height gives every row its latest height at once, and that changes no row's times. A placeholder takes its own height from the last ordering to list it, or else the layout's. Whether the pointer still holds anything, and which rows arrive if the list then catches up, go by the resized rows.
-- Rows change position only when a new ordering comes in, or when nothing is held any more. Rows that the pointer has passed wait for one of those.
+- Rows change position only when a new ordering comes in, when nothing is held any more, or on `show_waiting`. Rows that the pointer has passed wait for one of those.
+- `show_waiting` catches the list up at once, except that the row under an active pointer and the one with an active focus keep their positions, tops and heights, even as placeholders. The rest are arranged as by an update that holds just those two, so the rows above one stay if flowing would change its top. What's left waits as usual, and the request isn't remembered.
+- `show_waiting` is catching up as far as rows' times go, and isn't a shift. It doesn't use or remove the pointer or the focus, or forget a press. With nothing waiting, it's just a tick.
 - A deleted row that isn't held disappears at once, unless there are too few rows to fill the space above a held one. Then the nearest deleted rows stay as placeholders.
 - A placeholder keeps its last content. If its key comes back, it's restored in place, and counts as having just arrived.
 - Contents are compared with `==`, so one that holds a NaN counts as edited by every update, and whenever the list catches up.
@@ -34,7 +39,7 @@
 - A pressed pointer never lapses, and nor does an input whose timeout runs past the end of the clock. Neither asks for a tick, except to let go of kept rows. A pointer that's removed and comes back no longer counts as pressed.
 - The pointer's speed is measured over at least 20 ms. If it stops dead, the rows that it was heading for stay held until it moves again or lapses, or its button is used once the look-ahead has passed.
 - Only `move_pointer` starts keeping rows through a pause, and only if the pointer hasn't lapsed by that call. They're let go exactly one look-ahead after the call, whatever its `made_at`, so a look-ahead of 0 keeps none.
-- Kept rows are let go sooner, and for good, if the pointer lapses or is removed, the width becomes 0, or its path holds rows again after any call. If that call is an update that lengthens the list, it still leaves the kept rows in place.
+- Kept rows are let go sooner, and for good, if the pointer lapses or is removed, the width becomes 0, `show_waiting` is called while changes are waiting, or the pointer's path holds rows again after any call. If that call is an update that lengthens the list, it still leaves the kept rows in place.
 - Reporting the same point again doesn't keep the pointer active.
 - A click that follows a press is judged by the time and the position of the press, even if the pointer was removed in between. A click with no press since the last click or `cancel_pointer` is taken to begin where and when it ends.
 - A click with a press only counts the shifts that were reported before that press, even those that happened after it was made. A shift doesn't affect `activate`, or the rows' own times.

@@ -111,6 +111,11 @@ pub fn Display.settle(edit self, now: MonotonicTime) {
   @waiting = 0
 }
 
+// Catches up as far as it can while the held positions keep their rows, tops and heights.
+pub fn Display.settle_around(edit self, hold: Hold, now: MonotonicTime) {
+  if hold.is_empty() { @settle(now) } else { @update(@latest, @own_heights, hold, now) }
+}
+
 // Takes a new row height from the layout, and gives every row its latest height.
 pub fn Display.resize(edit self, row_height: RowHeight) {
   claim identical(@column, (old @column).resized(row_height)) and identical(@rows, old @rows)

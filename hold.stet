@@ -7,6 +7,11 @@ pub fn Span.has(self, position: Int) -> Bool { @start <= position < @end }
 
 pub fn Span.is_empty(self) -> Bool { @end <= @start }
 
+// Returns a span of just this position, or an empty one if it's not in this span.
+pub fn Span.only(self, position: Size?) -> Span {
+  if position is some(start) and @has(start) { Span { start, end: start + 1 } } else { Span {} }
+}
+
 // The positions that are held for each kind of input. By default there are none.
 pub data Hold { pointer: Span = Span {}, focus: Span = Span {} }
 

@@ -2,7 +2,7 @@
 // rows that have only just changed.
 //
 // Tell a LiveList about each event, and then draw its rows. They only move when a new ordering
-// comes in, or when nothing holds them any more.
+// comes in, when nothing holds them any more, or when someone asks to see the waiting changes.
 //
 // `now` is always the current time, since rows that a call moves are taken to be on screen from
 // then. An input may have waited to be handled, so `made_at` says when it happened.
@@ -92,7 +92,7 @@ pub type LiveList<K: Key + Copy + Owned, V: Equal + Copy + Owned> {
 
   // Only a movement starts keeping rows. No call extends that, or ends it without a reason.
   claim every pub method except [move_pointer] { @kept is none or @kept == old @kept }
-  claim every pub method {
+  claim every pub method except [show_waiting] {
     if old @kept is some(kept) and (old self).may_keep(kept, old @now) {
       is_still_kept = (old self).is_pointer_active(@now) and @may_keep(kept, @now)
       @kept == if is_still_kept { old @kept } else { none }
@@ -101,9 +101,11 @@ pub type LiveList<K: Key + Copy + Owned, V: Equal + Copy + Owned> {
 
   // No call moves a row that's held, or one that's under an active pointer or has the focus. While
   // anything is held, only a new ordering changes the rows. `resize` makes the same claims about
-  // the rows as it has resized them.
-  claim every pub method except [resize] { @holds_still((old self).rows(), old @display.column) }
-  claim every pub method except [resize, update, update_with_heights] {
+  // the rows as it has resized them, and `show_waiting` claims it of the rows that are in use.
+  claim every pub method except [resize, show_waiting] {
+    @holds_still((old self).rows(), old @display.column)
+  }
+  claim every pub method except [resize, show_waiting, update, update_with_heights] {
     @waits_if_held((old self).rows(), old @display.column)
   }
 
@@ -250,6 +252,26 @@ fn LiveList.take_ordering(
 
   // The list may have grown into the pointer's path, which lets go of any kept rows.
   @advance(now)
+}
+
+// Shows the waiting changes now, as when someone sorts or filters the list. The row under an active
+// pointer and the one with an active focus still don't move, so some changes may go on waiting.
+pub fn LiveList.show_waiting(edit self, now: MonotonicTime) {
+  claim @now == max(old @now, now)
+  claim every position, row in (old self).rows() {
+    if @is_pointed_at(old @display.column, position) or @is_focused(position) {
+      position < @rows().size
+        and @rows()[position].key == row.key
+        and keeps_place(old @display.column, @display.column, position)
+    }
+  }
+
+  claim @kept == if (old self).waiting() == 0 { (old self).kept_at(@now) } else { none }
+
+  @advance(now)
+  if @waiting() == 0 { return }
+  @kept = none
+  @display.settle_around(@rows_in_use(), @now)
 }
 
 // Says where the pointer is, whether or not that's over the list. Scrolling changes that too. If
@@ -490,6 +512,18 @@ fn LiveList.hold(self) -> Hold { @hold_at(@now) }
 
 fn LiveList.hold_at(self, now: MonotonicTime) -> Hold {
   Hold { pointer: @pointer_span(now), focus: @focus_span(now) }
+}
+
+// Narrows the hold to the row that's under the pointer and the one that has the focus.
+fn LiveList.rows_in_use(self) -> Hold {
+  pointed = if @pointer is some(current) {
+    @layout.row_at(current.point, @display.column)
+  } else {
+    none
+  }
+
+  held = @hold()
+  Hold { pointer: held.pointer.only(pointed), focus: held.focus.only(@focus?.position) }
 }
 
 fn LiveList.pointer_span(self, now: MonotonicTime) -> Span {

@@ -1,23 +1,9 @@
 // Lists whose rows have their own heights. "B60" is row B at height 60, and a letter alone in an
 // ordering has no height of its own.
 
-import holdstill { DuplicateKey, Layout, LiveList, OwnHeight, Point }
+import holdstill { DuplicateKey, Layout, OwnHeight, Point }
 import ../helpers { at }
-
-type Letters = LiveList<Char, Int>
-
-const layout = Layout { width: 400, row_height: 30 }
-
-fn point(y: Int) -> Point { Point { x: 100, y } }
-
-fn give(edit list: Letters, ordering: Str, ms: Int, content: Int = 0) {
-  var items = List<(Char, Int, OwnHeight?)>()
-  for word in ordering.words() {
-    items.push((Char(word[0]), content, word[1..].to_int().map(height => OwnHeight(height))))
-  }
-
-  list.update_with_heights(items, at(ms))
-}
+import ./letters { Letters, drawn, give, held, layout, point, tops }
 
 const at_first = "A30 B60 C40 D100 E30 F50"
 
@@ -32,26 +18,6 @@ fn holding_d() -> Letters {
   var list = mixed()
   list.move_pointer(point(180), at(2000))
   list
-}
-
-fn positions(list: Letters) -> List<Int> { List.filled_by(list.rows().size, i => i) }
-
-// Writes each row's key and height, with a placeholder's in parentheses.
-fn drawn(list: Letters) -> Text {
-  var words = List<Text>()
-  for position, row in list.rows() {
-    place = list.place_of(position) else panic("a row has no place")
-    word = "{row.key}{place.height}"
-    words.push(if row.is_deleted { "({word})" } else { word })
-  }
-
-  words.join(" ")
-}
-
-fn tops(list: Letters) -> List<Int> { positions(list).filter_map(i => list.place_of(i)?.top) }
-
-fn held(list: Letters) -> Text {
-  positions(list).filter(i => list.is_held(i)).map(i => "{list.rows()[i].key}").join("")
 }
 
 test "rows are stacked at their own heights, or else the layout's" {

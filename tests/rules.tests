@@ -63,6 +63,7 @@ type Action =
   | update_with_heights(List<(Id, Score, Height?)>)
   // An update with this key both before and after the items.
   | repeat(Id, List<(Id, Score)>)
+  | ask
   | resize(Shape)
   | shift
   | move(Across, Down)
@@ -227,6 +228,15 @@ fn Session.held(self) -> List<Int> {
   Set.of(@held_by_pointer() + @held_by_focus()).keys().sorted()
 }
 
+// The rows that stay even when the waiting changes are asked for.
+fn Session.in_use(self) -> List<Int> {
+  up_to(@screen().size).filter(at => {
+    is_pointed_at = @point() is some(point) and @position_at(point) == at
+    (@is_pointer_active() and is_pointed_at)
+      or (@is_focus_active() and @screen()[at].id == @focused)
+  })
+}
+
 fn up_to(end: Int) -> List<Int> { List.filled_by(end, i => i) }
 
 // A path only misses a range if both of its ends are on the same side of it.
@@ -246,9 +256,8 @@ fn Session.next_lapse(self) -> Int? {
   lapses.min()
 }
 
-// What an update should show.
-fn Session.rearranged(self) -> List<Seen> {
-  held = @held()
+// What an update or a request should show, if these rows have to stay.
+fn Session.rearranged(self, held: [Int]) -> List<Seen> {
   flowed = @arranged_around(held)
   if held.all(at => bottom_of(flowed[..at]) == bottom_of(@screen()[..at])) { return flowed }
   @arranged_around(up_to(held[held.size - 1] + 1))
@@ -374,6 +383,10 @@ fn Session.act(edit self, action: Action, stamp: Int, made: Int) {
       ordering.push((id, 0))
       @refuse(ordering, now)
     }
+    :ask => {
+      @list.show_waiting(now)
+      if @screen() != @caught_up() { @kept = [] }
+    }
     :resize(shape) => {
       was = replace(edit @layout, shape.layout())
       if was.row_height != @layout.row_height or (was.width == 0 and @layout.width != 0) {
@@ -491,10 +504,16 @@ fn Session.step(
   expect (@list.waiting() == 0) == is_exact
   expect @list.waiting() == changes_needed(rows, @caught_up())
 
-  // A new ordering takes effect at once outside the held rows, and nothing else half applies one.
-  for position in @held() { expect is_unmoved(before, rows, position) }
-  if action is :update(_) | :update_with_heights(_) {
-    expect rows == @rearranged()
+  // A new ordering takes effect at once outside the held rows, and a request does outside those
+  // that are in use. Nothing else half applies one.
+  staying = if action is :ask { @in_use() } else { @held() }
+  for position in staying { expect is_unmoved(before, rows, position) }
+  if action is :ask {
+    expect is_exact == staying.all(at => is_unmoved(before, @caught_up(), at))
+  }
+
+  if action is :update(_) | :update_with_heights(_) | :ask {
+    expect rows == @rearranged(staying)
   } else if @held().is_empty() {
     expect is_exact
   } else {
@@ -572,7 +591,7 @@ fn random_settings(edit rng: random.Rng) -> Settings {
 fn random_action(edit rng: random.Rng) -> Action {
   x: Across = rng.below(8) - 2
   y: Down = rng.below(22) - 2
-  match rng.below(20) {
+  match rng.below(22) {
     0..=4 => {
       var items = List.filled_by<(Id, Score)>(8, id => (id, rng.below(9) / 8))
       if rng.below(2) == 0 { rng.shuffle(edit items) }
@@ -591,6 +610,7 @@ fn random_action(edit rng: random.Rng) -> Action {
     16 => :repeat(rng.below(8), [(rng.below(8), 1)])
     17 => :shift
     18 => :cancel
+    19..=20 => :ask
     else => :tick
   }
 }
@@ -635,6 +655,17 @@ test "the rules hold in busy sessions with mixed heights" {
     lag = pick(edit rng, Delay.all)
     wait = pick(edit rng, Delay.all)
     session.step(pick(edit rng, Pause.all), action, lag, wait)
+  }
+}
+
+// A request is only more than a tick if it finds changes waiting.
+test "the rules hold in sessions that often ask just after an update" {
+  var rng = random.new(each(0..50))
+  var session = Session.new(random_shape(edit rng), random_settings(edit rng))
+  for _ in 0..100 {
+    session.step(pick(edit rng, Pause.all), random_action(edit rng))
+    session.step(:blink, session.random_heights(edit rng))
+    session.step(pick(edit rng, Pause.all), :ask, pick(edit rng, Delay.all))
   }
 }
 

@@ -19,6 +19,8 @@ fn check(is_right: Bool, what: Str) {
 fn main() {
   with_equal_heights()
   with_mixed_heights()
+  ask_with_pointer(is_on_row: false)
+  ask_with_pointer(is_on_row: true)
 }
 
 fn with_equal_heights() {
@@ -79,4 +81,29 @@ fn with_mixed_heights() {
   timed("mixed catch up", 1, _ => list.tick(now + 1m))
   check(list.rows().map(row => row.key) == ordering.map(item => item.0), "the list caught up")
   check(list.total_height() == ordering.sum(item => Int(item.2 else 20)), "no height is waiting")
+}
+
+// A pointer on the last row makes for the slowest request, since all the rows have to stay.
+fn ask_with_pointer(is_on_row: Bool) {
+  now = Clock.monotonic()
+  var rng = random.new(1)
+  var ordering = List.filled_by(row_count, i => ("row {i}", i, OwnHeight.of(rng.below(200))))
+  var list = LiveList<Text, Int>.new(Layout { width: 400, row_height: 30 })
+  list.update_with_heights(ordering, now)
+
+  (x, place) = if is_on_row { (0, "on the last row") } else { (410, "beside the list") }
+  list.move_pointer(Point { x, y: list.total_height() - 1 }, now + 1s)
+  first_keys = ordering.map(item => item.0)
+  ordering[0].2 = 1_000_000_000
+  rng.shuffle(edit ordering)
+  var lists = List.filled(10, list)
+  timed("update, {place}", lists.size, i => lists[i].update_with_heights(ordering, now + 1s))
+  timed("show_waiting, {place}", lists.size, i => lists[i].show_waiting(now + 2s))
+
+  keys = lists[0].rows().map(row => row.key)
+  if is_on_row {
+    check(keys == first_keys, "every row stayed")
+  } else {
+    check(keys == ordering.map(item => item.0) and lists[0].waiting() == 0, "the list caught up")
+  }
 }

@@ -113,6 +113,8 @@ pub fn Display.settle(edit self, now: MonotonicTime) {
 
 // Catches up as far as it can while the held positions keep their rows, tops and heights.
 pub fn Display.settle_around(edit self, hold: Hold, now: MonotonicTime) {
+  claim @keeps_held_from(old self, hold) and @is_updated_from(old self, hold)
+
   if hold.is_empty() { @settle(now) } else { @update(@latest, @own_heights, hold, now) }
 }
 

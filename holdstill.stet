@@ -257,21 +257,24 @@ fn LiveList.take_ordering(
 // Shows the waiting changes now, as when someone sorts or filters the list. The row under an active
 // pointer and the one with an active focus still don't move, so some changes may go on waiting.
 pub fn LiveList.show_waiting(edit self, now: MonotonicTime) {
+  spec staying = (old self).rows_in_use_at(max(old @now, now))
+
   claim @now == max(old @now, now)
-  claim every position, row in (old self).rows() {
-    if @is_pointed_at(old @display.column, position) or @is_focused(position) {
-      position < @rows().size
-        and @rows()[position].key == row.key
-        and keeps_place(old @display.column, @display.column, position)
-    }
+  claim every position in 0..(old self).rows().size {
+    staying.has(position)
+      == (@is_pointed_at(old @display.column, position) or @is_focused(position))
   }
 
+  claim @display.keeps_held_from(old @display, staying)
+  claim @waiting() == 0 or @display.is_updated_from(old @display, staying)
+  claim @waiting() == 0 or any position in 0..(old self).rows().size { staying.has(position) }
   claim @kept == if (old self).waiting() == 0 { (old self).kept_at(@now) } else { none }
 
   @advance(now)
   if @waiting() == 0 { return }
   @kept = none
-  @display.settle_around(@rows_in_use(), @now)
+  prove @rows_in_use_at(@now) == staying
+  @display.settle_around(@rows_in_use_at(@now), @now)
 }
 
 // Says where the pointer is, whether or not that's over the list. Scrolling changes that too. If
@@ -515,14 +518,14 @@ fn LiveList.hold_at(self, now: MonotonicTime) -> Hold {
 }
 
 // Narrows the hold to the row that's under the pointer and the one that has the focus.
-fn LiveList.rows_in_use(self) -> Hold {
+fn LiveList.rows_in_use_at(self, now: MonotonicTime) -> Hold {
   pointed = if @pointer is some(current) {
     @layout.row_at(current.point, @display.column)
   } else {
     none
   }
 
-  held = @hold()
+  held = @hold_at(now)
   Hold { pointer: held.pointer.only(pointed), focus: held.focus.only(@focus?.position) }
 }
 

@@ -20,11 +20,15 @@ pub type Input =
   | activate(Text)
   | resize(Layout)
   | report_shift
+  | show_waiting
   | tick
 
 pub type Ordering = plain(List<(Text, Int)>) | with_heights(List<(Text, Int, OwnHeight?)>)
 
 pub type Event = input(Input) | update(Ordering)
+
+// What can move rows while some are held.
+pub type Change = update(Ordering) | show_waiting
 
 // When something happened, and when the program got to it and drew the rows.
 pub data Times { made_at: MonotonicTime, handled_at: MonotonicTime }
@@ -55,6 +59,7 @@ fn give(edit list: Scores, input: Input, times: Times) -> Verdict<Text>? {
     :remove_focus => list.remove_focus(now)
     :resize(layout) => list.resize(layout, now)
     :report_shift => list.report_shift(now)
+    :show_waiting => list.show_waiting(now)
     :tick => list.tick(now)
   }
 
@@ -191,7 +196,8 @@ proof fn sooner_is_nearer(distance: Int, step: Int, soon: Int, later: Int) {
 }
 
 // Someone who is reaching for a row slows down, or turns. Wherever their pointer goes next, the
-// list doesn't catch up within the look-ahead, unless the pointer's timeout is shorter.
+// list doesn't catch up within the look-ahead, unless they ask it to or the pointer's timeout is
+// shorter.
 pub fn reach_then_pause(
   edit list: Scores,
   meant: Size,
@@ -206,8 +212,9 @@ pub fn reach_then_pause(
   proved require limit > 0s
   proved require every event in events {
     event.1.handled_at - slowed.handled_at < limit
-      and event.0
-        is not :input(:press(_) | :click(_) | :remove_pointer | :cancel_pointer | :resize(_))
+      and event.0 is not :input(
+        :press(_) | :click(_) | :remove_pointer | :cancel_pointer | :resize(_) | :show_waiting
+      )
   }
 
   claim any position in 0..list.rows().size { list.is_held(position) }
@@ -237,8 +244,9 @@ fn play_while_held(edit list: Scores, event: Event, times: Times) {
   proved require list.settings().look_ahead > 0s and list.is_pointer_active(time)
   proved require not list.held_by_pointer().is_empty()
   proved require if list.kept_since() is some(since) { time - since < list.settings().look_ahead }
-  proved require event
-    is not :input(:press(_) | :click(_) | :remove_pointer | :cancel_pointer | :resize(_))
+  proved require event is not :input(
+    :press(_) | :click(_) | :remove_pointer | :cancel_pointer | :resize(_) | :show_waiting
+  )
 
   claim not list.held_by_pointer().is_empty()
   claim event is :update(_) or identical(list.rows(), (old list).rows())
@@ -290,12 +298,12 @@ pub fn rest_then_use_button(
 
 // Someone points at a row that they've had time to see, and presses it before the pointer lapses.
 // However the other rows change, and wherever this one is sorted to, their click on it is trusted,
-// unless the list had only just shifted.
+// unless the list had only just shifted. That's so even if they ask for the waiting changes.
 pub fn point_then_click(
   edit list: Scores,
   position: Size,
   pointed: Report,
-  updates: [(Ordering, MonotonicTime)],
+  changes: [(Change, MonotonicTime)],
   pressed_at: MonotonicTime,
   clicked_at: MonotonicTime,
 ) -> Verdict<Text> {
@@ -311,19 +319,24 @@ pub fn point_then_click(
     pressed_at - shifted_at > list.settings().reaction_time
   }
 
-  proved require every update in updates {
-    update.1 <= pressed_at
-      and update.0.items().any(item => item.0 == meant.key and item.1 == meant.content)
+  proved require every change in changes {
+    change.1 <= pressed_at
+      and if change.0 is :update(ordering) {
+        ordering.items().any(item => item.0 == meant.key and item.1 == meant.content)
+      }
   }
 
   claim result is :trusted(key) and key == meant.key
 
   list.move_pointer(pointed.point, pointed.at + pointed.delay, pointed.at)
-  for (ordering, now) in updates {
+  for (change, now) in changes {
     invariant position < list.rows().size and identical(list.rows()[position], meant)
     invariant list.time() <= pressed_at and list.is_inside(pointed.point, position)
 
-    send(edit list, ordering, now) catch _ {}
+    match change {
+      :update(ordering) => send(edit list, ordering, now) catch _ {}
+      :show_waiting => list.show_waiting(now)
+    }
   }
 
   list.press(pointed.point, pressed_at)
@@ -514,6 +527,47 @@ pub fn look_then_press(
 
   look_then_play(edit list, looked_at, events)
   press_then_click(edit list, stroke)
+}
+
+// Someone asks for the waiting changes, and clicks before they can have seen them. If that gave the
+// row that they hit another position, top or height, they're told that it has just arrived, or that
+// they missed if their press was somewhere else.
+pub fn ask_then_click(
+  edit list: Scores,
+  asked_at: MonotonicTime,
+  point: Point,
+  clicked: Times,
+) -> Verdict<Text> {
+  proved require clicked.made_at - asked_at <= list.settings().reaction_time
+
+  claim every position, row in list.rows() {
+    is_unmoved = was_at((old list).rows(), position, row.key)
+      and keeps_place((old list).drawn_in(), list.drawn_in(), position)
+    if list.is_inside(point, position) and not row.is_deleted and not is_unmoved {
+      if list.last_press() is some(press) and press.position != position {
+        result is :missed
+      } else {
+        result is :just_arrived(key) and key == row.key
+      }
+    }
+  }
+
+  list.show_waiting(asked_at)
+
+  // The claim is about the rows that were clicked on, and the click may let the list catch up.
+  var after = copy list
+  after.click(point, clicked.handled_at, clicked.made_at)
+}
+
+// With nothing waiting, asking leaves the list just as a tick would. This returns the ticked one.
+pub fn ask_or_tick(edit list: Scores, now: MonotonicTime) -> Scores {
+  proved require list.waiting() == 0
+  claim identical(list, result)
+
+  var ticked = copy list
+  ticked.tick(now)
+  list.show_waiting(now)
+  ticked
 }
 
 // The list shifts, and someone presses before they can have seen that. Whatever else happens, and

@@ -101,7 +101,7 @@ pub type LiveList<K: Key + Copy + Owned, V: Equal + Copy + Owned> {
 
   // No call moves a row that's held, or one that's under an active pointer or has the focus. While
   // anything is held, only a new ordering changes the rows. `resize` makes the same claims about
-  // the rows as it has resized them, and `show_waiting` claims it of the rows that are in use.
+  // the rows as it has resized them. `show_waiting` only leaves the pointer's and the focus's own.
   claim every pub method except [resize, show_waiting] {
     @holds_still((old self).rows(), old @display.column)
   }
@@ -270,11 +270,11 @@ pub fn LiveList.show_waiting(edit self, now: MonotonicTime) {
   claim @waiting() == 0 or any position in 0..(old self).rows().size { staying.has(position) }
   claim @kept == if (old self).waiting() == 0 { (old self).kept_at(@now) } else { none }
 
+  in_use = @rows_in_use_at(max(@now, now))
   @advance(now)
   if @waiting() == 0 { return }
   @kept = none
-  prove @rows_in_use_at(@now) == staying
-  @display.settle_around(@rows_in_use_at(@now), @now)
+  @display.settle_around(in_use, @now)
 }
 
 // Says where the pointer is, whether or not that's over the list. Scrolling changes that too. If

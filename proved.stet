@@ -426,6 +426,8 @@ fn look_then_play(edit list: Scores, looked_at: MonotonicTime, events: [(Event, 
 
   for (event, times) in events {
     invariant dates_changes(seen, list.rows(), looked_at)
+
+    // A row can only be drawn somewhere else by arriving, or by a shift.
     invariant dates_shift(old list, list, looked_at) and dates_places(old list, list, looked_at)
 
     play(edit list, event, times)

@@ -98,11 +98,25 @@ An `OwnHeight` is an Int from 1 to 1,000,000,000, and the type lets no other int
 
 A held row keeps its position, top and height. The other rows flow around it at their latest heights, unless that would change a held row's top. Then every row down to the last held one stays as it is, though it isn't held, and the rest follow below. The next ordering tries to flow again. Catching up gives every row its latest height. So does a resize that changes the layout's row height, even for held rows and placeholders.
 
+## Showing the waiting changes
+
+A change that the user asked for is held back like any other, so a sort can look broken. Call `show_waiting` after the update for a sort header or a filter box, and by itself for a "3 waiting" badge or a shortcut key. Don't call it for changes that they didn't ask for.
+
+```stet
+scores.update(sorted_by_name, now)
+scores.show_waiting(now)
+```
+
+Rows take the latest order and heights, placeholders go, and rows that were kept through a pause are let go. A row that this moves has just arrived, so a click on it is flagged. The pointer, the focus and any press carry on as they were, and later orderings are held back as usual. With nothing waiting, it's just a `tick`.
+
+**The row that's right under an active pointer still doesn't move, and nor does the one with an active focus,** even if it's a placeholder. The others flow around those two as in an update, so `waiting()` may not reach 0. If your control has taken the focus, call `remove_focus` first. If it covers the rows, as a sticky header or a floating badge does, call `remove_pointer` first.
+
 ## Calls
 
 | When | Call, with the current time as the next argument |
 |-|-|
 | The data changes | `update(ordering)` or `update_with_heights(ordering)`, with every row. If a key is repeated, it fails and changes nothing. |
+| The user sorts or filters the list, or asks to see what's waiting | `show_waiting()`, after any update |
 | The pointer moves, or the list scrolls under it | `move_pointer(point)`. Report points outside the list too, so that it sees the pointer coming. |
 | The button goes down | `press(point)` |
 | The button that you reported comes up, wherever that is | `click(point)`, which returns a verdict |
@@ -123,7 +137,7 @@ A point is measured from the top left corner of the first row, so add the scroll
 
 Rows are held by their places in the list, so a *shift* of the whole list can still bring another one under the pointer. A resize is a shift if it changes the layout's row height, or takes the width from 0 to more. The package can't see any others, so report them, as when the view scrolls because the list got shorter. Clicks that begin within the reaction time of a shift are flagged, and `activate` isn't affected.
 
-A hand often pauses just short of its target. So when `move_pointer` leaves the pointer heading for no rows, those that it held are *kept* for one look-ahead, or until it heads for rows again, lapses or is removed. A longer pause still lets the list catch up, and the click that follows may be flagged.
+A hand often pauses just short of its target. So when `move_pointer` leaves the pointer heading for no rows, those that it held are *kept* for one look-ahead, or until it heads for rows again, lapses or is removed, or `show_waiting` finds changes waiting. A longer pause still lets the list catch up, and the click that follows may be flagged.
 
 | Verdict | The row |
 |-|-|
@@ -149,9 +163,9 @@ The layout's `margin`, which is 24 by default, is the distance around the pointe
 
 ## Speed
 
-`place_of` and `total_height` take constant time. `position_at` takes O(log n), and so does a pointer event, unless it's the one that lets the list catch up. `move_focus` and `activate` search the rows. An update takes O(n log n), as does a change of the layout's row height.
+`place_of` and `total_height` take constant time. `position_at` takes O(log n), and so does a pointer event, unless it's the one that lets the list catch up. `move_focus` and `activate` search the rows. An update takes O(n log n), as do `show_waiting` and a change of the layout's row height.
 
-With 100,000 rows, an update took about 10 ms, catching up about 3 ms and `move_pointer` about 0.3 microseconds. The slowest update, which shuffles rows of mixed heights that all have to stay, took 15 to 30 ms (test/large.stet).
+With 100,000 rows, an update took about 10 ms, catching up about 3 ms and `move_pointer` about 0.3 microseconds. The slowest update, which shuffles rows of mixed heights that all have to stay, took 15 to 30 ms. After that update, `show_waiting` took about 3 ms, or about 15 ms if the pointer's row made them all stay again (test/large.stet).
 
 ## What's proved
 
@@ -161,10 +175,11 @@ With 100,000 rows, an update took about 10 ms, catching up about 3 ms and `move_
 
 **Holding still**
 - No call changes the position, top or height of the row that's under an active pointer, the one that has an active focus, or any other that the inputs still hold when it returns. While anything is held, only an update changes the rows. Both go by where the rows were drawn before the call, so they don't cover a row that it brings into the pointer's path.
-- A resize that changes the layout's row height is the exception. It first gives every row its latest height, without changing its times, and those rules then go by the resized rows.
+- `show_waiting` is one exception. It keeps the position, top and height of the row under an active pointer and of the one with an active focus, but may move any other.
+- A resize that changes the layout's row height is the other exception. It first gives every row its latest height, without changing its times, and those rules then go by the resized rows.
 - The held rows are exactly those within the margin of an active pointer's predicted path, or of an active focus, and those that are kept. In a hidden list, only the focus holds rows.
-- When a movement takes the pointer's path from some rows to none, just those rows are kept, for exactly one look-ahead. No call extends that. It ends sooner exactly when the path holds rows again, the pointer lapses or is removed, or the list is hidden.
-- So the list doesn't catch up during a pause in a reach, whatever movements, ticks and updates come in. The proof is for a pause that's shorter than both the look-ahead and the pointer's timeout, with no resize, use of the button or removal of the pointer.
+- When a movement takes the pointer's path from some rows to none, just those rows are kept, for exactly one look-ahead. No call extends that. It ends sooner exactly when the path holds rows again, the pointer lapses or is removed, the list is hidden, or `show_waiting` finds changes waiting.
+- So the list doesn't catch up during a pause in a reach, whatever movements, ticks and updates come in. The proof is for a pause that's shorter than both the look-ahead and the pointer's timeout, with no resize, `show_waiting`, use of the button or removal of the pointer.
 - After three reports in a row, each at a new point and at least 20 ms apart, every row that the pointer would reach within the look-ahead at its last speed is held. That's so even if they're handled late, or a tick overtook all three. The proof leaves out other orders of late calls, and distances too large for an Int.
 - A pointer that has been still for the look-ahead, and is then pressed or clicked, only holds the rows within the margin of it, and any that are still kept because its last movement was handled late. The proof leaves out a last movement that another call overtook.
 
@@ -174,9 +189,10 @@ With 100,000 rows, an update took about 10 ms, catching up about 3 ms and `move_
 - After `cancel_pointer`, a click with no new press is judged by its own place and time.
 - If the list shifts, and a press is then reported that was made no more than the reaction time later, its click isn't trusted, however late it's handled. Nor is such a click with no press.
 - Every arrival and edit is recorded, including a new top or height from an update or from catching up. A row that has neither moved nor changed keeps its times.
-- So if someone looks at the list, and clicks or presses Enter within the reaction time, a trusted row is one that they saw at that position in the list, with that content. That holds whatever happened in between, and however late it was handled, as long as each call was given the current time, and the click its own.
+- If `show_waiting` gives a row another position, top or height, a click on it within the reaction time says that it has just arrived, unless it's a placeholder or the press was somewhere else.
+- If someone looks at the list, and clicks or presses Enter within the reaction time, a trusted row is one that they saw at that position in the list, with that content. That holds whatever happened in between, and however late it was handled, as long as each call was given the current time, and the click its own.
 - If they press within the reaction time of looking, a trusted row is also the one that they saw at that point's `y`, whatever new heights and resizes came in between. Scrolls are only caught if you report them.
-- If someone moves the pointer onto a row that they've had time to see, and presses before the pointer lapses, their click is trusted, unless the list shifted within the reaction time of the press. That holds through any updates before the press that keep the row and its content.
+- If someone moves the pointer onto a row that they've had time to see, and presses before the pointer lapses, their click is trusted, unless the list shifted within the reaction time of the press. That holds through any updates before the press that keep the row and its content, and any calls of `show_waiting` before it.
 - No verdict gives the key of a row that the latest ordering leaves out.
 
 **Keeping up**
@@ -185,7 +201,8 @@ With 100,000 rows, an update took about 10 ms, catching up about 3 ms and `move_
 - `next_tick` gives the first time at which an input that's holding rows will lapse or kept rows will be let go, or none if there's no such time. That's later than any time that the list has accepted. A caller who only ticks then, or late, isn't kept ticking forever, and has exactly the latest ordering and heights once both inputs have lapsed and the ticks that were due are made.
 - Every row of the latest ordering is always there exactly once, with its latest content. A placeholder has its row's position and last content, and keeps the height that it was drawn at until the layout's row height changes.
 - After an accepted update, the rows are in its order and at its heights, apart from placeholders and the rows that stay where they were. Those are either the rows that were held when it came in, or every row down to the last of them. If every height, drawn or new, is the layout's, they're just the held ones.
-- The waiting count is zero exactly when the rows are the latest ordering at its latest heights.
+- After `show_waiting`, nothing is waiting unless a row was under an active pointer or has an active focus. Then the rule above for an update holds, with just those rows as the held ones. If nothing was waiting, it leaves the list exactly as a tick would.
+- After any call, the waiting count is zero exactly when the rows are the latest ordering at its latest heights.
 
 No call panics. The proofs are checked for Text keys with Int contents. The laws about whole sessions are in proved.stet.
 
@@ -194,8 +211,9 @@ No call panics. The proofs are checked for Text keys with Int contents. The laws
 - The prediction of the pointer's path when reports are less than 20 ms apart, as most mice send them, or are overtaken in other ways, that it doesn't reach too far, and that a click within the look-ahead keeps it.
 - That a hand that speeds up and slows down has its row frozen by halfway, and through a short pause before a correction. tests/reach.tests plays such reaches, which are modeled and not recorded from people.
 - That rows of mixed heights flow whenever that would leave the held rows' tops alone.
+- That `show_waiting` leaves nothing waiting if the pointer's row and the focus's are already where they belong.
 - Which deleted rows stay as placeholders when they aren't held.
 - That the waiting count is the fewest changes.
 - Which position a `DuplicateKey` gives, the options' defaults, and contents that hold a NaN.
 
-tests/rules.tests also plays random sessions, with mixed heights, resizes, shifts, canceled touches, late events, repeated keys and varied options. After each call it compares the rows, their tops and heights, the held positions, the verdict, the count and the next tick with a model that shares no code with the package.
+tests/rules.tests also plays random sessions, with mixed heights, resizes, shifts, canceled touches, requests for the waiting changes, late events, repeated keys and varied options. After each call it compares the rows, their tops and heights, the held positions, the verdict, the count and the next tick with a model that shares no code with the package.

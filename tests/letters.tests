@@ -1,8 +1,8 @@
 // Helpers for lists whose keys are letters. "B60" is row B at height 60, and a letter alone in an
 // ordering has no height of its own.
 
-import holdstill { Layout, LiveList, OwnHeight, Point }
-import ../helpers { at }
+import holdstill { Layout, LiveList, Options, OwnHeight, Point }
+import ../helpers { at, picture }
 
 pub type Letters = LiveList<Char, Int>
 
@@ -17,6 +17,13 @@ pub fn give(edit list: Letters, ordering: Str, ms: Int, content: Int = 0) {
   }
 
   list.update_with_heights(items, at(ms))
+}
+
+// Returns a list that was given A to F at time 0.
+pub fn a_to_f(options: Options = Options {}) -> Letters {
+  var list = Letters.new(layout, options)
+  give(edit list, "A B C D E F", 0) catch _ { panic("a letter is repeated") }
+  list
 }
 
 fn positions(list: Letters) -> List<Int> { List.filled_by(list.rows().size, i => i) }
@@ -37,4 +44,11 @@ pub fn tops(list: Letters) -> List<Int> { positions(list).filter_map(i => list.p
 
 pub fn held(list: Letters) -> Text {
   positions(list).filter(i => list.is_held(i)).map(i => "{list.rows()[i].key}").join("")
+}
+
+pub fn is_at_rest(list: Letters, letters: Str) -> Bool {
+  picture(list.rows()) == letters
+    and held(list) == ""
+    and list.waiting() == 0
+    and list.next_tick() is none
 }

@@ -82,6 +82,10 @@ pub type LiveList<K: Key + Copy + Owned, V: Equal + Copy + Owned> {
   // A measurement of speed never begins in the future, so a later report can always finish it.
   claim if @pointer is some(current) { current.sample_started_at <= @now }
 
+  // Nor was an input used in the future, so it lapses within its timeout of being left alone.
+  claim if @pointer is some(current) { current.used_at <= @now }
+  claim if @focus is some(focus) { focus.used_at <= @now }
+
   // Nor is a shift in the future, so the last one covers all the others.
   claim if @shifted_at is some(time) { time <= @now }
 
@@ -558,6 +562,8 @@ fn LiveList.focus_span(self, now: MonotonicTime) -> Span {
 }
 
 // The claims above are written in terms of these definitions.
+
+internal spec fn LiveList.is_pressed(self) -> Bool { @pointer?.is_pressed == true }
 
 internal spec fn LiveList.is_pointer_active(self, time: MonotonicTime) -> Bool {
   @pointer is some(current)

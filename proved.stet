@@ -19,7 +19,8 @@ pub type Input =
   | remove_focus
   | activate(Text)
   | resize(Layout)
-  | report_shift
+  // This has the pointer's new point, if the program gives one.
+  | report_shift(Point?)
   | show_waiting
   | tick
 
@@ -58,7 +59,10 @@ fn give(edit list: Scores, input: Input, times: Times) -> Verdict<Text>? {
     :move_focus(key) => list.move_focus(key, now)
     :remove_focus => list.remove_focus(now)
     :resize(layout) => list.resize(layout, now)
-    :report_shift => list.report_shift(now)
+    :report_shift(point) => {
+      list.report_shift(now)
+      if point is some(moved) { list.move_pointer(moved, now) }
+    }
     :show_waiting => list.show_waiting(now)
     :tick => list.tick(now)
   }
@@ -622,7 +626,7 @@ pub fn shift_then_click(
 }
 
 spec fn is_shift(list: Scores, input: Input) -> Bool {
-  input is :report_shift or (input is :resize(layout) and list.is_shifted_by(layout))
+  input is :report_shift(_) or (input is :resize(layout) and list.is_shifted_by(layout))
 }
 
 spec fn is_since(time: MonotonicTime?, since: MonotonicTime) -> Bool {
@@ -692,6 +696,53 @@ pub fn use_then_wait(
   claim if succeeds { list.is_in_use_at(until) or shows(list, ordering) }
 
   update_then_use(edit list, ordering, updated_at, inputs)
+  tick_when_due(edit list, ordering, until, lateness)
+}
+
+// Someone takes their hands off, and their program goes on updating, resizing and shifting the
+// list. Once the timeouts have passed, they see exactly its last ordering.
+pub fn leave_alone(
+  edit list: Scores,
+  earlier: [(Event, Times)],
+  ordering: Ordering,
+  updated_at: MonotonicTime,
+  later: [(Input, Times)],
+  until: MonotonicTime,
+  lateness: Interval,
+) {
+  proved require not list.is_pressed()
+  proved require until - list.time() >= list.settings().pointer_timeout
+  proved require until - list.time() >= list.settings().focus_timeout
+  proved require every event in earlier { not (event.0 is :input(input) and needs_a_hand(input)) }
+  proved require every input in later { not needs_a_hand(input.0) }
+  claim if succeeds { shows(list, ordering) }
+
+  for (event, times) in earlier {
+    invariant not list.is_in_use_at(until)
+
+    play(edit list, event, times)
+  }
+
+  send(edit list, ordering, updated_at)
+  for (input, times) in later {
+    invariant not list.is_in_use_at(until)
+    invariant follows(list, ordering) and list.waits_only_while_held()
+
+    _ = give(edit list, input, times)
+  }
+
+  tick_when_due(edit list, ordering, until, lateness)
+}
+
+spec fn needs_a_hand(input: Input) -> Bool {
+  input is :move_pointer(_) | :press(_) | :click(_) | :move_focus(_) | :activate(_)
+}
+
+fn tick_when_due(edit list: Scores, ordering: Ordering, until: MonotonicTime, lateness: Interval) {
+  proved require follows(list, ordering) and list.waits_only_while_held()
+  claim terminates
+  claim shows(list, ordering) or ((old list).is_in_use_at(until) and list.is_in_use_at(until))
+
   while list.next_tick() is some(due) and due <= until {
     invariant follows(list, ordering) and list.waits_only_while_held()
     decreases (MonotonicTime.distant_future() - list.time()).micros()

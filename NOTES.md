@@ -7,7 +7,7 @@
 1. The row under my pointer stays where it is while I'm using the pointer, and so does the row that has my keyboard focus.
 2. If I click a row that got there too recently for me to have seen it, the click is flagged.
 3. I can't activate a row that has been deleted.
-4. Once I stop interacting, I see exactly the latest ordering at its latest heights, even if my program only ticks when `next_tick` says to.
+4. Once I stop interacting, I see exactly the latest ordering at its latest heights, even if my program keeps shifting the list, or only ticks when `next_tick` says to.
 5. Even while rows are held, I see every current row once, with its current contents.
 6. The count of waiting changes is zero exactly when I'm seeing the latest ordering at its latest heights.
 7. The rows that I'm reaching for are frozen before I get to them, though I can still ask for the waiting changes.
@@ -40,6 +40,7 @@
 - The pointer's speed is measured over at least 20 ms. If it stops dead, the rows that it was heading for stay held until it moves again or lapses, or its button is used once the look-ahead has passed.
 - Only `move_pointer` starts keeping rows through a pause, and only if the pointer hasn't lapsed by that call. They're let go exactly one look-ahead after the call, whatever its `made_at`, so a look-ahead of 0 keeps none.
 - Kept rows are let go sooner, and for good, if the pointer lapses or is removed, the width becomes 0, `show_waiting` is called while changes are waiting, or the pointer's path holds rows again after any call. If that call is an update that lengthens the list, it still leaves the kept rows in place.
+- A shift's point leaves the pointer heading the same way from there, and rows that were already kept stay so, unless its path now holds rows.
 - Reporting the same point again doesn't keep the pointer active.
 - A click that follows a press is judged by the time and the position of the press, even if the pointer was removed in between. A click with no press since the last click or `cancel_pointer` is taken to begin where and when it ends.
 - A click with a press only counts the shifts that were reported before that press, even those that happened after it was made. A shift doesn't affect `activate`, or the rows' own times.

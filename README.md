@@ -117,7 +117,7 @@ Rows take the latest order and heights, placeholders go, and rows that were kept
 |-|-|
 | The data changes | `update(ordering)` or `update_with_heights(ordering)`, with every row. If a key is repeated, it fails and changes nothing. |
 | The user sorts or filters the list, or asks to see what's waiting | `show_waiting()`, after any update |
-| The pointer moves, or the list scrolls under it | `move_pointer(point)`. Report points outside the list too, so that it sees the pointer coming. |
+| The user moves the pointer, or scrolls the list under it | `move_pointer(point)`. Report points outside the list too, so that it sees the pointer coming. |
 | The button goes down | `press(point)` |
 | The button that you reported comes up, wherever that is | `click(point)`, which returns a verdict |
 | The pointer leaves the window, or a finger has been lifted | `remove_pointer()`. It keeps any press, since the button may still come up. |
@@ -126,7 +126,7 @@ Rows take the latest order and heights, placeholders go, and rows that were kept
 | Enter is pressed on a row | `activate(key)`, which returns a verdict |
 | The focus leaves the list | `remove_focus()` |
 | The layout changes | `resize(layout)` |
-| Your program moves the list on screen, as with a scroll that the user didn't ask for | `report_shift()`, and then `move_pointer(point)` with the pointer's new point |
+| Your program moves the list on screen, as with a scroll that the user didn't ask for | `report_shift()`, with the pointer's new point after the time: `report_shift(now, point)` |
 | The time that `next_tick()` gave has come | `tick()` |
 
 After each one, draw `rows()`. `place_of(position)` gives a row's top and height, `total_height()` the list's height, and `position_at(y)` the position that's drawn at a y, if any. `waiting()` is the fewest rows that still have to be moved, removed or given another height, and `is_held(position)` says whether a row is frozen.
@@ -136,6 +136,8 @@ Give every call the current time, and not one from an event, a timer or your dat
 A point is measured from the top left corner of the first row, so add the scroll offset to it. If a height isn't a whole number of pixels, use a finer unit for points, heights and the layout.
 
 Rows are held by their places in the list, so a *shift* of the whole list can still bring another one under the pointer. A resize is a shift if it changes the layout's row height, or takes the width from 0 to more. The package can't see any others, so report them, as when the view scrolls because the list got shorter. Clicks that begin within the reaction time of a shift are flagged, and `activate` isn't affected.
+
+**Give the pointer's new point to `report_shift`, and not to `move_pointer`,** or your own shifts will keep the list stale under a mouse that nobody is touching. The pointer is then at that point, but hasn't been used: it doesn't wake, its timeout runs on, no rows start being kept, and the distance doesn't count toward its speed. If there's no pointer, the point is ignored, and if you give no point, the pointer stays where it was.
 
 A hand often pauses just short of its target. So when `move_pointer` leaves the pointer heading for no rows, those that it held are *kept* for one look-ahead, or until it heads for rows again, lapses or is removed, or `show_waiting` finds changes waiting. A longer pause still lets the list catch up, and the click that follows may be flagged.
 

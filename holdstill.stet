@@ -129,9 +129,14 @@ pub type LiveList<K: Key + Copy + Owned, V: Equal + Copy + Owned> {
   claim every pub method except [resize] { @layout == old @layout }
   claim every pub method except [resize, report_shift] { @shifted_at == old @shifted_at }
   claim every pub method except [move_focus, remove_focus, activate] { @focus == old @focus }
-  claim every pub method except [move_pointer, press, click, remove_pointer, cancel_pointer] {
-    @pointer == old @pointer
-  }
+  claim every pub method except [
+    move_pointer,
+    press,
+    click,
+    remove_pointer,
+    cancel_pointer,
+    report_shift,
+  ] { @pointer == old @pointer }
   claim every pub method except [press, click, cancel_pointer] { @open_press == old @open_press }
   claim every pub method except [update, update_with_heights] {
     identical(@display.latest, old @display.latest)
@@ -281,7 +286,7 @@ pub fn LiveList.show_waiting(edit self, now: MonotonicTime) {
   @display.settle_around(in_use, @now)
 }
 
-// Says where the pointer is, whether or not that's over the list. Scrolling changes that too. If
+// Says where the user has moved or scrolled the pointer to, whether or not that's over the list. If
 // its path no longer reaches any rows, those that it did reach are kept for one look-ahead.
 pub fn LiveList.move_pointer(
   edit self,
@@ -388,8 +393,8 @@ pub fn LiveList.cancel_pointer(edit self, now: MonotonicTime) {
 pub fn LiveList.move_focus(edit self, key: K, now: MonotonicTime) {
   claim @now == max(old @now, now) and @has_just_focused(key, (old self).rows())
 
-  time = max(@now, now)
-  @focus = @display.position_of(key).map(position => Focus { position, used_at: time })
+  @advance(now)
+  @focus = @display.position_of(key).map(position => Focus { position, used_at: @now })
   @tick(now)
 }
 
@@ -451,10 +456,17 @@ pub fn LiveList.resize(edit self, layout: Layout, now: MonotonicTime) {
 }
 
 // Says that the program has moved the list on screen, as with a scroll that the user didn't ask
-// for, so that clicks are flagged for the reaction time. Give `move_pointer` the new point too.
-pub fn LiveList.report_shift(edit self, now: MonotonicTime) {
+// for, so that clicks are flagged for the reaction time. `point` is where that leaves the pointer,
+// if there is one. Unlike `move_pointer`, this doesn't count as using it.
+pub fn LiveList.report_shift(edit self, now: MonotonicTime, point: Point? = none) {
   claim @now == max(old @now, now) and @shifted_at == @now
+  claim if old @pointer is some(before) and point is some(shifted) {
+    @pointer is some(after) and after.is_shifted_from(before, shifted)
+  } else {
+    @pointer == old @pointer
+  }
 
+  if point is some(shifted) and edit @pointer is some(current) { current.shift_to(shifted) }
   @tick(now)
   @shifted_at = @now
 }
@@ -721,6 +733,8 @@ internal spec fn LiveList.follows_with_heights(self, ordering: [(K, V, OwnHeight
   lists(@display.latest, ordering.map(item => (item.0, item.1)))
     and every rank, item in ordering { @display.own_heights[rank] == item.2 }
 }
+
+internal spec fn LiveList.current_pointer(self) -> Pointer? { @pointer }
 
 internal spec fn LiveList.last_press(self) -> Press? { @open_press }
 

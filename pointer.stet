@@ -9,19 +9,25 @@ import ./layout { Point }
 // pixel in that time would look like a dash across the screen.
 const shortest_sample = 20ms
 
+// No two coordinates are this far apart.
+const longest_distance = 2 * (i128(Int.max_value()) + 1)
+
+type Distance = i128 where -longest_distance <= it <= longest_distance
+data Travel { x: Distance = 0, y: Distance = 0 }
+
 pub type Pointer {
   pub readonly point: Point,
   pub readonly used_at: MonotonicTime,
   pub readonly is_pressed: Bool = false,
   // How much further it will soon have gone, if it keeps going.
   lead: Point = Point { x: 0, y: 0 },
-  // Where and when the current measurement of its speed began.
-  sample_start: Point,
+  // When the current measurement of its speed began, and how far a hand has moved it since.
   pub readonly sample_started_at: MonotonicTime,
+  sample: Travel = Travel {},
 }
 
 pub fn Pointer.new(point: Point, moved_at: MonotonicTime, now: MonotonicTime) -> Pointer {
-  Pointer { point, used_at: now, sample_start: point, sample_started_at: moved_at }
+  Pointer { point, used_at: now, sample_started_at: moved_at }
 }
 
 // The same point again isn't movement, or a caller that reports it on every frame would hold the
@@ -34,19 +40,24 @@ pub fn Pointer.move_to(
   now: MonotonicTime,
 ) {
   if point == @point { return }
+  @sample.x = with_step(@sample.x, @point.x, point.x)
+  @sample.y = with_step(@sample.y, @point.y, point.y)
   @point = point
   @used_at = now
 
   elapsed = moved_at - @sample_started_at
   if elapsed < shortest_sample { return }
   @lead = Point {
-    x: distance_ahead(@sample_start.x, point.x, elapsed, look_ahead),
-    y: distance_ahead(@sample_start.y, point.y, elapsed, look_ahead),
+    x: distance_ahead(@sample.x, elapsed, look_ahead),
+    y: distance_ahead(@sample.y, elapsed, look_ahead),
   }
 
-  @sample_start = point
+  @sample = Travel {}
   @sample_started_at = moved_at
 }
+
+// The list has moved under it, which isn't a use and doesn't count toward its speed.
+pub fn Pointer.shift_to(edit self, point: Point) { @point = point }
 
 // Where it's heading. That stops at the edge of the coordinates, since no row is beyond it.
 pub fn Pointer.aim(self) -> Point {
@@ -73,10 +84,26 @@ pub fn Pointer.is_active(self, timeout: Duration, now: MonotonicTime) -> Bool {
   @is_pressed or now - @used_at < timeout
 }
 
+// Adds a step to a distance. It can only reach the limit if shifts let a hand cross more than the
+// whole range of the coordinates in one sample.
+fn with_step(distance: Distance, start: Int, end: Int) -> Distance {
+  (distance + end - start).clamp(-longest_distance, longest_distance)
+}
+
 // Continues a movement at the same speed, but no further than coordinates go.
-fn distance_ahead(start: Int, end: Int, elapsed: Duration, look_ahead: Duration) -> Int {
+fn distance_ahead(distance: Distance, elapsed: Duration, look_ahead: Duration) -> Int {
   require elapsed > 0s
 
-  ahead = (i128(end) - start) * look_ahead.micros() / elapsed.micros()
+  ahead = distance * look_ahead.micros() / elapsed.micros()
   Int(ahead.clamp(Int.min_value(), Int.max_value()))
+}
+
+// It's at this point, and its last use, its button and its speed are as they were.
+pub spec fn Pointer.is_shifted_from(self, before: Pointer, point: Point) -> Bool {
+  self == Pointer { ..before, point }
+}
+
+// It was at this point at this time, and its speed is being measured from then.
+pub spec fn Pointer.is_measured_from(self, point: Point, time: MonotonicTime) -> Bool {
+  @point == point and @sample_started_at == time and @sample == Travel {}
 }

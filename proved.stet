@@ -59,10 +59,7 @@ fn give(edit list: Scores, input: Input, times: Times) -> Verdict<Text>? {
     :move_focus(key) => list.move_focus(key, now)
     :remove_focus => list.remove_focus(now)
     :resize(layout) => list.resize(layout, now)
-    :report_shift(point) => {
-      list.report_shift(now)
-      if point is some(moved) { list.move_pointer(moved, now) }
-    }
+    :report_shift(point) => list.report_shift(now, point)
     :show_waiting => list.show_waiting(now)
     :tick => list.tick(now)
   }
@@ -164,6 +161,8 @@ pub fn reach(
   list.tick(overtaken_at)
   list.move_pointer(first.point, first.at + first.delay, first.at)
   list.move_pointer(second.point, second.at + second.delay, second.at)
+  prove list.current_pointer() is some(pointer)
+    and pointer.is_measured_from(second.point, second.at)
   list.move_pointer(third.point, third.at + third.delay, third.at)
 
   spec look_ahead = list.settings().look_ahead
@@ -179,6 +178,13 @@ pub fn reach(
     soon.micros(),
     look_ahead.micros(),
   )
+  prove list.current_pointer() is some(pointer)
+    and is_between(target.x, third.point.x, pointer.aim().x)
+    and is_between(target.y, third.point.y, pointer.aim().y)
+}
+
+spec fn is_between(value: Int, one: Int, other: Int) -> Bool {
+  min(one, other) <= value <= max(one, other)
 }
 
 spec fn is_step(from: Report, to: Report) -> Bool {
@@ -215,10 +221,7 @@ pub fn reach_then_pause(
   spec limit = min((old list).settings().look_ahead, (old list).settings().pointer_timeout)
   proved require limit > 0s
   proved require every event in events {
-    event.1.handled_at - slowed.handled_at < limit
-      and event.0 is not :input(
-        :press(_) | :click(_) | :remove_pointer | :cancel_pointer | :resize(_) | :show_waiting
-      )
+    event.1.handled_at - slowed.handled_at < limit and not may_end_pause(event.0)
   }
 
   claim any position in 0..list.rows().size { list.is_held(position) }
@@ -242,15 +245,19 @@ pub fn reach_then_pause(
   prove list.is_held(list.held_by_pointer().start)
 }
 
+spec fn may_end_pause(event: Event) -> Bool {
+  :input(input) = event else return false
+  input is :press(_) | :click(_) | :remove_pointer | :cancel_pointer
+    or input is :resize(_) | :report_shift(some(_)) | :show_waiting
+}
+
 // One event of that pause, which comes before the pointer lapses or any kept rows are let go.
 fn play_while_held(edit list: Scores, event: Event, times: Times) {
   spec time = max((old list).time(), times.handled_at)
   proved require list.settings().look_ahead > 0s and list.is_pointer_active(time)
   proved require not list.held_by_pointer().is_empty()
   proved require if list.kept_since() is some(since) { time - since < list.settings().look_ahead }
-  proved require event is not :input(
-    :press(_) | :click(_) | :remove_pointer | :cancel_pointer | :resize(_) | :show_waiting
-  )
+  proved require not may_end_pause(event)
 
   claim not list.held_by_pointer().is_empty()
   claim event is :update(_) or identical(list.rows(), (old list).rows())
@@ -275,7 +282,7 @@ pub fn rest_then_use_button(
   proved require list.time() <= stopped.at and used.made_at <= used.handled_at
   proved require used.made_at - stopped.at >= list.settings().look_ahead
   proved require every event in events {
-    event.0 is not :input(:move_pointer(_) | :press(_) | :click(_))
+    event.0 is not :input(:move_pointer(_) | :report_shift(some(_)) | :press(_) | :click(_))
   }
 
   claim every position in 0..list.rows().size {

@@ -66,6 +66,7 @@ type Action =
   | ask
   | resize(Shape)
   | shift
+  | shift_to(Across, Down)
   | move(Across, Down)
   | press(Across, Down)
   | click(Across, Down)
@@ -309,6 +310,17 @@ fn Session.move(edit self, point: Point, made: Int) {
   @pointer_used = @ms
 }
 
+// Moves the whole trail, as if the list had always been where it is now.
+fn Session.carry_trail_to(edit self, to: Point) {
+  from = @point() else return
+  @trail = @trail.map(movement => movement.carried(from, to))
+  @spent = @spent.map(movement => movement.carried(from, to))
+}
+
+fn Movement.carried(self, from: Point, to: Point) -> Movement {
+  Movement { ..self, point: Point { x: @point.x + to.x - from.x, y: @point.y + to.y - from.y } }
+}
+
 fn Session.use_button(edit self, point: Point, made: Int) {
   @move(point, made)
   @pointer_used = @ms
@@ -403,6 +415,11 @@ fn Session.act(edit self, action: Action, stamp: Int, made: Int) {
     :shift => {
       @list.report_shift(now)
       @shifts.push(@ms)
+    }
+    :shift_to(x, y) => {
+      @list.report_shift(now, Point { x, y })
+      @shifts.push(@ms)
+      @carry_trail_to(Point { x, y })
     }
     :move(x, y) => {
       @list.move_pointer(Point { x, y }, now, made_at)
@@ -608,7 +625,7 @@ fn random_action(edit rng: random.Rng) -> Action {
     14 => :timer
     15 => :resize(random_shape(edit rng))
     16 => :repeat(rng.below(8), [(rng.below(8), 1)])
-    17 => :shift
+    17 => if rng.below(2) == 0 { :shift } else { :shift_to(x, y) }
     18 => :cancel
     19..=20 => :ask
     else => :tick

@@ -738,6 +738,10 @@ internal spec fn LiveList.current_pointer(self) -> Pointer? { @pointer }
 
 internal spec fn LiveList.last_press(self) -> Press? { @open_press }
 
+internal spec fn LiveList.awaited_releases(self) -> Int {
+  if @open_press is none { 0 } else { 1 }
+}
+
 internal spec fn LiveList.last_shift(self) -> MonotonicTime? { @shifted_at }
 
 internal spec fn LiveList.time(self) -> MonotonicTime { @now }

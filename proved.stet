@@ -396,6 +396,67 @@ spec fn dates_arrivals(seen: [Score], rows: [Score], since: MonotonicTime) -> Bo
   }
 }
 
+// The verdict on a finger that was lifted, if any was down, and whether any finger had pressed a
+// certain row with time to see it.
+pub data Lift { verdict: Verdict<Text>?, was_unhurried: ProofOnly<Bool> }
+
+// Any number of fingers go down and come up in any order, amid any other events, and then one
+// that's still down is lifted. It isn't trusted on a row that they all only pressed hastily.
+pub fn touch_then_lift(
+  edit list: Scores,
+  key: Text,
+  events: [(Event, Times)],
+  point: Point,
+  lifted: Times,
+) -> Lift {
+  proved require list.last_press() is none
+  proved require every event in events { event.1.made_at <= event.1.handled_at }
+
+  claim if result.verdict is some(:trusted(chosen) | :just_edited(chosen)) and chosen == key {
+    result.was_unhurried
+  }
+
+  var fingers_down = 0
+  var was_unhurried: ProofOnly<Bool> = proof_only(false)
+  for at, (event, times) in events {
+    invariant 0 <= fingers_down <= min(at, list.awaited_releases())
+    invariant if list.last_press() is some(press) and press.position is some(position) {
+      press.at <= list.time()
+        and (was_unhurried or not had_time_to_see(list, position, key, press.shifted_at, press.at))
+    }
+
+    if event is :input(:press(pressed)) {
+      fingers_down += 1
+      was_unhurried = proof_only(
+        was_unhurried or any position in 0..list.rows().size {
+          list.is_inside(pressed, position)
+            and had_time_to_see(list, position, key, list.last_shift(), times.made_at)
+        }
+      )
+    } else if event is :input(:click(_) | :cancel_pointer) and fingers_down > 0 {
+      fingers_down -= 1
+    }
+
+    play(edit list, event, times)
+  }
+
+  verdict = if fingers_down > 0 { give(edit list, :click(point), lifted) } else { none }
+  Lift { verdict, was_unhurried }
+}
+
+// This key's row is at this position, and neither it nor the list moved within the reaction time.
+spec fn had_time_to_see(
+  list: Scores,
+  position: Int,
+  key: Text,
+  shifted_at: MonotonicTime?,
+  pressed_at: MonotonicTime,
+) -> Bool {
+  if not was_at(list.rows(), position, key) { return false }
+  arrived_at = list.rows()[position].arrived_at
+  pressed_at - max(arrived_at, shifted_at else arrived_at) > list.settings().reaction_time
+}
+
 // Someone's touch is canceled, and later they click with no press reported. Whatever they had
 // touched, the click is judged by its own place and time alone.
 pub fn cancel_then_click(

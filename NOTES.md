@@ -16,6 +16,7 @@
 10. Slowing to a pause shorter than the look-ahead doesn't make the list catch up while my pointer is active, unless I ask it to.
 11. A held row keeps its top and its height, whatever orderings come in, and rows never overlap or leave a gap.
 12. If I press within the reaction time of looking, a trusted row is the one that I saw at that point, whatever heights have changed.
+13. However many fingers I use, a row that I only pressed hastily isn't trusted.
 
 ## Other rules
 - A click on a row whose content has just changed is flagged with its own verdict, so a list whose numbers tick all the time can accept it.
@@ -43,6 +44,7 @@
 - A shift's point leaves the pointer heading the same way from there, and rows that were already kept stay so, unless its path now holds rows.
 - Reporting the same point again doesn't keep the pointer active.
 - A click that follows a press is judged by the time and the position of the press, even if the pointer was removed in between. A click with no press since the last click or `cancel_pointer` is taken to begin where and when it ends.
+- An owed release stays owed until a click or a cancel with no press settles it, however long that takes. It doesn't affect a click that has a press, or `activate`.
 - A click with a press only counts the shifts that were reported before that press, even those that happened after it was made. A shift doesn't affect `activate`, or the rows' own times.
 - A click is judged against the rows that were last returned, even if a tick is overdue.
 - A click or an activation is judged by its own time, and the pointer's speed is measured by its reports' own times. That's `made_at`, or the call's time if that's earlier or there is no `made_at`.

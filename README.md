@@ -121,7 +121,7 @@ Rows take the latest order and heights, placeholders go, and rows that were kept
 | The button goes down | `press(point)` |
 | The button that you reported comes up, wherever that is | `click(point)`, which returns a verdict |
 | The pointer leaves the window, or a finger has been lifted | `remove_pointer()`. It keeps any press, since the button may still come up. |
-| A touch or a press is canceled, as when it turns into a scroll | `cancel_pointer()`. It also forgets the press, which would otherwise spoil a later click. |
+| A touch or a press is canceled, as when it turns into a scroll | `cancel_pointer()`. It also ends the press, which would otherwise spoil a later click. |
 | A row gets the focus, or a key is pressed on it | `move_focus(key)` |
 | Enter is pressed on a row | `activate(key)`, which returns a verdict |
 | The focus leaves the list | `remove_focus()` |
@@ -141,10 +141,12 @@ Rows are held by their places in the list, so a *shift* of the whole list can st
 
 A hand often pauses just short of its target. So when `move_pointer` leaves the pointer heading for no rows, those that it held are *kept* for one look-ahead, or until it heads for rows again, lapses or is removed, or `show_waiting` finds changes waiting. A longer pause still lets the list catch up, and the click that follows may be flagged.
 
+**Fingers aren't told apart.** Report a `press` for each one, and a `click` or a `cancel_pointer` when it ends. The next release is judged by the last press, whichever finger it's from, so it may miss. When a press replaces one that no click or cancel has ended, one more release is *owed*. While any is owed, a click with no press says `:just_arrived` in place of `:trusted` or `:just_edited`, and each click or cancel with no press settles one.
+
 | Verdict | The row |
 |-|-|
 | `:trusted(key)` | had been there, unchanged, for longer than the reaction time |
-| `:just_arrived(key)` | was added or restored, or got another position, top or height, within the reaction time, or the list shifted, so another may have been meant |
+| `:just_arrived(key)` | was added or restored, or got another position, top or height, within the reaction time, or the list shifted, so another may have been meant. An owed release gets this too. |
 | `:just_edited(key)` | is the one that was meant, but its content changed within the reaction time. If your contents tick all the time, treat this as trusted. |
 | `:deleted` | is a placeholder |
 | `:missed` | isn't there, or the button went down somewhere else |

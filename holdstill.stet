@@ -16,7 +16,7 @@ import ./display { Display, by_key, keeps_position, lists, records_changes }
 import ./hold { Hold, Span }
 import ./layout
 import ./pointer { Pointer }
-import ./verdict { is_fair, judge }
+import ./verdict { doubted, is_fair, judge }
 
 pub type Row<K: Key + Copy + Owned, V: Equal + Copy + Owned> = display.Row<K, V>
 pub type Verdict<K: Key + Copy + Owned> = verdict.Verdict<K>
@@ -51,6 +51,8 @@ type Focus { position: Size, used_at: MonotonicTime }
 // held for one look-ahead, since a hand often pauses just short of its target.
 type Kept { rows: Span, since: MonotonicTime }
 
+type Count = Int where it >= 0
+
 internal data Press {
   // The position of the row that was pressed, if any.
   position: Size?,
@@ -75,6 +77,8 @@ pub type LiveList<K: Key + Copy + Owned, V: Equal + Copy + Owned> {
   // The press that the next click is judged by. It outlasts the pointer, which may leave the window
   // and come back with its button still down.
   open_press: Press? = none,
+  // How many presses were replaced by another, as by a second finger, and are yet to be released.
+  owed_releases: Count = 0,
   focus: Focus? = none,
 }
   claim @display.column.row_height == @layout.row_height
@@ -137,7 +141,9 @@ pub type LiveList<K: Key + Copy + Owned, V: Equal + Copy + Owned> {
     cancel_pointer,
     report_shift,
   ] { @pointer == old @pointer }
-  claim every pub method except [press, click, cancel_pointer] { @open_press == old @open_press }
+  claim every pub method except [press, click, cancel_pointer] {
+    @open_press == old @open_press and @owed_releases == old @owed_releases
+  }
   claim every pub method except [update, update_with_heights] {
     identical(@display.latest, old @display.latest)
       and @display.own_heights == old @display.own_heights
@@ -148,7 +154,7 @@ pub fn LiveList.new(layout: Layout, options: Options = Options {}) -> LiveList<K
   claim result.layout == layout and result.options == options
   claim result.now == MonotonicTime.distant_past() and result.shifted_at is none
   claim result.pointer is none and result.open_press is none and result.focus is none
-  claim result.kept is none
+  claim result.kept is none and result.owed_releases == 0
 
   LiveList { display: Display.new(layout.row_height), layout, options }
 }
@@ -333,13 +339,18 @@ pub fn LiveList.press(edit self, point: Point, now: MonotonicTime, made_at: Mono
     (old self).is_inside(point, position) == (@open_press?.position == position)
   }
 
+  claim @owed_releases == min((old self).awaited_releases(), Int.max_value())
+
+  // No program lives to make enough presses to reach the largest Int.
+  if @open_press is not none { @owed_releases = @owed_releases.saturating_add(1) }
   position = @layout.row_at(point, @display.column)
   pressed_at = input_time(now, made_at)
   @use_button(point, Press { position, at: pressed_at, shifted_at: @shifted_at }, pressed_at, now)
 }
 
 // Says that the button came up, and judges the click against the rows that were on screen. After a
-// `press`, it's judged by the time of that, and has to be on the same row.
+// `press`, it's judged by the time of that, and has to be on the same row. Without one, it's
+// flagged if it may be the release of a press that another replaced.
 pub fn LiveList.click(
   edit self,
   point: Point,
@@ -349,10 +360,15 @@ pub fn LiveList.click(
   spec press = old @open_press
   spec chosen_at = min(min(press?.at else now, made_at else now), now)
   spec shifted_at = if press is some(began) { began.shifted_at } else { old @shifted_at }
+  spec is_in_doubt = press is none and old @owed_releases > 0
 
   claim every position, row in (old self).rows() {
     if (old self).is_inside(point, position) and (press is none or press?.position == position) {
-      is_fair(result, row, shifted_at, chosen_at, @options.reaction_time)
+      if is_in_doubt and not row.is_deleted {
+        result is :just_arrived(key) and key == row.key
+      } else {
+        is_fair(result, row, shifted_at, chosen_at, @options.reaction_time)
+      }
     }
   }
 
@@ -363,9 +379,11 @@ pub fn LiveList.click(
   claim @now == max(old @now, now)
   claim @pointer?.point == point and @pointer?.used_at == @now
   claim @pointer?.is_pressed == false and @open_press is none
+  claim @awaited_releases() == max((old self).awaited_releases() - 1, 0)
 
   released_at = input_time(now, made_at)
   outcome = @judge_click(point, released_at)
+  @end_press()
   @use_button(point, none, released_at, now)
   outcome
 }
@@ -380,11 +398,12 @@ pub fn LiveList.remove_pointer(edit self, now: MonotonicTime) {
 }
 
 // Says that a touch or a press was canceled, as when it turns into a scroll, so that no click will
-// come of it. That removes the pointer, and forgets any press.
+// come of it. That removes the pointer, and ends a press as a click does.
 pub fn LiveList.cancel_pointer(edit self, now: MonotonicTime) {
   claim @now == max(old @now, now) and @pointer is none and @open_press is none
+  claim @awaited_releases() == max((old self).awaited_releases() - 1, 0)
 
-  @open_press = none
+  @end_press()
   @remove_pointer(now)
 }
 
@@ -511,6 +530,12 @@ fn LiveList.use_button(
   @tick(now)
 }
 
+// Fingers aren't told apart, so a release ends the open press, or else one that was replaced.
+fn LiveList.end_press(edit self) {
+  if @open_press is none and @owed_releases > 0 { @owed_releases -= 1 }
+  @open_press = none
+}
+
 fn LiveList.pointer_moved_to(self, point: Point, moved_at: MonotonicTime) -> Pointer {
   var moved = @pointer else Pointer.new(point, moved_at, @now)
   moved.move_to(point, @options.look_ahead, moved_at, @now)
@@ -524,7 +549,8 @@ fn LiveList.judge_click(self, point: Point, released_at: MonotonicTime) -> Verdi
   began = @open_press else Press { position, at: released_at, shifted_at: @shifted_at }
   if began.position != position { return :missed }
   chosen_at = min(began.at, released_at)
-  judge(@display.rows[position], began.shifted_at, chosen_at, @options.reaction_time)
+  outcome = judge(@display.rows[position], began.shifted_at, chosen_at, @options.reaction_time)
+  if @open_press is none and @owed_releases > 0 { doubted(outcome) } else { outcome }
 }
 
 fn LiveList.hold(self) -> Hold { @hold_at(@now) }
@@ -739,7 +765,7 @@ internal spec fn LiveList.current_pointer(self) -> Pointer? { @pointer }
 internal spec fn LiveList.last_press(self) -> Press? { @open_press }
 
 internal spec fn LiveList.awaited_releases(self) -> Int {
-  if @open_press is none { 0 } else { 1 }
+  @owed_releases + if @open_press is none { 0 } else { 1 }
 }
 
 internal spec fn LiveList.last_shift(self) -> MonotonicTime? { @shifted_at }

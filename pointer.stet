@@ -39,6 +39,11 @@ pub fn Pointer.move_to(
   moved_at: MonotonicTime,
   now: MonotonicTime,
 ) {
+  spec step = moved_at - old @sample_started_at
+  claim if old @sample == Travel {} and point != old @point and step >= shortest_sample {
+    @continues_from(old @point, step, look_ahead)
+  }
+
   if point == @point { return }
   @sample.x = with_step(@sample.x, @point.x, point.x)
   @sample.y = with_step(@sample.y, @point.y, point.y)
@@ -107,3 +112,22 @@ pub spec fn Pointer.is_shifted_from(self, before: Pointer, point: Point) -> Bool
 pub spec fn Pointer.is_measured_from(self, point: Point, time: MonotonicTime) -> Bool {
   @point == point and @sample_started_at == time and @sample == Travel {}
 }
+
+// It took `step` to get here from `start`, and is heading on at that speed.
+pub spec fn Pointer.continues_from(
+  self,
+  start: Point,
+  step: Duration,
+  look_ahead: Duration,
+) -> Bool {
+  @aim().x == aimed_at(start.x, @point.x, step, look_ahead)
+    and @aim().y == aimed_at(start.y, @point.y, step, look_ahead)
+}
+
+pub spec fn aimed_at(start: Int, end: Int, step: Duration, look_ahead: Duration) -> Int {
+  opaque
+  if step <= 0s { return end }
+  within_int(end + within_int((end - start) * look_ahead.micros() / step.micros()))
+}
+
+spec fn within_int(value: Int) -> Int { min(max(value, Int.min_value()), Int.max_value()) }

@@ -3,6 +3,7 @@
 
 import ./column { keeps_place }
 import ./holdstill { Interval, Layout, LiveList, OwnHeight, Point, Row, Verdict }
+import ./pointer { aimed_at }
 import ./verdict { is_fair }
 
 pub type Scores = LiveList<Text, Int>
@@ -166,25 +167,10 @@ pub fn reach(
   list.move_pointer(third.point, third.at + third.delay, third.at)
 
   spec look_ahead = list.settings().look_ahead
-  proof sooner_is_nearer(
-    third.point.x - second.point.x,
-    step.micros(),
-    soon.micros(),
-    look_ahead.micros(),
-  )
-  proof sooner_is_nearer(
-    third.point.y - second.point.y,
-    step.micros(),
-    soon.micros(),
-    look_ahead.micros(),
-  )
   prove list.current_pointer() is some(pointer)
-    and is_between(target.x, third.point.x, pointer.aim().x)
-    and is_between(target.y, third.point.y, pointer.aim().y)
-}
-
-spec fn is_between(value: Int, one: Int, other: Int) -> Bool {
-  min(one, other) <= value <= max(one, other)
+    and pointer.continues_from(second.point, step, look_ahead)
+  proof is_on_the_way(second.point.x, third.point.x, step, target.x, soon, look_ahead)
+  proof is_on_the_way(second.point.y, third.point.y, step, target.y, soon, look_ahead)
 }
 
 spec fn is_step(from: Report, to: Report) -> Bool {
@@ -197,6 +183,23 @@ spec fn continues(start: Int, end: Int, step: Duration, target: Int, soon: Durat
   step > 0s
     and target - end == (end - start) * soon.micros() / step.micros()
     and Int.min_value() <= target - end <= Int.max_value()
+}
+
+proof fn is_on_the_way(
+  start: Int,
+  end: Int,
+  step: Duration,
+  target: Int,
+  soon: Duration,
+  look_ahead: Duration,
+) {
+  require continues(start, end, step, target, soon), 0s <= soon <= look_ahead
+  require Int.min_value() <= target <= Int.max_value()
+
+  spec aim = aimed_at(start, end, step, look_ahead)
+  claim min(end, aim) <= target <= max(end, aim)
+
+  sooner_is_nearer(end - start, step.micros(), soon.micros(), look_ahead.micros())
 }
 
 proof fn sooner_is_nearer(distance: Int, step: Int, soon: Int, later: Int) {
@@ -457,7 +460,7 @@ spec fn had_time_to_see(
   pressed_at - max(arrived_at, shifted_at else arrived_at) > list.settings().reaction_time
 }
 
-// Someone's touch is canceled, and later they click with no press reported. Whatever they had
+// Someone's only touch is canceled, and later they click with no press reported. Whatever they had
 // touched, the click is judged by its own place and time alone.
 pub fn cancel_then_click(
   edit list: Scores,
@@ -466,6 +469,7 @@ pub fn cancel_then_click(
   point: Point,
   clicked: Times,
 ) -> Verdict<Text> {
+  proved require list.awaited_releases() <= 1
   proved require every event in events { event.0 is not :input(:press(_)) }
   proved require clicked.made_at <= clicked.handled_at
 
@@ -477,7 +481,7 @@ pub fn cancel_then_click(
 
   _ = give(edit list, :cancel_pointer, canceled)
   for (event, times) in events {
-    invariant list.last_press() is none
+    invariant list.awaited_releases() == 0
 
     play(edit list, event, times)
   }

@@ -7,7 +7,8 @@ pub type Verdict<K: Key + Copy + Owned> =
   // The row had been in its place, and unchanged, for longer than the reaction time.
   | trusted(K)
   // The row was added, moved, restored or given another height within the reaction time, or the
-  // whole list shifted, so another may have been meant.
+  // whole list shifted, so another may have been meant. A click also gets this if there's no
+  // telling when it began.
   | just_arrived(K)
   // It's the row that was meant, but its content changed within the reaction time.
   | just_edited(K)
@@ -33,6 +34,11 @@ pub fn judge<K: Key + Copy + Owned, V: Equal + Copy + Owned>(
   if chosen_at - row.arrived_at <= reaction_time { return :just_arrived(row.key) }
   if chosen_at - row.edited_at <= reaction_time { return :just_edited(row.key) }
   :trusted(row.key)
+}
+
+// Returns the verdict for a click that may have begun at any time.
+pub fn doubted<K: Key + Copy + Owned>(take verdict: Verdict<K>) -> Verdict<K> {
+  if verdict is :trusted(key) | :just_edited(key) { :just_arrived(key) } else { verdict }
 }
 
 // What each verdict says about the row that was chosen. Exactly one of them fits any row.

@@ -113,6 +113,8 @@ type Session {
   is_held_down: Bool = false,
   // The press that's waiting for its click.
   pressed: Press? = none,
+  // The presses that another replaced, and that no release has settled.
+  replaced: List<Press> = [],
   focused: Int? = none,
   focus_used: Int = 0,
 }
@@ -334,7 +336,11 @@ fn Session.click(edit self, point: Point, stamp: Int, made: Int) {
   chosen = min(began.ms, made)
   var fair = @fair_verdict(if began.position == position { position } else { none }, chosen)
   is_misled = began.shifts.any(shift => chosen <= shift + @settings.reaction_time.ms)
-  if is_misled and fair is :trusted(id) | :just_edited(id) { fair = :just_arrived(id) }
+  was_owed = @pressed is none and @replaced.pop() is not none
+  if (is_misled or was_owed) and fair is :trusted(id) | :just_edited(id) {
+    fair = :just_arrived(id)
+  }
+
   expect @list.click(point, time_at(stamp), if_earlier(made, stamp)) == fair
   @use_button(point, made)
   @is_held_down = false
@@ -434,6 +440,7 @@ fn Session.act(edit self, action: Action, stamp: Int, made: Int) {
       @list.press(Point { x, y }, now, made_at)
       @use_button(Point { x, y }, made)
       @is_held_down = true
+      if @pressed is some(earlier) { @replaced.push(earlier) }
       @pressed = Press { position: @position_at(Point { x, y }), ms: made, shifts: @shifts }
     }
     :click(x, y) => @click(Point { x, y }, stamp, made)
@@ -445,6 +452,7 @@ fn Session.act(edit self, action: Action, stamp: Int, made: Int) {
     :cancel => {
       @list.cancel_pointer(now)
       @leave()
+      if @pressed is none { _ = @replaced.pop() }
       @pressed = none
     }
     :focus(id) => {

@@ -1,8 +1,8 @@
 // Shifts that bring another part of the list under the pointer.
 
-import holdstill { Point }
+import holdstill { Layout, Point }
 import ../helpers { at }
-import ./letters { a_to_f, give, held, is_at_rest, point }
+import ./letters { a_to_f, give, held, is_at_rest, layout, point }
 
 test "a program's own shifts don't wake a parked pointer" {
   var list = a_to_f()
@@ -62,4 +62,15 @@ test "a shift's point is ignored if there's no pointer" {
   list.report_shift(at(2000), point(75))
   give(edit list, "F E D C B A", 2100)
   expect is_at_rest(list, "FEDCBA")
+}
+
+test "a press is flagged for the reaction time after the list widens under the pointer" {
+  var list = a_to_f()
+  beside = Point { x: 600, y: 75 }
+  list.move_pointer(beside, at(2000))
+  list.resize(Layout { ..layout, width: 800 }, at(2100))
+  ms = each(2150, 2600, 2601)
+  list.press(beside, at(ms))
+  expect list.click(beside, at(ms + 50))
+    == if ms <= 2600 { :just_arrived('C') } else { :trusted('C') }
 }

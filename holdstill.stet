@@ -631,11 +631,6 @@ internal spec fn LiveList.is_inside(self, point: Point, position: Int) -> Bool {
   0 <= point.x < @layout.width and @display.column.meets(position, point.y, point.y)
 }
 
-// The list is showing, and has this position at the height of the point.
-internal spec fn LiveList.is_level_with(self, point: Point, position: Int) -> Bool {
-  @is_inside(Point { x: 0, y: point.y }, position)
-}
-
 internal spec fn LiveList.is_shifted_by(self, layout: Layout) -> Bool {
   layout.row_height != @layout.row_height or (@layout.width == 0 and layout.width > 0)
 }

@@ -586,7 +586,7 @@ pub fn look_then_activate(
 }
 
 // Someone looks at the screen, and presses before they can react to whatever happens next, which
-// may change the layout. If their click is trusted, it's on the row that they saw at that height.
+// may change the layout. If their click is trusted, it's on the row that they saw at that point.
 pub fn look_then_press(
   edit list: Scores,
   looked_at: MonotonicTime,
@@ -599,7 +599,7 @@ pub fn look_then_press(
 
   claim if result is :trusted(key) | :just_edited(key) {
     any position, row in (old list).rows() {
-      row.key == key and (old list).is_level_with(stroke.pressed_point, position)
+      row.key == key and (old list).is_inside(stroke.pressed_point, position)
     }
   }
 

@@ -15,7 +15,7 @@
 9. If the list shifted too recently for me to have seen it before I pressed, my click isn't trusted, however late it's handled.
 10. Slowing to a pause shorter than the look-ahead doesn't make the list catch up while my pointer is active, unless I ask it to.
 11. A held row keeps its top and its height, whatever orderings come in, and rows never overlap or leave a gap.
-12. If I press within the reaction time of looking, a trusted row is the one that I saw at that point, whatever heights have changed.
+12. If I press within the reaction time of looking, a trusted row is the one that I saw at that point, whatever heights or widths have changed.
 13. However many fingers I use, a row that I only pressed hastily isn't trusted.
 
 ## Other rules

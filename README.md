@@ -135,7 +135,7 @@ Give every call the current time, and not one from an event, a timer or your dat
 
 A point is measured from the top left corner of the first row, so add the scroll offset to it. If a height isn't a whole number of pixels, use a finer unit for points, heights and the layout.
 
-Rows are held by their places in the list, so a *shift* of the whole list can still bring another one under the pointer. A resize is a shift if it changes the layout's row height, or takes the width from 0 to more. The package can't see any others, so report them, as when the view scrolls because the list got shorter. Clicks that begin within the reaction time of a shift are flagged, and `activate` isn't affected.
+Rows are held by their places in the list, so a *shift* of the whole list can still bring another one under the pointer. A resize is a shift if it changes the layout's row height, or makes the list wider. The package can't see any others, so report them, as when the view scrolls because the list got shorter. Clicks that begin within the reaction time of a shift are flagged, and `activate` isn't affected.
 
 **Give the pointer's new point to `report_shift`, and not to `move_pointer`,** or your own shifts will keep the list stale under a mouse that nobody is touching. The pointer is then at that point, but hasn't been used: it doesn't wake, its timeout runs on, no rows start being kept, and the distance doesn't count toward its speed. If there's no pointer, the point is ignored, and if you give no point, the pointer stays where it was.
 
@@ -195,7 +195,7 @@ With 100,000 rows, an update took about 10 ms, catching up about 3 ms and `move_
 - Every arrival and edit is recorded, including a new top or height from an update or from catching up. A row that has neither moved nor changed keeps its times.
 - If `show_waiting` gives a row another position, top or height, a click on it within the reaction time says that it has just arrived, unless it's a placeholder or the press was somewhere else.
 - If someone looks at the list, and clicks or presses Enter within the reaction time, a trusted row is one that they saw at that position in the list, with that content. That holds whatever happened in between, and however late it was handled, as long as each call was given the current time, and the click its own.
-- If they press within the reaction time of looking, a trusted row is also the one that they saw at that point's `y`, whatever new heights and resizes came in between. A scroll, or a visible list that widens to come under the pointer, is only caught if you call `report_shift`.
+- If they press within the reaction time of looking, a trusted row is also the one that they saw at that point, whatever new heights and resizes came in between. A scroll is only caught if you call `report_shift`.
 - If someone moves the pointer onto a row that they've had time to see, and presses there before the pointer lapses, their click trusts that row, unless the list shifted within the reaction time of the press. Before the press, there may be updates that keep the row and its content, and calls of `show_waiting`. The proof leaves out other calls, such as a resize, and any call while the button is down.
 - No verdict gives the key of a row that the latest ordering leaves out.
 

@@ -450,8 +450,8 @@ pub fn LiveList.activate(
 }
 
 // Takes the layout that the rows are now drawn with. It's a shift if the row height changes, or the
-// width goes from 0 to more, and then clicks are flagged for the reaction time. A new row height
-// also gives every row its latest height, even if it's held.
+// list gets wider, and then clicks are flagged for the reaction time. A new row height also gives
+// every row its latest height, even if it's held.
 pub fn LiveList.resize(edit self, layout: Layout, now: MonotonicTime) {
   claim @now == max(old @now, now) and @layout == layout
   claim @shifted_at == if (old self).is_shifted_by(layout) { some(@now) } else { old @shifted_at }
@@ -467,11 +467,11 @@ pub fn LiveList.resize(edit self, layout: Layout, now: MonotonicTime) {
   claim @holds_still((old self).rows(), drawn) and @waits_if_held((old self).rows(), drawn)
   claim layout.row_height == old @layout.row_height or @display.column.is_at_latest_heights()
 
-  appears = @layout.is_hidden() and not layout.is_hidden()
+  is_wider = layout.width > @layout.width
   has_new_height = layout.row_height != @layout.row_height
   @layout = layout
   if has_new_height { @display.resize(layout.row_height) }
-  if appears or has_new_height { @report_shift(now) } else { @tick(now) }
+  if is_wider or has_new_height { @report_shift(now) } else { @tick(now) }
 }
 
 // Says that the program has moved the list on screen, as with a scroll that the user didn't ask
@@ -632,7 +632,7 @@ internal spec fn LiveList.is_inside(self, point: Point, position: Int) -> Bool {
 }
 
 internal spec fn LiveList.is_shifted_by(self, layout: Layout) -> Bool {
-  layout.row_height != @layout.row_height or (@layout.width == 0 and layout.width > 0)
+  layout.row_height != @layout.row_height or layout.width > @layout.width
 }
 
 internal spec fn LiveList.has_pointer_at(self, point: Point) -> Bool { @pointer?.point == point }

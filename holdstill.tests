@@ -432,7 +432,7 @@ test "a shift outranks an edit, but not a deletion or a miss" {
   expect list.click(level_with_c(400), at(2350)) == :missed
 }
 
-test "a new width or margin isn't a shift, unless the width was 0" {
+test "a smaller width or a new margin isn't a shift, but showing a hidden list is" {
   var list = a_to_f()
   list.resize(Layout { ..wide, width: 380, margin: 10 }, at(2100))
   expect list.click(on_c, at(2200)) == :trusted('C')

@@ -407,9 +407,7 @@ fn Session.act(edit self, action: Action, stamp: Int, made: Int) {
     }
     :resize(shape) => {
       was = replace(edit @layout, shape.layout())
-      if was.row_height != @layout.row_height or (was.width == 0 and @layout.width != 0) {
-        @shifts.push(@ms)
-      }
+      if was.row_height != @layout.row_height or was.width < @layout.width { @shifts.push(@ms) }
 
       if was.row_height != @layout.row_height {
         rows = @screen().map(row => Seen { ..row, height: @latest_height(row.id) })

@@ -1,7 +1,7 @@
-// Presses that overlap.
+// Presses that overlap, or slip off their rows.
 
-import ../helpers { at }
-import ./letters { Letters, a_to_f, give, point }
+import ../helpers { at, picture }
+import ./letters { Letters, a_to_f, give, held, point }
 
 // Returns a list in which one finger pressed F 100 ms after it arrived, and another then pressed A.
 fn with_two_fingers_down() -> Letters {
@@ -40,4 +40,29 @@ test "each click or cancel with no press settles one release, whatever its verdi
   list.cancel_pointer(at(2240))
   expect list.click(point(15), at(9000)) == :just_arrived('A')
   expect list.click(point(15), at(9010)) == :trusted('A')
+}
+
+// Returns a list in which C was pressed, and the pointer had slipped off it when this ordering
+// came.
+fn slipped(ordering: Str = "A C B D E F") -> Letters {
+  var list = a_to_f()
+  list.move_pointer(point(75), at(2000))
+  list.press(point(75), at(2600))
+  list.move_pointer(point(115), at(2700))
+  give(edit list, ordering, 2800)
+  list
+}
+
+test "a pressed row stays while the pointer slips off it, even through a request" {
+  var list = slipped()
+  expect picture(list.rows()) == "ABCDEF" and held(list) == "CDEF" and list.waiting() == 1
+  if each(false, true) { list.show_waiting(at(2850)) }
+  list.move_pointer(point(75), at(2900))
+  expect list.click(point(75), at(3000)) == :trusted('C')
+}
+
+test "a pressed row that's deleted while the pointer is off it leaves a placeholder" {
+  var list = slipped("A B D E F")
+  list.move_pointer(point(75), at(2900))
+  expect list.click(point(75), at(3000)) == :deleted
 }

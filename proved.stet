@@ -312,13 +312,15 @@ pub fn rest_then_use_button(
 
 // Someone points at a row that they've had time to see, and presses it before the pointer lapses.
 // However the other rows change, and wherever this one is sorted to, their click on it is trusted,
-// unless the list had only just shifted. That's so even if they ask for the waiting changes.
+// unless the list had only just shifted. That's so even if they ask for the waiting changes, and
+// wherever the pointer goes while the button is down.
 pub fn point_then_click(
   edit list: Scores,
   position: Size,
   pointed: Report,
   changes: [(Change, MonotonicTime)],
   pressed_at: MonotonicTime,
+  while_down: [(Event, Times)],
   clicked_at: MonotonicTime,
 ) -> Verdict<Text> {
   proved require position < list.rows().size and list.is_inside(pointed.point, position)
@@ -334,13 +336,18 @@ pub fn point_then_click(
   }
 
   proved require every change in changes {
-    change.1 <= pressed_at
-      and if change.0 is :update(ordering) {
-        ordering.items().any(item => item.0 == meant.key and item.1 == meant.content)
-      }
+    change.1 <= pressed_at and if change.0 is :update(ordering) { ordering.has_unchanged(meant) }
   }
 
-  claim result is :trusted(key) and key == meant.key
+  proved require every event in while_down {
+    not may_free_pressed_row(event.0, list.drawn_with().row_height)
+      and if event.0 is :update(ordering) { ordering.has_unchanged(meant) }
+  }
+
+  // A resize may have narrowed the list until the click is beside it.
+  claim if pointed.point.x < list.drawn_with().width {
+    result is :trusted(key) and key == meant.key
+  }
 
   list.move_pointer(pointed.point, pointed.at + pointed.delay, pointed.at)
   for (change, now) in changes {
@@ -354,7 +361,57 @@ pub fn point_then_click(
   }
 
   list.press(pointed.point, pressed_at)
+  spec pressed = list
+  for (event, times) in while_down {
+    invariant list.last_press() == pressed.last_press() and holds_since(pressed, list, position)
+    invariant identical(list.rows()[position], meant)
+
+    play(edit list, event, times)
+  }
+
   list.click(pointed.point, clicked_at)
+}
+
+spec fn Ordering.has_unchanged(self, row: Score) -> Bool {
+  @items().any(item => item.0 == row.key and item.1 == row.content)
+}
+
+// Someone presses a row and keeps the button down. Wherever the pointer goes, and whatever
+// orderings or requests come in, that row is held at its position, top and height.
+pub fn press_then_slip(
+  edit list: Scores,
+  position: Size,
+  point: Point,
+  pressed: Times,
+  events: [(Event, Times)],
+) {
+  proved require list.is_inside(point, position)
+  proved require every event in events {
+    not may_free_pressed_row(event.0, list.drawn_with().row_height)
+  }
+
+  claim list.is_held(position) and list.rows()[position].key == (old list).rows()[position].key
+  claim list.place_of(position) == (old list).place_of(position)
+
+  list.press(point, pressed.handled_at, pressed.made_at)
+  for (event, times) in events {
+    invariant holds_since(old list, list, position)
+
+    play(edit list, event, times)
+  }
+}
+
+spec fn may_free_pressed_row(event: Event, row_height: Int) -> Bool {
+  :input(input) = event else return false
+  input is :press(_) | :click(_) | :remove_pointer | :cancel_pointer
+    or (input is :resize(layout) and (layout.width == 0 or layout.row_height != row_height))
+}
+
+spec fn holds_since(before: Scores, list: Scores, position: Size) -> Bool {
+  list.is_held(position)
+    and list.drawn_with().row_height == before.drawn_with().row_height
+    and keeps_place(before.drawn_in(), list.drawn_in(), position)
+    and list.rows()[position].key == before.rows()[position].key
 }
 
 // Someone presses the button, and anything at all happens before it comes up. If their click is

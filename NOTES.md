@@ -1,8 +1,5 @@
 # Notes
 
-## Open question
-- Should `show_waiting` also move the row that's right under an active pointer, or that has an active focus? Its ticket says that rows take the latest order, and that none stays for being *near* those. But it doesn't name rules 1 and 8, or SPEC.md's "The row under an active pointer never changes position", and none of its cases moves such a row. So those two rows stay, and a shortcut key that's pressed while one of them is out of place leaves changes waiting. Moving them would need an exception to those rules.
-
 ## Rules that must always hold
 1. The row under my pointer stays where it is while I'm using the pointer, and so does the row that has my keyboard focus.
 2. If I click a row that got there too recently for me to have seen it, the click is flagged.
@@ -11,12 +8,13 @@
 5. Even while rows are held, I see every current row once, with its current contents.
 6. The count of waiting changes is zero exactly when I'm seeing the latest ordering at its latest heights.
 7. The rows that I'm reaching for are frozen before I get to them, though I can still ask for the waiting changes.
-8. If I point at a row that I've had time to see, and press it before my pointer lapses, my click is trusted unless the row was edited or deleted, or the list was scrolled, resized or shifted.
+8. If I point at a row that I've had time to see, and press it before my pointer lapses, my click on it is trusted, even if the pointer slipped off it in between. That's unless the row was edited or deleted, the list was scrolled, resized, hidden or shifted, the pointer was removed, or another press replaced mine.
 9. If the list shifted too recently for me to have seen it before I pressed, my click isn't trusted, however late it's handled.
 10. Slowing to a pause shorter than the look-ahead doesn't make the list catch up while my pointer is active, unless I ask it to.
 11. A held row keeps its top and its height, whatever orderings come in, and rows never overlap or leave a gap.
 12. If I press within the reaction time of looking, a trusted row is the one that I saw at that point, whatever heights or widths have changed.
 13. However many fingers I use, a row that I only pressed hastily isn't trusted.
+14. The row that I'm pressing doesn't move because my pointer slips off it, or because I ask for the waiting changes. Removing the pointer or hiding the list lets it go for good.
 
 ## Other rules
 - A click on a row whose content has just changed is flagged with its own verdict, so a list whose numbers tick all the time can accept it.
@@ -30,7 +28,7 @@
 - A row arrives when an update or catching up changes its position, its top or its height, for the keyboard too. A placeholder keeps its times, even if it isn't held and its top changes.
 - A resize that changes the layout's row height gives every row its latest height at once, and that changes no row's times. A placeholder takes its own height from the last ordering to list it, or else the layout's. Whether the pointer still holds anything, and which rows arrive if the list then catches up, go by the resized rows.
 - Rows change position only when a new ordering comes in, when nothing is held any more, or on `show_waiting`. Rows that the pointer has passed wait for one of those.
-- `show_waiting` catches the list up at once, except that the row under an active pointer and the one with an active focus keep their positions, tops and heights, even as placeholders. The rest are arranged as by an update that holds just those two, so the rows above one stay if flowing would change its top. What's left waits as usual, and the request isn't remembered.
+- `show_waiting` catches the list up at once, except that the row under an active pointer, the one that it's pressing and the one with an active focus keep their positions, tops and heights, even as placeholders. The rest are arranged as by an update that holds just those, so the rows above one stay if flowing would change its top. What's left waits as usual, and the request isn't remembered.
 - `show_waiting` is catching up as far as rows' times go, and isn't a shift. It doesn't use or remove the pointer or the focus, or forget a press. With nothing waiting, it's just a tick.
 - A deleted row that isn't held disappears at once, unless there are too few rows to fill the space above a held one. Then the nearest deleted rows stay as placeholders.
 - A placeholder keeps its last content. If its key comes back, it's restored in place, and counts as having just arrived.

@@ -109,7 +109,7 @@ scores.show_waiting(now)
 
 Rows take the latest order and heights, placeholders go, and rows that were kept through a pause are let go. A row that this moves has just arrived, so a click on it is flagged. The pointer, the focus and any press carry on as they were, and later orderings are held back as usual. With nothing waiting, it's just a `tick`.
 
-**The row that's right under an active pointer still doesn't move, and nor does the one with an active focus,** even if it's a placeholder. The others flow around those two as in an update, so `waiting()` may not reach 0. If your control has taken the focus, call `remove_focus` first. If it covers the rows, as a sticky header or a floating badge does, call `remove_pointer` first.
+**The row that's right under an active pointer still doesn't move, and nor does the one that it's pressing, or the one with an active focus,** even if it's a placeholder. The others flow around those as in an update, so `waiting()` may not reach 0. If your control has taken the focus, call `remove_focus` first. If it covers the rows, as a sticky header or a floating badge does, call `remove_pointer` first.
 
 ## Calls
 
@@ -120,7 +120,7 @@ Rows take the latest order and heights, placeholders go, and rows that were kept
 | The user moves the pointer, or scrolls the list under it | `move_pointer(point)`. Report points outside the list too, so that it sees the pointer coming. |
 | The button goes down | `press(point)` |
 | The button that you reported comes up, wherever that is | `click(point)`, which returns a verdict |
-| The pointer leaves the window, or a finger has been lifted | `remove_pointer()`. It keeps any press, since the button may still come up. |
+| The pointer leaves the window, or a finger has been lifted | `remove_pointer()`. It lets go of a pressed row, but remembers the press, since the button may still come up. |
 | A touch or a press is canceled, as when it turns into a scroll | `cancel_pointer()`. It also ends the press, which would otherwise spoil a later click. |
 | A row gets the focus, or a key is pressed on it | `move_focus(key)` |
 | Enter is pressed on a row | `activate(key)`, which returns a verdict |
@@ -140,6 +140,8 @@ Rows are held by their places in the list, so a *shift* of the whole list can st
 **Give the pointer's new point to `report_shift`, and not to `move_pointer`,** or your own shifts will keep the list stale under a mouse that nobody is touching. The pointer is then at that point, but hasn't been used: it doesn't wake, its timeout runs on, no rows start being kept, and the distance doesn't count toward its speed. If there's no pointer, the point is ignored, and if you give no point, the pointer stays where it was.
 
 A hand often pauses just short of its target. So when `move_pointer` leaves the pointer heading for no rows, those that it held are *kept* for one look-ahead, or until it heads for rows again, lapses or is removed, or `show_waiting` finds changes waiting. A longer pause still lets the list catch up, and the click that follows may be flagged.
+
+While the pointer counts as pressed, the row of its last press is held, wherever the pointer goes. Removing the pointer or hiding the list lets that row go for good, so the click may then find another one there.
 
 **Fingers aren't told apart.** Report a `press` for each one, and a `click` or a `cancel_pointer` when it ends. The next release is judged by the last press, whichever finger it's from, so it may miss. When a press replaces one that no click or cancel has ended, one more release is *owed*. While any is owed, a click with no press says `:just_arrived` in place of `:trusted` or `:just_edited`, and each click or cancel with no press settles one.
 

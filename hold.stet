@@ -13,11 +13,15 @@ pub fn Span.only(self, position: Size?) -> Span {
 }
 
 // The positions that are held for each kind of input. By default there are none.
-pub data Hold { pointer: Span = Span {}, focus: Span = Span {} }
+pub data Hold { pointer: Span = Span {}, press: Span = Span {}, focus: Span = Span {} }
 
-pub fn Hold.has(self, position: Int) -> Bool { @pointer.has(position) or @focus.has(position) }
+pub fn Hold.has(self, position: Int) -> Bool {
+  @pointer.has(position) or @press.has(position) or @focus.has(position)
+}
 
-pub fn Hold.is_empty(self) -> Bool { @pointer.is_empty() and @focus.is_empty() }
+pub fn Hold.is_empty(self) -> Bool {
+  @pointer.is_empty() and @press.is_empty() and @focus.is_empty()
+}
 
 // Returns a hold on every position down to the last held one.
 pub fn Hold.extended_to_top(self) -> Hold {
@@ -31,9 +35,9 @@ pub fn Hold.end(self) -> Size {
   claim result == 0 or @has(result - 1)
   claim every i: Int { i < result or not @has(i) }
 
-  if @pointer.is_empty() {
-    return if @focus.is_empty() { 0 } else { @focus.end }
-  }
+  max(@pointer.end_or_zero(), max(@press.end_or_zero(), @focus.end_or_zero()))
+}
 
-  if @focus.is_empty() { @pointer.end } else { max(@pointer.end, @focus.end) }
+fn Span.end_or_zero(self) -> Size {
+  if @is_empty() { 0 } else { @end }
 }

@@ -74,6 +74,8 @@ pub type LiveList<K: Key + Copy + Owned, V: Equal + Copy + Owned> {
   pointer: Pointer? = none,
   // This is cleared as soon as its rows are let go, so that no later call can bring them back.
   kept: Kept? = none,
+  // The position of the row that a pressed pointer holds. It too is cleared once that's let go.
+  pressed_row: Size? = none,
   // The press that the next click is judged by. It outlasts the pointer, which may leave the window
   // and come back with its button still down.
   open_press: Press? = none,
@@ -98,6 +100,16 @@ pub type LiveList<K: Key + Copy + Owned, V: Equal + Copy + Owned> {
     kept.since <= @now and kept.rows.start < kept.rows.end <= @display.rows.size
   }
 
+  // So has a pressed row, which is only held for a pressed pointer in a list that's showing.
+  claim if @pressed_row is some(position) {
+    position < @display.rows.size and @pointer?.is_pressed == true and @layout.width > 0
+  }
+
+  // Only a press starts holding its row, and no call lets that go without a reason.
+  claim every pub method except [press] {
+    @pressed_row == if @is_pressed() and @layout.width > 0 { old @pressed_row } else { none }
+  }
+
   // Only a movement starts keeping rows. No call extends that, or ends it without a reason.
   claim every pub method except [move_pointer] { @kept is none or @kept == old @kept }
   claim every pub method except [show_waiting] {
@@ -109,7 +121,7 @@ pub type LiveList<K: Key + Copy + Owned, V: Equal + Copy + Owned> {
 
   // No call moves a row that's held, or one that's under an active pointer or has the focus. While
   // anything is held, only a new ordering changes the rows. `resize` makes the same claims about
-  // the rows as it has resized them. `show_waiting` only leaves the pointer's and the focus's own.
+  // the rows as it has resized them. `show_waiting` only leaves the rows that are in use.
   claim every pub method except [resize, show_waiting] {
     @holds_still((old self).rows(), old @display.column)
   }
@@ -154,7 +166,7 @@ pub fn LiveList.new(layout: Layout, options: Options = Options {}) -> LiveList<K
   claim result.layout == layout and result.options == options
   claim result.now == MonotonicTime.distant_past() and result.shifted_at is none
   claim result.pointer is none and result.open_press is none and result.focus is none
-  claim result.kept is none and result.owed_releases == 0
+  claim result.kept is none and result.pressed_row is none and result.owed_releases == 0
 
   LiveList { display: Display.new(layout.row_height), layout, options }
 }
@@ -186,7 +198,10 @@ pub fn LiveList.waiting(self) -> Size { @display.waiting }
 pub fn LiveList.is_held(self, position: Int) -> Bool {
   claim result
     == (0 <= position < @rows().size
-      and (@is_approached(position) or @is_kept(position) or @is_near_focus(position)))
+      and (@is_approached(position)
+        or @is_kept(position)
+        or @is_pressing(position)
+        or @is_near_focus(position)))
 
   // Only the focus holds a row that can't be clicked anywhere.
   claim if result and not @is_near_focus(position) { @layout.width > 0 }
@@ -264,20 +279,24 @@ fn LiveList.take_ordering(
   proof keeps_position((old self).rows(), @display.rows, held, held.pointer.start)
   proof keeps_position((old self).rows(), @display.rows, held, held.focus.start)
   proof keeps_position((old self).rows(), @display.rows, held, max(held.pointer.end - 1, 0))
+  proof keeps_position((old self).rows(), @display.rows, held, held.press.start)
 
   // The list may have grown into the pointer's path, which lets go of any kept rows.
   @advance(now)
 }
 
 // Shows the waiting changes now, as when someone sorts or filters the list. The row under an active
-// pointer and the one with an active focus still don't move, so some changes may go on waiting.
+// pointer, the one that it's pressing and the one with an active focus still don't move, so some
+// changes may go on waiting.
 pub fn LiveList.show_waiting(edit self, now: MonotonicTime) {
   spec staying = (old self).rows_in_use_at(max(old @now, now))
 
   claim @now == max(old @now, now)
   claim every position in 0..(old self).rows().size {
     staying.has(position)
-      == (@is_pointed_at(old @display.column, position) or @is_focused(position))
+      == (@is_pointed_at(old @display.column, position)
+        or @is_pressing(position)
+        or @is_focused(position))
   }
 
   claim @display.keeps_held_from(old @display, staying)
@@ -290,6 +309,7 @@ pub fn LiveList.show_waiting(edit self, now: MonotonicTime) {
   if @waiting() == 0 { return }
   @kept = none
   @display.settle_around(in_use, @now)
+  proof keeps_position((old self).rows(), @display.rows, in_use, in_use.press.start)
 }
 
 // Says where the user has moved or scrolled the pointer to, whether or not that's over the list. If
@@ -330,7 +350,8 @@ pub fn LiveList.move_pointer(
 }
 
 // Says that the button went down, or a finger touched. The pointer then stays active until `click`,
-// `remove_pointer` or `cancel_pointer`.
+// `remove_pointer` or `cancel_pointer`, and holds that row wherever it goes, unless the list is
+// hidden.
 pub fn LiveList.press(edit self, point: Point, now: MonotonicTime, made_at: MonotonicTime? = none) {
   claim @now == max(old @now, now)
   claim @pointer?.point == point and @pointer?.is_pressed == true
@@ -339,6 +360,7 @@ pub fn LiveList.press(edit self, point: Point, now: MonotonicTime, made_at: Mono
     (old self).is_inside(point, position) == (@open_press?.position == position)
   }
 
+  claim @pressed_row == @open_press?.position
   claim @owed_releases == min((old self).awaited_releases(), Int.max_value())
 
   // No program lives to make enough presses to reach the largest Int.
@@ -389,11 +411,13 @@ pub fn LiveList.click(
 }
 
 // Says that the pointer has gone, as when a mouse leaves the window or a finger is lifted. If its
-// button was down, the next `click` is still judged by that press.
+// button was down, that lets go of the pressed row, but the next `click` is still judged by the
+// press.
 pub fn LiveList.remove_pointer(edit self, now: MonotonicTime) {
   claim @now == max(old @now, now) and @pointer is none
 
   @pointer = none
+  @pressed_row = none
   @tick(now)
 }
 
@@ -470,6 +494,7 @@ pub fn LiveList.resize(edit self, layout: Layout, now: MonotonicTime) {
   is_wider = layout.width > @layout.width
   has_new_height = layout.row_height != @layout.row_height
   @layout = layout
+  if layout.is_hidden() { @pressed_row = none }
   if has_new_height { @display.resize(layout.row_height) }
   if is_wider or has_new_height { @report_shift(now) } else { @tick(now) }
 }
@@ -521,12 +546,14 @@ fn LiveList.use_button(
   now: MonotonicTime,
 ) {
   proved require made_at <= now
+  proved require if press?.position is some(position) { @is_inside(point, position) }
 
   @advance(now)
   var moved = @pointer_moved_to(point, made_at)
   moved.use_button(press is not none, @options.look_ahead, made_at, @now)
   @pointer = moved
   @open_press = press
+  @pressed_row = press?.position
   @tick(now)
 }
 
@@ -556,10 +583,10 @@ fn LiveList.judge_click(self, point: Point, released_at: MonotonicTime) -> Verdi
 fn LiveList.hold(self) -> Hold { @hold_at(@now) }
 
 fn LiveList.hold_at(self, now: MonotonicTime) -> Hold {
-  Hold { pointer: @pointer_span(now), focus: @focus_span(now) }
+  Hold { pointer: @pointer_span(now), press: @press_span(), focus: @focus_span(now) }
 }
 
-// Narrows the hold to the row that's under the pointer and the one that has the focus.
+// Narrows the hold to the row that's under the pointer, the pressed one and the focused one.
 fn LiveList.rows_in_use_at(self, now: MonotonicTime) -> Hold {
   pointed = if @pointer is some(current) {
     @layout.row_at(current.point, @display.column)
@@ -568,7 +595,7 @@ fn LiveList.rows_in_use_at(self, now: MonotonicTime) -> Hold {
   }
 
   held = @hold_at(now)
-  Hold { pointer: held.pointer.only(pointed), focus: held.focus.only(@focus?.position) }
+  Hold { ..held, pointer: held.pointer.only(pointed), focus: held.focus.only(@focus?.position) }
 }
 
 fn LiveList.pointer_span(self, now: MonotonicTime) -> Span {
@@ -588,6 +615,11 @@ fn LiveList.kept_at(self, now: MonotonicTime) -> Kept? {
   if @layout.is_hidden() or not current.is_active(@options.pointer_timeout, now) { return none }
   if now - kept.since >= @options.look_ahead or not @path_span(now).is_empty() { return none }
   kept
+}
+
+fn LiveList.press_span(self) -> Span {
+  start = @pressed_row else return Span {}
+  Span { start, end: start + 1 }
 }
 
 fn LiveList.focus_span(self, now: MonotonicTime) -> Span {
@@ -640,7 +672,10 @@ internal spec fn LiveList.has_pointer_at(self, point: Point) -> Bool { @pointer?
 // Whether the inputs hold this position, going by where the rows are in this column. A call may
 // bring other rows into the pointer's path, which it didn't have to leave in place.
 spec fn LiveList.is_held_in(self, drawn: Column, position: Int) -> Bool {
-  @is_approached_in(drawn, position) or @is_kept(position) or @is_near_focus(position)
+  @is_approached_in(drawn, position)
+    or @is_kept(position)
+    or @is_pressing(position)
+    or @is_near_focus(position)
 }
 
 spec fn LiveList.holds_still(self, before: [Row<K, V>], drawn: Column) -> Bool {
@@ -708,6 +743,10 @@ spec fn LiveList.may_keep(self, kept: Kept, time: MonotonicTime) -> Bool {
 
 internal spec fn LiveList.is_kept(self, position: Int) -> Bool {
   @kept is some(kept) and @may_keep(kept, @now) and kept.rows.has(position)
+}
+
+internal spec fn LiveList.is_pressing(self, position: Int) -> Bool {
+  @pressed_row is some(pressed) and pressed == position
 }
 
 internal spec fn LiveList.kept_since(self) -> MonotonicTime? { @kept?.since }

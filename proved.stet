@@ -358,6 +358,8 @@ pub fn point_then_click(
       :update(ordering) => send(edit list, ordering, now) catch _ {}
       :show_waiting => list.show_waiting(now)
     }
+
+    prove if change is :update(ordering) { ordering.has_unchanged(meant) }
   }
 
   list.press(pointed.point, pressed_at)
@@ -366,7 +368,7 @@ pub fn point_then_click(
     invariant list.last_press() == pressed.last_press() and holds_since(pressed, list, position)
     invariant identical(list.rows()[position], meant)
 
-    play(edit list, event, times)
+    play_while_pressed(edit list, position, event, times)
   }
 
   list.click(pointed.point, clicked_at)
@@ -397,8 +399,21 @@ pub fn press_then_slip(
   for (event, times) in events {
     invariant holds_since(old list, list, position)
 
-    play(edit list, event, times)
+    play_while_pressed(edit list, position, event, times)
   }
+}
+
+fn play_while_pressed(edit list: Scores, position: Size, event: Event, times: Times) {
+  proved require list.is_pressing(position)
+  proved require not may_free_pressed_row(event, list.drawn_with().row_height)
+  spec row = (old list).rows()[position]
+
+  claim list.last_press() == (old list).last_press() and holds_since(old list, list, position)
+  claim identical(list.rows()[position], row)
+    or row.is_deleted
+    or (event is :update(ordering) and not ordering.has_unchanged(row))
+
+  play(edit list, event, times)
 }
 
 spec fn may_free_pressed_row(event: Event, row_height: Int) -> Bool {
@@ -408,7 +423,7 @@ spec fn may_free_pressed_row(event: Event, row_height: Int) -> Bool {
 }
 
 spec fn holds_since(before: Scores, list: Scores, position: Size) -> Bool {
-  list.is_held(position)
+  list.is_pressing(position)
     and list.drawn_with().row_height == before.drawn_with().row_height
     and keeps_place(before.drawn_in(), list.drawn_in(), position)
     and list.rows()[position].key == before.rows()[position].key

@@ -1,7 +1,8 @@
 // Presses that overlap, or slip off their rows.
 
+import holdstill { Layout, Options }
 import ../helpers { at, picture }
-import ./letters { Letters, a_to_f, give, held, point }
+import ./letters { Letters, a_to_f, give, held, is_at_rest, layout, point }
 
 // Returns a list in which one finger pressed F 100 ms after it arrived, and another then pressed A.
 fn with_two_fingers_down() -> Letters {
@@ -65,4 +66,27 @@ test "a pressed row that's deleted while the pointer is off it leaves a placehol
   var list = slipped("A B D E F")
   list.move_pointer(point(75), at(2900))
   expect list.click(point(75), at(3000)) == :deleted
+}
+
+test "removing the pointer or hiding the list lets go of a pressed row for good" {
+  var list = slipped()
+  if each(false, true) {
+    list.remove_pointer(at(2850))
+  } else {
+    list.resize(Layout { ..layout, width: 0 }, at(2850))
+  }
+
+  expect is_at_rest(list, "ACBDEF")
+  list.resize(layout, at(2900))
+  list.move_pointer(point(165), at(2900))
+  expect held(list) == "EF"
+}
+
+test "only the row of the last press is held, and only until its click" {
+  var list = a_to_f(Options { look_ahead: 0s })
+  list.press(point(15), at(2000))
+  list.press(point(135), at(2100))
+  list.move_pointer(point(900), at(2200))
+  expect held(list) == "E"
+  expect list.click(point(900), at(2300)) == :missed and held(list) == ""
 }

@@ -111,6 +111,8 @@ type Session {
   pointer_used: Int = 0,
   // Whether the pointer has stayed since its button went down.
   is_held_down: Bool = false,
+  // The key of the row that it went down on, unless the list has been hidden since.
+  gripped: Int? = none,
   // The press that's waiting for its click.
   pressed: Press? = none,
   // The presses that another replaced, and that no release has settled.
@@ -221,6 +223,10 @@ fn Session.end_pause_if_over(edit self) {
   if @ms >= @kept_until or not @held_by_path().is_empty() or not can_hold { @kept = [] }
 }
 
+fn Session.held_by_press(self) -> List<Int> {
+  up_to(@screen().size).filter(at => @is_held_down and @screen()[at].id == @gripped)
+}
+
 fn Session.held_by_focus(self) -> List<Int> {
   at = @screen().find_where(row => row.id == @focused) else return []
   up_to(@screen().size)
@@ -228,7 +234,7 @@ fn Session.held_by_focus(self) -> List<Int> {
 }
 
 fn Session.held(self) -> List<Int> {
-  Set.of(@held_by_pointer() + @held_by_focus()).keys().sorted()
+  Set.of(@held_by_pointer() + @held_by_press() + @held_by_focus()).keys().sorted()
 }
 
 // The rows that stay even when the waiting changes are asked for.
@@ -236,6 +242,7 @@ fn Session.in_use(self) -> List<Int> {
   up_to(@screen().size).filter(at => {
     is_pointed_at = @point() is some(point) and @position_at(point) == at
     (@is_pointer_active() and is_pointed_at)
+      or @held_by_press().has(at)
       or (@is_focus_active() and @screen()[at].id == @focused)
   })
 }
@@ -414,6 +421,7 @@ fn Session.act(edit self, action: Action, stamp: Int, made: Int) {
         @frames.push(Frame { since: @ms, rows, is_resized: true })
       }
 
+      if @layout.width == 0 { @gripped = none }
       @list.resize(@layout, now)
     }
     :shift => {
@@ -438,6 +446,7 @@ fn Session.act(edit self, action: Action, stamp: Int, made: Int) {
       @list.press(Point { x, y }, now, made_at)
       @use_button(Point { x, y }, made)
       @is_held_down = true
+      @gripped = @position_at(Point { x, y }).map(at => @screen()[at].id)
       if @pressed is some(earlier) { @replaced.push(earlier) }
       @pressed = Press { position: @position_at(Point { x, y }), ms: made, shifts: @shifts }
     }

@@ -1,4 +1,4 @@
-// Presses that overlap, or slip off their rows.
+// Presses that overlap, slip off their rows or are never released.
 
 import holdstill { Layout, Options }
 import ../helpers { at, picture }
@@ -89,4 +89,21 @@ test "only the row of the last press is held, and only until its click" {
   list.move_pointer(point(900), at(2200))
   expect held(list) == "E"
   expect list.click(point(900), at(2300)) == :missed and held(list) == ""
+}
+
+// Returns a list that was reversed just after C was pressed at 2000.
+fn reversed_while_pressed() -> Letters {
+  var list = a_to_f()
+  list.press(point(75), at(2000))
+  give(edit list, "F E D C B A", 2100)
+  list
+}
+
+test "the list catches up 30 seconds after a press whose release never comes" {
+  var list = reversed_while_pressed()
+  expect picture(list.rows()) == "FBCDEA" and list.next_tick() == at(32_000)
+  list.tick(at(31_999))
+  expect picture(list.rows()) == "FBCDEA" and list.next_tick() == at(32_000)
+  list.tick(at(32_000))
+  expect is_at_rest(list, "FEDCBA")
 }

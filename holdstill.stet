@@ -42,6 +42,8 @@ pub data Options {
   focus_timeout: Timeout = 10s,
   // How many rows are held on each side of the focused one, for the arrow keys to reach.
   focus_margin: Size = 1,
+  // How long a press lasts. Its release may never be reported, so it needs a limit too.
+  press_timeout: Timeout = 30s,
 }
 
 // The focused row is held until the focus lapses, so its position is enough to know it by.

@@ -844,7 +844,8 @@ pub fn use_then_wait(
 }
 
 // Someone takes their hands off, and their program goes on updating, resizing and shifting the
-// list. Once the timeouts have passed, they see exactly its last ordering.
+// list. Once the timeouts have passed, they see exactly its last ordering, even if it never heard
+// of a release.
 pub fn leave_alone(
   edit list: Scores,
   earlier: [(Event, Times)],
@@ -854,7 +855,7 @@ pub fn leave_alone(
   until: MonotonicTime,
   lateness: Interval,
 ) {
-  proved require not list.is_pressed()
+  proved require until - list.time() >= list.settings().press_timeout
   proved require until - list.time() >= list.settings().pointer_timeout
   proved require until - list.time() >= list.settings().focus_timeout
   proved require every event in earlier { not (event.0 is :input(input) and needs_a_hand(input)) }

@@ -4,17 +4,17 @@
 1. The row under my pointer stays where it is while I'm using the pointer, and so does the row that has my keyboard focus.
 2. If I click a row that got there too recently for me to have seen it, the click is flagged.
 3. I can't activate a row that has been deleted.
-4. Once I stop interacting, I see exactly the latest ordering at its latest heights, even if my program keeps shifting the list, or only ticks when `next_tick` says to.
+4. Once I stop interacting, I see exactly the latest ordering at its latest heights, even if my program keeps shifting the list, never hears of a release, or only ticks when `next_tick` says to.
 5. Even while rows are held, I see every current row once, with its current contents.
 6. The count of waiting changes is zero exactly when I'm seeing the latest ordering at its latest heights.
 7. The rows that I'm reaching for are frozen before I get to them, though I can still ask for the waiting changes.
-8. If I point at a row that I've had time to see, and press it before my pointer lapses, my click on it is trusted, even if the pointer slipped off it in between. That's unless the row was edited or deleted, the list was scrolled, resized, hidden or shifted, the pointer was removed, or another press replaced mine.
+8. If I point at a row that I've had time to see, and press it before my pointer lapses, my click on it is trusted, even if the pointer slipped off it in between. That's unless the row was edited or deleted, the list was scrolled, resized, hidden or shifted, the pointer was removed, or my press expired or was replaced by another.
 9. If the list shifted too recently for me to have seen it before I pressed, my click isn't trusted, however late it's handled.
 10. Slowing to a pause shorter than the look-ahead doesn't make the list catch up while my pointer is active, unless I ask it to.
 11. A held row keeps its top and its height, whatever orderings come in, and rows never overlap or leave a gap.
 12. If I press within the reaction time of looking, a trusted row is the one that I saw at that point, whatever heights or widths have changed.
 13. However many fingers I use, a row that I only pressed hastily isn't trusted.
-14. The row that I'm pressing doesn't move because my pointer slips off it, or because I ask for the waiting changes. Removing the pointer or hiding the list lets it go for good.
+14. The row that I'm pressing doesn't move because my pointer slips off it, or because I ask for the waiting changes. Removing the pointer or hiding the list lets it go for good, and so does the press expiring.
 
 ## Other rules
 - A click on a row whose content has just changed is flagged with its own verdict, so a list whose numbers tick all the time can accept it.
@@ -35,7 +35,10 @@
 - Contents are compared with `==`, so one that holds a NaN counts as edited by every update, and whenever the list catches up.
 - The first rows of a new list arrive like any others, so a click on one at once is flagged.
 - A change or a shift exactly one reaction time ago is still flagged. A pointer or focus that was used exactly one timeout ago has lapsed.
-- A pressed pointer never lapses, and nor does an input whose timeout runs past the end of the clock. Neither asks for a tick, except to let go of kept rows. A pointer that's removed and comes back no longer counts as pressed.
+- An input or a press whose timeout runs past the end of the clock never lapses or expires, and asks for no tick, except to let go of kept rows.
+- A pointer that's removed and comes back no longer counts as pressed. Hiding the list only lets go of the pressed row, and the pointer still counts as pressed.
+- A press that holds a row asks for a tick when it expires, even if the pointer or the focus holds that row too. One that holds none only puts off the pointer's lapse.
+- Expiring doesn't end a press. The next click still has to be on its row, and a press that replaces it leaves a release owed.
 - The pointer's speed is measured over at least 20 ms. If it stops dead, the rows that it was heading for stay held until it moves again or lapses, or its button is used once the look-ahead has passed.
 - Only `move_pointer` starts keeping rows through a pause, and only if the pointer hasn't lapsed by that call. They're let go exactly one look-ahead after the call, whatever its `made_at`, so a look-ahead of 0 keeps none.
 - Kept rows are let go sooner, and for good, if the pointer lapses or is removed, the width becomes 0, `show_waiting` is called while changes are waiting, or the pointer's path holds rows again after any call. If that call is an update that lengthens the list, it still leaves the kept rows in place.

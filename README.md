@@ -143,12 +143,14 @@ A hand often pauses just short of its target. So when `move_pointer` leaves the 
 
 While the pointer counts as pressed, the row of its last press is held, wherever the pointer goes. Removing the pointer or hiding the list lets that row go for good, so the click may then find another one there.
 
+In case its release is never reported, a press *expires* one press timeout after its call, however the pointer moves. The pointer then no longer counts as pressed, and its usual timeout applies, from its last use. A click that's handled once its press has expired says `:just_arrived` in place of `:trusted` or `:just_edited`.
+
 **Fingers aren't told apart.** Report a `press` for each one, and a `click` or a `cancel_pointer` when it ends. The next release is judged by the last press, whichever finger it's from, so it may miss. When a press replaces one that no click or cancel has ended, one more release is *owed*. While any is owed, a click with no press says `:just_arrived` in place of `:trusted` or `:just_edited`, and each click or cancel with no press settles one.
 
 | Verdict | The row |
 |-|-|
 | `:trusted(key)` | had been there, unchanged, for longer than the reaction time |
-| `:just_arrived(key)` | was added or restored, or got another position, top or height, within the reaction time, or the list shifted, so another may have been meant. An owed release gets this too. |
+| `:just_arrived(key)` | was added or restored, or got another position, top or height, within the reaction time, or the list shifted, so another may have been meant. An owed release or an expired press gets this too. |
 | `:just_edited(key)` | is the one that was meant, but its content changed within the reaction time. If your contents tick all the time, treat this as trusted. |
 | `:deleted` | is a placeholder |
 | `:missed` | isn't there, or the button went down somewhere else |
@@ -164,6 +166,7 @@ Pass an `Options` after the layout to change any of these.
 | `pointer_timeout` | 3s | How long a pointer that isn't pressed stays active after its last use |
 | `focus_timeout` | 10s | How long the focus stays active after its last use |
 | `focus_margin` | 1 | How many rows are held on each side of the focused one |
+| `press_timeout` | 30s | How long after its call a press expires. Like the other timeouts, it has to be more than zero. |
 
 The layout's `margin`, which is 24 by default, is the distance around the pointer's path within which rows are held. A list of width 0 is hidden: the pointer holds and keeps none of its rows, though the focus still holds its own.
 

@@ -58,7 +58,9 @@ type Count = Int where it >= 0
 internal data Press {
   // The position of the row that was pressed, if any.
   position: Size?,
+  // Its click is judged by when it was made, and it expires by when it was handled.
   at: MonotonicTime,
+  handled_at: MonotonicTime,
   // The last shift that was reported before it. A later one can't change which row was pressed.
   shifted_at: MonotonicTime?,
 }
@@ -93,6 +95,7 @@ pub type LiveList<K: Key + Copy + Owned, V: Equal + Copy + Owned> {
   // Nor was an input used in the future, so it lapses within its timeout of being left alone.
   claim if @pointer is some(current) { current.used_at <= @now }
   claim if @focus is some(focus) { focus.used_at <= @now }
+  claim if @open_press is some(press) { press.handled_at <= @now }
 
   // Nor is a shift in the future, so the last one covers all the others.
   claim if @shifted_at is some(time) { time <= @now }
@@ -104,12 +107,16 @@ pub type LiveList<K: Key + Copy + Owned, V: Equal + Copy + Owned> {
 
   // So has a pressed row, which is only held for a pressed pointer in a list that's showing.
   claim if @pressed_row is some(position) {
-    position < @display.rows.size and @pointer?.is_pressed == true and @layout.width > 0
+    position < @display.rows.size
+      and @layout.width > 0
+      and @pointer?.is_down == true
+      and @open_press is some(press)
+      and @now - press.handled_at < @options.press_timeout
   }
 
   // Only a press starts holding its row, and no call lets that go without a reason.
   claim every pub method except [press] {
-    @pressed_row == if @is_pressed() and @layout.width > 0 { old @pressed_row } else { none }
+    @pressed_row == if @is_pressed(@now) and @layout.width > 0 { old @pressed_row } else { none }
   }
 
   // Only a movement starts keeping rows. No call extends that, or ends it without a reason.
@@ -213,19 +220,24 @@ pub fn LiveList.is_held(self, position: Int) -> Bool {
 
 // When to call `tick` if nothing else happens first. It's none if time alone would change nothing.
 pub fn LiveList.next_tick(self) -> MonotonicTime? {
-  // It's the first time after now at which the pointer or the focus lets go of its rows.
+  // It's the first time after now at which the pointer, its press or the focus lets go of rows.
   claim if result is some(due) { due > @now and @lets_go_by(due) }
   claim every time: MonotonicTime {
     if @lets_go_by(time) { result is some(due) and due <= time }
   }
 
-  // An input is still active after its timeout if it's pressed, or if the sum was cut short at the
-  // end of the clock's range.
+  // An input is still active after its timeout if the sum was cut short at the end of the clock's
+  // range.
   held = @hold()
+  expiry = @press_in_force(@now).map(press => press.handled_at + @options.press_timeout)
   var times = List<MonotonicTime>()
   if not held.pointer.is_empty() and @pointer is some(current) {
-    time = current.used_at + @options.pointer_timeout
+    time = max(current.used_at + @options.pointer_timeout, expiry else @now)
     if @pointer_span(time).is_empty() { times.push(time) }
+  }
+
+  if not held.press.is_empty() and expiry is some(time) {
+    if @press_span(time).is_empty() { times.push(time) }
   }
 
   if @kept_at(@now) is some(kept) {
@@ -273,9 +285,12 @@ fn LiveList.take_ordering(
 
   time = max(@now, now)
   held = @hold_at(time)
-  kept = @kept_at(time)
+  (kept, pressed_row) = (@kept_at(time), @pressed_row_at(time))
   @display.update(latest, own_heights, held, time)
-  @kept = kept  // Kept rows whose time was up may be gone now.
+
+  // Rows whose time was up may be gone now.
+  @kept = kept
+  @pressed_row = pressed_row
 
   // The held rows are still there, so they're still held.
   proof keeps_position((old self).rows(), @display.rows, held, held.pointer.start)
@@ -323,7 +338,7 @@ pub fn LiveList.move_pointer(
   made_at: MonotonicTime? = none,
 ) {
   claim @now == max(old @now, now)
-  claim @pointer?.point == point and @pointer?.is_pressed == ((old @pointer)?.is_pressed else false)
+  claim @pointer?.point == point and @pointer?.is_down == ((old @pointer)?.is_down else false)
   claim @pointer?.used_at
     == if (old @pointer)?.point == point { (old @pointer)?.used_at } else { @now }
 
@@ -351,30 +366,28 @@ pub fn LiveList.move_pointer(
   @tick(now)
 }
 
-// Says that the button went down, or a finger touched. The pointer then stays active until `click`,
-// `remove_pointer` or `cancel_pointer`, and holds that row wherever it goes, unless the list is
-// hidden.
+// Says that the button went down, or a finger touched. The pointer then counts as pressed until
+// `click`, `remove_pointer`, `cancel_pointer` or the press timeout. Meanwhile it stays active, and
+// holds that row wherever it goes, unless the list is hidden.
 pub fn LiveList.press(edit self, point: Point, now: MonotonicTime, made_at: MonotonicTime? = none) {
   claim @now == max(old @now, now)
-  claim @pointer?.point == point and @pointer?.is_pressed == true
+  claim @pointer?.point == point and @pointer?.is_down == true
   claim @open_press?.at == min(made_at else now, now) and @open_press?.shifted_at == @shifted_at
   claim every position in 0..(old self).rows().size {
     (old self).is_inside(point, position) == (@open_press?.position == position)
   }
 
-  claim @pressed_row == @open_press?.position
+  claim @pressed_row == @open_press?.position and @open_press?.handled_at == @now
   claim @owed_releases == min((old self).awaited_releases(), Int.max_value())
 
   // No program lives to make enough presses to reach the largest Int.
   if @open_press is not none { @owed_releases = @owed_releases.saturating_add(1) }
-  position = @layout.row_at(point, @display.column)
-  pressed_at = input_time(now, made_at)
-  @use_button(point, Press { position, at: pressed_at, shifted_at: @shifted_at }, pressed_at, now)
+  @use_button(point, input_time(now, made_at), now, is_down: true)
 }
 
 // Says that the button came up, and judges the click against the rows that were on screen. After a
-// `press`, it's judged by the time of that, and has to be on the same row. Without one, it's
-// flagged if it may be the release of a press that another replaced.
+// `press`, it's judged by the time of that, and has to be on the same row. It's flagged if that
+// press has expired, or if it has none and may be the release of a press that another replaced.
 pub fn LiveList.click(
   edit self,
   point: Point,
@@ -384,7 +397,10 @@ pub fn LiveList.click(
   spec press = old @open_press
   spec chosen_at = min(min(press?.at else now, made_at else now), now)
   spec shifted_at = if press is some(began) { began.shifted_at } else { old @shifted_at }
-  spec is_in_doubt = press is none and old @owed_releases > 0
+  spec is_in_doubt = match press {
+    some(began) => max(old @now, now) - began.handled_at >= old @options.press_timeout
+    none => old @owed_releases > 0
+  }
 
   claim every position, row in (old self).rows() {
     if (old self).is_inside(point, position) and (press is none or press?.position == position) {
@@ -402,13 +418,14 @@ pub fn LiveList.click(
 
   claim @now == max(old @now, now)
   claim @pointer?.point == point and @pointer?.used_at == @now
-  claim @pointer?.is_pressed == false and @open_press is none
+  claim @pointer?.is_down == false and @open_press is none
   claim @awaited_releases() == max((old self).awaited_releases() - 1, 0)
 
+  @advance(now)
   released_at = input_time(now, made_at)
   outcome = @judge_click(point, released_at)
-  @end_press()
-  @use_button(point, none, released_at, now)
+  @count_release()
+  @use_button(point, released_at, now, is_down: false)
   outcome
 }
 
@@ -429,8 +446,9 @@ pub fn LiveList.cancel_pointer(edit self, now: MonotonicTime) {
   claim @now == max(old @now, now) and @pointer is none and @open_press is none
   claim @awaited_releases() == max((old self).awaited_releases() - 1, 0)
 
-  @end_press()
+  @count_release()
   @remove_pointer(now)
+  @open_press = none
 }
 
 // Says that a row has the keyboard focus. Call it again on each key press, to keep the row held. A
@@ -528,11 +546,13 @@ pub fn LiveList.tick(edit self, now: MonotonicTime) {
   if @hold().is_empty() { @display.settle(@now) }
 }
 
-// Moves the clock on, and forgets any kept rows that have been let go. This has to come before the
-// pointer is used, or one that had lapsed would wake up with its kept rows.
+// Moves the clock on, and forgets any kept or pressed rows that have been let go. This has to come
+// before the pointer is used, or one that had lapsed would wake up with its kept rows.
 fn LiveList.advance(edit self, now: MonotonicTime) {
-  @now = max(@now, now)
-  @kept = @kept_at(@now)
+  time = max(@now, now)
+  @kept = @kept_at(time)
+  @pressed_row = @pressed_row_at(time)
+  @now = time
 }
 
 // An input can't have happened after it was handled, even if its source's clock says so.
@@ -543,26 +563,30 @@ fn input_time(now: MonotonicTime, made_at: MonotonicTime?) -> MonotonicTime {
 fn LiveList.use_button(
   edit self,
   point: Point,
-  press: Press?,
   made_at: MonotonicTime,
   now: MonotonicTime,
+  is_down: Bool,
 ) {
   proved require made_at <= now
-  proved require if press?.position is some(position) { @is_inside(point, position) }
 
   @advance(now)
   var moved = @pointer_moved_to(point, made_at)
-  moved.use_button(press is not none, @options.look_ahead, made_at, @now)
+  moved.use_button(is_down, @options.look_ahead, made_at, @now)
+  press = if is_down { @press_at(point, made_at) } else { none }
   @pointer = moved
   @open_press = press
   @pressed_row = press?.position
   @tick(now)
 }
 
-// Fingers aren't told apart, so a release ends the open press, or else one that was replaced.
-fn LiveList.end_press(edit self) {
+fn LiveList.press_at(self, point: Point, made_at: MonotonicTime) -> Press {
+  position = @layout.row_at(point, @display.column)
+  Press { position, at: made_at, handled_at: @now, shifted_at: @shifted_at }
+}
+
+// Fingers aren't told apart, so a release is the open press's, or else one that was owed.
+fn LiveList.count_release(edit self) {
   if @open_press is none and @owed_releases > 0 { @owed_releases -= 1 }
-  @open_press = none
 }
 
 fn LiveList.pointer_moved_to(self, point: Point, moved_at: MonotonicTime) -> Pointer {
@@ -575,17 +599,35 @@ fn LiveList.pointer_moved_to(self, point: Point, moved_at: MonotonicTime) -> Poi
 // waiting to be handled can't have been seen.
 fn LiveList.judge_click(self, point: Point, released_at: MonotonicTime) -> Verdict<K> {
   position = @layout.row_at(point, @display.column) else return :missed
-  began = @open_press else Press { position, at: released_at, shifted_at: @shifted_at }
+  began = @open_press else @press_at(point, released_at)
   if began.position != position { return :missed }
   chosen_at = min(began.at, released_at)
   outcome = judge(@display.rows[position], began.shifted_at, chosen_at, @options.reaction_time)
-  if @open_press is none and @owed_releases > 0 { doubted(outcome) } else { outcome }
+  is_owed = @open_press is none and @owed_releases > 0
+  if is_owed or @has_expired(began, @now) { doubted(outcome) } else { outcome }
+}
+
+fn LiveList.has_expired(self, press: Press, now: MonotonicTime) -> Bool {
+  now - press.handled_at >= @options.press_timeout
+}
+
+// Returns the open press, if the pointer still counts as pressed at this time.
+fn LiveList.press_in_force(self, now: MonotonicTime) -> Press? {
+  press = try @open_press
+  if @pointer?.is_down == true and not @has_expired(press, now) { press } else { none }
+}
+
+// Returns the pointer, unless it has lapsed by this time.
+fn LiveList.active_pointer(self, now: MonotonicTime) -> Pointer? {
+  current = try @pointer
+  is_recent = now - current.used_at < @options.pointer_timeout
+  if is_recent or @press_in_force(now) is not none { current } else { none }
 }
 
 fn LiveList.hold(self) -> Hold { @hold_at(@now) }
 
 fn LiveList.hold_at(self, now: MonotonicTime) -> Hold {
-  Hold { pointer: @pointer_span(now), press: @press_span(), focus: @focus_span(now) }
+  Hold { pointer: @pointer_span(now), press: @press_span(now), focus: @focus_span(now) }
 }
 
 // Narrows the hold to the row that's under the pointer, the pressed one and the focused one.
@@ -605,23 +647,25 @@ fn LiveList.pointer_span(self, now: MonotonicTime) -> Span {
 }
 
 fn LiveList.path_span(self, now: MonotonicTime) -> Span {
-  current = @pointer else return Span {}
-  if not current.is_active(@options.pointer_timeout, now) { return Span {} }
+  current = @active_pointer(now) else return Span {}
   @layout.rows_near(current.point, current.aim(), @display.column)
 }
 
 // Returns the kept rows, unless they've been let go by this time.
 fn LiveList.kept_at(self, now: MonotonicTime) -> Kept? {
   kept = try @kept
-  current = try @pointer
-  if @layout.is_hidden() or not current.is_active(@options.pointer_timeout, now) { return none }
+  if @layout.is_hidden() or @active_pointer(now) is none { return none }
   if now - kept.since >= @options.look_ahead or not @path_span(now).is_empty() { return none }
   kept
 }
 
-fn LiveList.press_span(self) -> Span {
-  start = @pressed_row else return Span {}
+fn LiveList.press_span(self, now: MonotonicTime) -> Span {
+  start = @pressed_row_at(now) else return Span {}
   Span { start, end: start + 1 }
+}
+
+fn LiveList.pressed_row_at(self, now: MonotonicTime) -> Size? {
+  if @press_in_force(now) is none { none } else { @pressed_row }
 }
 
 fn LiveList.focus_span(self, now: MonotonicTime) -> Span {
@@ -635,11 +679,15 @@ fn LiveList.focus_span(self, now: MonotonicTime) -> Span {
 
 // The claims above are written in terms of these definitions.
 
-internal spec fn LiveList.is_pressed(self) -> Bool { @pointer?.is_pressed == true }
+internal spec fn LiveList.is_pressed(self, time: MonotonicTime) -> Bool {
+  @pointer?.is_down == true
+    and @open_press is some(press)
+    and time - press.handled_at < @options.press_timeout
+}
 
 internal spec fn LiveList.is_pointer_active(self, time: MonotonicTime) -> Bool {
   @pointer is some(current)
-    and (current.is_pressed or time - current.used_at < @options.pointer_timeout)
+    and (@is_pressed(time) or time - current.used_at < @options.pointer_timeout)
 }
 
 internal spec fn LiveList.is_focus_active(self, time: MonotonicTime) -> Bool {
@@ -653,11 +701,12 @@ internal spec fn LiveList.is_in_use_at(self, time: MonotonicTime) -> Bool {
 
 internal spec fn LiveList.is_in_use(self) -> Bool { @is_in_use_at(@now) }
 
-// Whether an input that's holding rows will have lapsed by this time, or kept rows will have had
-// their look-ahead.
+// Whether an input that's holding rows will have lapsed or expired by this time, or kept rows will
+// have had their look-ahead.
 spec fn LiveList.lets_go_by(self, time: MonotonicTime) -> Bool {
   (not @hold().pointer.is_empty() and not @is_pointer_active(time))
     or (@kept is some(kept) and @may_keep(kept, @now) and time - kept.since >= @options.look_ahead)
+    or (not @hold().press.is_empty() and not @is_pressed(time))
     or (not @hold().focus.is_empty() and not @is_focus_active(time))
 }
 

@@ -483,12 +483,12 @@ test "a click beside or below the rows misses" {
   expect list.click(each(over(-1), over(3), Point { x: 100, y: 5 }), at(0)) == :missed
 }
 
-test "a pressed pointer holds its row for as long as it's down" {
+test "a pressed pointer holds its row for longer than the pointer's timeout" {
   var list = showing("abc")
   list.press(over(0), at(0))
-  list.update(ordering("cba"), at(60_000))
-  expect list.click(over(0), at(61_000)) == :trusted('a')
-  list.tick(at(64_000))
+  list.update(ordering("cba"), at(28_000))
+  expect list.click(over(0), at(29_000)) == :trusted('a')
+  list.tick(at(32_000))
   expect picture(list.rows()) == "cba"
 }
 
@@ -660,7 +660,7 @@ test "a tick is asked for as each input lapses" {
   list.tick(at(11_000))
   expect list.next_tick() is none and picture(list.rows()) == "gfedcba"
   list.press(over(2), at(12_000))
-  expect list.next_tick() is none
+  expect list.next_tick() == at(42_000)
 }
 
 test "no tick is asked for by an input that never lapses" {

@@ -18,7 +18,8 @@ data Travel { x: Distance = 0, y: Distance = 0 }
 pub type Pointer {
   pub readonly point: Point,
   pub readonly used_at: MonotonicTime,
-  pub readonly is_pressed: Bool = false,
+  // Its button is down as far as anyone has said, though that press may have expired.
+  pub readonly is_down: Bool = false,
   // How much further it will soon have gone, if it keeps going.
   lead: Point = Point { x: 0, y: 0 },
   // When the current measurement of its speed began, and how far a hand has moved it since.
@@ -72,21 +73,17 @@ pub fn Pointer.aim(self) -> Point {
 // Puts the button down, or lets it up.
 pub fn Pointer.use_button(
   edit self,
-  is_pressed: Bool,
+  is_down: Bool,
   look_ahead: Duration,
   made_at: MonotonicTime,
   now: MonotonicTime,
 ) {
-  @is_pressed = is_pressed
+  @is_down = is_down
   @used_at = now
 
   // It should have arrived by now, so it has stopped short. Otherwise, clicks on something beside
   // the list would keep holding the rows that it was once heading for.
   if made_at - @sample_started_at >= look_ahead { @lead = Point { x: 0, y: 0 } }
-}
-
-pub fn Pointer.is_active(self, timeout: Duration, now: MonotonicTime) -> Bool {
-  @is_pressed or now - @used_at < timeout
 }
 
 // Adds a step to a distance. It can only reach the limit if shifts let a hand cross more than the

@@ -313,7 +313,7 @@ pub fn rest_then_use_button(
 // Someone points at a row that they've had time to see, and presses it before the pointer lapses.
 // However the other rows change, and wherever this one is sorted to, their click on it is trusted,
 // unless the list had only just shifted. That's so even if they ask for the waiting changes, and
-// wherever the pointer goes while the button is down.
+// wherever the pointer goes while the button is down, as long as the press doesn't expire.
 pub fn point_then_click(
   edit list: Scores,
   position: Size,
@@ -339,8 +339,10 @@ pub fn point_then_click(
     change.1 <= pressed_at and if change.0 is :update(ordering) { ordering.has_unchanged(meant) }
   }
 
+  proved require clicked_at - pressed_at < list.settings().press_timeout
   proved require every event in while_down {
-    not may_free_pressed_row(event.0, list.drawn_with().row_height)
+    event.1.handled_at <= clicked_at
+      and not may_free_pressed_row(event.0, list.drawn_with().row_height)
       and if event.0 is :update(ordering) { ordering.has_unchanged(meant) }
   }
 
@@ -379,7 +381,8 @@ spec fn Ordering.has_unchanged(self, row: Score) -> Bool {
 }
 
 // Someone presses a row and keeps the button down. Wherever the pointer goes, and whatever
-// orderings or requests come in, that row is held at its position, top and height.
+// orderings or requests come in, that row is held at its position, top and height until the press
+// expires.
 pub fn press_then_slip(
   edit list: Scores,
   position: Size,
@@ -389,7 +392,8 @@ pub fn press_then_slip(
 ) {
   proved require list.is_inside(point, position)
   proved require every event in events {
-    not may_free_pressed_row(event.0, list.drawn_with().row_height)
+    event.1.handled_at - max(list.time(), pressed.handled_at) < list.settings().press_timeout
+      and not may_free_pressed_row(event.0, list.drawn_with().row_height)
   }
 
   claim list.is_held(position) and list.rows()[position].key == (old list).rows()[position].key
@@ -404,7 +408,7 @@ pub fn press_then_slip(
 }
 
 fn play_while_pressed(edit list: Scores, position: Size, event: Event, times: Times) {
-  proved require list.is_pressing(position)
+  proved require list.is_pressing(position) and list.is_pressed(times.handled_at)
   proved require not may_free_pressed_row(event, list.drawn_with().row_height)
   spec row = (old list).rows()[position]
 

@@ -95,7 +95,7 @@ test "a click is still judged by a press from before the request" {
   list.move_pointer(point(-10), at(2050))
   give(edit list, "B A C D E", 2100)
   list.show_waiting(at(2200))
-  expect shows(list, "ABCDE", waiting: 1) and list.next_tick() is none
+  expect shows(list, "ABCDE", waiting: 1) and list.next_tick() == at(32_000)
   if each(false, true) {
     expect list.click(point(15), at(9000)) == :trusted('A')
   } else {

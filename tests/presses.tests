@@ -1,6 +1,6 @@
 // Presses that overlap, slip off their rows or are never released.
 
-import holdstill { Layout, Options }
+import holdstill { Layout, Options, Point }
 import ../helpers { at, picture }
 import ./letters { Letters, a_to_f, give, held, is_at_rest, layout, point }
 
@@ -106,4 +106,63 @@ test "the list catches up 30 seconds after a press whose release never comes" {
   expect picture(list.rows()) == "FBCDEA" and list.next_tick() == at(32_000)
   list.tick(at(32_000))
   expect is_at_rest(list, "FEDCBA")
+}
+
+test "moving doesn't put off a press's expiry" {
+  var list = reversed_while_pressed()
+  list.move_pointer(Point { x: 900, y: 75 }, at(31_000))
+  expect list.next_tick() == at(31_500)
+  list.tick(at(31_500))
+  expect held(list) == "C" and list.next_tick() == at(32_000)
+  list.tick(at(32_000))
+  expect is_at_rest(list, "FEDCBA")
+}
+
+test "once a press expires, the pointer's timeout runs from its last use" {
+  var list = reversed_while_pressed()
+  list.move_pointer(point(76), at(31_000))
+  expect list.next_tick() == at(32_000)
+  list.tick(at(32_000))
+  expect held(list) == "BCD" and list.next_tick() == at(34_000)
+}
+
+test "a press on no row asks for no tick of its own" {
+  var list = a_to_f()
+  list.press(point(-100), at(2000))
+  expect list.next_tick() is none
+  list.move_pointer(point(-10), at(31_000))
+  expect held(list) == "A" and list.next_tick() == at(34_000)
+}
+
+test "a click is flagged if it's handled a press timeout after the call for its press" {
+  var list = a_to_f()
+  list.press(point(75), at(2000), made_at: at(each(2000, 1000)))
+  match each(0..4) {
+    0 => expect list.click(point(75), at(31_999)) == :trusted('C')
+    1 => expect list.click(point(75), at(32_000)) == :just_arrived('C')
+    2 => expect list.click(point(75), at(32_000), made_at: at(2100)) == :just_arrived('C')
+    else => {
+      list.remove_pointer(at(2100))
+      list.report_shift(at(60_000))
+      expect list.click(point(75), at(60_100)) == :just_arrived('C')
+    }
+  }
+}
+
+test "an expired press outranks an edit, but not a deletion or a miss" {
+  var list = a_to_f(Options { press_timeout: 1s })
+  list.press(point(75), at(2000))
+  is_deleted = each(false, true)
+  give(edit list, if is_deleted { "A B D E F" } else { "A B C D E F" }, 2900, content: 1)
+  if each(false, true) {
+    expect list.click(point(15), at(3000)) == :missed
+  } else {
+    expect list.click(point(75), at(3000)) == if is_deleted { :deleted } else { :just_arrived('C') }
+  }
+}
+
+test "a press that never expires asks for no tick" {
+  var list = a_to_f(Options { press_timeout: Duration.from_seconds(Int.max_value()) })
+  list.press(point(75), at(2000))
+  expect held(list) == "BCD" and list.next_tick() is none
 }

@@ -21,6 +21,7 @@ table Pause | ms: Int {
   reaction  | 500
   rest      | 3000
   absence   | 10_000
+  expiry    | 30_000
 }
 
 // How long an input waits to be handled, or how far behind the time that a call is given is.
@@ -44,6 +45,7 @@ data Settings {
   pointer_timeout: Timeout = :rest,
   focus_timeout: Timeout = :absence,
   focus_margin: Length = 1,
+  press_timeout: Timeout = :expiry,
 }
 
 type Timeout = Pause where it.ms > 0
@@ -55,6 +57,7 @@ fn Settings.options(self) -> Options {
     pointer_timeout: Duration.from_ms(@pointer_timeout.ms),
     focus_timeout: Duration.from_ms(@focus_timeout.ms),
     focus_margin: @focus_margin,
+    press_timeout: Duration.from_ms(@press_timeout.ms),
   }
 }
 
@@ -115,6 +118,7 @@ type Session {
   gripped: Int? = none,
   // The press that's waiting for its click.
   pressed: Press? = none,
+  press_expires: Int = 0,
   // The presses that another replaced, and that no release has settled.
   replaced: List<Press> = [],
   focused: Int? = none,
@@ -173,8 +177,10 @@ fn Session.level_with(self, y: Int) -> Int? {
   up_to(rows.size).find_where(at => bottom_of(rows[..at]) <= y < bottom_of(rows[..at + 1]))
 }
 
+fn Session.is_pressed(self) -> Bool { @is_held_down and @ms < @press_expires }
+
 fn Session.is_pointer_active(self) -> Bool {
-  @point() is not none and (@is_held_down or @ms - @pointer_used < @settings.pointer_timeout.ms)
+  @point() is not none and (@is_pressed() or @ms - @pointer_used < @settings.pointer_timeout.ms)
 }
 
 fn Session.is_focus_active(self) -> Bool {
@@ -224,7 +230,7 @@ fn Session.end_pause_if_over(edit self) {
 }
 
 fn Session.held_by_press(self) -> List<Int> {
-  up_to(@screen().size).filter(at => @is_held_down and @screen()[at].id == @gripped)
+  up_to(@screen().size).filter(at => @is_pressed() and @screen()[at].id == @gripped)
 }
 
 fn Session.held_by_focus(self) -> List<Int> {
@@ -257,13 +263,16 @@ fn crosses(from: Int, to: Int, start: Int, end: Int) -> Bool {
 // When the first of the inputs that are holding rows will lapse, or the kept rows will be let go.
 fn Session.next_lapse(self) -> Int? {
   var lapses = List<Int>()
-  if not @held_by_pointer().is_empty() and not @is_held_down {
-    lapses.push(@pointer_used + @settings.pointer_timeout.ms)
-  }
-
+  if not @held_by_pointer().is_empty() { lapses.push(@pointer_lapse()) }
+  if not @held_by_press().is_empty() { lapses.push(@press_expires) }
   if not @kept.is_empty() { lapses.push(@kept_until) }
   if not @held_by_focus().is_empty() { lapses.push(@focus_used + @settings.focus_timeout.ms) }
   lapses.min()
+}
+
+fn Session.pointer_lapse(self) -> Int {
+  usual = @pointer_used + @settings.pointer_timeout.ms
+  if @is_held_down { max(usual, @press_expires) } else { usual }
 }
 
 // What an update or a request should show, if these rows have to stay.
@@ -344,7 +353,8 @@ fn Session.click(edit self, point: Point, stamp: Int, made: Int) {
   var fair = @fair_verdict(if began.position == position { position } else { none }, chosen)
   is_misled = began.shifts.any(shift => chosen <= shift + @settings.reaction_time.ms)
   was_owed = @pressed is none and @replaced.pop() is not none
-  if (is_misled or was_owed) and fair is :trusted(id) | :just_edited(id) {
+  is_expired = @pressed is not none and @ms >= @press_expires
+  if (is_misled or was_owed or is_expired) and fair is :trusted(id) | :just_edited(id) {
     fair = :just_arrived(id)
   }
 
@@ -446,6 +456,7 @@ fn Session.act(edit self, action: Action, stamp: Int, made: Int) {
       @list.press(Point { x, y }, now, made_at)
       @use_button(Point { x, y }, made)
       @is_held_down = true
+      @press_expires = @ms + @settings.press_timeout.ms
       @gripped = @position_at(Point { x, y }).map(at => @screen()[at].id)
       if @pressed is some(earlier) { @replaced.push(earlier) }
       @pressed = Press { position: @position_at(Point { x, y }), ms: made, shifts: @shifts }
@@ -532,7 +543,7 @@ fn Session.step(
   // The list only falls behind while it's in use, and says by how much.
   is_exact = rows == @caught_up()
   expect is_exact or @is_pointer_active() or @is_focus_active()
-  expect is_exact or @is_held_down or @list.next_tick() is not none
+  expect is_exact or @list.next_tick() is not none
   expect (@list.waiting() == 0) == is_exact
   expect @list.waiting() == changes_needed(rows, @caught_up())
 
@@ -564,24 +575,25 @@ fn Session.step(
   @check_ticks()
 }
 
-// A caller who now only ticked when asked to would catch up, after at most a tick for each input.
+// A caller who now only ticked when asked to would catch up, after at most a tick for each input
+// and one for a pressed row.
 fn Session.check_ticks(self) {
   expect @list.next_tick() == @next_lapse().map(ms => time_at(ms))
 
   var alone = copy @list, now = time_at(@ms)
-  for _ in 0..2 {
+  for _ in 0..if @held_by_press().is_empty() { 2 } else { 3 } {
     due = alone.next_tick() else break
     expect due > now
     now = due
     alone.tick(now)
   }
 
-  expect look_at(alone) == @caught_up() or @is_held_down
+  expect look_at(alone) == @caught_up()
 
   // If catching up grew the list into the pointer's path, those rows are held until it lapses.
   if alone.next_tick() is some(due) {
     expect @held_by_path().is_empty() and alone.total_height() > bottom_of(@screen())
-    expect due == time_at(@pointer_used + @settings.pointer_timeout.ms)
+    expect due == time_at(@pointer_lapse())
     alone.tick(due)
   }
 
@@ -617,6 +629,7 @@ fn random_settings(edit rng: random.Rng) -> Settings {
     pointer_timeout: pick(edit rng, Pause.all[1..]),
     focus_timeout: pick(edit rng, Pause.all[1..]),
     focus_margin: rng.below(5),
+    press_timeout: pick(edit rng, Pause.all[1..]),
   }
 }
 

@@ -21,6 +21,7 @@ fn main() {
   with_mixed_heights()
   ask_with_pointer(is_on_row: false)
   ask_with_pointer(is_on_row: true)
+  press_and_slip()
 }
 
 fn with_equal_heights() {
@@ -106,4 +107,34 @@ fn ask_with_pointer(is_on_row: Bool) {
   } else {
     check(keys == ordering.map(item => item.0) and lists[0].waiting() == 0, "the list caught up")
   }
+}
+
+// The pointer slips from the last row to the first, so the held rows are as far apart as can be.
+fn press_and_slip() {
+  now = Clock.monotonic()
+  var ordering = List.filled_by(row_count, i => ("row {i}", i))
+  var list = LiveList<Text, Int>.new(Layout { width: 400, row_height: 30 })
+  list.update(ordering, now)
+
+  last = Point { x: 0, y: 30 * row_count - 1 }
+  last_key = ordering[row_count - 1].0
+  timed("press", 100_000, _ => list.press(last, now + 1s))
+  list.move_pointer(Point { x: 0, y: 0 }, now + 1s)
+  ordering.reverse()
+  timed("update, pressed", 10, _ => list.update(ordering, now + 1s))
+  timed("report_shift", 100_000, i => list.report_shift(now + 2s, Point { x: 0, y: i }))
+  timed(
+    "widen",
+    100_000,
+    i => list.resize(Layout { width: 400 + i % 400, row_height: 30 }, now + 2s),
+  )
+  check(list.rows()[row_count - 1].key == last_key, "the pressed row held still")
+
+  timed("expire", 1, _ => list.tick(now + 31s))
+  check(list.rows().map(row => (row.key, row.content)) == ordering, "the list caught up")
+  timed("owed click", 100_000, _ => {
+    check(list.click(last, now + 1m) == :just_arrived("row 0"), "each release is flagged")
+  })
+
+  check(list.click(last, now + 1m) == :trusted("row 0"), "no release is still owed")
 }

@@ -10,7 +10,7 @@
 7. The rows that I'm reaching for are frozen before I get to them, though I can still ask for the waiting changes.
 8. If I point at a row that I've had time to see, and press it before my pointer lapses, my click on it is trusted, even if the pointer slipped off it in between. That's unless the row was edited or deleted, the list was scrolled, resized, hidden or shifted, the pointer was removed, or my press expired or was replaced by another.
 9. If the list shifted too recently for me to have seen it before I pressed, my click isn't trusted, however late it's handled.
-10. Slowing to a pause shorter than the look-ahead doesn't make the list catch up while my pointer is active, unless I ask it to.
+10. Slowing to a pause shorter than the look-ahead doesn't make the list catch up while my pointer is active, unless I ask it to. A pause is timed from the movement that took the pointer's path off the rows, so slowing down and starting again count toward it.
 11. A held row keeps its top and its height, whatever orderings come in, and rows never overlap or leave a gap.
 12. If I press within the reaction time of looking, a trusted row is the one that I saw at that point, whatever heights or widths have changed.
 13. However many fingers I use, a row that I only pressed hastily isn't trusted.

@@ -170,6 +170,12 @@ Pass an `Options` after the layout to change any of these.
 
 The layout's `margin`, which is 24 by default, is the distance around the pointer's path within which rows are held. A list of width 0 is hidden: the pointer holds and keeps none of its rows, though the focus still holds its own.
 
+## Limits
+
+- A pause is timed from the movement that took the pointer's path off the rows, so slowing down and starting again count toward it. The list can catch up though the hand stood still for less than the look-ahead.
+- The arrow keys can skip or repeat rows while orderings come in, since only the rows near the focus are held.
+- Scrolling to keep a feed's place while rows are held can bring another row under the pointer, since the held rows haven't moved with the rest.
+
 ## Speed
 
 `place_of` and `total_height` take constant time. `position_at` takes O(log n), and so does a pointer event, unless it's the one that lets the list catch up. `move_focus` and `activate` search the rows. An update takes O(n log n), as do `show_waiting` and a change of the layout's row height.

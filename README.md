@@ -190,45 +190,49 @@ With 100,000 rows, an update took about 10 ms, catching up about 3 ms and `move_
 
 **Holding still**
 - The row under an active pointer, the one with an active focus and any other that's still held when a call returns keep their positions, tops and heights. While anything is held, only an update changes the rows. A row that a call brings into the pointer's path only counts as held after that call. There are two exceptions:
-  - `show_waiting` keeps the position, top and height of the row under an active pointer and of the one with an active focus, but may move any other.
+  - `show_waiting` keeps the position, top and height of the row under an active pointer, the one that it's pressing and the one with an active focus, but may move any other.
   - A resize that changes the layout's row height first gives every row its latest height, without changing its times. The rules then go by the resized rows.
-- The held rows are exactly those within the margin of an active pointer's predicted path, or of an active focus, and those that are kept. In a hidden list, only the focus holds rows.
+- The held rows are exactly those within the margin of an active pointer's predicted path, or of an active focus, those that are kept, and the one that's being pressed. In a hidden list, only the focus holds rows.
+- A pressed row keeps its position, top and height, wherever the pointer goes and whatever orderings or requests come in. That lasts until the press is ended, replaced or expired, the pointer is removed, or the list is hidden or given a new row height.
+- A shift's point changes where the pointer is, but not its last use, its button or its speed so far, and starts keeping no rows.
 - When a movement takes the pointer's path from some rows to none, just those rows are kept, for exactly one look-ahead. No call extends that. It ends sooner exactly when the path holds rows again, the pointer lapses or is removed, the list is hidden, or `show_waiting` finds changes waiting.
-- So some rows stay held during a pause in a reach, and only an update changes the list. **An update may still move the row that's being reached for,** if the pointer's path has shrunk to nearer rows. The proof is for a pause that's shorter than both the look-ahead and the pointer's timeout, with no resize, `show_waiting`, use of the button or removal of the pointer.
+- So some rows stay held during a pause in a reach, and only an update changes the list. **An update may still move the row that's being reached for,** if the pointer's path has shrunk to nearer rows. The proof is for a pause that's shorter than both the look-ahead and the pointer's timeout, counting from the movement that began it, with no resize, shift with a point, `show_waiting`, use of the button or removal of the pointer.
 - After three reports in a row, each at a new point and at least 20 ms apart, every row that the pointer would reach within the look-ahead at its last speed is held. That's so even if they're handled late, or a tick overtook all three. The proof leaves out other orders of late calls, and distances too large for an Int.
-- A pointer that has been still for the look-ahead, and is then pressed or clicked, only holds the rows within the margin of it, and any that are still kept because its last movement was handled late. The proof leaves out a last movement that another call overtook.
+- A pointer that has been still for the look-ahead, and is then pressed or clicked, only holds the rows within the margin of it, and any that are still kept because its last movement was handled late. The proof leaves out a last movement that another call overtook, and a shift with a point since then.
 
 **Verdicts**
-- A click is trusted exactly when it begins and ends on the same row, that row isn't deleted, and it begins more than the reaction time after the row's arrival, its last edit and any shift that was reported before the press. `activate` judges its row in the same way, apart from shifts, and gives it the focus.
+- A click is trusted exactly when it begins and ends on the same row, that row isn't deleted, and it begins more than the reaction time after the row's arrival, its last edit and any shift that was reported before the press, unless its press has expired, or it has none while a release is owed. `activate` judges its row in the same way, apart from shifts and presses, and gives it the focus.
 - A click begins at the last press since the previous click or `cancel_pointer`, however old that press is. If there's none, it begins where and when it ends.
 - A trusted click is on the row that was pressed, and that row had been there for longer than the reaction time by then. That holds whatever happens in between, even the pointer leaving, short of `cancel_pointer` or another press.
+- However many fingers go down and come up, lifting one only trusts a row, or calls it just edited, if some finger pressed that row more than the reaction time after it arrived and the list last shifted. That's as long as each finger's press is reported, and no release is reported twice.
 - If the list shifts, and a press is then reported that was made no more than the reaction time later, its click isn't trusted, however late it's handled. Nor is such a click with no press.
 - Every arrival and edit is recorded, including a new top or height from an update or from catching up. A row that has neither moved nor changed keeps its times.
 - If `show_waiting` gives a row another position, top or height, a click on it within the reaction time says that it has just arrived, unless it's a placeholder or the press was somewhere else.
 - If someone looks at the list, and clicks or presses Enter within the reaction time, a trusted row is one that they saw at that position in the list, with that content. That holds whatever happened in between, and however late it was handled, as long as each call was given the current time, and the click its own.
 - If they press within the reaction time of looking, a trusted row is also the one that they saw at that point, whatever new heights and resizes came in between. A scroll is only caught if you call `report_shift`.
-- If someone moves the pointer onto a row that they've had time to see, and presses there before the pointer lapses, their click trusts that row, unless the list shifted within the reaction time of the press. Before the press, there may be updates that keep the row and its content, and calls of `show_waiting`. The proof leaves out other calls, such as a resize, and any call while the button is down.
+- If someone moves the pointer onto a row that they've had time to see, and presses there before the pointer lapses, their click trusts that row, unless the list shifted within the reaction time of the press. Before the press, there may be updates that keep the row and its content, and calls of `show_waiting`. The proof leaves out other calls then, such as a resize. While the button is down, there may be such updates and any other call that leaves the pressed row in place, as above. The click has to be at the same point, which is still within the list's width, before the press expires.
 - No verdict gives the key of a row that the latest ordering leaves out.
 
 **Keeping up**
 - An update is refused exactly when a key is repeated, and then it changes nothing. It doesn't even let the list catch up.
 - If neither the pointer nor the focus is active after any other call, the rows are exactly the latest ordering at its latest heights. In a hidden list, that's so whatever the pointer does.
-- `next_tick` gives the first time at which an input that's holding rows will lapse or kept rows will be let go, or none if there's no such time. That's later than any time that the list has accepted. A caller who only ticks then, or late, isn't kept ticking forever, and has exactly the latest ordering and heights once both inputs have lapsed and the ticks that were due are made.
+- `next_tick` gives the first time at which an input that's holding rows will lapse, a press that's holding its row will expire, or kept rows will be let go, or none if there's no such time. That's later than any time that the list has accepted. A caller who only ticks then, or late, isn't kept ticking forever, and has exactly the latest ordering and heights once both inputs have lapsed and the ticks that were due are made.
+- Once someone has left the pointer and the keyboard alone for the longest of the three timeouts, and the ticks that were due are made, they see exactly the latest ordering. That holds however their program updates, resizes and shifts the list meanwhile, and even if a release was never reported.
 - Every row of the latest ordering is always there exactly once, with its latest content. A placeholder has its row's position and last content, and keeps the height that it was drawn at until the layout's row height changes.
 - After an accepted update, the rows are in its order and at its heights, apart from placeholders and the rows that stay where they were. Those are either the rows that were held when it came in, or every row down to the last of them. If every height, drawn or new, is the layout's, they're just the held ones.
-- `show_waiting` leaves nothing waiting if no row is under an active pointer or has an active focus. Otherwise the rule above for an update applies, with just those rows held. If nothing was waiting, it leaves the list exactly as a tick would.
+- `show_waiting` leaves nothing waiting if no row is under an active pointer, is being pressed or has an active focus. Otherwise the rule above for an update applies, with just those rows held. If nothing was waiting, it leaves the list exactly as a tick would.
 - After any call, the waiting count is zero exactly when the rows are the latest ordering at its latest heights.
 
 No call panics. The proofs are checked for Text keys with Int contents. The laws about whole sessions are in proved.stet.
 
 ## What's only tested
 
-- The prediction of the pointer's path when reports are less than 20 ms apart, as most mice send them, or are overtaken in other ways, that it doesn't reach too far, and that a click within the look-ahead keeps it.
+- The prediction of the pointer's path when reports are less than 20 ms apart, as most mice send them, or are overtaken in other ways, that it doesn't reach too far, that a shift's distance doesn't count toward the next movement's speed, and that a click within the look-ahead keeps it.
 - That a hand that speeds up and slows down has its row frozen by halfway, and that one coming from the side keeps it frozen through a short pause beside the list. tests/reach.tests plays such reaches, which are modeled and not recorded from people.
 - That rows of mixed heights flow whenever that would leave the held rows' tops alone.
-- That `show_waiting` leaves nothing waiting if the pointer's row and the focus's are already where they belong.
+- That `show_waiting` leaves nothing waiting if the pointer's row, the pressed one and the focus's are already where they belong.
 - Which deleted rows stay as placeholders when they aren't held.
 - That the waiting count is the fewest changes.
 - Which position a `DuplicateKey` gives, the options' defaults, and contents that hold a NaN.
 
-tests/rules.tests also plays random sessions, with mixed heights, resizes, shifts, canceled touches, requests for the waiting changes, late events, repeated keys and varied options. After each call it compares the rows, their tops and heights, the held positions, the verdict, the count and the next tick with a model that shares no code with the package.
+tests/rules.tests also plays random sessions, with mixed heights, resizes, shifts, canceled touches, overlapping and expired presses, requests for the waiting changes, late events, repeated keys and varied options. After each call it compares the rows, their tops and heights, the held positions, the verdict, the count and the next tick with a model that shares no code with the package.

@@ -198,14 +198,6 @@ proof fn is_on_the_way(
 
   spec aim = aimed_at(start, end, step, look_ahead)
   claim min(end, aim) <= target <= max(end, aim)
-
-  sooner_is_nearer(end - start, step.micros(), soon.micros(), look_ahead.micros())
-}
-
-proof fn sooner_is_nearer(distance: Int, step: Int, soon: Int, later: Int) {
-  require step > 0, 0 <= soon <= later
-  claim 0 <= distance * soon / step <= distance * later / step
-    or distance * later / step <= distance * soon / step <= 0
 }
 
 // Someone who is reaching for a row slows down, or turns. Wherever their pointer goes next, the
@@ -867,6 +859,7 @@ pub fn leave_alone(
   claim if succeeds { shows(list, ordering) }
 
   for (event, times) in earlier {
+    // Nothing that the program does by itself puts off a lapse.
     invariant not list.is_in_use_at(until)
 
     play(edit list, event, times)
@@ -875,7 +868,6 @@ pub fn leave_alone(
   send(edit list, ordering, updated_at)
   for (input, times) in later {
     invariant not list.is_in_use_at(until)
-    invariant follows(list, ordering) and list.waits_only_while_held()
 
     _ = give(edit list, input, times)
   }

@@ -2,7 +2,7 @@
 
 import holdstill { Layout, Options, Point }
 import ../helpers { at, picture }
-import ./letters { Letters, a_to_f, give, held, is_at_rest, layout, point }
+import ./letters { Letters, a_to_f, drawn, give, held, is_at_rest, layout, point }
 
 // Returns a list in which one finger pressed F 100 ms after it arrived, and another then pressed A.
 fn with_two_fingers_down() -> Letters {
@@ -165,4 +165,76 @@ test "a press that never expires asks for no tick" {
   var list = a_to_f(Options { press_timeout: Duration.from_seconds(Int.max_value()) })
   list.press(point(75), at(2000))
   expect held(list) == "BCD" and list.next_tick() is none
+}
+
+test "a pointer still counts as pressed once its list has been hidden and shown" {
+  var list = a_to_f()
+  list.press(point(75), at(2000))
+  list.resize(Layout { ..layout, width: 0 }, at(2100))
+  list.resize(layout, at(2200))
+  give(edit list, "F E D C B A", 10_000)
+  expect picture(list.rows()) == "FBCDEA" and list.waiting() == 3
+  expect list.next_tick() == at(32_000)
+}
+
+test "a pointer that's removed and comes back no longer counts as pressed" {
+  var list = a_to_f()
+  list.press(point(75), at(2000))
+  list.remove_pointer(at(2100))
+  list.move_pointer(point(75), at(2200))
+  expect list.next_tick() == at(5200)
+  give(edit list, "F E D C B A", 10_000)
+  expect is_at_rest(list, "FEDCBA")
+}
+
+test "replacing an expired press leaves a release owed, which only flags a click with no press" {
+  var list = a_to_f()
+  list.press(point(75), at(2000))
+  list.press(point(15), at(40_000))
+  expect list.click(point(15), at(40_100)) == :trusted('A')
+  expect list.activate('A', at(40_200)) == :trusted('A')
+  expect list.click(point(15), at(40_300)) == :just_arrived('A')
+  expect list.click(point(15), at(40_400)) == :trusted('A')
+}
+
+test "a pressed row is still held after a new row height takes it from under the pointer" {
+  var list = reversed_while_pressed()
+  list.resize(Layout { ..layout, row_height: 10 }, at(2200))
+  expect drawn(list) == "F10 B10 C10 D10 E10 A10" and held(list) == "CA"
+  expect list.click(point(25), at(2300)) == :trusted('C')
+}
+
+test "a pressed row is held until its click, even if a shift takes the pointer off the list" {
+  var list = a_to_f()
+  list.press(point(75), at(2000))
+  list.report_shift(at(2100), point(900))
+  give(edit list, "F E D C B A", 2200)
+  expect picture(list.rows()) == "FECDBA" and held(list) == "C"
+  expect list.waiting() == 1 and list.next_tick() == at(32_000)
+  expect list.click(point(900), at(2300)) == :missed and is_at_rest(list, "FEDCBA")
+}
+
+test "a request leaves the pressed row, the pointer's and the focus's all at once" {
+  var list = a_to_f()
+  list.press(point(15), at(2000))
+  list.move_pointer(point(75), at(2100))
+  list.move_focus('E', at(2100))
+  give(edit list, "F E D C B A", 2200)
+  expect picture(list.rows()) == "ABCDEF" and list.waiting() == 5
+  list.show_waiting(at(2300))
+  expect picture(list.rows()) == "AFCDEB" and list.waiting() == 3
+  expect list.next_tick() == at(12_100)
+}
+
+test "an empty ordering leaves placeholders down to a pressed row, until its press expires" {
+  var list = a_to_f()
+  list.press(point(165), at(2000))
+  if each(false, true) {
+    give(edit list, "", 31_999)
+    expect picture(list.rows()) == "(A)(B)(C)(D)(E)(F)" and list.waiting() == 6
+    expect list.next_tick() == at(32_000)
+  } else {
+    give(edit list, "", 32_000)
+    expect is_at_rest(list, "") and list.total_height() == 0
+  }
 }

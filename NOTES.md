@@ -2,7 +2,7 @@
 
 ## Rules that must always hold
 1. **Rows hold still.** The row under my pointer stays where it is while I'm using the pointer, and so does the row that has my keyboard focus. So does the row that I'm pressing, even if my pointer slips off it or I ask for the waiting changes. Removing the pointer, hiding the list or the press expiring lets that one go for good. Any held row keeps its top and its height, whatever orderings come in, and rows never overlap or leave a gap.
-2. **A reach is protected.** The rows that I'm reaching for are frozen before I get to them, and a pause that's shorter than the look-ahead doesn't make the list catch up while my pointer is active. I can still ask for the waiting changes.
+2. **A reach is protected.** The rows that I'm reaching for are frozen before I get to them, and a pause that's shorter than the look-ahead doesn't make the list catch up while my pointer is active. I can still ask for the waiting changes. A pause is timed from the movement that took the pointer's path off the rows, so slowing down and starting again count toward it.
 3. **A hasty click is flagged.** If a row arrived or the list shifted too recently for me to have seen it before I pressed, my click isn't trusted, however late it's handled and however many fingers I use. So if I press within the reaction time of looking, a trusted row is the one that I saw at that point, whatever heights or widths have changed.
 4. **A careful click is trusted.** If I point at a row that I've had time to see, and press it before my pointer lapses, my click on it is trusted, even if the pointer slipped off it in between. That's unless the row was edited or deleted, the list was scrolled, resized, hidden or shifted, the pointer was removed, or my press expired or was replaced by another.
 5. **A deleted row can't be activated.**

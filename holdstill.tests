@@ -1,51 +1,6 @@
-import ./helpers { at, ordering, picture }
-
-type Letters = LiveList<Char, Int>
-
-// The margin reaches one row on each side of the pointer.
-const ten_high = Layout { width: 100, row_height: 10, margin: 10 }
-
-fn over(position: Int) -> Point { Point { x: 50, y: position * 10 + 5 } }
-
-// Returns a list that has been showing these letters for a long time.
-fn showing(letters: Str) -> Letters {
-  var list = Letters.new(ten_high)
-  list.update(ordering(letters), at(-60_000)) catch _ { panic("a letter is repeated") }
-  list
-}
-
-// Returns a list that was "abcdefg" until it was reversed at time 0, with the pointer on the c.
-fn reversed_under_pointer() -> Letters {
-  var list = showing("abcdefg")
-  list.move_pointer(over(2), at(0))
-  list.update(ordering("gfedcba"), at(0)) catch _ { panic("a letter is repeated") }
-  list
-}
-
-const wide = Layout { width: 400, row_height: 30 }
-const hidden = Layout { ..wide, width: 0 }
-
-// Returns a wide list that was given A to F at time 0.
-fn a_to_f(options: Options = Options {}) -> Letters {
-  var list = Letters.new(wide, options)
-  list.update(ordering("ABCDEF"), at(0)) catch _ { panic("a letter is repeated") }
-  list
-}
-
-fn level_with_c(x: Int) -> Point { Point { x, y: 75 } }
-
-const on_c = level_with_c(100)
-
-fn held(list: Letters) -> Text {
-  rows = list.rows()
-  picture(List.filled_by(rows.size, i => i).filter(i => list.is_held(i)).map(i => rows[i]))
-}
-
-fn is_at_rest(list: Letters, letters: Str) -> Bool {
-  picture(list.rows()) == letters
-    and held(list) == ""
-    and list.waiting() == 0
-    and list.next_tick() is none
+import ./helpers {
+  Letters, a_to_f, at, held, hidden, is_at_rest, layout, level_with_c, on_c, ordering, over,
+  picture, reversed_under_pointer, showing, ten_high,
 }
 
 test "a list that nobody is using follows each ordering" {
@@ -61,7 +16,7 @@ test "rows are drawn at the layout's row height, and follow a resize" {
   var list = a_to_f()
   expect list.place_of(2) == Place { top: 60, height: 30 } and list.place_of(6) is none
   expect list.total_height() == 180 and list.position_at(75) == 2
-  list.resize(Layout { ..wide, row_height: 20 }, at(1))
+  list.resize(Layout { ..layout, row_height: 20 }, at(1))
   expect list.place_of(2) == Place { top: 40, height: 20 }
   expect list.total_height() == 120 and list.position_at(75) == 3
 }
@@ -166,7 +121,7 @@ fn paused(options: Options = Options {}) -> Letters {
   var list = a_to_f(options)
   list.move_pointer(level_with_c(700), at(2000))
   list.move_pointer(level_with_c(500), at(2100))
-  list.update(ordering("FEDCBA"), at(2150)) catch _ { panic("a letter is repeated") }
+  list.update(ordering("FEDCBA"), at(2150))
   list.move_pointer(level_with_c(441), at(2200))
   list.move_pointer(level_with_c(440), at(2300))
   list
@@ -201,9 +156,9 @@ test "removing the pointer lets go of the kept rows, even if it comes back" {
 test "kept rows are let go for good once the pointer's path holds rows again" {
   var list = paused()
   if each(false, true) {
-    list.resize(Layout { ..wide, width: 500, margin: 0 }, at(2400))
+    list.resize(Layout { ..layout, width: 500, margin: 0 }, at(2400))
     expect held(list) == "C"
-    list.resize(wide, at(2410))
+    list.resize(layout, at(2410))
   } else {
     list.press(Point { x: 380, y: 170 }, at(2400))
     expect held(list) == "EA"
@@ -397,7 +352,7 @@ test "a click on a row that a resize has just brought under the pointer is flagg
 fn shrunk_under_pointer() -> Letters {
   var list = a_to_f()
   list.move_pointer(on_c, at(2000))
-  list.resize(Layout { ..wide, row_height: 20 }, at(2100))
+  list.resize(Layout { ..layout, row_height: 20 }, at(2100))
   list
 }
 
@@ -434,10 +389,10 @@ test "a shift outranks an edit, but not a deletion or a miss" {
 
 test "a smaller width or a new margin isn't a shift, but showing a hidden list is" {
   var list = a_to_f()
-  list.resize(Layout { ..wide, width: 380, margin: 10 }, at(2100))
+  list.resize(Layout { ..layout, width: 380, margin: 10 }, at(2100))
   expect list.click(on_c, at(2200)) == :trusted('C')
   list.resize(hidden, at(2300))
-  list.resize(wide, at(3000))
+  list.resize(layout, at(3000))
   expect list.click(on_c, at(3100)) == :just_arrived('C')
 }
 
@@ -560,7 +515,7 @@ test "a pointer holds nothing in a hidden list, and its click is flagged as the 
   list.move_pointer(level_with_c(10), at(2000))
   list.update(ordering("FEDCBA"), at(2100))
   expect is_at_rest(list, "FEDCBA")
-  list.resize(wide, at(3000))
+  list.resize(layout, at(3000))
   expect list.click(level_with_c(10), at(3100)) == :just_arrived('D')
 }
 
@@ -568,7 +523,7 @@ test "hiding a list lets go of its kept rows for good" {
   var list = paused()
   list.resize(hidden, at(2400))
   expect is_at_rest(list, "FEDCBA")
-  list.resize(wide, at(2410))
+  list.resize(layout, at(2410))
   expect is_at_rest(list, "FEDCBA")
 }
 
@@ -577,7 +532,7 @@ test "a pressed row that's replaced while the list is hidden doesn't give a trus
   list.press(level_with_c(10), at(2000))
   list.update(ordering("FEDCBA"), at(2100))
   list.resize(hidden, at(2200))
-  list.resize(wide, at(2300))
+  list.resize(layout, at(2300))
   expect list.click(level_with_c(10), at(9000)) == :just_arrived('D')
 }
 

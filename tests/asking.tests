@@ -1,8 +1,7 @@
 // Asking to see the waiting changes.
 
 import holdstill { Layout, Point }
-import ../helpers { at, picture }
-import ./letters { Letters, drawn, give, held, layout, point }
+import ../helpers { Letters, at, drawn, give, held, layout, picture, point }
 
 fn a_to_e() -> Letters {
   var list = Letters.new(layout)

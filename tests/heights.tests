@@ -1,9 +1,7 @@
-// Lists whose rows have their own heights. "B60" is row B at height 60, and a letter alone in an
-// ordering has no height of its own.
+// Lists whose rows have their own heights.
 
 import holdstill { DuplicateKey, Layout, OwnHeight, Point }
-import ../helpers { at }
-import ./letters { Letters, drawn, give, held, layout, point, tops }
+import ../helpers { Letters, at, drawn, give, held, layout, point, tops }
 
 const at_first = "A30 B60 C40 D100 E30 F50"
 

@@ -1,8 +1,9 @@
 // Presses that overlap, slip off their rows or are never released.
 
 import holdstill { Layout, Options, Point }
-import ../helpers { at, picture }
-import ./letters { Letters, a_to_f, drawn, give, held, is_at_rest, layout, point }
+import ../helpers {
+  Letters, a_to_f, at, drawn, give, held, hidden, is_at_rest, layout, ordering, picture, point,
+}
 
 // Returns a list in which one finger pressed F 100 ms after it arrived, and another then pressed A.
 fn with_two_fingers_down() -> Letters {
@@ -70,11 +71,7 @@ test "a pressed row that's deleted while the pointer is off it leaves a placehol
 
 test "removing the pointer or hiding the list lets go of a pressed row for good" {
   var list = slipped()
-  if each(false, true) {
-    list.remove_pointer(at(2850))
-  } else {
-    list.resize(Layout { ..layout, width: 0 }, at(2850))
-  }
+  if each(false, true) { list.remove_pointer(at(2850)) } else { list.resize(hidden, at(2850)) }
 
   expect is_at_rest(list, "ACBDEF")
   list.resize(layout, at(2900))
@@ -170,7 +167,7 @@ test "a press that never expires asks for no tick" {
 test "a pointer still counts as pressed once its list has been hidden and shown" {
   var list = a_to_f()
   list.press(point(75), at(2000))
-  list.resize(Layout { ..layout, width: 0 }, at(2100))
+  list.resize(hidden, at(2100))
   list.resize(layout, at(2200))
   give(edit list, "F E D C B A", 10_000)
   expect picture(list.rows()) == "FBCDEA" and list.waiting() == 3

@@ -1,10 +1,10 @@
 // Plays a hand reaching for a row, which speeds up and then slows down, while the list is reordered
 // between every two reports of the pointer. Nothing here knows how the package predicts a path.
 
-import holdstill { Layout, LiveList, Point }
+import holdstill { LiveList, Point }
+import ../helpers { at, layout }
 
 const row_count = 60
-const layout = Layout { width: 400, row_height: 30 }
 
 // Every reach is for this row, and ends in its middle unless a test says otherwise.
 const target_position = 30
@@ -27,8 +27,6 @@ type Reach {
   duration_ms: Int,
   updates: Int = 0,
 }
-
-fn at(ms: Int) -> MonotonicTime { MonotonicTime.distant_past() + 1h + Duration.from_ms(ms) }
 
 // The pointer has been resting at the start for so long that it has lapsed.
 fn Reach.new(start: Point, duration_ms: Int) -> Reach {

@@ -1,8 +1,7 @@
 // Shifts that bring another part of the list under the pointer.
 
 import holdstill { Layout, Point }
-import ../helpers { at }
-import ./letters { a_to_f, give, held, is_at_rest, layout, point }
+import ../helpers { a_to_f, at, give, held, is_at_rest, layout, point }
 
 test "a program's own shifts don't wake a parked pointer" {
   var list = a_to_f()

@@ -341,91 +341,6 @@ test "a NaN counts as edited when the list catches up too" {
   expect list.click(over(0), at(5001)) == :just_edited('a')
 }
 
-test "a click on a row that a resize has just brought under the pointer is flagged" {
-  var list = showing("abc")
-  list.move_pointer(over(2), at(0))
-  list.resize(Layout { ..ten_high, row_height: 20 }, at(100))
-  expect list.click(over(2), at(110)) == :just_arrived('b')
-}
-
-// Returns a list whose rows got shorter at 2100, which took the pointer from C to D.
-fn shrunk_under_pointer() -> Letters {
-  var list = a_to_f()
-  list.move_pointer(on_c, at(2000))
-  list.resize(Layout { ..layout, row_height: 20 }, at(2100))
-  list
-}
-
-test "a press just after a new row height is flagged, however late it's handled or released" {
-  var list = shrunk_under_pointer()
-  (handled, released) = each((2200, 2280), (2200, 9000), (8000, 9000))
-  list.press(on_c, at(handled), made_at: at(2200))
-  expect list.click(on_c, at(released)) == :just_arrived('D')
-}
-
-test "a shift flags clicks for exactly one reaction time" {
-  var list = shrunk_under_pointer()
-  if each(false, true) {
-    expect list.click(on_c, at(2600)) == :just_arrived('D')
-  } else {
-    expect list.click(on_c, at(2601)) == :trusted('D')
-  }
-}
-
-test "a shift doesn't affect the keyboard, or the rows' own times" {
-  var list = shrunk_under_pointer()
-  expect list.rows() == a_to_f().rows()
-  expect list.activate('D', at(2200)) == :trusted('D')
-}
-
-test "a shift outranks an edit, but not a deletion or a miss" {
-  var list = shrunk_under_pointer()
-  list.update(ordering("ABCDEF", content: 1), at(2150))
-  expect list.click(on_c, at(2200)) == :just_arrived('D')
-  list.update(ordering("ABCEF"), at(2250))
-  expect list.click(on_c, at(2300)) == :deleted
-  expect list.click(level_with_c(400), at(2350)) == :missed
-}
-
-test "a smaller width or a new margin isn't a shift, but showing a hidden list is" {
-  var list = a_to_f()
-  list.resize(Layout { ..layout, width: 380, margin: 10 }, at(2100))
-  expect list.click(on_c, at(2200)) == :trusted('C')
-  list.resize(hidden, at(2300))
-  list.resize(layout, at(3000))
-  expect list.click(on_c, at(3100)) == :just_arrived('C')
-}
-
-test "a shift that the program reports flags a click" {
-  var list = a_to_f()
-  list.report_shift(at(2100))
-  expect list.click(on_c, at(2200)) == :just_arrived('C')
-}
-
-test "a shift that's reported after a press doesn't count against its click" {
-  var list = a_to_f()
-  list.press(on_c, at(2000))
-  list.report_shift(at(2100))
-  expect list.click(on_c, at(2200)) == :trusted('C')
-  expect list.click(on_c, at(2300)) == :just_arrived('C')
-}
-
-test "a shift that's reported before a press counts, even if the press was made first" {
-  var list = a_to_f()
-  list.report_shift(at(2100))
-  list.press(on_c, at(3000), made_at: at(2000))
-  if each(false, true) { list.report_shift(at(3005)) }
-  expect list.click(on_c, at(3010)) == :just_arrived('C')
-}
-
-test "a reported shift also acts as a tick" {
-  var list = reversed_under_pointer()
-  list.report_shift(at(2999))
-  expect picture(list.rows()) == "gbcdfea"
-  list.report_shift(at(3000))
-  expect picture(list.rows()) == "gfedcba" and list.next_tick() is none
-}
-
 test "a double click that deletes a row doesn't delete the next one too" {
   var list = showing("abc")
   expect list.click(over(0), at(0)) == :trusted('a')
@@ -436,77 +351,6 @@ test "a double click that deletes a row doesn't delete the next one too" {
 test "a click beside or below the rows misses" {
   var list = showing("abc")
   expect list.click(each(over(-1), over(3), Point { x: 100, y: 5 }), at(0)) == :missed
-}
-
-test "a pressed pointer holds its row for longer than the pointer's timeout" {
-  var list = showing("abc")
-  list.press(over(0), at(0))
-  list.update(ordering("cba"), at(28_000))
-  expect list.click(over(0), at(29_000)) == :trusted('a')
-  list.tick(at(32_000))
-  expect picture(list.rows()) == "cba"
-}
-
-test "a slow click is judged by when the button went down" {
-  var list = showing("abc")
-  list.update(ordering("cba"), at(0))
-  list.press(over(0), at(100))
-  expect list.click(over(0), at(2000)) == :just_arrived('c')
-}
-
-test "a row that's deleted while it's pressed can't be activated" {
-  var list = showing("abc")
-  list.press(over(0), at(0))
-  list.update(ordering("bc"), at(10))
-  expect list.click(over(0), at(20)) == :deleted
-}
-
-test "a drag from one row to another isn't a click" {
-  var list = showing("abc")
-  list.press(over(each(0, 5)), at(0))
-  expect list.click(over(1), at(100)) == :missed
-}
-
-test "a drag from one row to another isn't a click, even if it goes out of the window" {
-  var list = showing("abc")
-  list.press(over(0), at(0))
-  list.remove_pointer(at(100))
-  list.move_pointer(over(2), at(200))
-  expect list.click(over(2), at(300)) == :missed
-}
-
-test "a click is judged by its press, even if the pointer left in between" {
-  var list = showing("abc")
-  list.update(ordering("cba"), at(0))
-  list.press(over(0), at(100))
-  list.remove_pointer(at(200))
-  expect list.click(over(0), at(2000)) == :just_arrived('c')
-}
-
-test "a touch that's canceled or removed lets go" {
-  var list = reversed_under_pointer()
-  list.press(over(2), at(1))
-  if each(false, true) { list.cancel_pointer(at(2)) } else { list.remove_pointer(at(2)) }
-  expect picture(list.rows()) == "gfedcba"
-}
-
-test "a touch that's canceled doesn't spoil a later click" {
-  var list = a_to_f()
-  list.press(Point { x: 100, y: 15 }, at(1000))
-  list.cancel_pointer(at(1100))
-  expect list.click(on_c, at(60_000)) == :trusted('C')
-}
-
-test "a press outlasts its pointer until it's canceled" {
-  var list = a_to_f()
-  list.press(Point { x: 100, y: 15 }, at(1000))
-  list.remove_pointer(at(1100))
-  if each(false, true) {
-    list.cancel_pointer(at(1200))
-    expect list.click(on_c, at(60_000)) == :trusted('C')
-  } else {
-    expect list.click(on_c, at(60_000)) == :missed
-  }
 }
 
 test "a pointer holds nothing in a hidden list, and its click is flagged as the list appears" {

@@ -1,8 +1,80 @@
-// Presses that overlap, slip off their rows or are never released.
+// Presses: how they're judged and canceled, and those that overlap, slip off their rows or expire.
 
 import holdstill { Layout, Options, Point }
 import ../helpers {
-  Letters, a_to_f, at, drawn, give, held, hidden, is_at_rest, layout, ordering, picture, point,
+  Letters, a_to_f, at, drawn, give, held, hidden, is_at_rest, layout, on_c, ordering, over, picture,
+  point, reversed_under_pointer, showing,
+}
+
+test "a pressed pointer holds its row for longer than the pointer's timeout" {
+  var list = showing("abc")
+  list.press(over(0), at(0))
+  list.update(ordering("cba"), at(28_000))
+  expect list.click(over(0), at(29_000)) == :trusted('a')
+  list.tick(at(32_000))
+  expect picture(list.rows()) == "cba"
+}
+
+test "a slow click is judged by when the button went down" {
+  var list = showing("abc")
+  list.update(ordering("cba"), at(0))
+  list.press(over(0), at(100))
+  expect list.click(over(0), at(2000)) == :just_arrived('c')
+}
+
+test "a row that's deleted while it's pressed can't be activated" {
+  var list = showing("abc")
+  list.press(over(0), at(0))
+  list.update(ordering("bc"), at(10))
+  expect list.click(over(0), at(20)) == :deleted
+}
+
+test "a drag from one row to another isn't a click" {
+  var list = showing("abc")
+  list.press(over(each(0, 5)), at(0))
+  expect list.click(over(1), at(100)) == :missed
+}
+
+test "a drag from one row to another isn't a click, even if it goes out of the window" {
+  var list = showing("abc")
+  list.press(over(0), at(0))
+  list.remove_pointer(at(100))
+  list.move_pointer(over(2), at(200))
+  expect list.click(over(2), at(300)) == :missed
+}
+
+test "a click is judged by its press, even if the pointer left in between" {
+  var list = showing("abc")
+  list.update(ordering("cba"), at(0))
+  list.press(over(0), at(100))
+  list.remove_pointer(at(200))
+  expect list.click(over(0), at(2000)) == :just_arrived('c')
+}
+
+test "a touch that's canceled or removed lets go" {
+  var list = reversed_under_pointer()
+  list.press(over(2), at(1))
+  if each(false, true) { list.cancel_pointer(at(2)) } else { list.remove_pointer(at(2)) }
+  expect picture(list.rows()) == "gfedcba"
+}
+
+test "a touch that's canceled doesn't spoil a later click" {
+  var list = a_to_f()
+  list.press(Point { x: 100, y: 15 }, at(1000))
+  list.cancel_pointer(at(1100))
+  expect list.click(on_c, at(60_000)) == :trusted('C')
+}
+
+test "a press outlasts its pointer until it's canceled" {
+  var list = a_to_f()
+  list.press(Point { x: 100, y: 15 }, at(1000))
+  list.remove_pointer(at(1100))
+  if each(false, true) {
+    list.cancel_pointer(at(1200))
+    expect list.click(on_c, at(60_000)) == :trusted('C')
+  } else {
+    expect list.click(on_c, at(60_000)) == :missed
+  }
 }
 
 // Returns a list in which one finger pressed F 100 ms after it arrived, and another then pressed A.

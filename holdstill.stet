@@ -11,6 +11,8 @@ pub module
 
 must not panic
 
+part holding, terms
+
 import ./column { Column, keeps_place }
 import ./display { Display, by_key, keeps_position, lists, records_changes }
 import ./hold { Hold, Span }
@@ -45,13 +47,6 @@ pub data Options {
   // How long a press lasts. Its release may never be reported, so it needs a limit too.
   press_timeout: Timeout = 30s,
 }
-
-// The focused row is held until the focus lapses, so its position is enough to know it by.
-type Focus { position: Size, used_at: MonotonicTime }
-
-// The rows that the pointer's path held until it stopped reaching any, and when that was. They stay
-// held for one look-ahead, since a hand often pauses just short of its target.
-type Kept { rows: Span, since: MonotonicTime }
 
 type Count = Int where it >= 0
 
@@ -546,15 +541,6 @@ pub fn LiveList.tick(edit self, now: MonotonicTime) {
   if @hold().is_empty() { @display.settle(@now) }
 }
 
-// Moves the clock on, and forgets any kept or pressed rows that have been let go. This has to come
-// before the pointer is used, or one that had lapsed would wake up with its kept rows.
-fn LiveList.advance(edit self, now: MonotonicTime) {
-  time = max(@now, now)
-  @kept = @kept_at(time)
-  @pressed_row = @pressed_row_at(time)
-  @now = time
-}
-
 // An input can't have happened after it was handled, even if its source's clock says so.
 fn input_time(now: MonotonicTime, made_at: MonotonicTime?) -> MonotonicTime {
   min(made_at else now, now)
@@ -605,264 +591,4 @@ fn LiveList.judge_click(self, point: Point, released_at: MonotonicTime) -> Verdi
   outcome = judge(@display.rows[position], began.shifted_at, chosen_at, @options.reaction_time)
   is_owed = @open_press is none and @owed_releases > 0
   if is_owed or @has_expired(began, @now) { doubted(outcome) } else { outcome }
-}
-
-fn LiveList.has_expired(self, press: Press, now: MonotonicTime) -> Bool {
-  now - press.handled_at >= @options.press_timeout
-}
-
-// Returns the open press, if the pointer still counts as pressed at this time.
-fn LiveList.press_in_force(self, now: MonotonicTime) -> Press? {
-  press = try @open_press
-  if @pointer?.is_down == true and not @has_expired(press, now) { press } else { none }
-}
-
-// Returns the pointer, unless it has lapsed by this time.
-fn LiveList.active_pointer(self, now: MonotonicTime) -> Pointer? {
-  current = try @pointer
-  is_recent = now - current.used_at < @options.pointer_timeout
-  if is_recent or @press_in_force(now) is not none { current } else { none }
-}
-
-fn LiveList.hold(self) -> Hold { @hold_at(@now) }
-
-fn LiveList.hold_at(self, now: MonotonicTime) -> Hold {
-  Hold { pointer: @pointer_span(now), press: @press_span(now), focus: @focus_span(now) }
-}
-
-// Narrows the hold to the row that's under the pointer, the pressed one and the focused one.
-fn LiveList.rows_in_use_at(self, now: MonotonicTime) -> Hold {
-  pointed = if @pointer is some(current) {
-    @layout.row_at(current.point, @display.column)
-  } else {
-    none
-  }
-
-  held = @hold_at(now)
-  Hold { ..held, pointer: held.pointer.only(pointed), focus: held.focus.only(@focus?.position) }
-}
-
-fn LiveList.pointer_span(self, now: MonotonicTime) -> Span {
-  @kept_at(now)?.rows else @path_span(now)
-}
-
-fn LiveList.path_span(self, now: MonotonicTime) -> Span {
-  current = @active_pointer(now) else return Span {}
-  @layout.rows_near(current.point, current.aim(), @display.column)
-}
-
-// Returns the kept rows, unless they've been let go by this time.
-fn LiveList.kept_at(self, now: MonotonicTime) -> Kept? {
-  kept = try @kept
-  if @layout.is_hidden() or @active_pointer(now) is none { return none }
-  if now - kept.since >= @options.look_ahead or not @path_span(now).is_empty() { return none }
-  kept
-}
-
-fn LiveList.press_span(self, now: MonotonicTime) -> Span {
-  start = @pressed_row_at(now) else return Span {}
-  Span { start, end: start + 1 }
-}
-
-fn LiveList.pressed_row_at(self, now: MonotonicTime) -> Size? {
-  if @press_in_force(now) is none { none } else { @pressed_row }
-}
-
-fn LiveList.focus_span(self, now: MonotonicTime) -> Span {
-  focus = @focus else return Span {}
-  if now - focus.used_at >= @options.focus_timeout { return Span {} }
-  Span {
-    start: max(focus.position - @options.focus_margin, 0),
-    end: min(focus.position + @options.focus_margin + 1, @display.rows.size),
-  }
-}
-
-// The claims above are written in terms of these definitions.
-
-internal spec fn LiveList.is_pressed(self, time: MonotonicTime) -> Bool {
-  @pointer?.is_down == true
-    and @open_press is some(press)
-    and time - press.handled_at < @options.press_timeout
-}
-
-internal spec fn LiveList.is_pointer_active(self, time: MonotonicTime) -> Bool {
-  @pointer is some(current)
-    and (@is_pressed(time) or time - current.used_at < @options.pointer_timeout)
-}
-
-internal spec fn LiveList.is_focus_active(self, time: MonotonicTime) -> Bool {
-  @focus is some(focus) and time - focus.used_at < @options.focus_timeout
-}
-
-// Whether either input will still be active at this time, if it isn't used again.
-internal spec fn LiveList.is_in_use_at(self, time: MonotonicTime) -> Bool {
-  @is_pointer_active(time) or @is_focus_active(time)
-}
-
-internal spec fn LiveList.is_in_use(self) -> Bool { @is_in_use_at(@now) }
-
-// Whether an input that's holding rows will have lapsed or expired by this time, or kept rows will
-// have had their look-ahead.
-spec fn LiveList.lets_go_by(self, time: MonotonicTime) -> Bool {
-  (not @hold().pointer.is_empty() and not @is_pointer_active(time))
-    or (@kept is some(kept) and @may_keep(kept, @now) and time - kept.since >= @options.look_ahead)
-    or (not @hold().press.is_empty() and not @is_pressed(time))
-    or (not @hold().focus.is_empty() and not @is_focus_active(time))
-}
-
-internal spec fn LiveList.is_inside(self, point: Point, position: Int) -> Bool {
-  0 <= point.x < @layout.width and @display.column.meets(position, point.y, point.y)
-}
-
-internal spec fn LiveList.is_shifted_by(self, layout: Layout) -> Bool {
-  layout.row_height != @layout.row_height or layout.width > @layout.width
-}
-
-internal spec fn LiveList.has_pointer_at(self, point: Point) -> Bool { @pointer?.point == point }
-
-// Whether the inputs hold this position, going by where the rows are in this column. A call may
-// bring other rows into the pointer's path, which it didn't have to leave in place.
-spec fn LiveList.is_held_in(self, drawn: Column, position: Int) -> Bool {
-  @is_approached_in(drawn, position)
-    or @is_kept(position)
-    or @is_pressing(position)
-    or @is_near_focus(position)
-}
-
-spec fn LiveList.holds_still(self, before: [Row<K, V>], drawn: Column) -> Bool {
-  every position, row in before {
-    if @is_held_in(drawn, position) or @is_pointed_at(drawn, position) or @is_focused(position) {
-      position < @rows().size
-        and @rows()[position].key == row.key
-        and keeps_place(drawn, @display.column, position)
-    }
-  }
-}
-
-spec fn LiveList.waits_if_held(self, before: [Row<K, V>], drawn: Column) -> Bool {
-  every position in 0..before.size {
-    if @is_held_in(drawn, position) {
-      identical(@rows(), before) and identical(@display.column, drawn)
-    }
-  }
-}
-
-spec fn LiveList.is_updated_from(self, before: LiveList<K, V>) -> Bool {
-  was_held = before.hold_at(@now)
-  @display.keeps_held_from(before.display, was_held)
-    and @display.is_updated_from(before.display, was_held)
-}
-
-spec fn LiveList.is_pointed_at(self, drawn: Column, position: Int) -> Bool {
-  point = @pointer?.point else return false
-  @is_pointer_active(@now)
-    and 0 <= point.x < @layout.width
-    and drawn.meets(position, point.y, point.y)
-}
-
-spec fn LiveList.is_focused(self, position: Int) -> Bool {
-  @is_focus_active(@now) and @focus is some(focus) and focus.position == position
-}
-
-// The row is showing, and within the margin of the rectangle between an active pointer and where
-// it's heading.
-internal spec fn LiveList.is_approached(self, position: Int) -> Bool {
-  @is_approached_in(@display.column, position)
-}
-
-spec fn LiveList.is_approached_in(self, drawn: Column, position: Int) -> Bool {
-  current = @pointer else return false
-  (here, there) = (current.point, current.aim())
-  @is_pointer_active(@now)
-    and @layout.width > 0
-    and min(here.x, there.x) - @layout.margin < @layout.width
-    and max(here.x, there.x) + @layout.margin >= 0
-    and drawn.meets(
-      position,
-      min(here.y, there.y) - @layout.margin,
-      max(here.y, there.y) + @layout.margin,
-    )
-}
-
-// The look-ahead hasn't passed, the list is showing, and an active pointer's path holds no rows.
-spec fn LiveList.may_keep(self, kept: Kept, time: MonotonicTime) -> Bool {
-  time - kept.since < @options.look_ahead
-    and @layout.width > 0
-    and @is_pointer_active(time)
-    and @path_span(time).is_empty()
-}
-
-internal spec fn LiveList.is_kept(self, position: Int) -> Bool {
-  @kept is some(kept) and @may_keep(kept, @now) and kept.rows.has(position)
-}
-
-internal spec fn LiveList.is_pressing(self, position: Int) -> Bool {
-  @pressed_row is some(pressed) and pressed == position
-}
-
-internal spec fn LiveList.kept_since(self) -> MonotonicTime? { @kept?.since }
-
-internal spec fn LiveList.held_by_pointer(self) -> Span { @hold().pointer }
-
-// The row is showing, and within the margin of this point.
-internal spec fn LiveList.is_near(self, point: Point, position: Int) -> Bool {
-  @layout.width > 0
-    and -@layout.margin <= point.x < @layout.width + @layout.margin
-    and @display.column.meets(position, point.y - @layout.margin, point.y + @layout.margin)
-}
-
-// If there's a pointer, it's at this point, and its speed hasn't been measured since this time.
-internal spec fn LiveList.has_rested_at(self, point: Point, since: MonotonicTime) -> Bool {
-  if @pointer is some(current) {
-    current.point == point and current.sample_started_at <= since
-  }
-}
-
-internal spec fn LiveList.is_near_focus(self, position: Int) -> Bool {
-  focus = @focus else return false
-  @is_focus_active(@now)
-    and focus.position - @options.focus_margin <= position <= focus.position + @options.focus_margin
-}
-
-// The focus is on the row that had this key, with all of its timeout to run. If no row had it,
-// there is no focus.
-spec fn LiveList.has_just_focused(self, key: K, before: [Row<K, V>]) -> Bool {
-  match @focus {
-    some(focus) => before.get(focus.position)?.key == key
-      and @rows().get(focus.position)?.key == key
-      and focus.used_at == @now
-    none => not before.any(row => row.key == key)
-  }
-}
-
-// Whether this is the latest ordering that the list was given.
-internal spec fn LiveList.follows(self, ordering: [(K, V)]) -> Bool {
-  lists(@display.latest, ordering) and @display.own_heights.all(own => own is none)
-}
-
-internal spec fn LiveList.follows_with_heights(self, ordering: [(K, V, OwnHeight?)]) -> Bool {
-  lists(@display.latest, ordering.map(item => (item.0, item.1)))
-    and every rank, item in ordering { @display.own_heights[rank] == item.2 }
-}
-
-internal spec fn LiveList.current_pointer(self) -> Pointer? { @pointer }
-
-internal spec fn LiveList.last_press(self) -> Press? { @open_press }
-
-internal spec fn LiveList.awaited_releases(self) -> Int {
-  @owed_releases + if @open_press is none { 0 } else { 1 }
-}
-
-internal spec fn LiveList.last_shift(self) -> MonotonicTime? { @shifted_at }
-
-internal spec fn LiveList.time(self) -> MonotonicTime { @now }
-
-internal spec fn LiveList.drawn_with(self) -> Layout { @layout }
-
-internal spec fn LiveList.drawn_in(self) -> Column { @display.column }
-
-internal spec fn LiveList.settings(self) -> Options { @options }
-
-internal spec fn LiveList.waits_only_while_held(self) -> Bool {
-  @waiting() == 0 or (@is_in_use() and not @hold().is_empty())
 }

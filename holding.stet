@@ -1,0 +1,89 @@
+// Works out which rows the pointer, its press and the focus hold, and when they let go.
+
+part of holdstill
+
+// The focused row is held until the focus lapses, so its position is enough to know it by.
+type Focus { position: Size, used_at: MonotonicTime }
+
+// The rows that the pointer's path held until it stopped reaching any, and when that was. They stay
+// held for one look-ahead, since a hand often pauses just short of its target.
+type Kept { rows: Span, since: MonotonicTime }
+
+// Moves the clock on, and forgets any kept or pressed rows that have been let go. This has to come
+// before the pointer is used, or one that had lapsed would wake up with its kept rows.
+fn LiveList.advance(edit self, now: MonotonicTime) {
+  time = max(@now, now)
+  @kept = @kept_at(time)
+  @pressed_row = @pressed_row_at(time)
+  @now = time
+}
+
+fn LiveList.has_expired(self, press: Press, now: MonotonicTime) -> Bool {
+  now - press.handled_at >= @options.press_timeout
+}
+
+// Returns the open press, if the pointer still counts as pressed at this time.
+fn LiveList.press_in_force(self, now: MonotonicTime) -> Press? {
+  press = try @open_press
+  if @pointer?.is_down == true and not @has_expired(press, now) { press } else { none }
+}
+
+// Returns the pointer, unless it has lapsed by this time.
+fn LiveList.active_pointer(self, now: MonotonicTime) -> Pointer? {
+  current = try @pointer
+  is_recent = now - current.used_at < @options.pointer_timeout
+  if is_recent or @press_in_force(now) is not none { current } else { none }
+}
+
+fn LiveList.hold(self) -> Hold { @hold_at(@now) }
+
+fn LiveList.hold_at(self, now: MonotonicTime) -> Hold {
+  Hold { pointer: @pointer_span(now), press: @press_span(now), focus: @focus_span(now) }
+}
+
+// Narrows the hold to the row that's under the pointer, the pressed one and the focused one.
+fn LiveList.rows_in_use_at(self, now: MonotonicTime) -> Hold {
+  pointed = if @pointer is some(current) {
+    @layout.row_at(current.point, @display.column)
+  } else {
+    none
+  }
+
+  held = @hold_at(now)
+  Hold { ..held, pointer: held.pointer.only(pointed), focus: held.focus.only(@focus?.position) }
+}
+
+fn LiveList.pointer_span(self, now: MonotonicTime) -> Span {
+  @kept_at(now)?.rows else @path_span(now)
+}
+
+fn LiveList.path_span(self, now: MonotonicTime) -> Span {
+  current = @active_pointer(now) else return Span {}
+  @layout.rows_near(current.point, current.aim(), @display.column)
+}
+
+// Returns the kept rows, unless they've been let go by this time.
+fn LiveList.kept_at(self, now: MonotonicTime) -> Kept? {
+  kept = try @kept
+  if @layout.is_hidden() or @active_pointer(now) is none { return none }
+  if now - kept.since >= @options.look_ahead or not @path_span(now).is_empty() { return none }
+  kept
+}
+
+fn LiveList.press_span(self, now: MonotonicTime) -> Span {
+  start = @pressed_row_at(now) else return Span {}
+  Span { start, end: start + 1 }
+}
+
+fn LiveList.pressed_row_at(self, now: MonotonicTime) -> Size? {
+  if @press_in_force(now) is none { none } else { @pressed_row }
+}
+
+fn LiveList.focus_span(self, now: MonotonicTime) -> Span {
+  focus = @focus else return Span {}
+  if now - focus.used_at >= @options.focus_timeout { return Span {} }
+  Span {
+    start: max(focus.position - @options.focus_margin, 0),
+    end: min(focus.position + @options.focus_margin + 1, @display.rows.size),
+  }
+}

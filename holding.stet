@@ -7,7 +7,7 @@ type Focus { position: Size, used_at: MonotonicTime }
 
 // The rows that the pointer's path held until it stopped reaching any, and when that was. They stay
 // held for one look-ahead, since a hand often pauses just short of its target.
-type Kept { rows: Span, since: MonotonicTime }
+internal data Kept { rows: Span, since: MonotonicTime }
 
 // Moves the clock on, and forgets any kept or pressed rows that have been let go. This has to come
 // before the pointer is used, or one that had lapsed would wake up with its kept rows.
@@ -35,7 +35,7 @@ fn LiveList.active_pointer(self, now: MonotonicTime) -> Pointer? {
   if is_recent or @press_in_force(now) is not none { current } else { none }
 }
 
-fn LiveList.hold(self) -> Hold { @hold_at(@now) }
+internal fn LiveList.hold(self) -> Hold { @hold_at(@now) }
 
 fn LiveList.hold_at(self, now: MonotonicTime) -> Hold {
   Hold { pointer: @pointer_span(now), press: @press_span(now), focus: @focus_span(now) }

@@ -60,24 +60,25 @@ internal data Press {
   shifted_at: MonotonicTime?,
 }
 
-// A list whose rows have keys of type K and contents of type V.
+// A list whose rows have keys of type K and contents of type V. The laws in proved.stet read its
+// internal fields.
 pub type LiveList<K: Key + Copy + Owned, V: Equal + Copy + Owned> {
-  display: Display<K, V>,
-  layout: Layout,
-  options: Options,
+  internal readonly display: Display<K, V>,
+  internal readonly layout: Layout,
+  internal readonly options: Options,
   // The latest time that a call has given. Events from different sources may arrive out of order,
   // but this never goes back.
-  now: MonotonicTime = MonotonicTime.distant_past(),
+  internal readonly now: MonotonicTime = MonotonicTime.distant_past(),
   // When the rows last moved on screen without changing their positions in the list.
-  shifted_at: MonotonicTime? = none,
-  pointer: Pointer? = none,
+  internal readonly shifted_at: MonotonicTime? = none,
+  internal readonly pointer: Pointer? = none,
   // This is cleared as soon as its rows are let go, so that no later call can bring them back.
-  kept: Kept? = none,
+  internal readonly kept: Kept? = none,
   // The position of the row that a pressed pointer holds. It too is cleared once that's let go.
   pressed_row: Size? = none,
   // The press that the next click is judged by. It outlasts the pointer, which may leave the window
   // and come back with its button still down.
-  open_press: Press? = none,
+  internal readonly open_press: Press? = none,
   // How many presses were replaced by another, as by a second finger, and are yet to be released.
   owed_releases: Count = 0,
   focus: Focus? = none,

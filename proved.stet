@@ -149,8 +149,8 @@ pub fn reach(
   target: Point,
   soon: Interval,
 ) {
-  proved require first.at >= list.time() and is_step(first, second) and is_step(second, third)
-  proved require soon <= list.settings().look_ahead
+  proved require first.at >= list.now and is_step(first, second) and is_step(second, third)
+  proved require soon <= list.options.look_ahead
   spec step = third.at - second.at
   proved require continues(second.point.x, third.point.x, step, target.x, soon)
   proved require continues(second.point.y, third.point.y, step, target.y, soon)
@@ -162,13 +162,11 @@ pub fn reach(
   list.tick(overtaken_at)
   list.move_pointer(first.point, first.at + first.delay, first.at)
   list.move_pointer(second.point, second.at + second.delay, second.at)
-  prove list.current_pointer() is some(pointer)
-    and pointer.is_measured_from(second.point, second.at)
+  prove list.pointer is some(pointer) and pointer.is_measured_from(second.point, second.at)
   list.move_pointer(third.point, third.at + third.delay, third.at)
 
-  spec look_ahead = list.settings().look_ahead
-  prove list.current_pointer() is some(pointer)
-    and pointer.continues_from(second.point, step, look_ahead)
+  spec look_ahead = list.options.look_ahead
+  prove list.pointer is some(pointer) and pointer.continues_from(second.point, step, look_ahead)
   proof is_on_the_way(second.point.x, third.point.x, step, target.x, soon, look_ahead)
   proof is_on_the_way(second.point.y, third.point.y, step, target.y, soon, look_ahead)
 }
@@ -211,9 +209,9 @@ pub fn reach_then_pause(
   events: [(Event, Times)],
 ) {
   proved require meant < list.rows().size and list.is_approached(meant)
-  proved require list.time() <= slowed.handled_at and list.is_pointer_active(slowed.handled_at)
-  proved require not list.has_pointer_at(point)
-  spec limit = min((old list).settings().look_ahead, (old list).settings().pointer_timeout)
+  proved require list.now <= slowed.handled_at and list.is_pointer_active(slowed.handled_at)
+  proved require list.pointer?.point != point
+  spec limit = min((old list).options.look_ahead, (old list).options.pointer_timeout)
   proved require limit > 0s
   proved require every event in events {
     event.1.handled_at - slowed.handled_at < limit and not may_end_pause(event.0)
@@ -224,20 +222,20 @@ pub fn reach_then_pause(
 
   list.move_pointer(point, slowed.handled_at, slowed.made_at)
   for at, (event, times) in events {
-    invariant list.time() - slowed.handled_at < limit and list.time() >= slowed.handled_at
+    invariant list.now - slowed.handled_at < limit and list.now >= slowed.handled_at
     invariant every time: MonotonicTime {
       if time - slowed.handled_at < limit { list.is_pointer_active(time) }
     }
 
-    invariant not list.held_by_pointer().is_empty()
-    invariant if list.kept_since() is some(since) { since >= slowed.handled_at }
+    invariant not list.hold().pointer.is_empty()
+    invariant if list.kept?.since is some(since) { since >= slowed.handled_at }
     invariant events[..at].any(done => done.0 is :update(_))
       or identical(list.rows(), (old list).rows())
 
     play_while_held(edit list, event, times)
   }
 
-  prove list.is_held(list.held_by_pointer().start)
+  prove list.is_held(list.hold().pointer.start)
 }
 
 spec fn may_end_pause(event: Event) -> Bool {
@@ -248,20 +246,20 @@ spec fn may_end_pause(event: Event) -> Bool {
 
 // One event of that pause, which comes before the pointer lapses or any kept rows are let go.
 fn play_while_held(edit list: Scores, event: Event, times: Times) {
-  spec time = max((old list).time(), times.handled_at)
-  proved require list.settings().look_ahead > 0s and list.is_pointer_active(time)
-  proved require not list.held_by_pointer().is_empty()
-  proved require if list.kept_since() is some(since) { time - since < list.settings().look_ahead }
+  spec time = max((old list).now, times.handled_at)
+  proved require list.options.look_ahead > 0s and list.is_pointer_active(time)
+  proved require not list.hold().pointer.is_empty()
+  proved require if list.kept?.since is some(since) { time - since < list.options.look_ahead }
   proved require not may_end_pause(event)
 
-  claim not list.held_by_pointer().is_empty()
+  claim not list.hold().pointer.is_empty()
   claim event is :update(_) or identical(list.rows(), (old list).rows())
 
-  spec first = list.held_by_pointer().start
+  spec first = list.hold().pointer.start
   prove first < list.rows().size and (list.is_approached(first) or list.is_kept(first))
   play(edit list, event, times)
-  prove if event is :update(_) { not list.held_by_pointer().is_empty() }
-  prove if event is :input(:move_pointer(_)) { not list.held_by_pointer().is_empty() }
+  prove if event is :update(_) { not list.hold().pointer.is_empty() }
+  prove if event is :input(:move_pointer(_)) { not list.hold().pointer.is_empty() }
 }
 
 // Someone's pointer has been still for the look-ahead when they use its button. However it got
@@ -274,32 +272,47 @@ pub fn rest_then_use_button(
   is_press: Bool,
   used: Times,
 ) {
-  proved require list.time() <= stopped.at and used.made_at <= used.handled_at
-  proved require used.made_at - stopped.at >= list.settings().look_ahead
+  proved require list.now <= stopped.at and used.made_at <= used.handled_at
+  proved require used.made_at - stopped.at >= list.options.look_ahead
   proved require every event in events {
     event.0 is not :input(:move_pointer(_) | :report_shift(some(_)) | :press(_) | :click(_))
   }
 
   claim every position in 0..list.rows().size {
     list.is_held(position)
-      == (list.is_near(stopped.point, position)
+      == (is_near(list, stopped.point, position)
         or list.is_kept(position)
         or list.is_near_focus(position))
   }
 
-  claim if used.handled_at - (stopped.at + stopped.delay) >= list.settings().look_ahead {
+  claim if used.handled_at - (stopped.at + stopped.delay) >= list.options.look_ahead {
     every position: Int { not list.is_kept(position) }
   }
 
   list.move_pointer(stopped.point, stopped.at + stopped.delay, stopped.at)
   for (event, times) in events {
-    invariant list.has_rested_at(stopped.point, stopped.at)
-    invariant if list.kept_since() is some(since) { since <= stopped.at + stopped.delay }
+    invariant has_rested_at(list, stopped.point, stopped.at)
+    invariant if list.kept?.since is some(since) { since <= stopped.at + stopped.delay }
 
     play(edit list, event, times)
   }
 
   _ = give(edit list, if is_press { :press(stopped.point) } else { :click(stopped.point) }, used)
+}
+
+// The row is showing, and within the margin of this point.
+spec fn is_near(list: Scores, point: Point, position: Int) -> Bool {
+  Layout { width, margin, .. } = list.layout
+  width > 0
+    and -margin <= point.x < width + margin
+    and list.display.column.meets(position, point.y - margin, point.y + margin)
+}
+
+// If there's a pointer, it's at this point, and its speed hasn't been measured since this time.
+spec fn has_rested_at(list: Scores, point: Point, since: MonotonicTime) -> Bool {
+  if list.pointer is some(current) {
+    current.point == point and current.sample_started_at <= since
+  }
 }
 
 // Someone points at a row that they've had time to see, and presses it before the pointer lapses.
@@ -316,37 +329,34 @@ pub fn point_then_click(
   clicked_at: MonotonicTime,
 ) -> Verdict<Text> {
   proved require position < list.rows().size and list.is_inside(pointed.point, position)
-  proved require not list.has_pointer_at(pointed.point)
-  proved require list.time() <= pointed.at
-    and pointed.at + pointed.delay <= pressed_at <= clicked_at
-  proved require pressed_at - pointed.at < list.settings().pointer_timeout
+  proved require list.pointer?.point != pointed.point
+  proved require list.now <= pointed.at and pointed.at + pointed.delay <= pressed_at <= clicked_at
+  proved require pressed_at - pointed.at < list.options.pointer_timeout
   spec meant = (old list).rows()[position]
   proved require not meant.is_deleted
-  proved require pointed.at - max(meant.arrived_at, meant.edited_at) > list.settings().reaction_time
-  proved require if list.last_shift() is some(shifted_at) {
-    pressed_at - shifted_at > list.settings().reaction_time
+  proved require pointed.at - max(meant.arrived_at, meant.edited_at) > list.options.reaction_time
+  proved require if list.shifted_at is some(shifted_at) {
+    pressed_at - shifted_at > list.options.reaction_time
   }
 
   proved require every change in changes {
     change.1 <= pressed_at and if change.0 is :update(ordering) { ordering.has_unchanged(meant) }
   }
 
-  proved require clicked_at - pressed_at < list.settings().press_timeout
+  proved require clicked_at - pressed_at < list.options.press_timeout
   proved require every event in while_down {
     event.1.handled_at <= clicked_at
-      and not may_free_pressed_row(event.0, list.drawn_with().row_height)
+      and not may_free_pressed_row(event.0, list.layout.row_height)
       and if event.0 is :update(ordering) { ordering.has_unchanged(meant) }
   }
 
   // A resize may have narrowed the list until the click is beside it.
-  claim if pointed.point.x < list.drawn_with().width {
-    result is :trusted(key) and key == meant.key
-  }
+  claim if pointed.point.x < list.layout.width { result is :trusted(key) and key == meant.key }
 
   list.move_pointer(pointed.point, pointed.at + pointed.delay, pointed.at)
   for (change, now) in changes {
     invariant position < list.rows().size and identical(list.rows()[position], meant)
-    invariant list.time() <= pressed_at and list.is_inside(pointed.point, position)
+    invariant list.now <= pressed_at and list.is_inside(pointed.point, position)
 
     match change {
       :update(ordering) => send(edit list, ordering, now) catch _ {}
@@ -359,7 +369,7 @@ pub fn point_then_click(
   list.press(pointed.point, pressed_at)
   spec pressed = list
   for (event, times) in while_down {
-    invariant list.last_press() == pressed.last_press() and holds_since(pressed, list, position)
+    invariant list.open_press == pressed.open_press and holds_since(pressed, list, position)
     invariant identical(list.rows()[position], meant)
 
     play_while_pressed(edit list, position, event, times)
@@ -384,8 +394,8 @@ pub fn press_then_slip(
 ) {
   proved require list.is_inside(point, position)
   proved require every event in events {
-    event.1.handled_at - max(list.time(), pressed.handled_at) < list.settings().press_timeout
-      and not may_free_pressed_row(event.0, list.drawn_with().row_height)
+    event.1.handled_at - max(list.now, pressed.handled_at) < list.options.press_timeout
+      and not may_free_pressed_row(event.0, list.layout.row_height)
   }
 
   claim list.is_held(position) and list.rows()[position].key == (old list).rows()[position].key
@@ -401,10 +411,10 @@ pub fn press_then_slip(
 
 fn play_while_pressed(edit list: Scores, position: Size, event: Event, times: Times) {
   proved require list.is_pressing(position) and list.is_pressed(times.handled_at)
-  proved require not may_free_pressed_row(event, list.drawn_with().row_height)
+  proved require not may_free_pressed_row(event, list.layout.row_height)
   spec row = (old list).rows()[position]
 
-  claim list.last_press() == (old list).last_press() and holds_since(old list, list, position)
+  claim list.open_press == (old list).open_press and holds_since(old list, list, position)
   claim identical(list.rows()[position], row)
     or row.is_deleted
     or (event is :update(ordering) and not ordering.has_unchanged(row))
@@ -420,8 +430,8 @@ spec fn may_free_pressed_row(event: Event, row_height: Int) -> Bool {
 
 spec fn holds_since(before: Scores, list: Scores, position: Size) -> Bool {
   list.is_pressing(position)
-    and list.drawn_with().row_height == before.drawn_with().row_height
-    and keeps_place(before.drawn_in(), list.drawn_in(), position)
+    and list.layout.row_height == before.layout.row_height
+    and keeps_place(before.display.column, list.display.column, position)
     and list.rows()[position].key == before.rows()[position].key
 }
 
@@ -435,14 +445,14 @@ pub fn press_then_click(edit list: Scores, stroke: Stroke) -> Verdict<Text> {
     any position, row in seen {
       (old list).is_inside(stroke.pressed_point, position)
         and row.key == key
-        and stroke.pressed.made_at - row.arrived_at > list.settings().reaction_time
+        and stroke.pressed.made_at - row.arrived_at > list.options.reaction_time
     }
   }
 
   list.press(stroke.pressed_point, stroke.pressed.handled_at, stroke.pressed.made_at)
-  spec press = list.last_press()
+  spec press = list.open_press
   for (event, times) in stroke.events {
-    invariant list.last_press() == press
+    invariant list.open_press == press
     invariant dates_arrivals(seen, list.rows(), stroke.pressed.made_at)
 
     play(edit list, event, times)
@@ -480,7 +490,7 @@ pub fn touch_then_lift(
   point: Point,
   lifted: Times,
 ) -> Lift {
-  proved require list.last_press() is none
+  proved require list.open_press is none
   proved require every event in events { event.1.made_at <= event.1.handled_at }
 
   claim if result.verdict is some(:trusted(chosen) | :just_edited(chosen)) and chosen == key {
@@ -491,8 +501,8 @@ pub fn touch_then_lift(
   var was_unhurried: ProofOnly<Bool> = proof_only(false)
   for at, (event, times) in events {
     invariant 0 <= fingers_down <= min(at, list.awaited_releases())
-    invariant if list.last_press() is some(press) and press.position is some(position) {
-      press.at <= list.time()
+    invariant if list.open_press is some(press) and press.position is some(position) {
+      press.at <= list.now
         and (was_unhurried or not had_time_to_see(list, position, key, press.shifted_at, press.at))
     }
 
@@ -501,7 +511,7 @@ pub fn touch_then_lift(
       was_unhurried = proof_only(
         was_unhurried or any position in 0..list.rows().size {
           list.is_inside(pressed, position)
-            and had_time_to_see(list, position, key, list.last_shift(), times.made_at)
+            and had_time_to_see(list, position, key, list.shifted_at, times.made_at)
         }
       )
     } else if event is :input(:click(_) | :cancel_pointer) and fingers_down > 0 {
@@ -525,7 +535,7 @@ spec fn had_time_to_see(
 ) -> Bool {
   if not was_at(list.rows(), position, key) { return false }
   arrived_at = list.rows()[position].arrived_at
-  pressed_at - max(arrived_at, shifted_at else arrived_at) > list.settings().reaction_time
+  pressed_at - max(arrived_at, shifted_at else arrived_at) > list.options.reaction_time
 }
 
 // Someone's only touch is canceled, and later they click with no press reported. Whatever they had
@@ -543,7 +553,7 @@ pub fn cancel_then_click(
 
   claim every position, row in list.rows() {
     if list.is_inside(point, position) {
-      is_fair(result, row, list.last_shift(), clicked.made_at, list.settings().reaction_time)
+      is_fair(result, row, list.shifted_at, clicked.made_at, list.options.reaction_time)
     }
   }
 
@@ -566,7 +576,7 @@ fn look_then_play(edit list: Scores, looked_at: MonotonicTime, events: [(Event, 
   spec seen = (old list).rows()
   claim dates_changes(seen, list.rows(), looked_at)
   claim dates_shift(old list, list, looked_at) and dates_places(old list, list, looked_at)
-  claim list.settings() == (old list).settings()
+  claim list.options == (old list).options
 
   for (event, times) in events {
     invariant dates_changes(seen, list.rows(), looked_at)
@@ -588,14 +598,14 @@ spec fn dates_changes(seen: [Score], rows: [Score], looked_at: MonotonicTime) ->
 }
 
 spec fn dates_shift(seen: Scores, list: Scores, looked_at: MonotonicTime) -> Bool {
-  if seen.is_shifted_by(list.drawn_with()) { is_since(list.last_shift(), looked_at) }
+  if seen.is_shifted_by(list.layout) { is_since(list.shifted_at, looked_at) }
 }
 
 spec fn dates_places(seen: Scores, list: Scores, looked_at: MonotonicTime) -> Bool {
-  is_since(list.last_shift(), looked_at) or every i, row in list.rows() {
+  is_since(list.shifted_at, looked_at) or every i, row in list.rows() {
     row.is_deleted
       or row.arrived_at >= looked_at
-      or keeps_place(seen.drawn_in(), list.drawn_in(), i)
+      or keeps_place(seen.display.column, list.display.column, i)
   }
 }
 
@@ -614,7 +624,7 @@ pub fn look_then_click(
   clicked: Times,
 ) -> Verdict<Text> {
   proved require every event in events { event.1.handled_at >= looked_at }
-  proved require clicked.made_at - looked_at <= list.settings().reaction_time
+  proved require clicked.made_at - looked_at <= list.options.reaction_time
   spec seen = (old list).rows()
 
   claim every position, row in list.rows() {
@@ -638,7 +648,7 @@ pub fn look_then_activate(
   activated: Times,
 ) -> Verdict<Text> {
   proved require every event in events { event.1.handled_at >= looked_at }
-  proved require activated.made_at - looked_at <= list.settings().reaction_time
+  proved require activated.made_at - looked_at <= list.options.reaction_time
   spec seen = (old list).rows()
 
   claim if result is :trusted(key) | :just_edited(key) {
@@ -663,7 +673,7 @@ pub fn look_then_press(
 ) -> Verdict<Text> {
   proved require every event in events { event.1.handled_at >= looked_at }
   proved require is_one_click(stroke)
-  proved require stroke.pressed.made_at - looked_at <= list.settings().reaction_time
+  proved require stroke.pressed.made_at - looked_at <= list.options.reaction_time
 
   claim if result is :trusted(key) | :just_edited(key) {
     any position, row in (old list).rows() {
@@ -684,13 +694,13 @@ pub fn ask_then_click(
   point: Point,
   clicked: Times,
 ) -> Verdict<Text> {
-  proved require clicked.made_at - asked_at <= list.settings().reaction_time
+  proved require clicked.made_at - asked_at <= list.options.reaction_time
 
   claim every position, row in list.rows() {
     is_unmoved = was_at((old list).rows(), position, row.key)
-      and keeps_place((old list).drawn_in(), list.drawn_in(), position)
+      and keeps_place((old list).display.column, list.display.column, position)
     if list.is_inside(point, position) and not row.is_deleted and not is_unmoved {
-      if list.last_press() is some(press) and press.position != position {
+      if list.open_press is some(press) and press.position != position {
         result is :missed
       } else {
         result is :just_arrived(key) and key == row.key
@@ -726,13 +736,13 @@ pub fn shift_then_press(
   stroke: Stroke,
 ) -> Verdict<Text> {
   proved require is_shift(list, shift) and is_one_click(stroke)
-  proved require stroke.pressed.made_at - shifted.handled_at <= list.settings().reaction_time
+  proved require stroke.pressed.made_at - shifted.handled_at <= list.options.reaction_time
 
   claim result is not :trusted(_) | :just_edited(_)
 
   _ = give(edit list, shift, shifted)
   for (event, times) in events {
-    invariant is_since(list.last_shift(), shifted.handled_at)
+    invariant is_since(list.shifted_at, shifted.handled_at)
 
     play(edit list, event, times)
   }
@@ -749,15 +759,15 @@ pub fn shift_then_click(
   point: Point,
   clicked: Times,
 ) -> Verdict<Text> {
-  proved require is_shift(list, shift) and list.last_press() is none
-  proved require clicked.made_at - shifted.handled_at <= list.settings().reaction_time
+  proved require is_shift(list, shift) and list.open_press is none
+  proved require clicked.made_at - shifted.handled_at <= list.options.reaction_time
 
   claim result is not :trusted(_) | :just_edited(_)
 
   _ = give(edit list, shift, shifted)
   for (event, times) in events {
-    invariant is_since(list.last_shift(), shifted.handled_at)
-    invariant if list.last_press() is some(press) { is_since(press.shifted_at, shifted.handled_at) }
+    invariant is_since(list.shifted_at, shifted.handled_at)
+    invariant if list.open_press is some(press) { is_since(press.shifted_at, shifted.handled_at) }
 
     play(edit list, event, times)
   }
@@ -780,7 +790,7 @@ spec fn shows(list: Scores, ordering: Ordering) -> Bool {
     row.key == items[position].0
       and row.content == items[position].1
       and not row.is_deleted
-      and list.place_of(position)?.height == (items[position].2 else list.drawn_with().row_height)
+      and list.place_of(position)?.height == (items[position].2 else list.layout.row_height)
   }
 }
 
@@ -808,7 +818,7 @@ pub fn update_then_use(
 
   claim if succeeds { (list.waiting() == 0) == shows(list, ordering) }
   claim if succeeds { list.is_in_use() or shows(list, ordering) }
-  claim if succeeds and list.drawn_with().width == 0 and not list.is_focus_active(list.time()) {
+  claim if succeeds and list.layout.width == 0 and not list.is_focus_active(list.now) {
     shows(list, ordering) and list.next_tick() is none
   }
 
@@ -851,9 +861,9 @@ pub fn leave_alone(
   until: MonotonicTime,
   lateness: Interval,
 ) {
-  proved require until - list.time() >= list.settings().press_timeout
-  proved require until - list.time() >= list.settings().pointer_timeout
-  proved require until - list.time() >= list.settings().focus_timeout
+  proved require until - list.now >= list.options.press_timeout
+  proved require until - list.now >= list.options.pointer_timeout
+  proved require until - list.now >= list.options.focus_timeout
   proved require every event in earlier { not (event.0 is :input(input) and needs_a_hand(input)) }
   proved require every input in later { not needs_a_hand(input.0) }
   claim if succeeds { shows(list, ordering) }
@@ -886,7 +896,7 @@ fn tick_when_due(edit list: Scores, ordering: Ordering, until: MonotonicTime, la
 
   while list.next_tick() is some(due) and due <= until {
     invariant follows(list, ordering) and list.waits_only_while_held()
-    decreases (MonotonicTime.distant_future() - list.time()).micros()
+    decreases (MonotonicTime.distant_future() - list.now).micros()
 
     list.tick(due + lateness)
   }

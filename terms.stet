@@ -42,8 +42,6 @@ internal spec fn LiveList.is_shifted_by(self, layout: Layout) -> Bool {
   layout.row_height != @layout.row_height or layout.width > @layout.width
 }
 
-internal spec fn LiveList.has_pointer_at(self, point: Point) -> Bool { @pointer?.point == point }
-
 // Whether the inputs hold this position, going by where the rows are in this column. A call may
 // bring other rows into the pointer's path, which it didn't have to leave in place.
 spec fn LiveList.is_held_in(self, drawn: Column, position: Int) -> Bool {
@@ -124,24 +122,6 @@ internal spec fn LiveList.is_pressing(self, position: Int) -> Bool {
   @pressed_row is some(pressed) and pressed == position
 }
 
-internal spec fn LiveList.kept_since(self) -> MonotonicTime? { @kept?.since }
-
-internal spec fn LiveList.held_by_pointer(self) -> Span { @hold().pointer }
-
-// The row is showing, and within the margin of this point.
-internal spec fn LiveList.is_near(self, point: Point, position: Int) -> Bool {
-  @layout.width > 0
-    and -@layout.margin <= point.x < @layout.width + @layout.margin
-    and @display.column.meets(position, point.y - @layout.margin, point.y + @layout.margin)
-}
-
-// If there's a pointer, it's at this point, and its speed hasn't been measured since this time.
-internal spec fn LiveList.has_rested_at(self, point: Point, since: MonotonicTime) -> Bool {
-  if @pointer is some(current) {
-    current.point == point and current.sample_started_at <= since
-  }
-}
-
 internal spec fn LiveList.is_near_focus(self, position: Int) -> Bool {
   focus = @focus else return false
   @is_focus_active(@now)
@@ -169,23 +149,9 @@ internal spec fn LiveList.follows_with_heights(self, ordering: [(K, V, OwnHeight
     and every rank, item in ordering { @display.own_heights[rank] == item.2 }
 }
 
-internal spec fn LiveList.current_pointer(self) -> Pointer? { @pointer }
-
-internal spec fn LiveList.last_press(self) -> Press? { @open_press }
-
 internal spec fn LiveList.awaited_releases(self) -> Int {
   @owed_releases + if @open_press is none { 0 } else { 1 }
 }
-
-internal spec fn LiveList.last_shift(self) -> MonotonicTime? { @shifted_at }
-
-internal spec fn LiveList.time(self) -> MonotonicTime { @now }
-
-internal spec fn LiveList.drawn_with(self) -> Layout { @layout }
-
-internal spec fn LiveList.drawn_in(self) -> Column { @display.column }
-
-internal spec fn LiveList.settings(self) -> Options { @options }
 
 internal spec fn LiveList.waits_only_while_held(self) -> Bool {
   @waiting() == 0 or (@is_in_use() and not @hold().is_empty())

@@ -76,7 +76,7 @@ fn LiveList.press_span(self, now: MonotonicTime) -> Span {
 }
 
 fn LiveList.pressed_row_at(self, now: MonotonicTime) -> Size? {
-  if @press_in_force(now) is none { none } else { @pressed_row }
+  if @layout.is_hidden() or @press_in_force(now) is none { none } else { @pressed_row }
 }
 
 fn LiveList.focus_span(self, now: MonotonicTime) -> Span {

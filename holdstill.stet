@@ -101,18 +101,20 @@ pub type LiveList<K: Key + Copy + Owned, V: Equal + Copy + Owned> {
     kept.since <= @now and kept.rows.start < kept.rows.end <= @display.rows.size
   }
 
-  // So has a pressed row, which is only held for a pressed pointer in a list that's showing.
-  claim if @pressed_row is some(position) {
-    position < @display.rows.size
-      and @layout.width > 0
-      and @pointer?.is_down == true
-      and @open_press is some(press)
-      and @now - press.handled_at < @options.press_timeout
+  // So has a pressed row.
+  claim if @pressed_row is some(position) { position < @display.rows.size }
+
+  // No call leaves one held, except for a pressed pointer in a list that's showing. A call that
+  // fails changes nothing.
+  claim every pub method {
+    if succeeds and @pressed_row is not none { @is_pressed(@now) and @layout.width > 0 }
   }
 
   // Only a press starts holding its row, and no call lets that go without a reason.
   claim every pub method except [press] {
-    @pressed_row == if @is_pressed(@now) and @layout.width > 0 { old @pressed_row } else { none }
+    if succeeds {
+      @pressed_row == if @is_pressed(@now) and @layout.width > 0 { old @pressed_row } else { none }
+    }
   }
 
   // Only a movement starts keeping rows. No call extends that, or ends it without a reason.
@@ -279,14 +281,9 @@ fn LiveList.take_ordering(
 ) {
   proved require own_heights.size == latest.size
 
-  time = max(@now, now)
-  held = @hold_at(time)
-  (kept, pressed_row) = (@kept_at(time), @pressed_row_at(time))
-  @display.update(latest, own_heights, held, time)
-
-  // Rows whose time was up may be gone now.
-  @kept = kept
-  @pressed_row = pressed_row
+  @advance(now)
+  held = @hold()
+  @display.update(latest, own_heights, held, @now)
 
   // The held rows are still there, so they're still held.
   proof keeps_position((old self).rows(), @display.rows, held, held.pointer.start)
@@ -432,7 +429,6 @@ pub fn LiveList.remove_pointer(edit self, now: MonotonicTime) {
   claim @now == max(old @now, now) and @pointer is none
 
   @pointer = none
-  @pressed_row = none
   @tick(now)
 }
 
@@ -510,7 +506,6 @@ pub fn LiveList.resize(edit self, layout: Layout, now: MonotonicTime) {
   is_wider = layout.width > @layout.width
   has_new_height = layout.row_height != @layout.row_height
   @layout = layout
-  if layout.is_hidden() { @pressed_row = none }
   if has_new_height { @display.resize(layout.row_height) }
   if is_wider or has_new_height { @report_shift(now) } else { @tick(now) }
 }

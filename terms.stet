@@ -119,7 +119,7 @@ internal spec fn LiveList.is_kept(self, position: Int) -> Bool {
 }
 
 internal spec fn LiveList.is_pressing(self, position: Int) -> Bool {
-  @pressed_row is some(pressed) and pressed == position
+  @pressed_row is some(pressed) and pressed == position and @is_pressed(@now) and @layout.width > 0
 }
 
 internal spec fn LiveList.is_near_focus(self, position: Int) -> Bool {

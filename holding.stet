@@ -14,25 +14,28 @@ internal data Kept { rows: Span, since: MonotonicTime }
 fn LiveList.advance(edit self, now: MonotonicTime) {
   time = max(@now, now)
   @kept = @kept_at(time)
-  @pressed_row = @pressed_row_at(time)
+  @button.move_on_to(@press_stage_at(time))
   @now = time
 }
 
-fn LiveList.has_expired(self, press: Press, now: MonotonicTime) -> Bool {
-  now - press.handled_at >= @options.press_timeout
+// Returns the stage that the last press will have reached by this time.
+fn LiveList.press_stage_at(self, now: MonotonicTime) -> Stage {
+  if @button.stage is :spent or @pointer is none { return :spent }
+  if @button.has_expired(now, @options.press_timeout) { return :spent }
+  if @layout.is_hidden() { :merely_down } else { @button.stage }
 }
 
-// Returns the open press, if the pointer still counts as pressed at this time.
-fn LiveList.press_in_force(self, now: MonotonicTime) -> Press? {
-  press = try @open_press
-  if @pointer?.is_down == true and not @has_expired(press, now) { press } else { none }
+// Returns when the open press will expire, unless it's already spent.
+fn LiveList.press_expiry(self) -> MonotonicTime? {
+  if @press_stage_at(@now) is :spent { return none }
+  @button.open_press.map(press => press.handled_at + @options.press_timeout)
 }
 
 // Returns the pointer, unless it has lapsed by this time.
 fn LiveList.active_pointer(self, now: MonotonicTime) -> Pointer? {
   current = try @pointer
   is_recent = now - current.used_at < @options.pointer_timeout
-  if is_recent or @press_in_force(now) is not none { current } else { none }
+  if is_recent or @press_stage_at(now) is not :spent { current } else { none }
 }
 
 internal fn LiveList.hold(self) -> Hold { @hold_at(@now) }
@@ -71,12 +74,9 @@ fn LiveList.kept_at(self, now: MonotonicTime) -> Kept? {
 }
 
 fn LiveList.press_span(self, now: MonotonicTime) -> Span {
-  start = @pressed_row_at(now) else return Span {}
+  if @press_stage_at(now) is not :holding_row { return Span {} }
+  start = @button.open_press?.position else return Span {}
   Span { start, end: start + 1 }
-}
-
-fn LiveList.pressed_row_at(self, now: MonotonicTime) -> Size? {
-  if @layout.is_hidden() or @press_in_force(now) is none { none } else { @pressed_row }
 }
 
 fn LiveList.focus_span(self, now: MonotonicTime) -> Span {

@@ -13,6 +13,7 @@ must not panic
 
 part holding, terms
 
+import ./button { Button, Press, Stage }
 import ./column { Column, keeps_place }
 import ./display { Display, by_key, keeps_position, lists, records_changes }
 import ./hold { Hold, Span }
@@ -48,18 +49,6 @@ pub data Options {
   press_timeout: Timeout = 30s,
 }
 
-type Count = Int where it >= 0
-
-internal data Press {
-  // The position of the row that was pressed, if any.
-  position: Size?,
-  // Its click is judged by when it was made, and it expires by when it was handled.
-  at: MonotonicTime,
-  handled_at: MonotonicTime,
-  // The last shift that was reported before it. A later one can't change which row was pressed.
-  shifted_at: MonotonicTime?,
-}
-
 // A list whose rows have keys of type K and contents of type V. The laws in proved.stet read its
 // internal fields.
 pub type LiveList<K: Key + Copy + Owned, V: Equal + Copy + Owned> {
@@ -74,13 +63,7 @@ pub type LiveList<K: Key + Copy + Owned, V: Equal + Copy + Owned> {
   internal readonly pointer: Pointer? = none,
   // This is cleared as soon as its rows are let go, so that no later call can bring them back.
   internal readonly kept: Kept? = none,
-  // The position of the row that a pressed pointer holds. It too is cleared once that's let go.
-  pressed_row: Size? = none,
-  // The press that the next click is judged by. It outlasts the pointer, which may leave the window
-  // and come back with its button still down.
-  internal readonly open_press: Press? = none,
-  // How many presses were replaced by another, as by a second finger, and are yet to be released.
-  owed_releases: Count = 0,
+  internal readonly button: Button = Button.new(),
   focus: Focus? = none,
 }
   claim @display.column.row_height == @layout.row_height
@@ -91,7 +74,7 @@ pub type LiveList<K: Key + Copy + Owned, V: Equal + Copy + Owned> {
   // Nor was an input used in the future, so it lapses within its timeout of being left alone.
   claim if @pointer is some(current) { current.used_at <= @now }
   claim if @focus is some(focus) { focus.used_at <= @now }
-  claim if @open_press is some(press) { press.handled_at <= @now }
+  claim if @button.open_press is some(press) { press.handled_at <= @now }
 
   // Nor is a shift in the future, so the last one covers all the others.
   claim if @shifted_at is some(time) { time <= @now }
@@ -102,19 +85,20 @@ pub type LiveList<K: Key + Copy + Owned, V: Equal + Copy + Owned> {
   }
 
   // So has a pressed row.
-  claim if @pressed_row is some(position) { position < @display.rows.size }
+  claim if @button.stage is :holding_row and @button.open_press?.position is some(position) {
+    position < @display.rows.size
+  }
 
   // No call leaves one held, except for a pressed pointer in a list that's showing. A call that
   // fails changes nothing.
   claim every pub method {
-    if succeeds and @pressed_row is not none { @is_pressed(@now) and @layout.width > 0 }
+    if succeeds and @button.stage is :holding_row { @counts_as_pressed(@now) and @layout.width > 0 }
   }
 
-  // Only a press starts holding its row, and no call lets that go without a reason.
+  // Only a press makes the pointer count as pressed, or starts holding its row. No call ends either
+  // without a reason.
   claim every pub method except [press] {
-    if succeeds {
-      @pressed_row == if @is_pressed(@now) and @layout.width > 0 { old @pressed_row } else { none }
-    }
+    if succeeds { @button.stage == @stage_after(old self) }
   }
 
   // Only a movement starts keeping rows. No call extends that, or ends it without a reason.
@@ -161,7 +145,8 @@ pub type LiveList<K: Key + Copy + Owned, V: Equal + Copy + Owned> {
     report_shift,
   ] { @pointer == old @pointer }
   claim every pub method except [press, click, cancel_pointer] {
-    @open_press == old @open_press and @owed_releases == old @owed_releases
+    @button.open_press == old @button.open_press
+      and @button.owed_releases == old @button.owed_releases
   }
   claim every pub method except [update, update_with_heights] {
     identical(@display.latest, old @display.latest)
@@ -172,8 +157,8 @@ pub fn LiveList.new(layout: Layout, options: Options = Options {}) -> LiveList<K
   claim result.rows().is_empty() and result.waits_only_while_held()
   claim result.layout == layout and result.options == options
   claim result.now == MonotonicTime.distant_past() and result.shifted_at is none
-  claim result.pointer is none and result.open_press is none and result.focus is none
-  claim result.kept is none and result.pressed_row is none and result.owed_releases == 0
+  claim result.pointer is none and result.kept is none and result.focus is none
+  claim result.button.stage is :spent and result.button.awaited_releases() == 0
 
   LiveList { display: Display.new(layout.row_height), layout, options }
 }
@@ -207,7 +192,7 @@ pub fn LiveList.is_held(self, position: Int) -> Bool {
     == (0 <= position < @rows().size
       and (@is_approached(position)
         or @is_kept(position)
-        or @is_pressing(position)
+        or @is_held_by_press(position)
         or @is_near_focus(position)))
 
   // Only the focus holds a row that can't be clicked anywhere.
@@ -227,7 +212,7 @@ pub fn LiveList.next_tick(self) -> MonotonicTime? {
   // An input is still active after its timeout if the sum was cut short at the end of the clock's
   // range.
   held = @hold()
-  expiry = @press_in_force(@now).map(press => press.handled_at + @options.press_timeout)
+  expiry = @press_expiry()
   var times = List<MonotonicTime>()
   if not held.pointer.is_empty() and @pointer is some(current) {
     time = max(current.used_at + @options.pointer_timeout, expiry else @now)
@@ -305,7 +290,7 @@ pub fn LiveList.show_waiting(edit self, now: MonotonicTime) {
   claim every position in 0..(old self).rows().size {
     staying.has(position)
       == (@is_pointed_at(old @display.column, position)
-        or @is_pressing(position)
+        or @is_held_by_press(position)
         or @is_focused(position))
   }
 
@@ -331,7 +316,7 @@ pub fn LiveList.move_pointer(
   made_at: MonotonicTime? = none,
 ) {
   claim @now == max(old @now, now)
-  claim @pointer?.point == point and @pointer?.is_down == ((old @pointer)?.is_down else false)
+  claim @pointer?.point == point
   claim @pointer?.used_at
     == if (old @pointer)?.point == point { (old @pointer)?.used_at } else { @now }
 
@@ -364,18 +349,26 @@ pub fn LiveList.move_pointer(
 // holds that row wherever it goes, unless the list is hidden.
 pub fn LiveList.press(edit self, point: Point, now: MonotonicTime, made_at: MonotonicTime? = none) {
   claim @now == max(old @now, now)
-  claim @pointer?.point == point and @pointer?.is_down == true
-  claim @open_press?.at == min(made_at else now, now) and @open_press?.shifted_at == @shifted_at
+  claim @pointer?.point == point and @counts_as_pressed(@now)
+  claim @button.open_press is some(press)
+    and press.made_at == min(made_at else now, now)
+    and press.handled_at == @now
+    and press.shifted_at == @shifted_at
   claim every position in 0..(old self).rows().size {
-    (old self).is_inside(point, position) == (@open_press?.position == position)
+    (old self).is_inside(point, position) == (@button.open_press?.position == position)
   }
 
-  claim @pressed_row == @open_press?.position and @open_press?.handled_at == @now
-  claim @owed_releases == min((old self).awaited_releases(), Int.max_value())
+  claim every position: Int {
+    @is_held_by_press(position) == (@button.open_press?.position == position)
+  }
 
-  // No program lives to make enough presses to reach the largest Int.
-  if @open_press is not none { @owed_releases = @owed_releases.saturating_add(1) }
-  @use_button(point, input_time(now, made_at), now, is_down: true)
+  claim @button.owed_releases == min((old @button).awaited_releases(), Int.max_value())
+
+  @advance(now)
+  pressed_at = input_time(now, made_at)
+  @use_pointer(point, pressed_at)
+  @button.press(@press_at(point, pressed_at))
+  @tick(now)
 }
 
 // Says that the button came up, and judges the click against the rows that were on screen. After a
@@ -387,12 +380,12 @@ pub fn LiveList.click(
   now: MonotonicTime,
   made_at: MonotonicTime? = none,
 ) -> Verdict<K> {
-  spec press = old @open_press
-  spec chosen_at = min(min(press?.at else now, made_at else now), now)
+  spec press = old @button.open_press
+  spec chosen_at = min(min(press?.made_at else now, made_at else now), now)
   spec shifted_at = if press is some(began) { began.shifted_at } else { old @shifted_at }
   spec is_in_doubt = match press {
     some(began) => max(old @now, now) - began.handled_at >= old @options.press_timeout
-    none => old @owed_releases > 0
+    none => old @button.owed_releases > 0
   }
 
   claim every position, row in (old self).rows() {
@@ -411,14 +404,15 @@ pub fn LiveList.click(
 
   claim @now == max(old @now, now)
   claim @pointer?.point == point and @pointer?.used_at == @now
-  claim @pointer?.is_down == false and @open_press is none
-  claim @awaited_releases() == max((old self).awaited_releases() - 1, 0)
+  claim @button.stage is :spent and @button.open_press is none
+  claim @button.awaited_releases() == max((old @button).awaited_releases() - 1, 0)
 
   @advance(now)
   released_at = input_time(now, made_at)
   outcome = @judge_click(point, released_at)
-  @count_release()
-  @use_button(point, released_at, now, is_down: false)
+  @use_pointer(point, released_at)
+  @button.release()
+  @tick(now)
   outcome
 }
 
@@ -435,12 +429,11 @@ pub fn LiveList.remove_pointer(edit self, now: MonotonicTime) {
 // Says that a touch or a press was canceled, as when it turns into a scroll, so that no click will
 // come of it. That removes the pointer, and ends a press as a click does.
 pub fn LiveList.cancel_pointer(edit self, now: MonotonicTime) {
-  claim @now == max(old @now, now) and @pointer is none and @open_press is none
-  claim @awaited_releases() == max((old self).awaited_releases() - 1, 0)
+  claim @now == max(old @now, now) and @pointer is none and @button.open_press is none
+  claim @button.awaited_releases() == max((old @button).awaited_releases() - 1, 0)
 
-  @count_release()
+  @button.release()
   @remove_pointer(now)
-  @open_press = none
 }
 
 // Says that a row has the keyboard focus. Call it again on each key press, to keep the row held. A
@@ -542,33 +535,18 @@ fn input_time(now: MonotonicTime, made_at: MonotonicTime?) -> MonotonicTime {
   min(made_at else now, now)
 }
 
-fn LiveList.use_button(
-  edit self,
-  point: Point,
-  made_at: MonotonicTime,
-  now: MonotonicTime,
-  is_down: Bool,
-) {
-  proved require made_at <= now
+// Pressing or releasing the button counts as using the pointer, even if it hasn't moved.
+fn LiveList.use_pointer(edit self, point: Point, made_at: MonotonicTime) {
+  proved require made_at <= @now
 
-  @advance(now)
   var moved = @pointer_moved_to(point, made_at)
-  moved.use_button(is_down, @options.look_ahead, made_at, @now)
-  press = if is_down { @press_at(point, made_at) } else { none }
+  moved.use_button(@options.look_ahead, made_at, @now)
   @pointer = moved
-  @open_press = press
-  @pressed_row = press?.position
-  @tick(now)
 }
 
 fn LiveList.press_at(self, point: Point, made_at: MonotonicTime) -> Press {
   position = @layout.row_at(point, @display.column)
-  Press { position, at: made_at, handled_at: @now, shifted_at: @shifted_at }
-}
-
-// Fingers aren't told apart, so a release is the open press's, or else one that was owed.
-fn LiveList.count_release(edit self) {
-  if @open_press is none and @owed_releases > 0 { @owed_releases -= 1 }
+  Press { position, made_at, handled_at: @now, shifted_at: @shifted_at }
 }
 
 fn LiveList.pointer_moved_to(self, point: Point, moved_at: MonotonicTime) -> Pointer {
@@ -581,10 +559,9 @@ fn LiveList.pointer_moved_to(self, point: Point, moved_at: MonotonicTime) -> Poi
 // waiting to be handled can't have been seen.
 fn LiveList.judge_click(self, point: Point, released_at: MonotonicTime) -> Verdict<K> {
   position = @layout.row_at(point, @display.column) else return :missed
-  began = @open_press else @press_at(point, released_at)
+  began = @button.open_press else @press_at(point, released_at)
   if began.position != position { return :missed }
-  chosen_at = min(began.at, released_at)
+  chosen_at = min(began.made_at, released_at)
   outcome = judge(@display.rows[position], began.shifted_at, chosen_at, @options.reaction_time)
-  is_owed = @open_press is none and @owed_releases > 0
-  if is_owed or @has_expired(began, @now) { doubted(outcome) } else { outcome }
+  if @button.is_in_doubt(@now, @options.press_timeout) { doubted(outcome) } else { outcome }
 }

@@ -18,8 +18,6 @@ data Travel { x: Distance = 0, y: Distance = 0 }
 pub type Pointer {
   pub readonly point: Point,
   pub readonly used_at: MonotonicTime,
-  // Its button is down as far as anyone has said, though that press may have expired.
-  pub readonly is_down: Bool = false,
   // How much further it will soon have gone, if it keeps going.
   lead: Point = Point { x: 0, y: 0 },
   // When the current measurement of its speed began, and how far a hand has moved it since.
@@ -70,15 +68,13 @@ pub fn Pointer.aim(self) -> Point {
   Point { x: @point.x.saturating_add(@lead.x), y: @point.y.saturating_add(@lead.y) }
 }
 
-// Puts the button down, or lets it up.
+// Its button has gone down or come up.
 pub fn Pointer.use_button(
   edit self,
-  is_down: Bool,
   look_ahead: Duration,
   made_at: MonotonicTime,
   now: MonotonicTime,
 ) {
-  @is_down = is_down
   @used_at = now
 
   // It should have arrived by now, so it has stopped short. Otherwise, clicks on something beside
@@ -100,7 +96,7 @@ fn distance_ahead(distance: Distance, elapsed: Duration, look_ahead: Duration) -
   Int(ahead.clamp(Int.min_value(), Int.max_value()))
 }
 
-// It's at this point, and its last use, its button and its speed are as they were.
+// It's at this point, and its last use and its speed are as they were.
 pub spec fn Pointer.is_shifted_from(self, before: Pointer, point: Point) -> Bool {
   self == Pointer { ..before, point }
 }

@@ -369,7 +369,8 @@ pub fn point_then_click(
   list.press(pointed.point, pressed_at)
   spec pressed = list
   for (event, times) in while_down {
-    invariant list.open_press == pressed.open_press and holds_since(pressed, list, position)
+    invariant list.button.open_press == pressed.button.open_press
+      and holds_since(pressed, list, position)
     invariant identical(list.rows()[position], meant)
 
     play_while_pressed(edit list, position, event, times)
@@ -410,11 +411,12 @@ pub fn press_then_slip(
 }
 
 fn play_while_pressed(edit list: Scores, position: Size, event: Event, times: Times) {
-  proved require list.is_pressing(position) and list.is_pressed(times.handled_at)
+  proved require list.is_held_by_press(position) and list.counts_as_pressed(times.handled_at)
   proved require not may_free_pressed_row(event, list.layout.row_height)
   spec row = (old list).rows()[position]
 
-  claim list.open_press == (old list).open_press and holds_since(old list, list, position)
+  claim list.button.open_press == (old list).button.open_press
+    and holds_since(old list, list, position)
   claim identical(list.rows()[position], row)
     or row.is_deleted
     or (event is :update(ordering) and not ordering.has_unchanged(row))
@@ -429,7 +431,7 @@ spec fn may_free_pressed_row(event: Event, row_height: Int) -> Bool {
 }
 
 spec fn holds_since(before: Scores, list: Scores, position: Size) -> Bool {
-  list.is_pressing(position)
+  list.is_held_by_press(position)
     and list.layout.row_height == before.layout.row_height
     and keeps_place(before.display.column, list.display.column, position)
     and list.rows()[position].key == before.rows()[position].key
@@ -450,9 +452,9 @@ pub fn press_then_click(edit list: Scores, stroke: Stroke) -> Verdict<Text> {
   }
 
   list.press(stroke.pressed_point, stroke.pressed.handled_at, stroke.pressed.made_at)
-  spec press = list.open_press
+  spec press = list.button.open_press
   for (event, times) in stroke.events {
-    invariant list.open_press == press
+    invariant list.button.open_press == press
     invariant dates_arrivals(seen, list.rows(), stroke.pressed.made_at)
 
     play(edit list, event, times)
@@ -490,7 +492,7 @@ pub fn touch_then_lift(
   point: Point,
   lifted: Times,
 ) -> Lift {
-  proved require list.open_press is none
+  proved require list.button.open_press is none
   proved require every event in events { event.1.made_at <= event.1.handled_at }
 
   claim if result.verdict is some(:trusted(chosen) | :just_edited(chosen)) and chosen == key {
@@ -500,10 +502,11 @@ pub fn touch_then_lift(
   var fingers_down = 0
   var was_unhurried: ProofOnly<Bool> = proof_only(false)
   for at, (event, times) in events {
-    invariant 0 <= fingers_down <= min(at, list.awaited_releases())
-    invariant if list.open_press is some(press) and press.position is some(position) {
-      press.at <= list.now
-        and (was_unhurried or not had_time_to_see(list, position, key, press.shifted_at, press.at))
+    invariant 0 <= fingers_down <= min(at, list.button.awaited_releases())
+    invariant if list.button.open_press is some(press) and press.position is some(position) {
+      press.made_at <= list.now
+        and (was_unhurried
+          or not had_time_to_see(list, position, key, press.shifted_at, press.made_at))
     }
 
     if event is :input(:press(pressed)) {
@@ -547,7 +550,7 @@ pub fn cancel_then_click(
   point: Point,
   clicked: Times,
 ) -> Verdict<Text> {
-  proved require list.awaited_releases() <= 1
+  proved require list.button.awaited_releases() <= 1
   proved require every event in events { event.0 is not :input(:press(_)) }
   proved require clicked.made_at <= clicked.handled_at
 
@@ -559,7 +562,7 @@ pub fn cancel_then_click(
 
   _ = give(edit list, :cancel_pointer, canceled)
   for (event, times) in events {
-    invariant list.awaited_releases() == 0
+    invariant list.button.awaited_releases() == 0
 
     play(edit list, event, times)
   }
@@ -700,7 +703,7 @@ pub fn ask_then_click(
     is_unmoved = was_at((old list).rows(), position, row.key)
       and keeps_place((old list).display.column, list.display.column, position)
     if list.is_inside(point, position) and not row.is_deleted and not is_unmoved {
-      if list.open_press is some(press) and press.position != position {
+      if list.button.open_press is some(press) and press.position != position {
         result is :missed
       } else {
         result is :just_arrived(key) and key == row.key
@@ -759,7 +762,7 @@ pub fn shift_then_click(
   point: Point,
   clicked: Times,
 ) -> Verdict<Text> {
-  proved require is_shift(list, shift) and list.open_press is none
+  proved require is_shift(list, shift) and list.button.open_press is none
   proved require clicked.made_at - shifted.handled_at <= list.options.reaction_time
 
   claim result is not :trusted(_) | :just_edited(_)
@@ -767,7 +770,9 @@ pub fn shift_then_click(
   _ = give(edit list, shift, shifted)
   for (event, times) in events {
     invariant is_since(list.shifted_at, shifted.handled_at)
-    invariant if list.open_press is some(press) { is_since(press.shifted_at, shifted.handled_at) }
+    invariant if list.button.open_press is some(press) {
+      is_since(press.shifted_at, shifted.handled_at)
+    }
 
     play(edit list, event, times)
   }

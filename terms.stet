@@ -3,15 +3,22 @@
 
 part of holdstill
 
-internal spec fn LiveList.is_pressed(self, time: MonotonicTime) -> Bool {
-  @pointer?.is_down == true
-    and @open_press is some(press)
+internal spec fn LiveList.counts_as_pressed(self, time: MonotonicTime) -> Bool {
+  @pointer is not none
+    and @button.stage is not :spent
+    and @button.open_press is some(press)
     and time - press.handled_at < @options.press_timeout
+}
+
+// The stage that a call should leave the last press at, unless it makes a new one.
+spec fn LiveList.stage_after(self, before: LiveList<K, V>) -> Stage {
+  is_over = @pointer is none or @button.open_press is none or not before.counts_as_pressed(@now)
+  if is_over { :spent } else if @layout.width == 0 { :merely_down } else { before.button.stage }
 }
 
 internal spec fn LiveList.is_pointer_active(self, time: MonotonicTime) -> Bool {
   @pointer is some(current)
-    and (@is_pressed(time) or time - current.used_at < @options.pointer_timeout)
+    and (@counts_as_pressed(time) or time - current.used_at < @options.pointer_timeout)
 }
 
 internal spec fn LiveList.is_focus_active(self, time: MonotonicTime) -> Bool {
@@ -30,7 +37,7 @@ internal spec fn LiveList.is_in_use(self) -> Bool { @is_in_use_at(@now) }
 spec fn LiveList.lets_go_by(self, time: MonotonicTime) -> Bool {
   (not @hold().pointer.is_empty() and not @is_pointer_active(time))
     or (@kept is some(kept) and @may_keep(kept, @now) and time - kept.since >= @options.look_ahead)
-    or (not @hold().press.is_empty() and not @is_pressed(time))
+    or (not @hold().press.is_empty() and not @counts_as_pressed(time))
     or (not @hold().focus.is_empty() and not @is_focus_active(time))
 }
 
@@ -47,7 +54,7 @@ internal spec fn LiveList.is_shifted_by(self, layout: Layout) -> Bool {
 spec fn LiveList.is_held_in(self, drawn: Column, position: Int) -> Bool {
   @is_approached_in(drawn, position)
     or @is_kept(position)
-    or @is_pressing(position)
+    or @is_held_by_press(position)
     or @is_near_focus(position)
 }
 
@@ -118,8 +125,11 @@ internal spec fn LiveList.is_kept(self, position: Int) -> Bool {
   @kept is some(kept) and @may_keep(kept, @now) and kept.rows.has(position)
 }
 
-internal spec fn LiveList.is_pressing(self, position: Int) -> Bool {
-  @pressed_row is some(pressed) and pressed == position and @is_pressed(@now) and @layout.width > 0
+internal spec fn LiveList.is_held_by_press(self, position: Int) -> Bool {
+  @button.stage is :holding_row
+    and @button.open_press?.position == position
+    and @counts_as_pressed(@now)
+    and @layout.width > 0
 }
 
 internal spec fn LiveList.is_near_focus(self, position: Int) -> Bool {
@@ -147,10 +157,6 @@ internal spec fn LiveList.follows(self, ordering: [(K, V)]) -> Bool {
 internal spec fn LiveList.follows_with_heights(self, ordering: [(K, V, OwnHeight?)]) -> Bool {
   lists(@display.latest, ordering.map(item => (item.0, item.1)))
     and every rank, item in ordering { @display.own_heights[rank] == item.2 }
-}
-
-internal spec fn LiveList.awaited_releases(self) -> Int {
-  @owed_releases + if @open_press is none { 0 } else { 1 }
 }
 
 internal spec fn LiveList.waits_only_while_held(self) -> Bool {

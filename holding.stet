@@ -44,8 +44,9 @@ fn LiveList.hold_at(self, now: MonotonicTime) -> Hold {
   Hold { pointer: @pointer_span(now), press: @press_span(now), focus: @focus_span(now) }
 }
 
-// Narrows the hold to the row that's under the pointer, the pressed one and the focused one.
-fn LiveList.rows_in_use_at(self, now: MonotonicTime) -> Hold {
+// Returns what stays through a request for the waiting changes, which is just the row that's under
+// the pointer, the pressed one and the focused one.
+fn LiveList.request_hold_at(self, now: MonotonicTime) -> Hold {
   pointed = if @pointer is some(current) {
     @layout.row_at(current.point, @display.column)
   } else {

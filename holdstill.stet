@@ -112,7 +112,7 @@ pub type LiveList<K: Key + Copy + Owned, V: Equal + Copy + Owned> {
 
   // No call moves a row that's held, or one that's under an active pointer or has the focus. While
   // anything is held, only a new ordering changes the rows. `resize` makes the same claims about
-  // the rows as it has resized them. `show_waiting` only leaves the rows that are in use.
+  // the rows as it has resized them. `show_waiting` holds fewer rows, and has its own claims.
   claim every pub method except [resize, show_waiting] {
     @holds_still((old self).rows(), old @display.column)
   }
@@ -284,7 +284,7 @@ fn LiveList.take_ordering(
 // pointer, the one that it's pressing and the one with an active focus still don't move, so some
 // changes may go on waiting.
 pub fn LiveList.show_waiting(edit self, now: MonotonicTime) {
-  spec staying = (old self).rows_in_use_at(max(old @now, now))
+  spec staying = (old self).request_hold_at(max(old @now, now))
 
   claim @now == max(old @now, now)
   claim every position in 0..(old self).rows().size {
@@ -299,12 +299,12 @@ pub fn LiveList.show_waiting(edit self, now: MonotonicTime) {
   claim @waiting() == 0 or any position in 0..(old self).rows().size { staying.has(position) }
   claim @kept == if (old self).waiting() == 0 { (old self).kept_at(@now) } else { none }
 
-  in_use = @rows_in_use_at(max(@now, now))
+  held = @request_hold_at(max(@now, now))
   @advance(now)
   if @waiting() == 0 { return }
   @kept = none
-  @display.settle_around(in_use, @now)
-  proof keeps_position((old self).rows(), @display.rows, in_use, in_use.press.start)
+  @display.settle_around(held, @now)
+  proof keeps_position((old self).rows(), @display.rows, held, held.press.start)
 }
 
 // Says where the user has moved or scrolled the pointer to, whether or not that's over the list. If

@@ -822,7 +822,7 @@ pub fn update_then_use(
   }
 
   claim if succeeds { (list.waiting() == 0) == shows(list, ordering) }
-  claim if succeeds { list.is_in_use() or shows(list, ordering) }
+  claim if succeeds { list.has_active_input() or shows(list, ordering) }
   claim if succeeds and list.layout.width == 0 and not list.is_focus_active(list.now) {
     shows(list, ordering) and list.next_tick() is none
   }
@@ -848,7 +848,7 @@ pub fn use_then_wait(
   lateness: Interval,
 ) {
   claim terminates
-  claim if succeeds { list.is_in_use_at(until) or shows(list, ordering) }
+  claim if succeeds { list.has_active_input_at(until) or shows(list, ordering) }
 
   update_then_use(edit list, ordering, updated_at, inputs)
   tick_when_due(edit list, ordering, until, lateness)
@@ -875,14 +875,14 @@ pub fn leave_alone(
 
   for (event, times) in earlier {
     // Nothing that the program does by itself puts off a lapse.
-    invariant not list.is_in_use_at(until)
+    invariant not list.has_active_input_at(until)
 
     play(edit list, event, times)
   }
 
   send(edit list, ordering, updated_at)
   for (input, times) in later {
-    invariant not list.is_in_use_at(until)
+    invariant not list.has_active_input_at(until)
 
     _ = give(edit list, input, times)
   }
@@ -897,7 +897,8 @@ spec fn needs_a_hand(input: Input) -> Bool {
 fn tick_when_due(edit list: Scores, ordering: Ordering, until: MonotonicTime, lateness: Interval) {
   proved require follows(list, ordering) and list.waits_only_while_held()
   claim terminates
-  claim shows(list, ordering) or ((old list).is_in_use_at(until) and list.is_in_use_at(until))
+  claim shows(list, ordering)
+    or ((old list).has_active_input_at(until) and list.has_active_input_at(until))
 
   while list.next_tick() is some(due) and due <= until {
     invariant follows(list, ordering) and list.waits_only_while_held()

@@ -26,11 +26,11 @@ internal spec fn LiveList.is_focus_active(self, time: MonotonicTime) -> Bool {
 }
 
 // Whether either input will still be active at this time, if it isn't used again.
-internal spec fn LiveList.is_in_use_at(self, time: MonotonicTime) -> Bool {
+internal spec fn LiveList.has_active_input_at(self, time: MonotonicTime) -> Bool {
   @is_pointer_active(time) or @is_focus_active(time)
 }
 
-internal spec fn LiveList.is_in_use(self) -> Bool { @is_in_use_at(@now) }
+internal spec fn LiveList.has_active_input(self) -> Bool { @has_active_input_at(@now) }
 
 // Whether an input that's holding rows will have lapsed or expired by this time, or kept rows will
 // have had their look-ahead.
@@ -160,5 +160,5 @@ internal spec fn LiveList.follows_with_heights(self, ordering: [(K, V, OwnHeight
 }
 
 internal spec fn LiveList.waits_only_while_held(self) -> Bool {
-  @waiting() == 0 or (@is_in_use() and not @hold().is_empty())
+  @waiting() == 0 or (@has_active_input() and not @hold().is_empty())
 }

@@ -1,7 +1,7 @@
 import ./helpers { at, ordering, picture }
 import ./hold { Span }
 
-fn holding(start: Size, end: Size) -> Hold { Hold { pointer: Span { start, end } } }
+fn holding(start: Size, end: Size) -> Hold { Hold.of(Span { start, end }) }
 
 fn show(edit display: Display<Char, Int>, items: [(Char, Int)], hold: Hold) {
   display.update(by_key(items, item => item), List.filled(items.size, none), hold, at(0))
@@ -18,8 +18,7 @@ fn after(orderings: [Str], hold: Hold) -> Text {
 test "the other rows flow around the held ones" {
   expect after(["edcba"], holding(1, 3)) == "ebcda"
   expect after(["xabcde"], holding(1, 3)) == "xbcade"
-  expect after(["edcba"], Hold { pointer: Span { end: 1 }, focus: Span { start: 3, end: 4 } })
-    == "aecdb"
+  expect after(["edcba"], Hold.of(Span { end: 1 }, Span { start: 3, end: 4 })) == "aecdb"
 }
 
 test "a hold that reaches past the last row leaves room for new ones" {

@@ -12,22 +12,27 @@ pub fn Span.only(self, position: Size?) -> Span {
   if position is some(start) and @has(start) { Span { start, end: start + 1 } } else { Span {} }
 }
 
-// The positions that are held for each kind of input. By default there are none.
-pub data Hold { pointer: Span = Span {}, press: Span = Span {}, focus: Span = Span {} }
+// The positions that are in any of these spans, and by default none. There's room for those of the
+// pointer, its press and the focus, but a Hold doesn't say why a row has to stay.
+pub data Hold { first: Span = Span {}, second: Span = Span {}, third: Span = Span {} }
+
+pub fn Hold.of(first: Span, second: Span = Span {}, third: Span = Span {}) -> Hold {
+  Hold { first, second, third }
+}
 
 pub fn Hold.has(self, position: Int) -> Bool {
-  @pointer.has(position) or @press.has(position) or @focus.has(position)
+  @first.has(position) or @second.has(position) or @third.has(position)
 }
 
 pub fn Hold.is_empty(self) -> Bool {
-  @pointer.is_empty() and @press.is_empty() and @focus.is_empty()
+  @first.is_empty() and @second.is_empty() and @third.is_empty()
 }
 
 // Returns a hold on every position down to the last held one.
 pub fn Hold.extended_to_top(self) -> Hold {
   claim every i: Int { result.has(i) == (0 <= i < @end()) }
 
-  Hold { pointer: Span { end: @end() } }
+  Hold.of(Span { end: @end() })
 }
 
 // The position after the last held one, or 0 if there is none.
@@ -35,7 +40,7 @@ pub fn Hold.end(self) -> Size {
   claim result == 0 or @has(result - 1)
   claim every i: Int { i < result or not @has(i) }
 
-  max(@pointer.end_or_zero(), max(@press.end_or_zero(), @focus.end_or_zero()))
+  max(@first.end_or_zero(), max(@second.end_or_zero(), @third.end_or_zero()))
 }
 
 fn Span.end_or_zero(self) -> Size {

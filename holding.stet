@@ -38,10 +38,10 @@ fn LiveList.active_pointer(self, now: MonotonicTime) -> Pointer? {
   if is_recent or @press_stage_at(now) is not :spent { current } else { none }
 }
 
-internal fn LiveList.hold(self) -> Hold { @hold_at(@now) }
+fn LiveList.hold(self) -> Hold { @hold_at(@now) }
 
 fn LiveList.hold_at(self, now: MonotonicTime) -> Hold {
-  Hold { pointer: @pointer_span(now), press: @press_span(now), focus: @focus_span(now) }
+  Hold.of(@pointer_span(now), @press_span(now), @focus_span(now))
 }
 
 // Returns what stays through a request for the waiting changes, which is just the row that's under
@@ -53,11 +53,11 @@ fn LiveList.request_hold_at(self, now: MonotonicTime) -> Hold {
     none
   }
 
-  held = @hold_at(now)
-  Hold { ..held, pointer: held.pointer.only(pointed), focus: held.focus.only(@focus?.position) }
+  focused = @focus?.position
+  Hold.of(@pointer_span(now).only(pointed), @press_span(now), @focus_span(now).only(focused))
 }
 
-fn LiveList.pointer_span(self, now: MonotonicTime) -> Span {
+internal fn LiveList.pointer_span(self, now: MonotonicTime) -> Span {
   @kept_at(now)?.rows else @path_span(now)
 }
 

@@ -211,15 +211,14 @@ pub fn LiveList.next_tick(self) -> MonotonicTime? {
 
   // An input is still active after its timeout if the sum was cut short at the end of the clock's
   // range.
-  held = @hold()
   expiry = @press_expiry()
   var times = List<MonotonicTime>()
-  if not held.pointer.is_empty() and @pointer is some(current) {
+  if not @pointer_span(@now).is_empty() and @pointer is some(current) {
     time = max(current.used_at + @options.pointer_timeout, expiry else @now)
     if @pointer_span(time).is_empty() { times.push(time) }
   }
 
-  if not held.press.is_empty() and expiry is some(time) {
+  if not @press_span(@now).is_empty() and expiry is some(time) {
     if @press_span(time).is_empty() { times.push(time) }
   }
 
@@ -228,7 +227,7 @@ pub fn LiveList.next_tick(self) -> MonotonicTime? {
     if @pointer_span(time).is_empty() { times.push(time) }
   }
 
-  if not held.focus.is_empty() and @focus is some(focus) {
+  if not @focus_span(@now).is_empty() and @focus is some(focus) {
     time = focus.used_at + @options.focus_timeout
     if @focus_span(time).is_empty() { times.push(time) }
   }
@@ -271,10 +270,10 @@ fn LiveList.take_ordering(
   @display.update(latest, own_heights, held, @now)
 
   // The held rows are still there, so they're still held.
-  proof keeps_position((old self).rows(), @display.rows, held, held.pointer.start)
-  proof keeps_position((old self).rows(), @display.rows, held, held.focus.start)
-  proof keeps_position((old self).rows(), @display.rows, held, max(held.pointer.end - 1, 0))
-  proof keeps_position((old self).rows(), @display.rows, held, held.press.start)
+  proof keeps_position((old self).rows(), @display.rows, held, held.first.start)
+  proof keeps_position((old self).rows(), @display.rows, held, held.second.start)
+  proof keeps_position((old self).rows(), @display.rows, held, held.third.start)
+  proof keeps_position((old self).rows(), @display.rows, held, max(held.first.end - 1, 0))
 
   // The list may have grown into the pointer's path, which lets go of any kept rows.
   @advance(now)
@@ -304,7 +303,7 @@ pub fn LiveList.show_waiting(edit self, now: MonotonicTime) {
   if @waiting() == 0 { return }
   @kept = none
   @display.settle_around(held, @now)
-  proof keeps_position((old self).rows(), @display.rows, held, held.press.start)
+  proof keeps_position((old self).rows(), @display.rows, held, held.second.start)
 }
 
 // Says where the user has moved or scrolled the pointer to, whether or not that's over the list. If

@@ -227,7 +227,7 @@ pub fn reach_then_pause(
       if time - slowed.handled_at < limit { list.is_pointer_active(time) }
     }
 
-    invariant not list.hold().pointer.is_empty()
+    invariant not list.pointer_span(list.now).is_empty()
     invariant if list.kept?.since is some(since) { since >= slowed.handled_at }
     invariant events[..at].any(done => done.0 is :update(_))
       or identical(list.rows(), (old list).rows())
@@ -235,7 +235,7 @@ pub fn reach_then_pause(
     play_while_held(edit list, event, times)
   }
 
-  prove list.is_held(list.hold().pointer.start)
+  prove list.is_held(list.pointer_span(list.now).start)
 }
 
 spec fn may_end_pause(event: Event) -> Bool {
@@ -248,18 +248,18 @@ spec fn may_end_pause(event: Event) -> Bool {
 fn play_while_held(edit list: Scores, event: Event, times: Times) {
   spec time = max((old list).now, times.handled_at)
   proved require list.options.look_ahead > 0s and list.is_pointer_active(time)
-  proved require not list.hold().pointer.is_empty()
+  proved require not list.pointer_span(list.now).is_empty()
   proved require if list.kept?.since is some(since) { time - since < list.options.look_ahead }
   proved require not may_end_pause(event)
 
-  claim not list.hold().pointer.is_empty()
+  claim not list.pointer_span(list.now).is_empty()
   claim event is :update(_) or identical(list.rows(), (old list).rows())
 
-  spec first = list.hold().pointer.start
+  spec first = list.pointer_span(list.now).start
   prove first < list.rows().size and (list.is_approached(first) or list.is_kept(first))
   play(edit list, event, times)
-  prove if event is :update(_) { not list.hold().pointer.is_empty() }
-  prove if event is :input(:move_pointer(_)) { not list.hold().pointer.is_empty() }
+  prove if event is :update(_) { not list.pointer_span(list.now).is_empty() }
+  prove if event is :input(:move_pointer(_)) { not list.pointer_span(list.now).is_empty() }
 }
 
 // Someone's pointer has been still for the look-ahead when they use its button. However it got

@@ -35,10 +35,10 @@ internal spec fn LiveList.has_active_input(self) -> Bool { @has_active_input_at(
 // Whether an input that's holding rows will have lapsed or expired by this time, or kept rows will
 // have had their look-ahead.
 spec fn LiveList.lets_go_by(self, time: MonotonicTime) -> Bool {
-  (not @hold().pointer.is_empty() and not @is_pointer_active(time))
+  (not @pointer_span(@now).is_empty() and not @is_pointer_active(time))
     or (@kept is some(kept) and @may_keep(kept, @now) and time - kept.since >= @options.look_ahead)
-    or (not @hold().press.is_empty() and not @counts_as_pressed(time))
-    or (not @hold().focus.is_empty() and not @is_focus_active(time))
+    or (not @press_span(@now).is_empty() and not @counts_as_pressed(time))
+    or (not @focus_span(@now).is_empty() and not @is_focus_active(time))
 }
 
 internal spec fn LiveList.is_inside(self, point: Point, position: Int) -> Bool {

@@ -13,16 +13,22 @@ const shortest_sample = 20ms
 const longest_distance = 2 * (i128(Int.max_value()) + 1)
 
 type Distance = i128 where -longest_distance <= it <= longest_distance
-data Travel { x: Distance = 0, y: Distance = 0 }
+
+// How far something goes along each axis.
+data Travel<N> { x: N, y: N }
+
+const no_sample = Travel<Distance> { x: 0, y: 0 }
+const no_lead = Travel<Int> { x: 0, y: 0 }
 
 pub type Pointer {
   pub readonly point: Point,
   pub readonly used_at: MonotonicTime,
-  // How much further it will soon have gone, if it keeps going.
-  lead: Point = Point { x: 0, y: 0 },
+  // How much further it will soon have gone, if it keeps going. Nearly every call reads this, and
+  // Ints are faster than Distances.
+  lead: Travel<Int> = no_lead,
   // When the current measurement of its speed began, and how far a hand has moved it since.
   pub readonly sample_started_at: MonotonicTime,
-  sample: Travel = Travel {},
+  sample: Travel<Distance> = no_sample,
 }
 
 pub fn Pointer.new(point: Point, moved_at: MonotonicTime, now: MonotonicTime) -> Pointer {
@@ -39,7 +45,7 @@ pub fn Pointer.move_to(
   now: MonotonicTime,
 ) {
   spec step = moved_at - old @sample_started_at
-  claim if old @sample == Travel {} and point != old @point and step >= shortest_sample {
+  claim if old @sample == no_sample and point != old @point and step >= shortest_sample {
     @continues_from(old @point, step, look_ahead)
   }
 
@@ -51,12 +57,12 @@ pub fn Pointer.move_to(
 
   elapsed = moved_at - @sample_started_at
   if elapsed < shortest_sample { return }
-  @lead = Point {
+  @lead = Travel {
     x: distance_ahead(@sample.x, elapsed, look_ahead),
     y: distance_ahead(@sample.y, elapsed, look_ahead),
   }
 
-  @sample = Travel {}
+  @sample = no_sample
   @sample_started_at = moved_at
 }
 
@@ -79,7 +85,7 @@ pub fn Pointer.use_button(
 
   // It should have arrived by now, so it has stopped short. Otherwise, clicks on something beside
   // the list would keep holding the rows that it was once heading for.
-  if made_at - @sample_started_at >= look_ahead { @lead = Point { x: 0, y: 0 } }
+  if made_at - @sample_started_at >= look_ahead { @lead = no_lead }
 }
 
 // Adds a step to a distance. It can only reach the limit if shifts let a hand cross more than the
@@ -103,7 +109,7 @@ pub spec fn Pointer.is_shifted_from(self, before: Pointer, point: Point) -> Bool
 
 // It was at this point at this time, and its speed is being measured from then.
 pub spec fn Pointer.is_measured_from(self, point: Point, time: MonotonicTime) -> Bool {
-  @point == point and @sample_started_at == time and @sample == Travel {}
+  @point == point and @sample_started_at == time and @sample == no_sample
 }
 
 // It took `step` to get here from `start`, and is heading on at that speed.

@@ -35,8 +35,7 @@ pub type Change = update(Ordering) | show_waiting
 // When something happened, and when the program got to it and drew the rows.
 pub data Times { made_at: MonotonicTime, handled_at: MonotonicTime }
 
-// Where the pointer was, when, and how long the report of that waited to be handled.
-pub data Report { point: Point, at: MonotonicTime, delay: Interval }
+spec fn Times.is_in_order(self) -> Bool { @made_at <= @handled_at }
 
 // The button goes down, some other events are handled, and it comes up.
 pub data Stroke {
@@ -137,21 +136,25 @@ pub fn delete_then_choose(
   outcome
 }
 
+pub data Movement { point: Point, times: Times }
+
 // Someone moves the pointer through three points, at least 20 ms apart. Any row that it would reach
 // within the look-ahead, at the speed of its last step, is now held. That's so even if the reports
 // are handled late, or a later call overtook them.
 pub fn reach(
   edit list: Scores,
   overtaken_at: MonotonicTime,
-  first: Report,
-  second: Report,
-  third: Report,
+  first: Movement,
+  second: Movement,
+  third: Movement,
   target: Point,
   soon: Interval,
 ) {
-  proved require first.at >= list.now and is_step(first, second) and is_step(second, third)
+  proved require first.times.is_in_order() and second.times.is_in_order()
+  proved require third.times.is_in_order() and first.times.made_at >= list.now
+  proved require is_step(first, second) and is_step(second, third)
   proved require soon <= list.options.look_ahead
-  spec step = third.at - second.at
+  spec step = third.times.made_at - second.times.made_at
   proved require continues(second.point.x, third.point.x, step, target.x, soon)
   proved require continues(second.point.y, third.point.y, step, target.y, soon)
 
@@ -160,10 +163,11 @@ pub fn reach(
   }
 
   list.tick(overtaken_at)
-  list.move_pointer(first.point, first.at + first.delay, first.at)
-  list.move_pointer(second.point, second.at + second.delay, second.at)
-  prove list.pointer is some(pointer) and pointer.is_measured_from(second.point, second.at)
-  list.move_pointer(third.point, third.at + third.delay, third.at)
+  list.move_pointer(first.point, first.times.handled_at, first.times.made_at)
+  list.move_pointer(second.point, second.times.handled_at, second.times.made_at)
+  prove list.pointer is some(pointer)
+    and pointer.is_measured_from(second.point, second.times.made_at)
+  list.move_pointer(third.point, third.times.handled_at, third.times.made_at)
 
   spec look_ahead = list.options.look_ahead
   prove list.pointer is some(pointer) and pointer.continues_from(second.point, step, look_ahead)
@@ -171,8 +175,8 @@ pub fn reach(
   proof is_on_the_way(second.point.y, third.point.y, step, target.y, soon, look_ahead)
 }
 
-spec fn is_step(from: Report, to: Report) -> Bool {
-  from.point != to.point and to.at - from.at >= 20ms
+spec fn is_step(from: Movement, to: Movement) -> Bool {
+  from.point != to.point and to.times.made_at - from.times.made_at >= 20ms
 }
 
 // A coordinate that took `step` to go from `start` to `end` will be at `target` after `soon`. The
@@ -267,37 +271,36 @@ fn play_while_held(edit list: Scores, event: Event, times: Times) {
 // were kept are let go one look-ahead after its last movement was handled.
 pub fn rest_then_use_button(
   edit list: Scores,
-  stopped: Report,
+  point: Point,
+  stopped: Times,
   events: [(Event, Times)],
   is_press: Bool,
   used: Times,
 ) {
-  proved require list.now <= stopped.at and used.made_at <= used.handled_at
-  proved require used.made_at - stopped.at >= list.options.look_ahead
+  proved require list.now <= stopped.made_at and stopped.is_in_order() and used.is_in_order()
+  proved require used.made_at - stopped.made_at >= list.options.look_ahead
   proved require every event in events {
     event.0 is not :input(:move_pointer(_) | :report_shift(some(_)) | :press(_) | :click(_))
   }
 
   claim every position in 0..list.rows().size {
     list.is_held(position)
-      == (is_near(list, stopped.point, position)
-        or list.is_kept(position)
-        or list.is_near_focus(position))
+      == (is_near(list, point, position) or list.is_kept(position) or list.is_near_focus(position))
   }
 
-  claim if used.handled_at - (stopped.at + stopped.delay) >= list.options.look_ahead {
+  claim if used.handled_at - stopped.handled_at >= list.options.look_ahead {
     every position: Int { not list.is_kept(position) }
   }
 
-  list.move_pointer(stopped.point, stopped.at + stopped.delay, stopped.at)
+  list.move_pointer(point, stopped.handled_at, stopped.made_at)
   for (event, times) in events {
-    invariant has_rested_at(list, stopped.point, stopped.at)
-    invariant if list.kept?.since is some(since) { since <= stopped.at + stopped.delay }
+    invariant has_rested_at(list, point, stopped.made_at)
+    invariant if list.kept?.since is some(since) { since <= stopped.handled_at }
 
     play(edit list, event, times)
   }
 
-  _ = give(edit list, if is_press { :press(stopped.point) } else { :click(stopped.point) }, used)
+  _ = give(edit list, if is_press { :press(point) } else { :click(point) }, used)
 }
 
 // The row is showing, and within the margin of this point.
@@ -322,19 +325,21 @@ spec fn has_rested_at(list: Scores, point: Point, since: MonotonicTime) -> Bool 
 pub fn point_then_click(
   edit list: Scores,
   position: Size,
-  pointed: Report,
+  point: Point,
+  pointed: Times,
   changes: [(Change, MonotonicTime)],
   pressed_at: MonotonicTime,
   while_down: [(Event, Times)],
   clicked_at: MonotonicTime,
 ) -> Verdict<Text> {
-  proved require position < list.rows().size and list.is_inside(pointed.point, position)
-  proved require list.pointer?.point != pointed.point
-  proved require list.now <= pointed.at and pointed.at + pointed.delay <= pressed_at <= clicked_at
-  proved require pressed_at - pointed.at < list.options.pointer_timeout
+  proved require position < list.rows().size and list.is_inside(point, position)
+  proved require list.pointer?.point != point
+  proved require list.now <= pointed.made_at <= pointed.handled_at <= pressed_at <= clicked_at
+  proved require pressed_at - pointed.made_at < list.options.pointer_timeout
   spec meant = (old list).rows()[position]
   proved require not meant.is_deleted
-  proved require pointed.at - max(meant.arrived_at, meant.edited_at) > list.options.reaction_time
+  proved require pointed.made_at - max(meant.arrived_at, meant.edited_at)
+    > list.options.reaction_time
   proved require if list.shifted_at is some(shifted_at) {
     pressed_at - shifted_at > list.options.reaction_time
   }
@@ -351,12 +356,12 @@ pub fn point_then_click(
   }
 
   // A resize may have narrowed the list until the click is beside it.
-  claim if pointed.point.x < list.layout.width { result is :trusted(key) and key == meant.key }
+  claim if point.x < list.layout.width { result is :trusted(key) and key == meant.key }
 
-  list.move_pointer(pointed.point, pointed.at + pointed.delay, pointed.at)
+  list.move_pointer(point, pointed.handled_at, pointed.made_at)
   for (change, now) in changes {
     invariant position < list.rows().size and identical(list.rows()[position], meant)
-    invariant list.now <= pressed_at and list.is_inside(pointed.point, position)
+    invariant list.now <= pressed_at and list.is_inside(point, position)
 
     match change {
       :update(ordering) => send(edit list, ordering, now) catch _ {}
@@ -366,7 +371,7 @@ pub fn point_then_click(
     prove if change is :update(ordering) { ordering.has_unchanged(meant) }
   }
 
-  list.press(pointed.point, pressed_at)
+  list.press(point, pressed_at)
   spec pressed = list
   for (event, times) in while_down {
     invariant list.button.open_press == pressed.button.open_press
@@ -376,7 +381,7 @@ pub fn point_then_click(
     play_while_pressed(edit list, position, event, times)
   }
 
-  list.click(pointed.point, clicked_at)
+  list.click(point, clicked_at)
 }
 
 spec fn Ordering.has_unchanged(self, row: Score) -> Bool {
@@ -465,7 +470,7 @@ pub fn press_then_click(edit list: Scores, stroke: Stroke) -> Verdict<Text> {
 
 // Nothing is handled before the press is made, and the press isn't ended or replaced in between.
 spec fn is_one_click(stroke: Stroke) -> Bool {
-  stroke.pressed.handled_at >= stroke.pressed.made_at and every event in stroke.events {
+  stroke.pressed.is_in_order() and every event in stroke.events {
     event.1.handled_at >= stroke.pressed.made_at
       and event.0 is not :input(:press(_) | :click(_) | :cancel_pointer)
   }
@@ -493,7 +498,7 @@ pub fn touch_then_lift(
   lifted: Times,
 ) -> Lift {
   proved require list.button.open_press is none
-  proved require every event in events { event.1.made_at <= event.1.handled_at }
+  proved require every event in events { event.1.is_in_order() }
 
   claim if result.verdict is some(:trusted(chosen) | :just_edited(chosen)) and chosen == key {
     result.was_unhurried
@@ -552,7 +557,7 @@ pub fn cancel_then_click(
 ) -> Verdict<Text> {
   proved require list.button.awaited_releases() <= 1
   proved require every event in events { event.0 is not :input(:press(_)) }
-  proved require clicked.made_at <= clicked.handled_at
+  proved require clicked.is_in_order()
 
   claim every position, row in list.rows() {
     if list.is_inside(point, position) {

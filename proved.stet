@@ -375,7 +375,7 @@ pub fn point_then_click(
   spec pressed = list
   for (event, times) in while_down {
     invariant list.button.open_press == pressed.button.open_press
-      and holds_since(pressed, list, position)
+      and still_holds_pressed_row(pressed, list, position)
     invariant identical(list.rows()[position], meant)
 
     play_while_pressed(edit list, position, event, times)
@@ -409,7 +409,7 @@ pub fn press_then_slip(
 
   list.press(point, pressed.handled_at, pressed.made_at)
   for (event, times) in events {
-    invariant holds_since(old list, list, position)
+    invariant still_holds_pressed_row(old list, list, position)
 
     play_while_pressed(edit list, position, event, times)
   }
@@ -421,7 +421,7 @@ fn play_while_pressed(edit list: Scores, position: Size, event: Event, times: Ti
   spec row = (old list).rows()[position]
 
   claim list.button.open_press == (old list).button.open_press
-    and holds_since(old list, list, position)
+    and still_holds_pressed_row(old list, list, position)
   claim identical(list.rows()[position], row)
     or row.is_deleted
     or (event is :update(ordering) and not ordering.has_unchanged(row))
@@ -435,7 +435,9 @@ spec fn may_free_pressed_row(event: Event, row_height: Int) -> Bool {
     or (input is :resize(layout) and (layout.width == 0 or layout.row_height != row_height))
 }
 
-spec fn holds_since(before: Scores, list: Scores, position: Size) -> Bool {
+// The press holds the row that was at this position before, at the same top and height. No event
+// that leaves the press alone can make this false, so it lasts as long as the press does.
+spec fn still_holds_pressed_row(before: Scores, list: Scores, position: Size) -> Bool {
   list.is_held_by_press(position)
     and list.layout.row_height == before.layout.row_height
     and keeps_place(before.display.column, list.display.column, position)
@@ -460,7 +462,7 @@ pub fn press_then_click(edit list: Scores, stroke: Stroke) -> Verdict<Text> {
   spec press = list.button.open_press
   for (event, times) in stroke.events {
     invariant list.button.open_press == press
-    invariant dates_arrivals(seen, list.rows(), stroke.pressed.made_at)
+    invariant rows_are_as_seen_or_newer(seen, list.rows(), stroke.pressed.made_at)
 
     play(edit list, event, times)
   }
@@ -476,7 +478,9 @@ spec fn is_one_click(stroke: Stroke) -> Bool {
   }
 }
 
-spec fn dates_arrivals(seen: [Score], rows: [Score], since: MonotonicTime) -> Bool {
+// Each live row either arrived since this time, or is the one that was seen at its position, with
+// the same arrival time. So a row that's old enough to trust was already there at that time.
+spec fn rows_are_as_seen_or_newer(seen: [Score], rows: [Score], since: MonotonicTime) -> Bool {
   every i, row in rows {
     row.is_deleted
       or row.arrived_at >= since
@@ -582,21 +586,29 @@ pub fn cancel_then_click(
 fn look_then_play(edit list: Scores, looked_at: MonotonicTime, events: [(Event, Times)]) {
   proved require every event in events { event.1.handled_at >= looked_at }
   spec seen = (old list).rows()
-  claim dates_changes(seen, list.rows(), looked_at)
-  claim dates_shift(old list, list, looked_at) and dates_places(old list, list, looked_at)
+  claim contents_are_as_seen_or_newer(seen, list.rows(), looked_at)
+  claim layout_is_as_seen_or_shifted(old list, list, looked_at)
+    and places_are_as_seen_or_newer(old list, list, looked_at)
   claim list.options == (old list).options
 
   for (event, times) in events {
-    invariant dates_changes(seen, list.rows(), looked_at)
+    invariant contents_are_as_seen_or_newer(seen, list.rows(), looked_at)
 
     // A row can only be drawn somewhere else by arriving, or by a shift.
-    invariant dates_shift(old list, list, looked_at) and dates_places(old list, list, looked_at)
+    invariant layout_is_as_seen_or_shifted(old list, list, looked_at)
+      and places_are_as_seen_or_newer(old list, list, looked_at)
 
     play(edit list, event, times)
   }
 }
 
-spec fn dates_changes(seen: [Score], rows: [Score], looked_at: MonotonicTime) -> Bool {
+// Each live row either arrived since the look, or is the one that was seen at its position. If so,
+// it has the content that was seen, unless it was edited since. So no change goes unrecorded.
+spec fn contents_are_as_seen_or_newer(
+  seen: [Score],
+  rows: [Score],
+  looked_at: MonotonicTime,
+) -> Bool {
   every i, row in rows {
     row.is_deleted
       or row.arrived_at >= looked_at
@@ -605,11 +617,15 @@ spec fn dates_changes(seen: [Score], rows: [Score], looked_at: MonotonicTime) ->
   }
 }
 
-spec fn dates_shift(seen: Scores, list: Scores, looked_at: MonotonicTime) -> Bool {
+// If the row height isn't the one that was seen, or the list is wider, a shift was recorded since
+// the look. So without one, a point that's on a row now wasn't beside the list then.
+spec fn layout_is_as_seen_or_shifted(seen: Scores, list: Scores, looked_at: MonotonicTime) -> Bool {
   if seen.is_shifted_by(list.layout) { is_since(list.shifted_at, looked_at) }
 }
 
-spec fn dates_places(seen: Scores, list: Scores, looked_at: MonotonicTime) -> Bool {
+// Unless the list has shifted since the look, each live row either arrived since, or has the top
+// and height that were seen at its position. So an old row covers the same points that it did.
+spec fn places_are_as_seen_or_newer(seen: Scores, list: Scores, looked_at: MonotonicTime) -> Bool {
   is_since(list.shifted_at, looked_at) or every i, row in list.rows() {
     row.is_deleted
       or row.arrived_at >= looked_at

@@ -264,6 +264,7 @@ fn LiveList.take_ordering(
   now: MonotonicTime,
 ) {
   proved require own_heights.size == latest.size
+  claim @waits_only_while_held() and @is_updated_from(old self)
 
   @advance(now)
   held = @hold()
@@ -277,6 +278,9 @@ fn LiveList.take_ordering(
 
   // The list may have grown into the pointer's path, which lets go of any kept rows.
   @advance(now)
+  prove if not held.first.is_empty() { not @pointer_span(@now).is_empty() }
+  prove @press_span(@now) == held.second
+  prove if not held.third.is_empty() { not @focus_span(@now).is_empty() }
 }
 
 // Shows the waiting changes now, as when someone sorts or filters the list. The row under an active

@@ -109,6 +109,7 @@ fn tick_when_due(edit list: Scores, ordering: Ordering, until: MonotonicTime, la
 
   while list.next_tick() is some(due) and due <= until {
     invariant follows(list, ordering) and list.waits_only_while_held()
+    invariant if list.has_active_input_at(until) { (old list).has_active_input_at(until) }
     decreases (MonotonicTime.distant_future() - list.now).micros()
 
     list.tick(due + lateness)

@@ -66,19 +66,19 @@ type Action =
   | update_with_heights(List<(Id, Score, Height?)>)
   // An update with this key both before and after the items.
   | repeat(Id, List<(Id, Score)>)
-  | ask
+  | show_waiting
   | resize(Shape)
-  | shift
-  | shift_to(Across, Down)
-  | move(Across, Down)
+  | report_shift
+  | report_shift_to(Across, Down)
+  | move_pointer(Across, Down)
   | press(Across, Down)
   | click(Across, Down)
   | click_here
-  | leave
-  | cancel
-  | focus(Id)
+  | remove_pointer
+  | cancel_pointer
+  | move_focus(Id)
   | activate(Id)
-  | blur
+  | remove_focus
   | tick
   | timer
 
@@ -86,8 +86,18 @@ data Seen { id: Int, score: Int, is_deleted: Bool, height: Int }
 data Frame { since: Int, rows: List<Seen>, is_resized: Bool = false }
 data Movement { point: Point, ms: Int }
 
-// The position that was pressed, if it had a row, and the shifts that had been reported by then.
-data Press { position: Int?, ms: Int, shifts: List<Int> }
+data Press {
+  // The position that was pressed, if it had a row.
+  position: Int?,
+  made: Int,
+  expires: Int,
+  // The shifts that had been reported by then.
+  shifts: List<Int>,
+  // Whether the pointer has stayed ever since.
+  has_pointer: Bool = true,
+  // The key of the row that was pressed, unless the list has been hidden since.
+  pressed_row: Int?,
+}
 
 const small = Layout { width: 4, row_height: 2, margin: 1 }
 
@@ -112,15 +122,10 @@ type Session {
   kept: List<Int> = [],
   kept_until: Int = 0,
   pointer_used: Int = 0,
-  // Whether the pointer has stayed since its button went down.
-  is_held_down: Bool = false,
-  // The key of the row that it went down on, unless the list has been hidden since.
-  gripped: Int? = none,
   // The press that's waiting for its click.
-  pressed: Press? = none,
-  press_expires: Int = 0,
+  open_press: Press? = none,
   // The presses that another replaced, and that no release has settled.
-  replaced: List<Press> = [],
+  owed_releases: List<Press> = [],
   focused: Int? = none,
   focus_used: Int = 0,
 }
@@ -177,10 +182,13 @@ fn Session.level_with(self, y: Int) -> Int? {
   up_to(rows.size).find_where(at => bottom_of(rows[..at]) <= y < bottom_of(rows[..at + 1]))
 }
 
-fn Session.is_pressed(self) -> Bool { @is_held_down and @ms < @press_expires }
+fn Session.counts_as_pressed(self) -> Bool {
+  @open_press is some(press) and press.has_pointer and @ms < press.expires
+}
 
 fn Session.is_pointer_active(self) -> Bool {
-  @point() is not none and (@is_pressed() or @ms - @pointer_used < @settings.pointer_timeout.ms)
+  @point() is not none
+    and (@counts_as_pressed() or @ms - @pointer_used < @settings.pointer_timeout.ms)
 }
 
 fn Session.is_focus_active(self) -> Bool {
@@ -230,7 +238,8 @@ fn Session.end_pause_if_over(edit self) {
 }
 
 fn Session.held_by_press(self) -> List<Int> {
-  up_to(@screen().size).filter(at => @is_pressed() and @screen()[at].id == @gripped)
+  up_to(@screen().size)
+    .filter(at => @counts_as_pressed() and @screen()[at].id == @open_press?.pressed_row)
 }
 
 fn Session.held_by_focus(self) -> List<Int> {
@@ -244,7 +253,7 @@ fn Session.held(self) -> List<Int> {
 }
 
 // The rows that stay even when the waiting changes are asked for.
-fn Session.in_use(self) -> List<Int> {
+fn Session.held_through_request(self) -> List<Int> {
   up_to(@screen().size).filter(at => {
     is_pointed_at = @point() is some(point) and @position_at(point) == at
     (@is_pointer_active() and is_pointed_at)
@@ -264,7 +273,7 @@ fn crosses(from: Int, to: Int, start: Int, end: Int) -> Bool {
 fn Session.next_lapse(self) -> Int? {
   var lapses = List<Int>()
   if not @held_by_pointer().is_empty() { lapses.push(@pointer_lapse()) }
-  if not @held_by_press().is_empty() { lapses.push(@press_expires) }
+  if not @held_by_press().is_empty() and @open_press is some(press) { lapses.push(press.expires) }
   if not @kept.is_empty() { lapses.push(@kept_until) }
   if not @held_by_focus().is_empty() { lapses.push(@focus_used + @settings.focus_timeout.ms) }
   lapses.min()
@@ -272,7 +281,7 @@ fn Session.next_lapse(self) -> Int? {
 
 fn Session.pointer_lapse(self) -> Int {
   usual = @pointer_used + @settings.pointer_timeout.ms
-  if @is_held_down { max(usual, @press_expires) } else { usual }
+  if @open_press is some(press) and press.has_pointer { max(usual, press.expires) } else { usual }
 }
 
 // What an update or a request should show, if these rows have to stay.
@@ -346,28 +355,42 @@ fn Session.use_button(edit self, point: Point, made: Int) {
   if samples.last() is some(last) and made - last.ms >= @settings.look_ahead.ms { @spent = last }
 }
 
+fn Session.press_at(self, point: Point, made: Int) -> Press {
+  position = @position_at(point)
+  Press {
+    position,
+    made,
+    expires: @ms + @settings.press_timeout.ms,
+    shifts: @shifts,
+    pressed_row: position.map(at => @screen()[at].id),
+  }
+}
+
+// Ends the open press, or else settles a release that was owed.
+fn Session.release(edit self) {
+  if @open_press.take() is none { _ = @owed_releases.pop() }
+}
+
 fn Session.click(edit self, point: Point, stamp: Int, made: Int) {
   position = @position_at(point)
-  began = @pressed else Press { position, ms: made, shifts: @shifts }
-  chosen = min(began.ms, made)
+  began = @open_press else @press_at(point, made)
+  chosen = min(began.made, made)
   var fair = @fair_verdict(if began.position == position { position } else { none }, chosen)
   is_misled = began.shifts.any(shift => chosen <= shift + @settings.reaction_time.ms)
-  was_owed = @pressed is none and @replaced.pop() is not none
-  is_expired = @pressed is not none and @ms >= @press_expires
-  if (is_misled or was_owed or is_expired) and fair is :trusted(id) | :just_edited(id) {
+  is_owed = @open_press is none and not @owed_releases.is_empty()
+  if (is_misled or is_owed or @ms >= began.expires) and fair is :trusted(id) | :just_edited(id) {
     fair = :just_arrived(id)
   }
 
   expect @list.click(point, time_at(stamp), if_earlier(made, stamp)) == fair
   @use_button(point, made)
-  @is_held_down = false
-  @pressed = none
+  @release()
 }
 
-fn Session.leave(edit self) {
+fn Session.forget_pointer(edit self) {
   @trail = []
   @spent = none
-  @is_held_down = false
+  if edit @open_press is some(press) { press.has_pointer = false }
 }
 
 fn Session.focus(edit self, id: Int) {
@@ -418,7 +441,7 @@ fn Session.act(edit self, action: Action, stamp: Int, made: Int) {
       ordering.push((id, 0))
       @refuse(ordering, now)
     }
-    :ask => {
+    :show_waiting => {
       @list.show_waiting(now)
       if @screen() != @caught_up() { @kept = [] }
     }
@@ -431,19 +454,19 @@ fn Session.act(edit self, action: Action, stamp: Int, made: Int) {
         @frames.push(Frame { since: @ms, rows, is_resized: true })
       }
 
-      if @layout.width == 0 { @gripped = none }
+      if @layout.width == 0 and edit @open_press is some(press) { press.pressed_row = none }
       @list.resize(@layout, now)
     }
-    :shift => {
+    :report_shift => {
       @list.report_shift(now)
       @shifts.push(@ms)
     }
-    :shift_to(x, y) => {
+    :report_shift_to(x, y) => {
       @list.report_shift(now, Point { x, y })
       @shifts.push(@ms)
       @carry_trail_to(Point { x, y })
     }
-    :move(x, y) => {
+    :move_pointer(x, y) => {
       @list.move_pointer(Point { x, y }, now, made_at)
       reached = @held_by_path()
       @move(Point { x, y }, made)
@@ -455,25 +478,21 @@ fn Session.act(edit self, action: Action, stamp: Int, made: Int) {
     :press(x, y) => {
       @list.press(Point { x, y }, now, made_at)
       @use_button(Point { x, y }, made)
-      @is_held_down = true
-      @press_expires = @ms + @settings.press_timeout.ms
-      @gripped = @position_at(Point { x, y }).map(at => @screen()[at].id)
-      if @pressed is some(earlier) { @replaced.push(earlier) }
-      @pressed = Press { position: @position_at(Point { x, y }), ms: made, shifts: @shifts }
+      if @open_press is some(earlier) { @owed_releases.push(earlier) }
+      @open_press = @press_at(Point { x, y }, made)
     }
     :click(x, y) => @click(Point { x, y }, stamp, made)
     :click_here => @click(@point() else Point { x: 0, y: 0 }, stamp, made)
-    :leave => {
+    :remove_pointer => {
       @list.remove_pointer(now)
-      @leave()
+      @forget_pointer()
     }
-    :cancel => {
+    :cancel_pointer => {
       @list.cancel_pointer(now)
-      @leave()
-      if @pressed is none { _ = @replaced.pop() }
-      @pressed = none
+      @forget_pointer()
+      @release()
     }
-    :focus(id) => {
+    :move_focus(id) => {
       @list.move_focus(id, now)
       @focus(id)
     }
@@ -482,7 +501,7 @@ fn Session.act(edit self, action: Action, stamp: Int, made: Int) {
       expect @list.activate(id, now, made_at) == fair
       @focus(id)
     }
-    :blur => {
+    :remove_focus => {
       @list.remove_focus(now)
       @focused = none
     }
@@ -525,7 +544,7 @@ fn Session.step(
   before = @screen()
   rows = look_at(@list)
 
-  // The rows that are in use hold still.
+  // The pointer's row and the focus's hold still.
   if @is_pointer_active() and @point() is some(point) and @position_at(point) is some(position) {
     expect is_unmoved(before, rows, position)
   }
@@ -540,22 +559,22 @@ fn Session.step(
   expect live.sorted() == @latest.sorted()
   expect Set.of(rows.map(row => row.id)).size == rows.size
 
-  // The list only falls behind while it's in use, and says by how much.
+  // The list only falls behind while an input is active, and says by how much.
   is_exact = rows == @caught_up()
   expect is_exact or @is_pointer_active() or @is_focus_active()
   expect is_exact or @list.next_tick() is not none
   expect (@list.waiting() == 0) == is_exact
   expect @list.waiting() == changes_needed(rows, @caught_up())
 
-  // A new ordering takes effect at once outside the held rows, and a request does outside those
-  // that are in use. Nothing else half applies one.
-  staying = if action is :ask { @in_use() } else { @held() }
+  // A new ordering takes effect at once outside the held rows, and a request does outside the
+  // few that stay through it. Nothing else half applies one.
+  staying = if action is :show_waiting { @held_through_request() } else { @held() }
   for position in staying { expect is_unmoved(before, rows, position) }
-  if action is :ask {
+  if action is :show_waiting {
     expect is_exact == staying.all(at => is_unmoved(before, @caught_up(), at))
   }
 
-  if action is :update(_) | :update_with_heights(_) | :ask {
+  if action is :update(_) | :update_with_heights(_) | :show_waiting {
     expect rows == @rearranged(staying)
   } else if @held().is_empty() {
     expect is_exact
@@ -643,19 +662,19 @@ fn random_action(edit rng: random.Rng) -> Action {
       items.retain(_ => rng.below(4) > 0)
       :update(items)
     }
-    5..=7 => :move(x, y)
+    5..=7 => :move_pointer(x, y)
     8 => :press(x, y)
     9 => :click(x, y)
     10 => :click_here
-    11 => :leave
-    12 => if rng.below(2) == 0 { :focus(rng.below(8)) } else { :activate(rng.below(8)) }
-    13 => :blur
+    11 => :remove_pointer
+    12 => if rng.below(2) == 0 { :move_focus(rng.below(8)) } else { :activate(rng.below(8)) }
+    13 => :remove_focus
     14 => :timer
     15 => :resize(random_shape(edit rng))
     16 => :repeat(rng.below(8), [(rng.below(8), 1)])
-    17 => if rng.below(2) == 0 { :shift } else { :shift_to(x, y) }
-    18 => :cancel
-    19..=20 => :ask
+    17 => if rng.below(2) == 0 { :report_shift } else { :report_shift_to(x, y) }
+    18 => :cancel_pointer
+    19..=20 => :show_waiting
     else => :tick
   }
 }
@@ -710,7 +729,7 @@ test "the rules hold in sessions that often ask just after an update" {
   for _ in 0..100 {
     session.step(pick(edit rng, Pause.all), random_action(edit rng))
     session.step(:blink, session.random_heights(edit rng))
-    session.step(pick(edit rng, Pause.all), :ask, pick(edit rng, Delay.all))
+    session.step(pick(edit rng, Pause.all), :show_waiting, pick(edit rng, Delay.all))
   }
 }
 
@@ -720,8 +739,8 @@ test "the rules hold when the last of two ticks makes the list grow into the poi
     Settings { focus_timeout: :reaction },
   )
   session.step(:instant, :update([(0, 0), (1, 0)]))
-  session.step(:instant, :move(0, 0))
-  session.step(:instant, :move(0, 4))
-  session.step(:blink, :focus(0))
+  session.step(:instant, :move_pointer(0, 0))
+  session.step(:instant, :move_pointer(0, 4))
+  session.step(:blink, :move_focus(0))
   session.step(:instant, :update_with_heights([(0, 0, 4), (1, 0, none)]))
 }

@@ -99,6 +99,16 @@ data Press {
   pressed_row: Int?,
 }
 
+// The time that a call is given, and when its input was made.
+data Times { stamp: Int, made: Int }
+
+fn Times.now(self) -> MonotonicTime { time_at(@stamp) }
+
+// An input that's handled at once doesn't have to say when it was made.
+fn Times.made_at(self) -> MonotonicTime? {
+  if @made < @stamp { time_at(@made) } else { none }
+}
+
 const small = Layout { width: 4, row_height: 2, margin: 1 }
 
 type Session {
@@ -137,11 +147,6 @@ fn Session.new(shape: Shape, settings: Settings) -> Session {
 
 fn time_at(ms: Int) -> MonotonicTime { MonotonicTime.distant_past() + Duration.from_ms(ms) }
 
-// An input that's handled at once doesn't have to say when it was made.
-fn if_earlier(made: Int, stamp: Int) -> MonotonicTime? {
-  if made < stamp { time_at(made) } else { none }
-}
-
 fn look_at(list: LiveList<Int, Int>) -> List<Seen> {
   var rows = List<Seen>()
   for position, row in list.rows() {
@@ -162,6 +167,8 @@ fn is_unmoved(before: [Seen], after: [Seen], at: Int) -> Bool {
     and before[at].height == after[at].height
     and bottom_of(before[..at]) == bottom_of(after[..at])
 }
+
+// What the rules require, going by what has happened so far.
 
 fn Session.screen(self) -> [Seen] { @frames[@frames.size - 1].rows }
 
@@ -331,7 +338,9 @@ fn Session.fair_verdict(self, position: Int?, chosen: Int) -> Verdict<Int> {
   if is_edited { :just_edited(row.id) } else { :trusted(row.id) }
 }
 
-fn Session.move(edit self, point: Point, made: Int) {
+// What several of the actions note down.
+
+fn Session.extend_trail(edit self, point: Point, made: Int) {
   if @point() == point { return }
   @trail.push(Movement { point, ms: made })
   @pointer_used = @ms
@@ -349,7 +358,7 @@ fn Movement.carried(self, from: Point, to: Point) -> Movement {
 }
 
 fn Session.use_button(edit self, point: Point, made: Int) {
-  @move(point, made)
+  @extend_trail(point, made)
   @pointer_used = @ms
   samples = @samples()
   if samples.last() is some(last) and made - last.ms >= @settings.look_ahead.ms { @spent = last }
@@ -371,29 +380,13 @@ fn Session.release(edit self) {
   if @open_press.take() is none { _ = @owed_releases.pop() }
 }
 
-fn Session.click(edit self, point: Point, stamp: Int, made: Int) {
-  position = @position_at(point)
-  began = @open_press else @press_at(point, made)
-  chosen = min(began.made, made)
-  var fair = @fair_verdict(if began.position == position { position } else { none }, chosen)
-  is_misled = began.shifts.any(shift => chosen <= shift + @settings.reaction_time.ms)
-  is_owed = @open_press is none and not @owed_releases.is_empty()
-  if (is_misled or is_owed or @ms >= began.expires) and fair is :trusted(id) | :just_edited(id) {
-    fair = :just_arrived(id)
-  }
-
-  expect @list.click(point, time_at(stamp), if_earlier(made, stamp)) == fair
-  @use_button(point, made)
-  @release()
-}
-
 fn Session.forget_pointer(edit self) {
   @trail = []
   @spent = none
   if edit @open_press is some(press) { press.has_pointer = false }
 }
 
-fn Session.focus(edit self, id: Int) {
+fn Session.note_focus(edit self, id: Int) {
   @focused = if @screen().any(row => row.id == id) { id } else { none }
   @focus_used = @ms
 }
@@ -404,7 +397,53 @@ fn Session.add_if_new(edit self, id: Int, score: Int, height: Height?) {
   @own_heights[id] = height
 }
 
-fn Session.refuse(edit self, ordering: [(Int, Int)], now: MonotonicTime) {
+// The actions. Each makes its call, and brings the model up to date.
+
+fn Session.act(edit self, action: Action, times: Times) {
+  if action is not :repeat(_, _) { @ms = max(@ms, times.stamp) }
+  @end_pause_if_over()
+  now = times.now()
+  match action {
+    :update(items) => @update(items, now)
+    :update_with_heights(items) => @update_with_heights(items, now)
+    :repeat(id, items) => @repeat(id, items, now)
+    :show_waiting => @show_waiting(now)
+    :resize(shape) => @resize(shape.layout(), now)
+    :report_shift => @report_shift(none, now)
+    :report_shift_to(x, y) => @report_shift(Point { x, y }, now)
+    :move_pointer(x, y) => @move_pointer(Point { x, y }, times)
+    :press(x, y) => @press(Point { x, y }, times)
+    :click(x, y) => @click(Point { x, y }, times)
+    :click_here => @click(@point() else Point { x: 0, y: 0 }, times)
+    :remove_pointer => @remove_pointer(now)
+    :cancel_pointer => @cancel_pointer(now)
+    :move_focus(id) => @move_focus(id, now)
+    :activate(id) => @activate(id, times)
+    :remove_focus => @remove_focus(now)
+    :tick => @list.tick(now)
+    :timer => @tick_when_due()
+  }
+}
+
+fn Session.update(edit self, items: [(Id, Score)], now: MonotonicTime) {
+  @latest = []
+  for (id, score) in items { @add_if_new(id, score, none) }
+  @list.update(@latest, now)
+}
+
+fn Session.update_with_heights(edit self, items: [(Id, Score, Height?)], now: MonotonicTime) {
+  @latest = []
+  for (id, score, height) in items { @add_if_new(id, score, height) }
+  var ordering = List<(Int, Int, OwnHeight?)>()
+  for (id, score) in @latest { ordering.push((id, score, @own_heights[id])) }
+  @list.update_with_heights(ordering, now)
+}
+
+fn Session.repeat(edit self, id: Id, items: [(Id, Score)], now: MonotonicTime) {
+  var ordering: List<(Int, Int)> = [(id, 0)]
+  for (other, score) in items { ordering.push((other, score)) }
+  ordering.push((id, 0))
+
   before = copy @list
   position = up_to(ordering.size)
       .find_where(at => ordering[..at].any(item => item.0 == ordering[at].0))
@@ -417,102 +456,96 @@ fn Session.refuse(edit self, ordering: [(Int, Int)], now: MonotonicTime) {
   panic("a repeated key was accepted")
 }
 
-fn Session.act(edit self, action: Action, stamp: Int, made: Int) {
-  now = time_at(stamp)
-  made_at = if_earlier(made, stamp)
-  if action is not :repeat(_, _) { @ms = max(@ms, stamp) }
-  @end_pause_if_over()
-  match action {
-    :update(items) => {
-      @latest = []
-      for (id, score) in items { @add_if_new(id, score, none) }
-      @list.update(@latest, now)
-    }
-    :update_with_heights(items) => {
-      @latest = []
-      for (id, score, height) in items { @add_if_new(id, score, height) }
-      var ordering = List<(Int, Int, OwnHeight?)>()
-      for (id, score) in @latest { ordering.push((id, score, @own_heights[id])) }
-      @list.update_with_heights(ordering, now)
-    }
-    :repeat(id, items) => {
-      var ordering: List<(Int, Int)> = [(id, 0)]
-      for (other, score) in items { ordering.push((other, score)) }
-      ordering.push((id, 0))
-      @refuse(ordering, now)
-    }
-    :show_waiting => {
-      @list.show_waiting(now)
-      if @screen() != @caught_up() { @kept = [] }
-    }
-    :resize(shape) => {
-      was = replace(edit @layout, shape.layout())
-      if was.row_height != @layout.row_height or was.width < @layout.width { @shifts.push(@ms) }
+fn Session.show_waiting(edit self, now: MonotonicTime) {
+  @list.show_waiting(now)
+  if @screen() != @caught_up() { @kept = [] }
+}
 
-      if was.row_height != @layout.row_height {
-        rows = @screen().map(row => Seen { ..row, height: @latest_height(row.id) })
-        @frames.push(Frame { since: @ms, rows, is_resized: true })
-      }
+fn Session.resize(edit self, layout: Layout, now: MonotonicTime) {
+  @list.resize(layout, now)
+  was = replace(edit @layout, layout)
+  if was.row_height != layout.row_height or was.width < layout.width { @shifts.push(@ms) }
+  if was.row_height != layout.row_height {
+    rows = @screen().map(row => Seen { ..row, height: @latest_height(row.id) })
+    @frames.push(Frame { since: @ms, rows, is_resized: true })
+  }
 
-      if @layout.width == 0 and edit @open_press is some(press) { press.pressed_row = none }
-      @list.resize(@layout, now)
-    }
-    :report_shift => {
-      @list.report_shift(now)
-      @shifts.push(@ms)
-    }
-    :report_shift_to(x, y) => {
-      @list.report_shift(now, Point { x, y })
-      @shifts.push(@ms)
-      @carry_trail_to(Point { x, y })
-    }
-    :move_pointer(x, y) => {
-      @list.move_pointer(Point { x, y }, now, made_at)
-      reached = @held_by_path()
-      @move(Point { x, y }, made)
-      if not reached.is_empty() and @held_by_path().is_empty() {
-        @kept = reached
-        @kept_until = @ms + @settings.look_ahead.ms
-      }
-    }
-    :press(x, y) => {
-      @list.press(Point { x, y }, now, made_at)
-      @use_button(Point { x, y }, made)
-      if @open_press is some(earlier) { @owed_releases.push(earlier) }
-      @open_press = @press_at(Point { x, y }, made)
-    }
-    :click(x, y) => @click(Point { x, y }, stamp, made)
-    :click_here => @click(@point() else Point { x: 0, y: 0 }, stamp, made)
-    :remove_pointer => {
-      @list.remove_pointer(now)
-      @forget_pointer()
-    }
-    :cancel_pointer => {
-      @list.cancel_pointer(now)
-      @forget_pointer()
-      @release()
-    }
-    :move_focus(id) => {
-      @list.move_focus(id, now)
-      @focus(id)
-    }
-    :activate(id) => {
-      fair = @fair_verdict(@screen().find_where(row => row.id == id), made)
-      expect @list.activate(id, now, made_at) == fair
-      @focus(id)
-    }
-    :remove_focus => {
-      @list.remove_focus(now)
-      @focused = none
-    }
-    :tick => @list.tick(now)
-    :timer => {
-      @ms = max(@ms, @next_lapse() else @ms)
-      @clock = max(@clock, @ms)
-      @list.tick(time_at(@ms))
-    }
+  if layout.width == 0 and edit @open_press is some(press) { press.pressed_row = none }
+}
+
+fn Session.report_shift(edit self, point: Point?, now: MonotonicTime) {
+  @list.report_shift(now, point)
+  @shifts.push(@ms)
+  if point is some(to) { @carry_trail_to(to) }
+}
+
+fn Session.move_pointer(edit self, point: Point, times: Times) {
+  @list.move_pointer(point, times.now(), times.made_at())
+  reached = @held_by_path()
+  @extend_trail(point, times.made)
+  if not reached.is_empty() and @held_by_path().is_empty() {
+    @kept = reached
+    @kept_until = @ms + @settings.look_ahead.ms
   }
 }
+
+fn Session.press(edit self, point: Point, times: Times) {
+  @list.press(point, times.now(), times.made_at())
+  @use_button(point, times.made)
+  if @open_press is some(earlier) { @owed_releases.push(earlier) }
+  @open_press = @press_at(point, times.made)
+}
+
+fn Session.click(edit self, point: Point, times: Times) {
+  position = @position_at(point)
+  began = @open_press else @press_at(point, times.made)
+  chosen = min(began.made, times.made)
+  var fair = @fair_verdict(if began.position == position { position } else { none }, chosen)
+  is_misled = began.shifts.any(shift => chosen <= shift + @settings.reaction_time.ms)
+  is_owed = @open_press is none and not @owed_releases.is_empty()
+  if (is_misled or is_owed or @ms >= began.expires) and fair is :trusted(id) | :just_edited(id) {
+    fair = :just_arrived(id)
+  }
+
+  expect @list.click(point, times.now(), times.made_at()) == fair
+  @use_button(point, times.made)
+  @release()
+}
+
+fn Session.remove_pointer(edit self, now: MonotonicTime) {
+  @list.remove_pointer(now)
+  @forget_pointer()
+}
+
+fn Session.cancel_pointer(edit self, now: MonotonicTime) {
+  @list.cancel_pointer(now)
+  @forget_pointer()
+  @release()
+}
+
+fn Session.move_focus(edit self, id: Int, now: MonotonicTime) {
+  @list.move_focus(id, now)
+  @note_focus(id)
+}
+
+fn Session.activate(edit self, id: Int, times: Times) {
+  fair = @fair_verdict(@screen().find_where(row => row.id == id), times.made)
+  expect @list.activate(id, times.now(), times.made_at()) == fair
+  @note_focus(id)
+}
+
+fn Session.remove_focus(edit self, now: MonotonicTime) {
+  @list.remove_focus(now)
+  @focused = none
+}
+
+fn Session.tick_when_due(edit self) {
+  @ms = max(@ms, @next_lapse() else @ms)
+  @clock = max(@clock, @ms)
+  @list.tick(time_at(@ms))
+}
+
+// What's checked after each action.
 
 // The number of rows that aren't in the longest run that's already in order and at the right
 // heights, found the slow way.
@@ -539,7 +572,7 @@ fn Session.step(
 ) {
   @clock += pause.ms
   stamp = @clock - lag.ms
-  @act(action, stamp, stamp - wait.ms)
+  @act(action, Times { stamp, made: stamp - wait.ms })
   @end_pause_if_over()
   before = @screen()
   rows = look_at(@list)

@@ -666,6 +666,21 @@ test "the rules hold with any options, and events out of order" (
   for (pause, action, lag, wait) in steps { session.step(pause, action, lag, wait) }
 }
 
+test "the rules hold when the last of two ticks makes the list grow into the pointer's path" {
+  var session = Session.new(
+    Shape { width: 4, extra_height: 0, margin: 0 },
+    Settings { focus_timeout: :reaction },
+  )
+  session.step(:instant, :update([(0, 0), (1, 0)]))
+  session.step(:instant, :move_pointer(0, 0))
+  session.step(:instant, :move_pointer(0, 4))
+  session.step(:blink, :move_focus(0))
+  session.step(:instant, :update_with_heights([(0, 0, 4), (1, 0, none)]))
+}
+
+// Long sessions. Generated ones are short, and seldom have a full list with one hold on top of
+// another.
+
 fn pick<T: Copy + Owned>(edit rng: random.Rng, choices: [T]) -> T {
   choices[rng.below(choices.size)]
 }
@@ -683,6 +698,14 @@ fn random_settings(edit rng: random.Rng) -> Settings {
     focus_margin: rng.below(5),
     press_timeout: pick(edit rng, Pause.all[1..]),
   }
+}
+
+fn random_session(edit rng: random.Rng) -> Session {
+  Session.new(random_shape(edit rng), random_settings(edit rng))
+}
+
+fn random_delays(edit rng: random.Rng) -> (Delay, Delay) {
+  (pick(edit rng, Delay.all), pick(edit rng, Delay.all))
 }
 
 fn random_action(edit rng: random.Rng) -> Action {
@@ -712,24 +735,6 @@ fn random_action(edit rng: random.Rng) -> Action {
   }
 }
 
-// Generated sessions are short, and seldom have a full list with one hold on top of another.
-test "the rules hold in long, busy sessions" {
-  var session = Session {}, rng = random.new(each(0..10))
-  for _ in 0..2000 {
-    session.step(pick(edit rng, Pause.all), random_action(edit rng))
-  }
-}
-
-test "the rules hold in busy sessions with any options, and events out of order" {
-  var rng = random.new(each(0..100))
-  var session = Session.new(random_shape(edit rng), random_settings(edit rng))
-  for _ in 0..300 {
-    lag = pick(edit rng, Delay.all)
-    wait = pick(edit rng, Delay.all)
-    session.step(pick(edit rng, Pause.all), random_action(edit rng), lag, wait)
-  }
-}
-
 // The rows mostly keep their heights and their order, so that they can often flow around a held
 // one.
 fn Session.random_heights(self, edit rng: random.Rng) -> Action {
@@ -743,37 +748,50 @@ fn Session.random_heights(self, edit rng: random.Rng) -> Action {
   :update_with_heights(items)
 }
 
+// Plays a session of this many rounds for each seed.
+fn play_sessions<E>(
+  seeds: Int,
+  rounds: Int,
+  start: fn(edit random.Rng) -> Session,
+  round: fn(edit Session, edit random.Rng) fails E,
+) fails E {
+  var rng = random.new(u64(each(0..seeds)))
+  var session = start(edit rng)
+  for _ in 0..rounds { round(edit session, edit rng) }
+}
+
+test "the rules hold in long, busy sessions" {
+  play_sessions(
+    seeds: 10,
+    rounds: 2000,
+    start: _ => Session {},
+    round: (edit session, edit rng) => {
+      session.step(pick(edit rng, Pause.all), random_action(edit rng))
+    },
+  )
+}
+
+test "the rules hold in busy sessions with any options, and events out of order" {
+  play_sessions(seeds: 100, rounds: 300, start: random_session, round: (edit session, edit rng) => {
+    (lag, wait) = random_delays(edit rng)
+    session.step(pick(edit rng, Pause.all), random_action(edit rng), lag, wait)
+  })
+}
+
 test "the rules hold in busy sessions with mixed heights" {
-  var rng = random.new(each(0..100))
-  var session = Session.new(random_shape(edit rng), random_settings(edit rng))
-  for _ in 0..300 {
+  play_sessions(seeds: 100, rounds: 300, start: random_session, round: (edit session, edit rng) => {
     var action = random_action(edit rng)
     if action is :update(_) and rng.below(10) > 0 { action = session.random_heights(edit rng) }
-    lag = pick(edit rng, Delay.all)
-    wait = pick(edit rng, Delay.all)
+    (lag, wait) = random_delays(edit rng)
     session.step(pick(edit rng, Pause.all), action, lag, wait)
-  }
+  })
 }
 
 // A request is only more than a tick if it finds changes waiting.
 test "the rules hold in sessions that often ask just after an update" {
-  var rng = random.new(each(0..50))
-  var session = Session.new(random_shape(edit rng), random_settings(edit rng))
-  for _ in 0..100 {
+  play_sessions(seeds: 50, rounds: 100, start: random_session, round: (edit session, edit rng) => {
     session.step(pick(edit rng, Pause.all), random_action(edit rng))
     session.step(:blink, session.random_heights(edit rng))
     session.step(pick(edit rng, Pause.all), :show_waiting, pick(edit rng, Delay.all))
-  }
-}
-
-test "the rules hold when the last of two ticks makes the list grow into the pointer's path" {
-  var session = Session.new(
-    Shape { width: 4, extra_height: 0, margin: 0 },
-    Settings { focus_timeout: :reaction },
-  )
-  session.step(:instant, :update([(0, 0), (1, 0)]))
-  session.step(:instant, :move_pointer(0, 0))
-  session.step(:instant, :move_pointer(0, 4))
-  session.step(:blink, :move_focus(0))
-  session.step(:instant, :update_with_heights([(0, 0, 4), (1, 0, none)]))
+  })
 }
